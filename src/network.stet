@@ -1,0 +1,162 @@
+// The water network as a graph, and where water can get to in it.
+//
+// A place is a pipe, a junction or a source. A link joins one end of a pipe to a junction or a
+// source, and is where a valve can be. Both are numbered from 0. A list called `passes` says for
+// each link whether water goes through it, in either direction.
+part proofs/routes
+
+pub data Link { pipe: Size, junction: Size }
+
+pub type Network {
+  pub readonly place_count: Size,
+  pub readonly links: List<Link>,
+  pub readonly sources: List<Size>,
+  links_at: List<List<Size>>,  // The links that touch each place.
+}
+  claim every link in @links { link.pipe < @place_count and link.junction < @place_count }
+  claim every source in @sources { source < @place_count }
+  claim @links_at.size == @place_count
+  claim indexes(@links_at, @links, @links.size)
+
+// Whether `links_at` has each of the first `count` links at both of its ends, and no other link.
+spec fn indexes(links_at: [List<Size>], links: [Link], count: Int) -> Bool {
+  (every place, listed in links_at {
+    every at in listed { at < count and at < links.size and touches(links[at], place) }
+  })
+    and every at, link in links {
+      if at < count {
+        link.pipe < links_at.size
+          and links_at[link.pipe].has(at)
+          and link.junction < links_at.size
+          and links_at[link.junction].has(at)
+      }
+    }
+}
+
+pub fn Network.new(place_count: Size, take links: List<Link>, take sources: List<Size>) -> Network {
+  require links.all(link => link.pipe < place_count and link.junction < place_count)
+  require sources.all(source => source < place_count)
+  claim result.place_count == place_count
+  claim result.links == old links and result.sources == old sources
+
+  var links_at = List.filled(place_count, List<Size>())
+  for at, link in links {
+    invariant links_at.size == place_count and indexes(links_at, links, at)
+
+    links_at[link.pipe].push(at)
+    links_at[link.junction].push(at)
+  }
+
+  Network { place_count, links, sources, links_at }
+}
+
+pub spec fn touches(link: Link, place: Int) -> Bool { link.pipe == place or link.junction == place }
+
+// The links that water goes through on its way, in order.
+pub spec data Route { links: List<Int> }
+
+// Whether water that starts at `from` can go through these links in turn, and so end up at `to`.
+pub spec fn leads(links: [Link], passes: [Bool], from: Int, route: [Int], to: Int) -> Bool {
+  at = route.last() else return from == to
+  if not (0 <= at < links.size and at < passes.size and passes[at]) { return false }
+  before = if links[at].pipe == to { links[at].junction } else { links[at].pipe }
+  touches(links[at], to) and leads(links, passes, from, route[..route.size - 1], before)
+}
+
+pub spec fn Network.connects(self, passes: [Bool], from: Int, to: Int) -> Bool {
+  opaque
+  any route: Route { leads(@links, passes, from, route.links, to) }
+}
+
+// Whether the place has a path to a source.
+pub spec fn Network.feeds(self, passes: [Bool], place: Int) -> Bool {
+  any source in @sources { @connects(passes, source, place) }
+}
+
+// Whether no link that passes water has just one of its ends in the area.
+pub spec fn Network.encloses(self, passes: [Bool], area: [Bool]) -> Bool {
+  passes.size == @links.size and area.size == @place_count and every at, link in @links {
+    if passes[at] { area[link.pipe] == area[link.junction] }
+  }
+}
+
+// Marks the places that have a path to a source.
+pub fn Network.fed(self, passes: [Bool]) -> List<Bool> {
+  require passes.size == @links.size
+  claim @encloses(passes, result)
+  claim every place in 0..@place_count { result[place] == @feeds(passes, place) }
+
+  @flood(passes, @sources)
+}
+
+// Marks the places that have a path to this one.
+pub fn Network.area_around(self, passes: [Bool], start: Size) -> List<Bool> {
+  require passes.size == @links.size, start < @place_count
+  claim @encloses(passes, result) and result[start]
+  claim every place in 0..@place_count { result[place] == @connects(passes, start, place) }
+
+  proof connects_to_itself(self, passes, start)
+  @flood(passes, [start])
+}
+
+fn Network.flood(self, passes: [Bool], starts: [Size]) -> List<Bool> {
+  proved require passes.size == @links.size, every start in starts { start < @place_count }
+  claim @encloses(passes, result)
+  claim every place in 0..@place_count {
+    result[place] == any start in starts { @connects(passes, start, place) }
+  }
+
+  var wet = List.filled(@place_count, false), waiting = copy starts
+  for done, start in starts {
+    invariant wet.size == @place_count
+    invariant every place in 0..@place_count { wet[place] == starts[..done].has(place) }
+
+    wet[start] = true
+  }
+
+  prove every start in starts { @connects(passes, start, start) } by {
+    connects_to_itself(self, passes, start)
+  }
+
+  while not waiting.is_empty() {
+    invariant @is_flooding(passes, starts, wet, waiting)
+    invariant every at, link in @links {
+      if passes[at] { has_spread(link, wet, waiting, -1) }
+    }
+
+    place = waiting.pop() else panic("the list isn't empty")
+    for done, through in @links_at[place] {
+      invariant @is_flooding(passes, starts, wet, waiting) and wet[place]
+      invariant every at, link in @links {
+        if passes[at] { has_spread(link, wet, waiting, place) }
+      }
+
+      invariant every at in @links_at[place][..done] {
+        if passes[at] { wet[@links[at].pipe] and wet[@links[at].junction] }
+      }
+
+      link = @links[through]
+      next = if link.pipe == place { link.junction } else { link.pipe }
+      if passes[through] and not wet[next] {
+        prove every start in starts {
+          if @connects(passes, start, place) { @connects(passes, start, next) }
+        } by {
+          connects_across(self, passes, start, through)
+        }
+
+        wet[next] = true
+        waiting.push(next)
+      }
+    }
+  }
+
+  prove every start in starts {
+    every place in 0..@place_count {
+      if @connects(passes, start, place) { wet[place] }
+    }
+  } by {
+    stays_inside(self, passes, wet)
+  }
+
+  wet
+}
