@@ -1,0 +1,46 @@
+import ./input { BadLine }
+
+const start = """
+  # A comment, and a blank line.
+
+  source R
+  junction A B
+  pipe P1 R A
+  pipe P2 A B in Mill   Road
+  valve V1 on P2 at B normally shut
+  """
+
+test "a map numbers its places and links, and gathers each street's pipes" {
+  map = parse("{start}\r\npipe P3 B R in Ash Way\npipe P4 A B in Mill Road\nvalve V2 on P1 at R")
+  expect map.network.place_count == 7 and map.network.sources == [0]
+  expect map.network.links[2..4] == [Link { pipe: 4, junction: 1 }, Link { pipe: 4, junction: 2 }]
+  expect map.valves.map((name, site) => "{name} {site.link} {site.is_normally_open}")
+    == ["V1 3 false", "V2 0 true"]
+  expect map.streets
+    == [Street { name: "Ash Way", pipes: [5] }, Street { name: "Mill Road", pipes: [4, 6] }]
+}
+
+table Mistake    | line: Str                  | reason: Str {
+  unknown_word   | "hydrant H1"               | "expected source, junction, pipe or valve, and then a name"
+  no_name        | "source"                   | "expected source, junction, pipe or valve, and then a name"
+  junction_twice | "junction C R"             | "there's already a junction or a source R"
+  short_pipe     | "pipe P3 A"                | "expected `pipe NAME FROM TO [in STREET]`"
+  third_end      | "pipe P3 A B R"            | "expected `pipe NAME FROM TO [in STREET]`"
+  pipe_twice     | "pipe P1 A B"              | "there's already a pipe P1"
+  ring           | "pipe P3 A A"              | "both ends of pipe P3 are at A"
+  misspelled_end | "pipe P3 A b"              | "no junction or source b is declared above"
+  odd_normal     | "valve V2 on P1 at A shut" | "expected `valve NAME on PIPE at JUNCTION [normally shut]`"
+  valve_twice    | "valve V1 on P1 at A"      | "there's already a valve V1"
+  unknown_pipe   | "valve V2 on P9 at A"      | "no pipe P9 is declared above"
+  wrong_end      | "valve V2 on P1 at B"      | "pipe P1 doesn't end at B"
+  end_taken      | "valve V2 on P2 at B"      | "pipe P2 already has a valve at B"
+}
+
+test "a mistake is refused with its line" {
+  mistake = each(Mistake.all)
+  expect parse("{start}\n{mistake.line}") fails BadLine { line_number: 8, reason: mistake.reason }
+}
+
+test "a map needs a source" {
+  expect parse(each("", "junction A B\npipe P A B")) fails NoSource {}
+}
