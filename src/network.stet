@@ -7,6 +7,9 @@ part proofs/routes
 
 pub data Link { pipe: Size, junction: Size }
 
+// Whether just one of the link's ends is in the area.
+pub fn Link.leaves(self, area: [Bool]) -> Bool { area[@pipe] != area[@junction] }
+
 pub type Network {
   pub readonly place_count: Size,
   pub readonly links: List<Link>,

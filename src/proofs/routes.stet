@@ -35,7 +35,7 @@ proof fn by_route(network: Network, passes: [Bool], from: Int, route: Route, to:
   claim network.connects(passes, from, to)
 }
 
-proof fn connects_to_itself(network: Network, passes: [Bool], place: Int) {
+pub proof fn connects_to_itself(network: Network, passes: [Bool], place: Int) {
   claim network.connects(passes, place, place)
 
   by_route(network, passes, place, Route { links: [] }, place)
@@ -101,5 +101,90 @@ pub proof fn stays_inside(network: Network, passes: [Bool], area: [Bool]) {
     }
   } by {
     route_stays_inside(network, passes, area, from, route.links, to)
+  }
+}
+
+// Whether every link that passes water in `fewer` passes it in `more` too.
+pub spec fn is_within(fewer: [Bool], more: [Bool]) -> Bool {
+  fewer.size == more.size and every at, passes in fewer { if passes { more[at] } }
+}
+
+proof fn route_with_more(links: [Link], fewer: [Bool], more: [Bool], from: Int, route: [Int], to: Int) {
+  require is_within(fewer, more), leads(links, fewer, from, route, to)
+  claim leads(links, more, from, route, to)
+}
+
+proof fn connects_with_more(network: Network, fewer: [Bool], more: [Bool], from: Int, to: Int) {
+  require is_within(fewer, more)
+  claim if network.connects(fewer, from, to) { network.connects(more, from, to) }
+
+  prove every route: Route {
+    if leads(network.links, fewer, from, route.links, to) { network.connects(more, from, to) }
+  } by { route_with_more(network.links, fewer, more, from, route.links, to) }
+}
+
+// Opening links takes no path to a source away.
+pub proof fn feeds_with_more(network: Network, fewer: [Bool], more: [Bool], place: Int) {
+  require is_within(fewer, more)
+  claim if network.feeds(fewer, place) { network.feeds(more, place) }
+
+  prove every source in network.sources {
+    if network.connects(fewer, source, place) { network.connects(more, source, place) }
+  } by { connects_with_more(network, fewer, more, source, place) }
+}
+
+proof fn route_joins(network: Network, passes: [Bool], origin: Int, from: Int, route: [Int], to: Int) {
+  require leads(network.links, passes, from, route, to)
+  claim network.connects(passes, origin, from) == network.connects(passes, origin, to)
+
+  if route.last() is some(at) {
+    link = network.links[at]
+    before = if link.pipe == to { link.junction } else { link.pipe }
+    route_joins(network, passes, origin, from, route[..route.size - 1], before)
+    connects_across(network, passes, origin, at)
+  }
+}
+
+// If two places have a path between them, both are fed or neither is.
+pub proof fn feeds_alike(network: Network, passes: [Bool], from: Int, to: Int) {
+  claim if network.connects(passes, from, to) { network.feeds(passes, from) == network.feeds(passes, to) }
+
+  prove every source in network.sources {
+    every route: Route {
+      if leads(network.links, passes, from, route.links, to) {
+        network.connects(passes, source, from) == network.connects(passes, source, to)
+      }
+    }
+  } by { route_joins(network, passes, source, from, route.links, to) }
+}
+
+// Water gets to a place if it gets to one end of an open link, and the other end leads there.
+pub proof fn feeds_through(network: Network, flow: [Bool], outer: [Bool], inner: [Bool], at: Int, place: Int) {
+  require is_within(outer, flow), is_within(inner, flow)
+  require 0 <= at < network.links.size, at < flow.size, flow[at]
+  require network.feeds(outer, network.links[at].pipe) or network.feeds(outer, network.links[at].junction)
+  require network.connects(inner, place, network.links[at].pipe) or network.connects(inner, place, network.links[at].junction)
+  claim network.feeds(flow, place)
+
+  link = network.links[at]
+  feeds_with_more(network, outer, flow, link.pipe)
+  feeds_with_more(network, outer, flow, link.junction)
+  connects_with_more(network, inner, flow, place, link.pipe)
+  connects_with_more(network, inner, flow, place, link.junction)
+  connects_across(network, flow, place, at)
+  feeds_alike(network, flow, place, link.pipe)
+  feeds_alike(network, flow, place, link.junction)
+}
+
+// A place is fed if the area around it has a source, and not otherwise.
+pub proof fn fed_from_area(network: Network, passes: [Bool], place: Int, area: [Bool]) {
+  require network.encloses(passes, area), 0 <= place < area.size, area[place]
+  require every other in 0..area.size { area[other] == network.connects(passes, place, other) }
+  claim network.feeds(passes, place) == any source in network.sources { area[source] }
+
+  stays_inside(network, passes, area)
+  prove every source in network.sources { if area[source] { network.feeds(passes, place) } } by {
+    connects_to_itself(network, passes, source)
+    feeds_alike(network, passes, place, source)
   }
 }
