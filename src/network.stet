@@ -98,13 +98,14 @@ pub fn Network.area_around(self, passes: [Bool], start: Size) -> List<Bool> {
   claim @encloses(passes, result) and result[start]
   claim every place in 0..@place_count { result[place] == @connects(passes, start, place) }
 
-  proof connects_to_itself(self, passes, start)
   @flood(passes, [start])
 }
 
-fn Network.flood(self, passes: [Bool], starts: [Size]) -> List<Bool> {
-  proved require passes.size == @links.size, every start in starts { start < @place_count }
+// Marks the places that have a path to any of the starts.
+pub fn Network.flood(self, passes: [Bool], starts: [Size]) -> List<Bool> {
+  require passes.size == @links.size, starts.all(start => start < @place_count)
   claim @encloses(passes, result)
+  claim every start in starts { result[start] }
   claim every place in 0..@place_count {
     result[place] == any start in starts { @connects(passes, start, place) }
   }

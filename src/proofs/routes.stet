@@ -188,3 +188,13 @@ pub proof fn fed_from_area(network: Network, passes: [Bool], place: Int, area: [
     feeds_alike(network, passes, place, source)
   }
 }
+
+// The two ends of a link that passes water are both fed, or neither is.
+pub proof fn feeds_across(network: Network, passes: [Bool], at: Int) {
+  require 0 <= at < network.links.size, at < passes.size, passes[at]
+  claim network.feeds(passes, network.links[at].pipe) == network.feeds(passes, network.links[at].junction)
+
+  connects_to_itself(network, passes, network.links[at].pipe)
+  connects_across(network, passes, network.links[at].pipe, at)
+  feeds_alike(network, passes, network.links[at].pipe, network.links[at].junction)
+}

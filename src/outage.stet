@@ -1,0 +1,144 @@
+// Works out which streets a shutoff would leave without water.
+import ./network { is_within }
+import ./pipe_map { Street }
+import ./waterworks { Waterworks }
+
+// What a shutoff does to a street.
+pub type Effect =
+  | unaffected
+  | out         // It has a path to a source now, and would have none.
+  | partly_out  // Some of its pipes would newly go dry, but it would still have a path.
+  | in_doubt    // Whether it keeps its water depends on an unconfirmed valve.
+
+// Whether any of the street's pipes has a path to a source once the valves in `shut` are shut.
+pub spec fn has_path(works: Waterworks, shut: [Size], street: Street) -> Bool {
+  any pipe in street.pipes { works.network.feeds(works.passing(:possibly, shut), pipe) }
+}
+
+// Whether any of the street's pipes is fed when the links are as in `before`, and not in `after`.
+pub spec fn loses_a_pipe(works: Waterworks, before: [Bool], after: [Bool], street: Street) -> Bool {
+  any pipe in street.pipes {
+    works.network.feeds(before, pipe) and not works.network.feeds(after, pipe)
+  }
+}
+
+// Whether the links could be as in `before` now, and as in `after` once `shut` is shut. Each
+// unconfirmed valve may be open or shut.
+pub spec fn could_change(works: Waterworks, shut: [Size], before: [Bool], after: [Bool]) -> Bool {
+  is_within(works.passing(:surely, []), before)
+    and is_within(before, works.passing(:possibly, []))
+    and after.size == before.size
+    and every link, passes in before { after[link] == (passes and not shut.has(link)) }
+}
+
+// Returns the effect on each street of shutting these valves.
+pub fn effects(works: Waterworks, streets: [Street], shut: [Size]) -> List<Effect> {
+  require shut.all(link => link < works.valves.size)
+  require streets.all(street => street.pipes.all(pipe => pipe < works.network.place_count))
+  claim result.size == streets.size
+  claim every at, street in streets {
+    (result[at] == :out) == (has_path(works, [], street) and not has_path(works, shut, street))
+  }
+
+  claim every at, street in streets {
+    (result[at] is :out | :partly_out)
+      == loses_a_pipe(works, works.passing(:possibly, []), works.passing(:possibly, shut), street)
+  }
+
+  // No street loses water without a warning, however the unconfirmed valves really stand.
+  claim every now: List<Bool> {
+    every later: List<Bool> {
+      every at, street in streets {
+        if could_change(works, shut, now, later) and loses_a_pipe(works, now, later, street) {
+          result[at] != :unaffected
+        }
+      }
+    }
+  }
+
+  before = works.network.fed(works.passes(:possibly, []))
+  after = works.network.fed(works.passes(:possibly, shut))
+  at_risk = places_at_risk(works, shut)
+  prove every now: List<Bool> {
+    every pipe in 0..before.size {
+      if is_within(now, works.passing(:possibly, [])) and works.network.feeds(now, pipe) {
+        before[pipe]
+      }
+    }
+  } by {
+    network.feeds_with_more(works.network, now, works.passing(:possibly, []), pipe)
+  }
+
+  streets.map(street => {
+    if street.pipes.any(pipe => before[pipe] and not after[pipe]) {
+      if street.pipes.any(pipe => after[pipe]) { Effect.partly_out } else { Effect.out }
+    } else if street.pipes.any(pipe => before[pipe] and at_risk[pipe]) {
+      Effect.in_doubt
+    } else {
+      Effect.unaffected
+    }
+  })
+}
+
+// Marks the places that lead to one of these valves without meeting a place that's sure to stay
+// fed.
+fn places_at_risk(works: Waterworks, shut: [Size]) -> List<Bool> {
+  proved require every link in shut { link < works.valves.size }
+  claim result.size == works.network.place_count
+  claim every now: List<Bool> {
+    every later: List<Bool> {
+      every place in 0..result.size {
+        if could_change(works, shut, now, later) and works.network.feeds(now, place) {
+          result[place] or works.network.feeds(later, place)
+        }
+      }
+    }
+  }
+
+  links = works.network.links
+  is_safe = works.network.fed(works.passes(:surely, shut))
+  possibly = works.passes(:possibly, [])
+  unsafe_links = List.filled_by(
+    links.size,
+    at => possibly[at] and not is_safe[links[at].pipe] and not is_safe[links[at].junction],
+  )
+  ends = shut.map(at => links[at].pipe) + shut.map(at => links[at].junction)
+  at_risk = works.network.flood(unsafe_links, ends.filter(place => not is_safe[place]))
+
+  prove every at in shut { ends.has(links[at].pipe) and ends.has(links[at].junction) }
+  prove every place in ends { is_safe[place] or at_risk[place] }
+  prove every now: List<Bool> {
+    every later: List<Bool> {
+      if could_change(works, shut, now, later) {
+        every place in 0..at_risk.size {
+          if works.network.feeds(now, place) { at_risk[place] or works.network.feeds(later, place) }
+        }
+      }
+    }
+  } by {
+    // What's at risk and what stays fed have the sources between them, and no link leads out.
+    spec kept =
+      range_list(0, at_risk.size).map(other => at_risk[other] or works.network.feeds(later, other))
+    prove every other in 0..at_risk.size {
+      if is_safe[other] { works.network.feeds(later, other) }
+    } by {
+      network.feeds_with_more(works.network, works.passing(:surely, shut), later, other)
+    }
+
+    prove every at, link in links {
+      if later[at] {
+        works.network.feeds(later, link.pipe) == works.network.feeds(later, link.junction)
+      }
+    } by {
+      network.feeds_across(works.network, later, at)
+    }
+
+    prove every source in works.network.sources { kept[source] } by {
+      network.connects_to_itself(works.network, later, source)
+    }
+
+    network.stays_inside(works.network, now, kept)
+  }
+
+  at_risk
+}
