@@ -198,3 +198,19 @@ pub proof fn feeds_across(network: Network, passes: [Bool], at: Int) {
   connects_across(network, passes, network.links[at].pipe, at)
   feeds_alike(network, passes, network.links[at].pipe, network.links[at].junction)
 }
+
+// A change that touches no link of an enclosed area brings no water into it.
+pub proof fn feeds_by_area(network: Network, area: [Bool], now: [Bool], later: [Bool], place: Int) {
+  require network.encloses(now, area), later.size == now.size, 0 <= place < area.size, area[place]
+  require every at, link in network.links {
+    if area[link.pipe] or area[link.junction] { later[at] == now[at] }
+  }
+  claim if network.feeds(later, place) { network.feeds(now, place) }
+
+  reachable = range_list(0, area.size).map(other => not area[other] or network.feeds(now, other))
+  prove every at, link in network.links {
+    if now[at] { network.feeds(now, link.pipe) == network.feeds(now, link.junction) }
+  } by { feeds_across(network, now, at) }
+  prove every source in network.sources { reachable[source] } by { connects_to_itself(network, now, source) }
+  stays_inside(network, later, reachable)
+}

@@ -1,0 +1,34 @@
+import ./samples { Fitting, works_of }
+
+test "a forgotten valve is ready, unless it's reserved, stuck, unconfirmed or normally shut" {
+  var works = works_of([
+    (0, :shut, 1),
+    (0, :shut, 2),
+    (0, :stuck_shut, 3),
+    (0, :unconfirmed, 4),
+    (0, :shut, 5),
+  ])
+  works.valves[4] = waterworks.Valve { is_normally_open: false, position: :shut, is_stuck: false }
+  expect advise(works, [], Set.of([Size(1)])).ready == [0]
+}
+
+test "of two shut valves in a row, the one beside the job is held" {
+  works = works_of([(0, :shut, 1), (1, :shut, 2)])
+  expect advise(works, [2], Set()) == Advice { held: [[1]], ready: [0] }
+}
+
+test "a valve is held if only a doubtful one is between it and the job" {
+  doubtful: Fitting = each(:stuck_shut, :unconfirmed)
+  expect advise(works_of([(0, :shut, 1), (1, doubtful, 2)]), [2], Set()).ready == []
+}
+
+test "a new break holds the valves that its shutoff counts on, and no others" {
+  works = works_of([(0, :open, 1), (1, :shut, 0), (0, :shut, 2)])
+  expect advise(works, [1], Set()) == Advice { held: [[1]], ready: [2] }
+}
+
+test "a job that's dry behind a stuck valve isn't flooded before its shutoff is made" {
+  works = works_of([(0, :stuck_shut, 1), (0, :shut, 1), (1, :open, 2)])
+  expect shutoff.valves_to_shut(works, 2) == [2]
+  expect advise(works, [2], Set()).ready == []
+}
