@@ -1,0 +1,100 @@
+// Works out how a valve or a job stands from its reports. Only their times matter, and not the
+// order in which they came in. Where two have the same time and disagree, the safer reading wins.
+import ./reports { JobReport, ValveAction, ValveReport }
+import ./waterworks { Position, Valve }
+
+// Whether there's a report of `action` that nothing has contradicted since, or at the same time. A
+// repair may move the valve, so it has to be seen again, at that time or later.
+spec fn is_confirmed(reports: [ValveReport], action: ValveAction) -> Bool {
+  any seen in reports {
+    seen.action == action and every other in reports {
+      match other.action {
+        :stuck => true
+        :repaired => other.time <= seen.time
+        :opened | :shut | :unconfirmed => other.action == action or other.time < seen.time
+      }
+    }
+  }
+}
+
+pub fn valve(reports: [ValveReport], is_normally_open: Bool) -> Valve {
+  spec is_untouched = reports.all(report => report.action == :stuck)
+  claim result.is_normally_open == is_normally_open
+  claim (result.position == :shut)
+    == if is_untouched { not is_normally_open } else { is_confirmed(reports, :shut) }
+  claim (result.position == :open)
+    == if is_untouched { is_normally_open } else { is_confirmed(reports, :opened) }
+
+  // Only a later repair clears a report that the valve is stuck.
+  claim result.is_stuck == any jam in reports {
+    jam.action == :stuck
+      and every other in reports { other.action != :repaired or other.time <= jam.time }
+  }
+
+  opened = latest(reports, :opened)
+  shut = latest(reports, :shut)
+  doubted = latest(reports, :unconfirmed)
+  repaired = latest(reports, :repaired)
+  position: Position = if is_after(shut, opened)
+      and is_after(shut, doubted)
+      and not is_after(repaired, shut) {
+    :shut
+  } else if is_after(opened, shut)
+      and is_after(opened, doubted)
+      and not is_after(repaired, opened) {
+    :open
+  } else if opened is none and shut is none and doubted is none and repaired is none {
+    if is_normally_open { :open } else { :shut }
+  } else {
+    :unconfirmed
+  }
+
+  stuck = latest(reports, :stuck)
+  Valve {
+    is_normally_open,
+    position,
+    is_stuck: stuck is not none and not is_after(repaired, stuck),
+  }
+}
+
+// The reports that explain how the valve stands, oldest first: those since it was last seen in its
+// normal position, and any that it's stuck which no repair has cleared.
+pub fn reasons(reports: [ValveReport], is_normally_open: Bool) -> List<ValveReport> {
+  normal: ValveAction = if is_normally_open { :opened } else { :shut }
+  restored = latest(reports, normal)
+  repaired = latest(reports, :repaired)
+  current = reports.filter(report => {
+    cleared = if report.action == :stuck { repaired } else { restored }
+    report.action != normal and not is_after(cleared, report.time)
+  })
+
+  current.sorted_by(report => report.time)
+}
+
+// Whether the job has been started, and not finished since.
+pub fn is_active(reports: [JobReport]) -> Bool {
+  claim result == any start in reports {
+    start.action is :started(_)
+      and every other in reports { other.action is :started(_) or other.time <= start.time }
+  }
+
+  start = reports.filter(report => report.action is :started(_)).max_by(report => report.time)?.time
+  finish = reports.filter(report => report.action is :finished).max_by(report => report.time)?.time
+  start is not none and not is_after(finish, start)
+}
+
+fn latest(reports: [ValveReport], action: ValveAction) -> Moment? {
+  claim match result {
+    none => every report in reports { report.action != action }
+    some(time) => (any report in reports { report.action == action and report.time == time })
+      and every report in reports { report.action != action or report.time <= time }
+  }
+
+  reports.filter(report => report.action == action).max_by(report => report.time)?.time
+}
+
+// Whether the first thing has happened, and the second hasn't since or at the same time.
+fn is_after(first: Moment?, second: Moment?) -> Bool {
+  time = first else return false
+  if second is some(other) { time > other } else { true }
+}
