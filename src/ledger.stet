@@ -1,0 +1,99 @@
+// Every report that has been accepted. This is all that's kept between runs.
+import json { Json }
+import ./pipe_map { PipeMap }
+import ./reports { Entry, JobReport, Report, ValveReport }
+
+// Reports are kept in sets, so reading one again changes nothing.
+pub type Ledger {
+  pub readonly valves: Map<Text, Set<ValveReport>>,
+  pub readonly jobs: Map<Text, Set<JobReport>>,
+}
+
+pub Ledger is Json { is_saved = true }
+
+pub data BadReport { file: Text, line_number: Int, reason: Text }
+
+pub fn Ledger.new() -> Ledger { Ledger { valves: Map(), jobs: Map() } }
+
+pub fn Ledger.has(self, report: Report) -> Bool {
+  match report {
+    :valve(name, about) => @valves.get(name) is some(known) and known.has(about)
+    :job(name, about) => @jobs.get(name) is some(known) and known.has(about)
+  }
+}
+
+fn Ledger.add(edit self, report: Report) {
+  claim every other: Report { @has(other) == ((old self).has(other) or other == report) }
+
+  match report {
+    :valve(name, about) => @valves.get_or_insert(name, Set()).add(about)
+    :job(name, about) => @jobs.get_or_insert(name, Set()).add(about)
+  }
+}
+
+// Returns the ledger with these reports in it too, or fails at the first that can't be right.
+pub fn Ledger.with_entries(self, entries: [Entry], map: PipeMap, now: Moment) -> Ledger {
+  // No report is forgotten, and none is made up.
+  claim if succeeds {
+    every report: Report {
+      result.has(report) == (@has(report) or entries.any(entry => entry.report == report))
+    }
+  }
+
+  // All are added before any is checked, since a report may name a job that starts further down.
+  var updated = copy self
+  for done, entry in entries {
+    invariant every report: Report {
+      updated.has(report)
+        == (@has(report) or entries[..done].any(earlier => earlier.report == report))
+    }
+
+    updated.add(entry.report)
+  }
+
+  // A report that was accepted before stays acceptable, even if its valve has left the map.
+  for entry in entries {
+    if not @has(entry.report) and updated.objection(entry.report, map, now) is some(reason) {
+      fail BadReport { file: entry.file, line_number: entry.line_number, reason }
+    }
+  }
+
+  updated
+}
+
+// The pipe that the job was first started on, or none if it never was.
+pub fn Ledger.pipe_of(self, job: Str) -> Text? {
+  for report in try @jobs.get(job) {
+    if report.action is :started(pipe) { return pipe }
+  }
+
+  none
+}
+
+fn Ledger.objection(self, report: Report, map: PipeMap, now: Moment) -> Text? {
+  // A mistyped year would otherwise outrank every true report that came after it.
+  time = match report {
+    :valve(_, about) => about.time
+    :job(_, about) => about.time
+  }
+
+  if time > now { return "{time} is in the future" }
+
+  match report {
+    :valve(name, about) => {
+      if not map.valves.has(name) { return "the map has no valve {name}" }
+      if about.job is some(job) and @pipe_of(job) is none { return "no job {job} has been started" }
+    }
+    :job(name, about) => {
+      known_pipe = @pipe_of(name) else return "no job {name} has been started"
+      if about.action is :started(pipe) {
+        if not map.pipes.has(pipe) { return "the map has no pipe {pipe}" }
+        if pipe != known_pipe {
+          return "job {name} is on {known_pipe}, so {pipe} needs a job of its own"
+        }
+      }
+    }
+  }
+
+  none
+}

@@ -1,0 +1,40 @@
+const town = "source R\njunction A B\npipe P1 R A\npipe P2 A B\nvalve V1 on P1 at R"
+
+// Reads the text as a report file, an hour after the epoch.
+fn Ledger.with_text(self, text: Str, map: Str = town) -> Ledger {
+  @with_entries(reports.parse("log", text), pipe_map.parse(map), Moment.epoch() + 1h)
+}
+
+const shift = """
+  1970-01-01T00:02:00Z shut V1 for J1 -- hard to turn
+  1970-01-01T01:00:00Z started J1 on P1
+  """
+
+test "reading a file again changes nothing, even after its valve has left the map" {
+  once = Ledger.new().with_text(shift)
+  expect once.valves.size == 1 and once.pipe_of("J1") == "P1"
+  expect once.with_text(shift, each(town, "source R")) == once
+}
+
+test "a ledger reads back as it was saved" {
+  ledger = Ledger.new().with_text(shift)
+  expect json.decode_saved<Ledger>(json.encode(ledger)) == ledger
+}
+
+table Mistake | line: Str                               | reason: Str {
+  future      | "1970-01-01T01:00:01Z opened V1"        | "1970-01-01T01:00:01.000Z is in the future"
+  valve       | "1970-01-01T00:05:00Z shut V9"          | "the map has no valve V9"
+  pipe        | "1970-01-01T00:05:00Z started J2 on P9" | "the map has no pipe P9"
+  job         | "1970-01-01T00:05:00Z shut V1 for J9"   | "no job J9 has been started"
+  finish      | "1970-01-01T00:05:00Z finished J9"      | "no job J9 has been started"
+  moved       | "1970-01-01T00:05:00Z started J1 on P2" | "job J1 is on P1, so P2 needs a job of its own"
+}
+
+test "a report that can't be right is refused" {
+  mistake = each(Mistake.all)
+  expect Ledger.new().with_text(shift).with_text(mistake.line) fails BadReport {
+    file: "log",
+    line_number: 1,
+    reason: mistake.reason,
+  }
+}
