@@ -4,6 +4,10 @@ import ./network { Network }
 pub type Position = open | shut | unconfirmed
 pub data Valve { is_normally_open: Bool, position: Position, is_stuck: Bool }
 
+pub fn Valve.is_normal(self) -> Bool {
+  not @is_stuck and @position == if @is_normally_open { :open } else { :shut }
+}
+
 // `valves` has an entry for each link, so a valve is known by its link's number.
 pub data Waterworks { network: Network, valves: List<Valve?> } where valves.size == network.links.size
 

@@ -1,0 +1,37 @@
+const town = """
+  source R
+  junction A B
+  pipe P1 R A
+  pipe P2 A B
+  valve V1 on P1 at R
+  valve V2 on P2 at A
+  valve V3 on P2 at B normally shut
+  """
+
+// Records each line a minute after the one before, and then looks at the ledger with `map`.
+fn situation_after(lines: [Str], map: Str = town) -> Situation {
+  var text = ""
+  for minute, line in lines { text.add("{Moment.epoch() + 1m * minute} {line}\n") }
+  book =
+    Ledger.new().with_entries(reports.parse("log", text), pipe_map.parse(town), Moment.epoch() + 1h)
+  of(pipe_map.parse(map), book)
+}
+
+test "only the valves that aren't as usual are odd" {
+  now = situation_after(["shut V1", "opened V1", "stuck V2", "opened V3"])
+  expect now.odd_valves.map(odd => odd.site.name) == ["V2", "V3"]
+  expect now.works.valves.map(slot => slot?.position) == [:open, none, :open, :open]
+}
+
+test "a valve that was shut for two jobs is reserved until both have finished" {
+  both = ["started J1 on P1", "started J2 on P2", "shut V1 for J2", "shut V1 for J1", "finished J1"]
+  expect situation_after(both).reserved().keys() == [0]
+  expect situation_after(both).jobs.map(job => job.name) == ["J2"]
+  expect situation_after(both + ["finished J2"]).reserved().is_empty()
+}
+
+test "a changed map may lose a valve or a finished job's pipe, but not an active job's" {
+  job = ["started J1 on P2", "shut V2 for J1"]
+  expect situation_after(job, "source R") fails LostPipe { job: "J1", pipe: "P2" }
+  expect situation_after(job + ["finished J1"], "source R").lost_valves == ["V2"]
+}
