@@ -10,7 +10,10 @@ pub type Fitting = bare | open | shut | unconfirmed | stuck_open | stuck_shut
 
 pub fn works_of(joints: [(Place, Fitting, Place)]) -> Waterworks {
   links = joints.map(((pipe, _, junction)) => Link { pipe, junction })
-  Waterworks { network: Network.new(place_count, links, [0]), valves: joints.map(it => valve_of(it.1)) }
+  Waterworks {
+    network: Network.new(place_count, links, [0]),
+    valves: joints.map(it => valve_of(it.1)),
+  }
 }
 
 fn valve_of(fitting: Fitting) -> Valve? {

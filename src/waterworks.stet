@@ -9,36 +9,42 @@ pub fn Valve.is_normal(self) -> Bool {
 }
 
 // `valves` has an entry for each link, so a valve is known by its link's number.
-pub data Waterworks { network: Network, valves: List<Valve?> } where valves.size == network.links.size
+pub data Waterworks { network: Network, valves: List<Valve?> }
+  where valves.size == network.links.size
 
 // What to assume of the valves. Supply is judged by the first two, and isolation by the others.
 pub type View =
-  | surely  // Water only passes valves that are known to be open.
+  | surely    // Water only passes valves that are known to be open.
   | possibly  // It passes the unconfirmed ones too.
   | at_worst  // It also leaks past those that are stuck shut.
   | all_shut  // As at worst, but after every valve that can be relied on has been shut.
 
 pub table lets_through(view: View, position: Position, is_stuck: Bool) -> Bool {
-  :at_worst or :all_shut | _ | true => true
-  :surely | :unconfirmed | _ => false
-  _ | :unconfirmed | _ => true
-  :all_shut | :open | _ => false
-  _ | :open | _ => true
-  _ | :shut | _ => false
+  :at_worst or :all_shut | _            | true => true
+  :surely                | :unconfirmed | _    => false
+  _                      | :unconfirmed | _    => true
+  :all_shut              | :open        | _    => false
+  _                      | :open        | _    => true
+  _                      | :shut        | _    => false
 }
 
 // Whether the link has a valve that's neither stuck nor unconfirmed, and is in this position.
 pub fn Waterworks.is_reliably(self, link: Size, position: Position) -> Bool {
-  link < @valves.size and @valves[link] is some(valve)
-    and valve.position == position and position != :unconfirmed and not valve.is_stuck
+  link < @valves.size
+    and @valves[link] is some(valve)
+    and valve.position == position
+    and position != :unconfirmed
+    and not valve.is_stuck
 }
 
 // Whether each link lets water through, after a crew has shut the valves in `shut`.
 pub spec fn Waterworks.passing(self, view: View, shut: [Size]) -> [Bool] {
-  range_list(0, @valves.size).map(link => not shut.has(link) and match @valves[link] {
-    some(valve) => lets_through(view, valve.position, valve.is_stuck)
-    none => true
-  })
+  range_list(0, @valves.size).map(
+    link => not shut.has(link) and match @valves[link] {
+      some(valve) => lets_through(view, valve.position, valve.is_stuck)
+      none => true
+    }
+  )
 }
 
 pub fn Waterworks.passes(self, view: View, shut: [Size]) -> List<Bool> {
@@ -49,6 +55,7 @@ pub fn Waterworks.passes(self, view: View, shut: [Size]) -> List<Bool> {
     some(valve) => lets_through(view, valve.position, valve.is_stuck)
     none => true
   })
+
   for link in shut { passes[link] = false }
   passes
 }
@@ -71,9 +78,14 @@ pub spec fn Waterworks.could_be(self, flow: [Bool], shut: [Size]) -> Bool {
 // The numbers of the links that pass the test, in order.
 pub fn Waterworks.links_where(self, test: fn(Size) -> Bool) -> List<Size> {
   claim every link in result { link < @valves.size and test(link) }
-  claim every link in 0..@valves.size { if test(link) { result.has(link) } }
+  claim every link in 0..@valves.size {
+    if test(link) { result.has(link) }
+  }
 
   var found = List<Size>()
-  for link in 0..@valves.size { if test(link) { found.push(link) } }
+  for link in 0..@valves.size {
+    if test(link) { found.push(link) }
+  }
+
   found
 }

@@ -106,10 +106,19 @@ pub proof fn stays_inside(network: Network, passes: [Bool], area: [Bool]) {
 
 // Whether every link that passes water in `fewer` passes it in `more` too.
 pub spec fn is_within(fewer: [Bool], more: [Bool]) -> Bool {
-  fewer.size == more.size and every at, passes in fewer { if passes { more[at] } }
+  fewer.size == more.size and every at, passes in fewer {
+    if passes { more[at] }
+  }
 }
 
-proof fn route_with_more(links: [Link], fewer: [Bool], more: [Bool], from: Int, route: [Int], to: Int) {
+proof fn route_with_more(
+  links: [Link],
+  fewer: [Bool],
+  more: [Bool],
+  from: Int,
+  route: [Int],
+  to: Int,
+) {
   require is_within(fewer, more), leads(links, fewer, from, route, to)
   claim leads(links, more, from, route, to)
 }
@@ -120,7 +129,9 @@ proof fn connects_with_more(network: Network, fewer: [Bool], more: [Bool], from:
 
   prove every route: Route {
     if leads(network.links, fewer, from, route.links, to) { network.connects(more, from, to) }
-  } by { route_with_more(network.links, fewer, more, from, route.links, to) }
+  } by {
+    route_with_more(network.links, fewer, more, from, route.links, to)
+  }
 }
 
 // Opening links takes no path to a source away.
@@ -130,10 +141,19 @@ pub proof fn feeds_with_more(network: Network, fewer: [Bool], more: [Bool], plac
 
   prove every source in network.sources {
     if network.connects(fewer, source, place) { network.connects(more, source, place) }
-  } by { connects_with_more(network, fewer, more, source, place) }
+  } by {
+    connects_with_more(network, fewer, more, source, place)
+  }
 }
 
-proof fn route_joins(network: Network, passes: [Bool], origin: Int, from: Int, route: [Int], to: Int) {
+proof fn route_joins(
+  network: Network,
+  passes: [Bool],
+  origin: Int,
+  from: Int,
+  route: [Int],
+  to: Int,
+) {
   require leads(network.links, passes, from, route, to)
   claim network.connects(passes, origin, from) == network.connects(passes, origin, to)
 
@@ -147,7 +167,9 @@ proof fn route_joins(network: Network, passes: [Bool], origin: Int, from: Int, r
 
 // If two places have a path between them, both are fed or neither is.
 pub proof fn feeds_alike(network: Network, passes: [Bool], from: Int, to: Int) {
-  claim if network.connects(passes, from, to) { network.feeds(passes, from) == network.feeds(passes, to) }
+  claim if network.connects(passes, from, to) {
+    network.feeds(passes, from) == network.feeds(passes, to)
+  }
 
   prove every source in network.sources {
     every route: Route {
@@ -155,15 +177,26 @@ pub proof fn feeds_alike(network: Network, passes: [Bool], from: Int, to: Int) {
         network.connects(passes, source, from) == network.connects(passes, source, to)
       }
     }
-  } by { route_joins(network, passes, source, from, route.links, to) }
+  } by {
+    route_joins(network, passes, source, from, route.links, to)
+  }
 }
 
 // Water gets to a place if it gets to one end of an open link, and the other end leads there.
-pub proof fn feeds_through(network: Network, flow: [Bool], outer: [Bool], inner: [Bool], at: Int, place: Int) {
+pub proof fn feeds_through(
+  network: Network,
+  flow: [Bool],
+  outer: [Bool],
+  inner: [Bool],
+  at: Int,
+  place: Int,
+) {
   require is_within(outer, flow), is_within(inner, flow)
   require 0 <= at < network.links.size, at < flow.size, flow[at]
-  require network.feeds(outer, network.links[at].pipe) or network.feeds(outer, network.links[at].junction)
-  require network.connects(inner, place, network.links[at].pipe) or network.connects(inner, place, network.links[at].junction)
+  require network.feeds(outer, network.links[at].pipe)
+    or network.feeds(outer, network.links[at].junction)
+  require network.connects(inner, place, network.links[at].pipe)
+    or network.connects(inner, place, network.links[at].junction)
   claim network.feeds(flow, place)
 
   link = network.links[at]
@@ -183,7 +216,9 @@ pub proof fn fed_from_area(network: Network, passes: [Bool], place: Int, area: [
   claim network.feeds(passes, place) == any source in network.sources { area[source] }
 
   stays_inside(network, passes, area)
-  prove every source in network.sources { if area[source] { network.feeds(passes, place) } } by {
+  prove every source in network.sources {
+    if area[source] { network.feeds(passes, place) }
+  } by {
     connects_to_itself(network, passes, source)
     feeds_alike(network, passes, place, source)
   }
@@ -192,7 +227,8 @@ pub proof fn fed_from_area(network: Network, passes: [Bool], place: Int, area: [
 // The two ends of a link that passes water are both fed, or neither is.
 pub proof fn feeds_across(network: Network, passes: [Bool], at: Int) {
   require 0 <= at < network.links.size, at < passes.size, passes[at]
-  claim network.feeds(passes, network.links[at].pipe) == network.feeds(passes, network.links[at].junction)
+  claim network.feeds(passes, network.links[at].pipe)
+    == network.feeds(passes, network.links[at].junction)
 
   connects_to_itself(network, passes, network.links[at].pipe)
   connects_across(network, passes, network.links[at].pipe, at)
@@ -205,12 +241,21 @@ pub proof fn feeds_by_area(network: Network, area: [Bool], now: [Bool], later: [
   require every at, link in network.links {
     if area[link.pipe] or area[link.junction] { later[at] == now[at] }
   }
+
   claim if network.feeds(later, place) { network.feeds(now, place) }
 
   reachable = range_list(0, area.size).map(other => not area[other] or network.feeds(now, other))
   prove every at, link in network.links {
-    if now[at] { network.feeds(now, link.pipe) == network.feeds(now, link.junction) }
-  } by { feeds_across(network, now, at) }
-  prove every source in network.sources { reachable[source] } by { connects_to_itself(network, now, source) }
+    if now[at] {
+      network.feeds(now, link.pipe) == network.feeds(now, link.junction)
+    }
+  } by {
+    feeds_across(network, now, at)
+  }
+
+  prove every source in network.sources { reachable[source] } by {
+    connects_to_itself(network, now, source)
+  }
+
   stays_inside(network, later, reachable)
 }
