@@ -1,29 +1,111 @@
 // Words what a run prints.
 import printf
 import time
-import ./pipe_map { ValveSite }
+import ./outage { Effect }
+import ./pipe_map { PipeMap, Street, ValveSite }
 import ./reopen { Advice }
 import ./reports { ValveReport }
-import ./situation { Situation }
+import ./shutoff
+import ./situation { Job, Situation }
 import ./waterworks { Valve }
 
-pub fn write(now: Situation, at: Moment) -> Text {
+pub data Briefing { text: Text, can_isolate_all: Bool }
+
+pub fn write(map: PipeMap, now: Situation, at: Moment) -> Briefing {
+  sites = Map.of(map.valves.values(), site => (site.link, site))
+  plans = now.jobs.map(job => shutoff.valves_to_shut(now.works, job.pipe.place))
   advice = reopen.advise(now.works, now.jobs.map(job => job.pipe.place), now.reserved())
-  sections = [
-    odd_valve_section(now, advice, at),
-    if now.lost_valves.is_empty() {
-      []
-    } else {
-      list("Reported, but no longer on the map", now.lost_valves)
-    },
-    ready_section(now, advice),
-  ]
+
+  var sections = List<List<Text>>()
+  if now.jobs.is_empty() { sections.push(list("Active jobs", [])) }
+  for index, job in now.jobs {
+    details = job_details(now, sites, map.streets, job, plans[index])
+    sections.push(
+      [job_heading(job, plans[index]), "  started {when(job.start.time, job.start.note, at)}"]
+        + indent(details)
+    )
+  }
+
+  sections.push(joint_section(now, map.streets, plans))
+  sections.push(odd_valve_section(now, advice, at))
+  if not now.lost_valves.is_empty() {
+    sections.push(list("Reported, but no longer on the map", now.lost_valves))
+  }
+
+  sections.push(list("Ready to reopen", locate_all(sites, advice.ready)))
 
   // Names and notes are other people's text, which mustn't be able to redraw a terminal.
-  sections
+  text = sections
     .filter(lines => not lines.is_empty())
     .map(lines => lines.map(line => "{printf.replace_control_chars(line)}\n").join(""))
     .join("\n")
+  Briefing { text, can_isolate_all: plans.all(plan => plan is not none) }
+}
+
+fn job_heading(job: Job, plan: List<Size>?) -> Text {
+  street = if job.pipe.street is some(name) { " in {name}" } else { "" }
+  status = match plan {
+    none => "CAN'T BE ISOLATED"
+    some(shut) => if shut.is_empty() { "isolated" } else { "NOT ISOLATED YET" }
+  }
+
+  "Job {job.name} on {job.pipe.name}{street}: {status}"
+}
+
+fn job_details(
+  now: Situation,
+  sites: Map<Size, ValveSite>,
+  streets: [Street],
+  job: Job,
+  plan: List<Size>?,
+) -> List<Text> {
+  doubtful = Set.of(shutoff.doubtful_valves(now.works, job.pipe.place))
+  not_relied_on = list_if_any(
+    "Not relied on",
+    now.odd_valves
+      .filter(odd => doubtful.has(odd.site.link))
+      .map(odd => "{locate(odd.site)}: {condition(odd.valve)}"),
+  )
+
+  shut =
+    plan else return ["A path from a source has no valve that can be relied on."] + not_relied_on
+  kept = shutoff.valves_to_keep_shut(now.works, job.pipe.place, shut)
+  valves = list_if_any("Shut", locate_all(sites, shut))
+    + list_if_any("Keep shut", locate_all(sites, kept))
+    + not_relied_on
+  if shut.is_empty() { valves } else { valves + street_lists(now, streets, shut) }
+}
+
+// Two shutoffs can cut both ends of a loop, and so dry out a street that neither would alone.
+fn joint_section(now: Situation, streets: [Street], plans: [List<Size>?]) -> List<Text> {
+  pending = plans.filter_map(plan => plan).filter(shut => not shut.is_empty())
+  if pending.size < 2 { return [] }
+  list(
+    "With all {pending.size} shutoffs made",
+    street_lists(now, streets, pending.flat_map(shut => shut)),
+  )
+}
+
+fn street_lists(now: Situation, streets: [Street], shut: [Size]) -> List<Text> {
+  effects = outage.effects(now.works, streets, shut)
+  list("Streets that would lose water", streets_with(:out, streets, effects))
+    + list_if_any(
+      "Streets that would lose water in part",
+      streets_with(:partly_out, streets, effects),
+    )
+    + list_if_any(
+      "Streets that may lose water, if an unconfirmed valve is shut",
+      streets_with(:in_doubt, streets, effects),
+    )
+}
+
+fn streets_with(effect: Effect, streets: [Street], effects: [Effect]) -> List<Text> {
+  var names = List<Text>()
+  for index, street in streets {
+    if effects[index] == effect { names.push(street.name) }
+  }
+
+  names
 }
 
 fn odd_valve_section(now: Situation, advice: Advice, at: Moment) -> List<Text> {
@@ -45,16 +127,21 @@ fn odd_valve_section(now: Situation, advice: Advice, at: Moment) -> List<Text> {
   list("Valves out of position, stuck or unconfirmed", lines)
 }
 
-fn ready_section(now: Situation, advice: Advice) -> List<Text> {
-  ready = Set.of(advice.ready)
-  list(
-    "Ready to reopen",
-    now.odd_valves.filter(odd => ready.has(odd.site.link)).map(odd => locate(odd.site)),
-  )
+fn list(title: Str, items: [Text]) -> List<Text> {
+  if items.is_empty() { ["{title}: none"] } else { ["{title}:"] + indent(items) }
 }
 
-fn list(title: Str, items: [Text]) -> List<Text> {
-  if items.is_empty() { ["{title}: none"] } else { ["{title}:"] + items.map(item => "  {item}") }
+fn list_if_any(title: Str, items: [Text]) -> List<Text> {
+  if items.is_empty() { [] } else { list(title, items) }
+}
+
+fn indent(lines: [Text]) -> List<Text> { lines.map(line => "  {line}") }
+
+// Says where the valves on these links are, in order of their names.
+fn locate_all(sites: Map<Size, ValveSite>, links: [Size]) -> List<Text> {
+  links
+    .map(link => locate(sites.get(link) else panic("only a link with a valve is listed")))
+    .sorted()
 }
 
 fn locate(site: ValveSite) -> Text { "{site.name} on {site.pipe} at {site.junction}" }

@@ -5,7 +5,7 @@ import cli
 import io
 import json
 import system
-import ./briefing
+import ./briefing { Briefing }
 import ./input { BadLine }
 import ./ledger { BadReport, Ledger }
 import ./pipe_map { NoSource, PipeMap }
@@ -59,8 +59,7 @@ fn decode_ledger(saved: [u8]?, options: Options) -> Ledger {
 }
 
 // Adds the reports, all or none, while other runs wait. Returns how the network then stands.
-fn record(options: Options) -> Situation {
-  map = read_map(options.map)
+fn record(options: Options, map: PipeMap) -> Situation {
   var entries = List<Entry>()
   for file in options.reports { entries.append(read_reports(file)) }
 
@@ -75,9 +74,15 @@ fn record(options: Options) -> Situation {
   standing else panic("an update that succeeds has run its function")
 }
 
+fn run(options: Options) -> Briefing {
+  map = read_map(options.map)
+  standing = record(options, map)
+  briefing.write(map, standing, Clock.now())
+}
+
 fn main() -> u8 {
   options = cli.read<Options>("valves") catch e { return cli.report(e) }
-  standing = record(options) catch e {
+  output = run(options) catch e {
     return report_error(2, match e {
       Stop(stop) => stop.message
       BadReport(bad) => "{bad.file}:{bad.line_number}: {bad.reason}"
@@ -86,11 +91,11 @@ fn main() -> u8 {
     })
   }
 
-  io.with_stdout(add => add(briefing.write(standing, Clock.now()))) catch e {
+  io.with_stdout(add => add(output.text)) catch e {
     return report_error(3, "the reports are recorded, but the output is incomplete: {e.text()}")
   }
 
-  0
+  if output.can_isolate_all { 0 } else { 1 }
 }
 
 fn report_error(exit_code: u8, message: Str) -> u8 {

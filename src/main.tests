@@ -6,6 +6,7 @@ import server/scenarios {
 
 const town: [u8] = embed "../example/town.map"
 const june: [u8] = embed "../example/june.log"
+const january: [u8] = embed "../example/january.log"
 
 // Runs a test's commands on a machine that has the example's map, and a ledger with June in it.
 fn with_town(scene: fn()) {
@@ -32,6 +33,8 @@ fn refused(message: Str) -> CommandResult {
 test "a later run remembers a forgotten valve, and why it was shut" with scenarios {
   with_town(() => {
     expect run_command("map ledger") == printed("""
+      Active jobs: none
+
       Valves out of position, stuck or unconfirmed:
         V5 on P5 at D: shut
           shut for J1 (finished) on 2026-06-01 at 08:20 UTC, 273 days ago
@@ -44,8 +47,9 @@ test "a later run remembers a forgotten valve, and why it was shut" with scenari
 
 test "an old file that's read again doesn't undo what came after it" with scenarios {
   with_town(() => {
-    all_normal =
-      printed("Valves out of position, stuck or unconfirmed: none\n\nReady to reopen: none")
+    all_normal = printed(
+      "Active jobs: none\n\nValves out of position, stuck or unconfirmed: none\n\nReady to reopen: none"
+    )
     expect run_with(["opened V5"]) == all_normal
     expect run_command("map ledger june") == all_normal
   })
@@ -56,6 +60,8 @@ test "a valve that has left the map is pointed out, and a note can't redraw the 
   with_town(() => {
     write_file("map", "source R\njunction A\npipe P R A\nvalve V1 on P at A normally shut")
     expect run_with(["opened V1 -- \u{1b}[2J"]) == printed("""
+      Active jobs: none
+
       Valves out of position, stuck or unconfirmed:
         V1 on P at A: open (normally shut)
           opened on 2027-03-01 at 08:00 UTC -- \u{fffd}[2J
@@ -66,6 +72,80 @@ test "a valve that has left the map is pointed out, and a note can't redraw the 
 
       Ready to reopen: none
       """)
+  })
+}
+
+test "a new break is planned around the forgotten valve and a stuck one" with scenarios {
+  with_town(() => {
+    write_file("january", january)
+    expect run_command("map ledger january") == printed("""
+      Job J2 on P3 in Mill Road: NOT ISOLATED YET
+        started on 2027-01-08 at 06:40 UTC, 52 days ago -- burst main
+        Shut:
+          V1 on P2 at A
+        Keep shut:
+          V5 on P5 at D
+        Not relied on:
+          V2 on P3 at B: stuck open
+        Streets that would lose water:
+          Church Lane
+          High Street
+          Mill Road
+          Orchard Close
+
+      Valves out of position, stuck or unconfirmed:
+        V2 on P3 at B: stuck open
+          stuck on 2027-01-08 at 07:05 UTC, 52 days ago -- spindle sheared
+        V5 on P5 at D: shut, held for J2
+          shut for J1 (finished) on 2026-06-01 at 08:20 UTC, 273 days ago
+
+      Ready to reopen: none
+      """)
+  })
+}
+
+test "a valve that a second job has come to need is only ready when that one finishes"
+    with scenarios {
+  with_town(() => {
+    both = ["started J2 on P3", "shut V2 for J2", "started J3 on P4", "finished J2"]
+    during = run_with(both).stdout
+    expect during.starts_with("Job J3 on P4 in Church Lane: isolated\n")
+    expect during.contains("V2 on P3 at B: shut, held for J3\n")
+      and during.ends_with("Ready to reopen: none\n")
+    expect run_with(both + ["finished J3"]).stdout
+      .ends_with("Ready to reopen:\n  V2 on P3 at B\n  V5 on P5 at D\n")
+  })
+}
+
+test "two shutoffs together dry out streets that neither would alone" with scenarios {
+  with_town(() => {
+    output = run_with(["opened V5", "started J2 on P3", "started J3 on P5"]).stdout
+    expect output.count("Church Lane") == 1
+    expect output.contains("""
+      With all 2 shutoffs made:
+        Streets that would lose water:
+          Church Lane
+          Mill Road
+          Orchard Close
+          Station Road
+      """)
+  })
+}
+
+test "a job that can't be isolated is recorded, and the exit code is 1" with scenarios {
+  with_town(() => {
+    result = run_with(["started J2 on P2", "unconfirmed V1"])
+    expect result.exit_code == 1 and run_command("map ledger") == result
+    expect result.stdout.starts_with("""
+      Job J2 on P2 in High Street: CAN'T BE ISOLATED
+        started on 2027-03-01 at 08:00 UTC
+        A path from a source has no valve that can be relied on.
+        Not relied on:
+          V1 on P2 at A: unconfirmed
+      """)
+
+    write_file("map", "source R")
+    expect run_command("map ledger") == refused("job J2 is active, but the map has no pipe P2")
   })
 }
 

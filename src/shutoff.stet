@@ -55,6 +55,51 @@ pub fn valves_to_shut(works: Waterworks, pipe: Size) -> List<Size>? {
   shut
 }
 
+// Returns the valves that are shut already, and that the pipe's isolation rests on along with
+// `shut`.
+pub fn valves_to_keep_shut(works: Waterworks, pipe: Size, shut: [Size]) -> List<Size> {
+  require pipe < works.network.place_count, shut.all(link => link < works.valves.size)
+  claim every link in result { works.is_reliably(link, :shut) }
+
+  // If `shut` isolates the pipe, then the two lists do even with every other valve open.
+  claim if not works.network.feeds(works.passing(:at_worst, shut), pipe) {
+    every flow: List<Bool> {
+      if flow.size == works.valves.size and (every link in shut + result { not flow[link] }) {
+        not works.network.feeds(flow, pipe)
+      }
+    }
+  }
+
+  passes = works.passes(:at_worst, shut)
+  area = works.network.area_around(passes, pipe)
+  kept =
+    works.links_where(at => works.is_reliably(at, :shut) and works.network.links[at].leaves(area))
+
+  proof network.fed_from_area(works.network, passes, pipe, area)
+  prove every flow: List<Bool> {
+    if flow.size == works.valves.size and (every link in shut + kept { not flow[link] }) {
+      every source in works.network.sources {
+        area[source] or not works.network.connects(flow, source, pipe)
+      }
+    }
+  } by {
+    prove every link in shut { not flow[link] }
+    prove every link in kept { not flow[link] }
+    network.stays_inside(works.network, flow, area)
+  }
+
+  kept
+}
+
+// Returns the stuck and the unconfirmed valves that a shutoff of this pipe has to go past.
+pub fn doubtful_valves(works: Waterworks, pipe: Size) -> List<Size> {
+  tightest = works.passes(:all_shut, [])
+  zone = works.network.area_around(tightest, pipe)
+  works.links_where(
+    at => works.valves[at] is not none and tightest[at] and zone[works.network.links[at].pipe]
+  )
+}
+
 // Once the valves on its list are shut, no water reaches the pipe, whatever the stuck and the
 // unconfirmed valves really do.
 pub proof fn shutoff_keeps_water_out(works: Waterworks, pipe: Size, flow: [Bool]) {

@@ -18,7 +18,7 @@ pub data OddValve {
 pub data Situation {
   works: Waterworks,
   jobs: List<Job>,             // The active ones, oldest first.
-  odd_valves: List<OddValve>,  // In the map's order.
+  odd_valves: List<OddValve>,  // In order of their names.
   lost_valves: List<Text>,     // These have reports, but are no longer on the map.
 }
 
@@ -40,6 +40,7 @@ pub fn of(map: PipeMap, book: Ledger) -> Situation {
     odd_valves.push(OddValve { site, valve, reasons, active_jobs: named })
   }
 
+  odd_valves.sort_by(odd => odd.site.name[..])
   lost_valves = book.valves.keys().filter(name => not map.valves.has(name)).sorted()
   Situation { works: Waterworks { network: map.network, valves }, jobs, odd_valves, lost_valves }
 }
