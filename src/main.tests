@@ -118,6 +118,15 @@ test "a valve that a second job has come to need is only ready when that one fin
   })
 }
 
+test "a valve that was shut for an active job is held, even if the map sees no need"
+    with scenarios {
+  with_town(() => {
+    output = run_with(["started J2 on P6", "shut V7 for J2", "shut V6 for J2"]).stdout
+    expect output.contains("V6 on P5 at A: shut, held for J2\n")
+    expect output.ends_with("Ready to reopen:\n  V5 on P5 at D\n")
+  })
+}
+
 test "two shutoffs together dry out streets that neither would alone" with scenarios {
   with_town(() => {
     output = run_with(["opened V5", "started J2 on P3", "started J3 on P5"]).stdout
