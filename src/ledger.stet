@@ -42,14 +42,7 @@ pub fn Ledger.with_entries(self, entries: [Entry], map: PipeMap, now: Moment) ->
 
   // All are added before any is checked, since a report may name a job that starts further down.
   var updated = copy self
-  for done, entry in entries {
-    invariant every report: Report {
-      updated.has(report)
-        == (@has(report) or entries[..done].any(earlier => earlier.report == report))
-    }
-
-    updated.add(entry.report)
-  }
+  for entry in entries { updated.add(entry.report) }
 
   // A report that was accepted before stays acceptable, even if its valve has left the map.
   for entry in entries {

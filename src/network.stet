@@ -44,8 +44,6 @@ pub fn Network.new(place_count: Size, take links: List<Link>, take sources: List
 
   var links_at = List.filled(place_count, List<Size>())
   for at, link in links {
-    invariant links_at.size == place_count and indexes(links_at, links, at)
-
     links_at[link.pipe].push(at)
     links_at[link.junction].push(at)
   }
@@ -111,18 +109,10 @@ pub fn Network.flood(self, passes: [Bool], starts: [Size]) -> List<Bool> {
   }
 
   var wet = List.filled(@place_count, false), waiting = copy starts
-  for done, start in starts {
-    invariant wet.size == @place_count
-    invariant every place in 0..@place_count { wet[place] == starts[..done].has(place) }
-
-    wet[start] = true
-  }
-
-  prove every start in starts { @connects(passes, start, start) } by {
-    connects_to_itself(self, passes, start)
-  }
+  for start in starts { wet[start] = true }
 
   while not waiting.is_empty() {
+    // Only places with a path are wet, and water has spread from all but those that are waiting.
     invariant @is_flooding(passes, starts, wet, waiting)
     invariant every at, link in @links {
       if passes[at] { has_spread(link, wet, waiting, -1) }

@@ -83,8 +83,6 @@ pub fn valves_to_keep_shut(works: Waterworks, pipe: Size, shut: [Size]) -> List<
       }
     }
   } by {
-    prove every link in shut { not flow[link] }
-    prove every link in kept { not flow[link] }
     network.stays_inside(works.network, flow, area)
   }
 

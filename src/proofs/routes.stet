@@ -37,8 +37,6 @@ proof fn by_route(network: Network, passes: [Bool], from: Int, route: Route, to:
 
 pub proof fn connects_to_itself(network: Network, passes: [Bool], place: Int) {
   claim network.connects(passes, place, place)
-
-  by_route(network, passes, place, Route { links: [] }, place)
 }
 
 // A path to one end of a link that passes water is a path to the other end too.
@@ -200,13 +198,9 @@ pub proof fn feeds_through(
   claim network.feeds(flow, place)
 
   link = network.links[at]
-  feeds_with_more(network, outer, flow, link.pipe)
-  feeds_with_more(network, outer, flow, link.junction)
   connects_with_more(network, inner, flow, place, link.pipe)
-  connects_with_more(network, inner, flow, place, link.junction)
   connects_across(network, flow, place, at)
   feeds_alike(network, flow, place, link.pipe)
-  feeds_alike(network, flow, place, link.junction)
 }
 
 // A place is fed if the area around it has a source, and not otherwise.
@@ -219,7 +213,6 @@ pub proof fn fed_from_area(network: Network, passes: [Bool], place: Int, area: [
   prove every source in network.sources {
     if area[source] { network.feeds(passes, place) }
   } by {
-    connects_to_itself(network, passes, source)
     feeds_alike(network, passes, place, source)
   }
 }
@@ -230,9 +223,7 @@ pub proof fn feeds_across(network: Network, passes: [Bool], at: Int) {
   claim network.feeds(passes, network.links[at].pipe)
     == network.feeds(passes, network.links[at].junction)
 
-  connects_to_itself(network, passes, network.links[at].pipe)
   connects_across(network, passes, network.links[at].pipe, at)
-  feeds_alike(network, passes, network.links[at].pipe, network.links[at].junction)
 }
 
 // A change that touches no link of an enclosed area brings no water into it.
@@ -253,9 +244,7 @@ pub proof fn feeds_by_area(network: Network, area: [Bool], now: [Bool], later: [
     feeds_across(network, now, at)
   }
 
-  prove every source in network.sources { reachable[source] } by {
-    connects_to_itself(network, now, source)
-  }
+  prove every source in network.sources { reachable[source] }
 
   stays_inside(network, later, reachable)
 }
