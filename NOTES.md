@@ -5,7 +5,12 @@
   list has only streets with no fed pipe left. The others have a list of their own, since people on
   them lose water too.
 - **Does an unconfirmed valve count as a path?** It may be one, so it keeps a street off the outage
-  list. A street whose supply would come to depend on one is listed as "may lose water".
+  list. A street that could lose water if one is really shut is listed as "may lose water". That
+  list errs on the long side.
+- **May valves be reopened while a break is still running?** If water is known to be running into
+  the job and it has a shutoff list, yes, apart from the valves that its shutoff rests on. If the job
+  may be dry behind a doubtful valve, or can't be isolated, every shut valve with a possible path to
+  it is held, which can be nearly all of them.
 
 ## Rules that must always hold
 1. No valve that I'm told to reopen lets water into an active job, whichever of them I open and in
@@ -18,3 +23,18 @@
 5. A valve stands as its latest report says, however late or often the reports are read.
 6. No report is forgotten: a run records all of its reports or none, even if it crashes or another
    run is going on.
+
+## Other rules
+- A shutoff uses the nearest valves that can be relied on. One with no water behind it stays open.
+- Each job is planned by itself. No plan counts on valves that another crew has yet to shut, or on
+  reopening the ready ones.
+- A shut valve is held if it was shut for a job that's still active, or if it touches the dry area
+  around one, even where opening it would feed nothing.
+- A valve that was shut for no job is ready as soon as no job needs it, whatever its note says.
+- A valve that's normally shut is listed when it's left open, but the tool never proposes to move it
+  back.
+- Reports with the same time that disagree leave a valve unconfirmed or stuck, and a job active.
+- A job has one pipe for good. It can be started again after it has finished.
+- The map may change between runs. A valve that has reports and leaves the map is pointed out on
+  every run. If an active job's pipe leaves it, runs are refused until one finishes that job.
+- Names are matched exactly, including their case, and so are streets. Times are printed in UTC.
