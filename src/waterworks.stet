@@ -28,6 +28,16 @@ pub table lets_through(view: View, position: Position, is_stuck: Bool) -> Bool {
   _                      | :shut        | _    => false
 }
 
+// Claims about supply and isolation are stated by these views, so this says what each one means.
+claim every position: Position {
+  every is_stuck: Bool {
+    lets_through(:surely, position, is_stuck) == (position == :open)
+      and lets_through(:possibly, position, is_stuck) == (position != :shut)
+      and lets_through(:at_worst, position, is_stuck) == (is_stuck or position != :shut)
+      and lets_through(:all_shut, position, is_stuck) == (is_stuck or position == :unconfirmed)
+  }
+}
+
 // Whether the link has a valve that's neither stuck nor unconfirmed, and is in this position.
 pub fn Waterworks.is_reliably(self, link: Size, position: Position) -> Bool {
   link < @valves.size
