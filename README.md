@@ -6,8 +6,8 @@ that would lose water and the valves that are ready to reopen.
 
 ## Running it
     stet release -o out/valves
-    out/valves example/town.map tmp/ledger.json example/june.log --create
-    out/valves example/town.map tmp/ledger.json example/january.log
+    out/valves example/town.map ledger.json example/june.log --create
+    out/valves example/town.map ledger.json example/january.log
 
 The command is `valves MAP LEDGER [REPORTS]...`. It adds the reports to the ledger, which is the one
 file that it writes, and `--create` starts a ledger if there isn't one. In the example, V5 is
@@ -72,16 +72,17 @@ For any network, with its valves and active jobs as given to the planner:
   unconfirmed and the stuck-shut valves really do.
 - A shutoff's "Shut" and "Keep shut" lists have no stuck or unconfirmed valve, and they isolate the
   job even if every other valve is open.
-- Each valve under "Shut" is needed, unless a stuck or unconfirmed one is trusted instead. A job is
-  only said to be impossible to isolate if shutting every reliable valve wouldn't do.
+- Leaving out any one valve under "Shut" would give water a possible way in. A job is only said to
+  be impossible to isolate if shutting every reliable valve wouldn't do.
 - The outage list has exactly the streets that have a path to a source and would have none, where
   an unconfirmed valve counts as a path. However those really stand, every street that would lose
   water in any pipe is on one of the three street lists.
 
 And of the reports:
 - Adding reports to a ledger loses none and makes none up.
-- Given a valve's reports, it counts as open or shut only if its latest ones agree on that, or if it
-  has never been moved, and it's stuck until a later repair. A job is active until a later finish.
+- Given a valve's reports, it counts as open or shut only if its latest ones agree on that. With
+  none about its position, it's in its normal one. It's stuck until a later repair, and a job is
+  active until a later finish.
 
 ## What's only tested
 Reading the files, matching reports to the map, wording the output, the reasons shown for a valve,
