@@ -44,3 +44,7 @@ test "a mistake is refused with its line" {
 test "a map needs a source" {
   expect parse(each("", "junction A B\npipe P A B")) fails NoSource {}
 }
+
+test "a pipe after a lone carriage return isn't swallowed by a street's name" {
+  expect parse("{start}\npipe P3 A B in Ash Way\rpipe P4 R B") fails BadLine { line_number: 8, .. }
+}

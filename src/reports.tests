@@ -43,3 +43,14 @@ test "a time has to be a real one, and say which zone it's in" {
     reason: "{stamp} isn't a time such as 2027-01-09T08:30:00Z",
   }
 }
+
+test "a report after a lone carriage return isn't swallowed by a comment or a note" {
+  first = each("# Night shift", "2027-01-09T08:00:00Z shut V1 -- stiff")
+  second = "2027-01-09T08:30:00Z started J1 on P1"
+  expect parse("log", "{first}\r{second}") fails BadLine {
+    line_number: 1,
+    reason: "lines have to end with LF or CR LF, not CR",
+  }
+
+  expect parse("log", "{first}\r\n{second}\r").last()?.line_number == 2
+}
