@@ -3,7 +3,7 @@ import server/scenarios {
   CommandResult, check_all_or_nothing, check_concurrent, read_file, run_command, start_command,
   write_file,
 }
-import ./model { End, Fitting, PipeNumber, Step, Town }
+import ./model { Story }
 
 const town: [u8] = embed "../example/town.map"
 const june: [u8] = embed "../example/june.log"
@@ -224,30 +224,15 @@ test "a reader that goes away ends the tool with 141" with scenarios {
   })
 }
 
-// Each step's report is read at once, or else is late and only comes in with the last run.
-test "the command matches a plain model" (
-  fittings: List<(End, Fitting)>,
-  steps: List<(Step, Bool)>,
-  last_break: PipeNumber,
-) with scenarios {
-  var model = Town.new(fittings), prompt = "", late = ""
-  for minute, (step, is_late) in steps + [(Step.start(last_break), true)] {
-    report = model.apply(step) else continue
-    line = "{Moment.epoch() + 1m * minute} {report}\n"
-    if is_late and (step is not :start(_) or minute == steps.size) {
-      late = line + late
-    } else {
-      prompt += line
-    }
-  }
-
+test "the command matches a plain model" (story: Story) with scenarios {
+  outcome = story.play()
   scenarios.run(main, autostart: false, () => {
-    write_file("map", model.map())
-    write_file("prompt", prompt)
-    write_file("late", late)
+    write_file("map", outcome.town.map())
+    write_file("prompt", outcome.prompt)
+    write_file("late", outcome.late)
     expect run_command("map ledger prompt --create").stderr == ""
     result = run_command("map ledger late")
-    model.check(result.stdout, result.exit_code)
+    outcome.town.check(result.stdout, result.exit_code)
     expect run_command("map ledger prompt") == result
   })
 }

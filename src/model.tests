@@ -1,25 +1,30 @@
 // A slow and plain model of a small town, written from the spec. It uses none of the program's
 // code.
+import random
 
-// Each pipe's two junctions, and its street. Junctions 0 and 6 are sources.
-const pipes = [
-  (0, 1, "A"),
-  (1, 2, "A"),
-  (2, 3, "B"),
-  (3, 4, "C"),
-  (4, 1, "C"),
-  (2, 4, "D"),
-  (3, 5, "E"),
-  (3, 6, "F"),
+// Junctions 0 and 6 are sources.
+type Junction = Int where 0 <= it < 7
+type Street = ash | birch | cedar | elm | fir | oak
+data Pipe { from: Junction, to: Junction, street: Street? }
+
+const usual_pipes: List<Pipe> = [
+  Pipe { from: 0, to: 1, street: :ash },
+  Pipe { from: 1, to: 2, street: :ash },
+  Pipe { from: 2, to: 3, street: :birch },
+  Pipe { from: 3, to: 4, street: :cedar },
+  Pipe { from: 4, to: 1, street: :cedar },
+  Pipe { from: 2, to: 4, street: :elm },
+  Pipe { from: 3, to: 5, street: :fir },
+  Pipe { from: 3, to: 6, street: :oak },
 ]
 
 // End 2n is where pipe n meets its first junction, and end 2n + 1 where it meets its second.
-pub type PipeNumber = Int where 0 <= it < 8
-pub type End = Int where 0 <= it < 16
-pub type Fitting = usual | missing | boundary
+type PipeNumber = Int where 0 <= it < 8
+type End = Int where 0 <= it < 16
+type Fitting = usual | missing | boundary
 
 // The job on pipe n is called Jn, and the valve at end n is called Vn.
-pub type Step =
+type Step =
   | open(End)
   | shut(End)
   | shut_for(End, PipeNumber)
@@ -29,46 +34,116 @@ pub type Step =
   | start(PipeNumber)
   | finish(PipeNumber)
 
+// A town, and what happens in it. A late step's report only comes in with the last run.
+pub data Story {
+  rerouted: List<(PipeNumber, Pipe)>,  // These take the place of the usual pipes.
+  fittings: List<(End, Fitting)>,      // Every other end has a valve that's normally open.
+  events: List<Event>,
+  last_break: PipeNumber,
+}
+
+data Event { step: Step, is_late: Bool }
+
+// Generated stories are mostly short. This one has enough going on for jobs and valves to meet.
+pub fn Story.busy(seed: Int) -> Story {
+  var rng = random.new(seed)
+  Story {
+    rerouted: List.filled_by(rng.below(12), _ => (rng.below(8), random_pipe(edit rng))),
+    fittings: List.filled_by(rng.below(6), _ => (rng.below(16), Fitting.all[rng.below(3)])),
+    events: List.filled_by(rng.below(24), _ => random_event(edit rng)),
+    last_break: rng.below(8),
+  }
+}
+
+fn random_pipe(edit rng: random.Rng) -> Pipe {
+  Pipe { from: rng.below(7), to: rng.below(7), street: Street.all.get(rng.below(7)) }
+}
+
+fn random_event(edit rng: random.Rng) -> Event {
+  (end, job) = (rng.below(16), rng.below(8))
+  step: Step = match rng.below(10) {
+    0 => :open(end)
+    1 | 2 => :shut(end)
+    3 | 4 => :shut_for(end, job)
+    5 => :doubt(end)
+    6 => :jam(end)
+    7 => :repair(end)
+    8 => :start(job)
+    else => :finish(job)
+  }
+
+  Event { step, is_late: rng.chance(0.3) }
+}
+
+// The town at the story's end, and the two files of reports that tell of it.
+pub data Outcome { town: Town, prompt: Text, late: Text }
+
+pub fn Story.play(self) -> Outcome {
+  var town = Town.new(self), prompt = "", late = ""
+  for minute, event in @events + [Event { step: :start(@last_break), is_late: true }] {
+    report = town.apply(event.step) else continue
+    line = "{Moment.epoch() + 1m * minute} {report}\n"
+
+    // A start can't come in after the reports that name its job.
+    if event.is_late and (event.step is not :start(_) or minute == @events.size) {
+      late = line + late
+    } else {
+      prompt += line
+    }
+  }
+
+  Outcome { town, prompt, late }
+}
+
 type Position = open | shut | unknown
 data Valve { is_boundary: Bool, position: Position, is_stuck: Bool = false, jobs: List<Int> = [] }
 
 pub type Town {
+  pipes: List<Pipe>,
   valves: Map<Int, Valve>,
   known_jobs: Set<Int> = Set(),
   active_jobs: Set<Int> = Set(),
 }
 
-// Every end has a valve that's normally open, apart from these.
-pub fn Town.new(exceptions: [(End, Fitting)]) -> Town {
+fn Town.new(story: Story) -> Town {
+  var pipes = copy usual_pipes
+  for (n, pipe) in story.rerouted {
+    if pipe.from != pipe.to { pipes[n] = pipe }  // A map can't have a pipe with one junction.
+  }
+
   var valves = Map<Int, Valve>()
   for end in 0..16 {
-    match exceptions.first_where(it => it.0 == end)?.1 else :usual {
+    match story.fittings.first_where(it => it.0 == end)?.1 else :usual {
       :usual => valves[end] = Valve { is_boundary: false, position: :open }
       :boundary => valves[end] = Valve { is_boundary: true, position: :shut }
       :missing => {}
     }
   }
 
-  Town { valves }
+  Town { pipes, valves }
 }
 
-fn junction_at(end: Int) -> Int {
-  if end % 2 == 0 { pipes[end / 2].0 } else { pipes[end / 2].1 }
+fn Town.junction_at(self, end: Int) -> Int {
+  if end % 2 == 0 { @pipes[end / 2].from } else { @pipes[end / 2].to }
 }
 
 pub fn Town.map(self) -> Text {
   var text = "source N0 N6\njunction N1 N2 N3 N4 N5\n"
-  for n, (from, to, street) in pipes { text.add("pipe P{n} N{from} N{to} in {street}\n") }
+  for n, pipe in @pipes {
+    place = if pipe.street is some(street) { " in {street.name}" } else { "" }
+    text.add("pipe P{n} N{pipe.from} N{pipe.to}{place}\n")
+  }
+
   for end, valve in @valves {
     normal = if valve.is_boundary { " normally shut" } else { "" }
-    text.add("valve V{end} on P{end / 2} at N{junction_at(end)}{normal}\n")
+    text.add("valve V{end} on P{end / 2} at N{@junction_at(end)}{normal}\n")
   }
 
   text
 }
 
 // Takes the step, and returns how a crew would report it, or none if it names something unknown.
-pub fn Town.apply(edit self, step: Step) -> Text? {
+fn Town.apply(edit self, step: Step) -> Text? {
   match step {
     :open(end) => @turn(end, :open, "opened V{end}")
     :shut(end) => @turn(end, :shut, "shut V{end}")
@@ -112,9 +187,9 @@ fn Town.wet_pipes(self, passes: fn(Int, Valve) -> Bool) -> List<Bool> {
   for _ in 0..16 {
     for end in 0..16 {
       if @valves.get(end) is some(valve) and not passes(end, valve) { continue }
-      either = wet[end / 2] or junctions[junction_at(end)]
+      either = wet[end / 2] or junctions[@junction_at(end)]
       wet[end / 2] = either
-      junctions[junction_at(end)] = either
+      junctions[@junction_at(end)] = either
     }
   }
 
@@ -135,8 +210,8 @@ fn Town.may_be_wet(self, pipe: Int, shut: [Int], opened: [Int]) -> Bool {
 fn Town.streets_with_water(self, shut: [Int]) -> Set<Text> {
   wet = @wet_pipes((end, valve) => valve.position != :shut and not shut.has(end))
   var streets = Set<Text>()
-  for n, (_, _, street) in pipes {
-    if wet[n] { streets.add(street) }
+  for n, pipe in @pipes {
+    if wet[n] and pipe.street is some(street) { streets.add(street.name) }
   }
 
   streets

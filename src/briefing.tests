@@ -1,0 +1,40 @@
+import ./ledger { Ledger }
+import ./model { Story }
+import ./pipe_map
+
+// Checks a story's briefing against the model, and returns it. With no simulated machine, this is
+// quick enough to run on many more stories than the whole command is.
+fn checked_briefing(story: Story) -> Text {
+  outcome = story.play()
+  map = pipe_map.parse(outcome.town.map())
+  at = Moment.epoch() + 12h
+  book = Ledger.new().with_entries(reports.parse("log", outcome.prompt + outcome.late), map, at)
+  briefing = write(map, situation.of(map, book), at)
+  outcome.town.check(briefing.text, if briefing.can_isolate_all { 0 } else { 1 })
+  briefing.text
+}
+
+test "a busy town's briefing matches the model" (seed: Int) {
+  _ = checked_briefing(Story.busy(seed))
+}
+
+// These stories are counted, so that no check can pass for want of a list to look at.
+test "the model is compared with every part of a briefing" {
+  set_time_limit(120s)
+  texts = List.filled_by(1000, seed => checked_briefing(Story.busy(seed)))
+  for part in [
+    ": isolated",
+    "NOT ISOLATED YET",
+    "CAN'T BE ISOLATED",
+    "Keep shut:",
+    "Not relied on:",
+    "would lose water:\n",
+    "in part:",
+    "may lose water",
+    "shutoffs made:",
+    "held for",
+    "Ready to reopen:\n",
+  ] {
+    expect texts.count(text => text.contains(part)) >= 10
+  }
+}
