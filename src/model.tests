@@ -23,35 +23,48 @@ type PipeNumber = Int where 0 <= it < 8
 type End = Int where 0 <= it < 16
 type Fitting = usual | missing | boundary
 
-// The job on pipe n is called Jn, and the valve at end n is called Vn.
-type Step =
-  | open(End)
-  | shut(End)
-  | shut_for(End, PipeNumber)
-  | doubt(End)
-  | jam(End)
-  | repair(End)
-  | start(PipeNumber)
-  | finish(PipeNumber)
+// Job n is called Jn, and is on pipe n % 8, so two can share a pipe. The valve at end n is Vn.
+type JobNumber = Int where 0 <= it < 10
 
-// A town, and what happens in it. A late step's report only comes in with the last run.
+type Step =
+  | open(End, JobNumber?)
+  | shut(End, JobNumber?)
+  | doubt(End, JobNumber?)
+  | jam(End, JobNumber?)
+  | repair(End, JobNumber?)
+  | start(JobNumber)
+  | finish(JobNumber)
+
+// A town, and what happens in it.
 pub data Story {
   rerouted: List<(PipeNumber, Pipe)>,  // These take the place of the usual pipes.
   fittings: List<(End, Fitting)>,      // Every other end has a valve that's normally open.
   events: List<Event>,
-  last_break: PipeNumber,
+  last_break: JobNumber,
 }
 
-data Event { step: Step, is_late: Bool }
+data Event {
+  step: Step,
+  is_tied: Bool,  // It has the same time as the one before.
+  is_late: Bool,  // Its report only comes in with the last run.
+}
 
 // Generated stories are mostly short. This one has enough going on for jobs and valves to meet.
 pub fn Story.busy(seed: Int) -> Story {
-  var rng = random.new(seed)
+  var rng = random.new(seed), events = List<Event>(), end = 0, job = 0
+  for _ in 0..rng.below(32) {
+    // Reports can only disagree if they're about the same valve or job.
+    if rng.chance(0.6) { end = rng.below(16) }
+    if rng.chance(0.3) { job = rng.below(10) }
+    step = random_step(edit rng, end, job)
+    events.push(Event { step, is_tied: rng.chance(0.4), is_late: rng.chance(0.3) })
+  }
+
   Story {
     rerouted: List.filled_by(rng.below(12), _ => (rng.below(8), random_pipe(edit rng))),
     fittings: List.filled_by(rng.below(6), _ => (rng.below(16), Fitting.all[rng.below(3)])),
-    events: List.filled_by(rng.below(24), _ => random_event(edit rng)),
-    last_break: rng.below(8),
+    events,
+    last_break: rng.below(10),
   }
 }
 
@@ -59,20 +72,17 @@ fn random_pipe(edit rng: random.Rng) -> Pipe {
   Pipe { from: rng.below(7), to: rng.below(7), street: Street.all.get(rng.below(7)) }
 }
 
-fn random_event(edit rng: random.Rng) -> Event {
-  (end, job) = (rng.below(16), rng.below(8))
-  step: Step = match rng.below(10) {
-    0 => :open(end)
-    1 | 2 => :shut(end)
-    3 | 4 => :shut_for(end, job)
-    5 => :doubt(end)
-    6 => :jam(end)
-    7 => :repair(end)
-    8 => :start(job)
+fn random_step(edit rng: random.Rng, end: End, job: JobNumber) -> Step {
+  purpose: JobNumber? = if rng.chance(0.5) { job } else { none }
+  match rng.below(12) {
+    0 | 1 => :open(end, purpose)
+    2..=5 => :shut(end, purpose)
+    6 => :doubt(end, purpose)
+    7 => :jam(end, purpose)
+    8 => :repair(end, purpose)
+    9 | 10 => :start(job)
     else => :finish(job)
   }
-
-  Event { step, is_late: rng.chance(0.3) }
 }
 
 // The town at the story's end, and the two files of reports that tell of it.
@@ -80,12 +90,14 @@ pub data Outcome { town: Town, prompt: Text, late: Text }
 
 pub fn Story.play(self) -> Outcome {
   var town = Town.new(self), prompt = "", late = ""
-  for minute, event in @events + [Event { step: :start(@last_break), is_late: true }] {
+  last = Event { step: :start(@last_break), is_tied: false, is_late: true }
+  for n, event in @events + [last] {
+    if not event.is_tied { town.minute += 1 }
     report = town.apply(event.step) else continue
-    line = "{Moment.epoch() + 1m * minute} {report}\n"
+    line = "{Moment.epoch() + 1m * town.minute} {report}\n"
 
     // A start can't come in after the reports that name its job.
-    if event.is_late and (event.step is not :start(_) or minute == @events.size) {
+    if event.is_late and (event.step is not :start(_) or n == @events.size) {
       late = line + late
     } else {
       prompt += line
@@ -96,12 +108,24 @@ pub fn Story.play(self) -> Outcome {
 }
 
 type Position = open | shut | unknown
-data Valve { is_boundary: Bool, position: Position, is_stuck: Bool = false, jobs: List<Int> = [] }
+
+// A report about a valve, in a crew's words.
+data Remark { minute: Int, verb: Text, job: JobNumber? }
+
+data Valve {
+  is_boundary: Bool,
+  position: Position,
+  is_stuck: Bool = false,
+  verbs: Set<Text> = Set(),  // All that was said of it in its latest minute.
+  minute: Int = 0,
+  reasons: List<Remark> = [],
+}
 
 pub type Town {
   pipes: List<Pipe>,
   valves: Map<Int, Valve>,
-  known_jobs: Set<Int> = Set(),
+  minute: Int = 0,
+  last_starts: Map<Int, Int> = Map(),  // The minute at which each job was last started.
   active_jobs: Set<Int> = Set(),
 }
 
@@ -145,40 +169,57 @@ pub fn Town.map(self) -> Text {
 // Takes the step, and returns how a crew would report it, or none if it names something unknown.
 fn Town.apply(edit self, step: Step) -> Text? {
   match step {
-    :open(end) => @turn(end, :open, "opened V{end}")
-    :shut(end) => @turn(end, :shut, "shut V{end}")
-    :doubt(end) => @turn(end, :unknown, "unconfirmed V{end}")
-    :shut_for(end, job) => {
-      if not @known_jobs.has(job) { return none }
-      (try @valves.get(end)).jobs.push(job)
-      @turn(end, :shut, "shut V{end} for J{job}")
-    }
-    :jam(end) => {
-      (try @valves.get(end)).is_stuck = true
-      "stuck V{end}"
-    }
-    :repair(end) => {
-      (try @valves.get(end)).is_stuck = false
-      @turn(end, :unknown, "repaired V{end}")
-    }
+    :open(end, job) => @remark(end, "opened", job)
+    :shut(end, job) => @remark(end, "shut", job)
+    :doubt(end, job) => @remark(end, "unconfirmed", job)
+    :jam(end, job) => @remark(end, "stuck", job)
+    :repair(end, job) => @remark(end, "repaired", job)
     :start(job) => {
-      @known_jobs.add(job)
+      @last_starts[job] = @minute
       @active_jobs.add(job)
-      "started J{job} on P{job}"
+      "started J{job} on P{job % 8}"
     }
     :finish(job) => {
-      if not @known_jobs.has(job) { return none }
-      @active_jobs.retain(other => other != job)
+      started = try @last_starts.get(job)
+      if started < @minute { @active_jobs.retain(other => other != job) }
       "finished J{job}"
     }
   }
 }
 
-fn Town.turn(edit self, end: Int, position: Position, report: Str) -> Text? {
-  edit valve = try @valves.get(end)
-  valve.position = position
-  if position == :open { valve.jobs.clear() }
-  report
+fn Town.remark(edit self, end: Int, verb: Str, job: JobNumber?) -> Text? {
+  if job is some(n) and not @last_starts.has(n) { return none }
+  (try @valves.get(end)).hear(Remark { minute: @minute, verb, job })
+  if job is some(n) { "{verb} V{end} for J{n}" } else { "{verb} V{end}" }
+}
+
+// Remarks are heard in order of time. Those of one minute are weighed together.
+fn Valve.hear(edit self, remark: Remark) {
+  if remark.minute > @minute { @verbs = Set() }
+  @minute = remark.minute
+  @verbs.add(remark.verb)
+
+  match ["opened", "shut", "unconfirmed"].filter(verb => @verbs.has(verb)) {
+    ["opened"] => @position = :open
+    ["shut"] => @position = :shut
+    [] => if @verbs.has("repaired") { @position = :unknown }
+    else => @position = :unknown
+  }
+
+  @is_stuck = @verbs.has("stuck") or (@is_stuck and not @verbs.has("repaired"))
+
+  // A repair does away with earlier jams, and a return to normal with all other earlier reasons.
+  normal = if @is_boundary { "shut" } else { "opened" }
+  @reasons.retain(
+    reason => reason.minute == remark.minute
+      or remark.verb != if reason.verb == "stuck" { "repaired" } else { normal }
+  )
+  if remark.verb != normal { @reasons.push_unique(remark) }
+}
+
+// The active jobs that the valve's reasons name.
+fn Town.jobs_of(self, valve: Valve) -> List<JobNumber> {
+  valve.reasons.filter_map(reason => reason.job).filter(job => @active_jobs.has(job))
 }
 
 // Which pipes have water, if it passes the valves for which `passes` is true.
@@ -243,23 +284,23 @@ pub fn Town.check(self, output: Str, exit_code: Int) {
   for job in @active_jobs {
     section =
       sections.first_where(it => it.starts_with("Job J{job} ")) else panic("J{job} is missing")
-    @check_job(job, section, ready)
+    @check_job(job % 8, section, ready)
   }
 
   expect exit_code
-    == if @active_jobs.any(job => @may_be_wet(job, @valves.keys(), [])) { 1 } else { 0 }
+    == if @active_jobs.any(job => @may_be_wet(job % 8, @valves.keys(), [])) { 1 } else { 0 }
   odd = items(output, "Valves out of position, stuck or unconfirmed:")
   for end, valve in @valves {
     is_free = valve.is_trusted()
       and valve.position == :shut
       and not valve.is_boundary
-      and not valve.jobs.any(job => @active_jobs.has(job))
+      and @jobs_of(valve).is_empty()
     if ready.has(end) { expect is_free }
 
     // A free valve that would bring water back is held only for the sake of a job.
     gives_water = @wet_pipes((at, it) => at == end or it.position == :open)
       != @wet_pipes((_, it) => it.position == :open)
-    is_harmless = @active_jobs.all(job => not @may_be_wet(job, [], [end]))
+    is_harmless = @active_jobs.all(job => not @may_be_wet(job % 8, [], [end]))
     if is_free and (@active_jobs.is_empty() or (gives_water and is_harmless)) {
       expect ready.has(end)
     }
@@ -270,24 +311,24 @@ pub fn Town.check(self, output: Str, exit_code: Int) {
   }
 }
 
-fn Town.check_job(self, job: Int, section: Str, ready: [Int]) {
+fn Town.check_job(self, pipe: Int, section: Str, ready: [Int]) {
   // Really dry is enough, even if it's only a doubtful valve that keeps the water out.
-  if not @wet_pipes((_, valve) => valve.position == :open)[job] {
-    expect not @wet_pipes((end, valve) => valve.position == :open or ready.has(end))[job]
+  if not @wet_pipes((_, valve) => valve.position == :open)[pipe] {
+    expect not @wet_pipes((end, valve) => valve.position == :open or ready.has(end))[pipe]
   }
 
-  is_hopeless = @may_be_wet(job, @valves.keys(), [])
+  is_hopeless = @may_be_wet(pipe, @valves.keys(), [])
   expect section.contains(": CAN'T BE ISOLATED\n") == is_hopeless
-  expect section.contains(": isolated\n") == not @may_be_wet(job, [], [])
+  expect section.contains(": isolated\n") == not @may_be_wet(pipe, [], [])
   if is_hopeless { return }
 
   shut = valves_under(section, "  Shut:")
   relied_on = shut + valves_under(section, "  Keep shut:")
   expect relied_on.all(end => @valves.get(end)?.is_trusted() == true)
-  expect not @wet_pipes((end, _) => not relied_on.has(end))[job]
-  expect not @may_be_wet(job, shut, ready)
+  expect not @wet_pipes((end, _) => not relied_on.has(end))[pipe]
+  expect not @may_be_wet(pipe, shut, ready)
   for end in shut {
-    expect @may_be_wet(job, shut.filter(other => other != end), [])
+    expect @may_be_wet(pipe, shut.filter(other => other != end), [])
   }
 
   lost = @streets_with_water([]).difference(@streets_with_water(shut))
