@@ -222,74 +222,116 @@ fn Town.jobs_of(self, valve: Valve) -> List<JobNumber> {
   valve.reasons.filter_map(reason => reason.job).filter(job => @active_jobs.has(job))
 }
 
-// Which pipes have water, if it passes the valves for which `passes` is true.
-fn Town.wet_pipes(self, passes: fn(Int, Valve) -> Bool) -> List<Bool> {
-  var wet = List.filled(8, false), junctions = List.filled_by(7, n => n == 0 or n == 6)
-  for _ in 0..16 {
-    for end in 0..16 {
-      if @valves.get(end) is some(valve) and not passes(end, valve) { continue }
-      either = wet[end / 2] or junctions[@junction_at(end)]
-      wet[end / 2] = either
-      junctions[@junction_at(end)] = either
-    }
-  }
+// The two places that meet at an end. Pipe n is place n, and junction n is place 8 + n.
+fn Town.sides(self, end: Int) -> List<Int> { [end / 2, 8 + @junction_at(end)] }
 
-  wet
+// The places that water spreads to from the starts, through the ends for which `passes` is true.
+fn Town.spread(self, starts: [Int], passes: fn(Int) -> Bool) -> List<Bool> {
+  var wet = List.filled_by(15, place => starts.has(place))
+  loop {
+    dry_before = wet.count(is_wet => not is_wet)
+    for end in 0..16 {
+      if @sides_in(end, wet) == 1 and passes(end) {
+        for place in @sides(end) { wet[place] = true }
+      }
+    }
+
+    if wet.count(is_wet => not is_wet) == dry_before { return wet }
+  }
 }
+
+fn Town.sides_in(self, end: Int, area: [Bool]) -> Int { @sides(end).count(place => area[place]) }
+
+// The same, where water passes each end that has no valve, and the valves that `passes` picks.
+fn Town.reach(self, starts: [Int], passes: fn(Int, Valve) -> Bool) -> List<Bool> {
+  @spread(starts, end => if @valves.get(end) is some(valve) { passes(end, valve) } else { true })
+}
+
+fn Town.wet_places(self, passes: fn(Int, Valve) -> Bool) -> List<Bool> { @reach([8, 14], passes) }
 
 fn Valve.is_trusted(self) -> Bool { not @is_stuck and @position != :unknown }
 
 // Whether water could get to the pipe after shutting and opening these valves.
 fn Town.may_be_wet(self, pipe: Int, shut: [Int], opened: [Int]) -> Bool {
-  @wet_pipes(
+  @wet_places(
     (end, valve) => not valve.is_trusted()
       or opened.has(end)
       or (valve.position == :open and not shut.has(end))
   )[pipe]
 }
 
-fn Town.streets_with_water(self, shut: [Int]) -> Set<Text> {
-  wet = @wet_pipes((end, valve) => valve.position != :shut and not shut.has(end))
+// The places from which water could get to the pipe, after shutting these valves.
+fn Town.area_around(self, pipe: Int, shut: [Int]) -> List<Bool> {
+  @reach(
+    [pipe],
+    (end, valve) => not valve.is_trusted() or (valve.position == :open and not shut.has(end)),
+  )
+}
+
+fn Town.valves_where(self, test: fn(Int, Valve) -> Bool) -> List<Int> {
+  @valves.filter(test).keys().sorted()
+}
+
+// The streets that have one of the pipes that `test` picks.
+fn Town.streets_where(self, test: fn(Int) -> Bool) -> Set<Text> {
   var streets = Set<Text>()
   for n, pipe in @pipes {
-    if wet[n] and pipe.street is some(street) { streets.add(street.name) }
+    if test(n) and pipe.street is some(street) { streets.add(street.name) }
   }
 
   streets
 }
 
-// The items of the list that has this heading, each cut down to its first word.
-fn items(section: Str, heading: Str) -> List<Text> {
+// The lines below this heading that are indented further, without their margins.
+fn lines_under(section: Str, heading: Str) -> List<Text> {
   lines = section.lines()
   at = lines.find(heading) else return []
-  margin = " ".repeat(heading.size - heading.trim_start().size + 1)
+  margin = " ".repeat(heading.size - heading.trim_start().size + 2)
   var found = List<Text>()
   for line in lines[at + 1..] {
-    if not line.starts_with(margin) { break }
-    found.push(line.trim().cut(' ').0)
+    rest = line.strip_prefix(margin) else break
+    found.push(rest)
   }
 
   found
 }
 
-fn valves_under(section: Str, heading: Str) -> List<Int> {
-  items(section, heading).map(name => name[1..].to_int() else panic("not a valve: {name}"))
+fn Town.locate(self, end: Int) -> Text { "V{end} on P{end / 2} at N{@junction_at(end)}" }
+
+fn Valve.condition(self) -> Text {
+  position = if @position == :unknown { "unconfirmed" } else { @position.name }
+  stuck = if not @is_stuck { "" } else if @position == :unknown { "stuck and " } else { "stuck " }
+  "{stuck}{position}{if @is_boundary { " (normally shut)" } else { "" }}"
+}
+
+// The valves on a list, each of which has to be given with its own pipe and junction.
+fn Town.valves_under(self, section: Str, heading: Str) -> List<Int> {
+  lines_under(section, heading)
+    .map(line => @valves.keys().first_where(end => @locate(end) == line) else panic("no {line}"))
+    .sorted()
 }
 
 // Checks what a run printed, and its exit code, against the spec's rules.
 pub fn Town.check(self, output: Str, exit_code: Int) {
   sections = output.split_text("\n\n").list()
-  ready = valves_under(output, "Ready to reopen:")
+  ready = @valves_under(output, "Ready to reopen:")
   expect sections.count(section => section.starts_with("Job ")) == @active_jobs.size
+  var shutoffs = Map<Int, List<Int>>()
   for job in @active_jobs {
     section =
       sections.first_where(it => it.starts_with("Job J{job} ")) else panic("J{job} is missing")
     @check_job(job % 8, section, ready)
+    shutoffs[job] = @valves_under(section, "  Shut:")
   }
+
+  waiting = shutoffs.values().filter(shut => not shut.is_empty())
+  joint = sections.first_where(it => it.starts_with("With all {waiting.size} shutoffs made:"))
+  expect output.contains("With all") == (waiting.size > 1) and (joint is none) == (waiting.size < 2)
+  if joint is some(section) { @check_streets(section, waiting.flat_map(shut => shut)) }
 
   expect exit_code
     == if @active_jobs.any(job => @may_be_wet(job % 8, @valves.keys(), [])) { 1 } else { 0 }
-  odd = items(output, "Valves out of position, stuck or unconfirmed:")
+  odd = lines_under(output, "Valves out of position, stuck or unconfirmed:")
   for end, valve in @valves {
     is_free = valve.is_trusted()
       and valve.position == :shut
@@ -298,39 +340,109 @@ pub fn Town.check(self, output: Str, exit_code: Int) {
     if ready.has(end) { expect is_free }
 
     // A free valve that would bring water back is held only for the sake of a job.
-    gives_water = @wet_pipes((at, it) => at == end or it.position == :open)
-      != @wet_pipes((_, it) => it.position == :open)
+    gives_water = @wet_places((at, it) => at == end or it.position == :open)[..8]
+      != @wet_places((_, it) => it.position == :open)[..8]
     is_harmless = @active_jobs.all(job => not @may_be_wet(job % 8, [], [end]))
     if is_free and (@active_jobs.is_empty() or (gives_water and is_harmless)) {
       expect ready.has(end)
     }
 
+    holders = @holders(end, valve, shutoffs)
+    expect ready.has(end) == (is_free and holders.is_empty())
+
     is_usual = not valve.is_stuck
       and valve.position == if valve.is_boundary { :shut } else { :open }
-    expect odd.has("V{end}") != is_usual
+    held = if holders.is_empty() { "" } else { ", held for {holders.join(", ")}" }
+    line = "{@locate(end)}: {valve.condition()}{held}"
+    expect odd.filter(it => it.starts_with("V{end} ")) == if is_usual { [] } else { [line] }
+    if not is_usual { @check_reasons(valve, lines_under(output, "  {line}")) }
   }
+}
+
+// The jobs that a valve is held for: those that its reasons name, and those whose dry area it
+// touches. A job's shutoff only counts toward that area while water is known to be running into it.
+fn Town.holders(self, end: Int, valve: Valve, shutoffs: Map<Int, List<Int>>) -> List<Text> {
+  var jobs = Set.of(@jobs_of(valve).map(job => "J{job}"))
+  if valve.is_trusted() and valve.position == :shut {
+    running = @wet_places((_, it) => it.position == :open)
+    for job, shut in shutoffs {
+      area = @area_around(job % 8, if running[job % 8] { shut[..] } else { [] })
+      if @sides_in(end, area) > 0 { jobs.add("J{job}") }
+    }
+  }
+
+  jobs.keys().sorted()
+}
+
+fn Town.check_reasons(self, valve: Valve, lines: [Text]) {
+  expected = valve.reasons.map(reason => {
+    purpose = match reason.job {
+      none => ""
+      some(job) => if @active_jobs.has(job) { " for J{job}" } else { " for J{job} (finished)" }
+    }
+
+    clock = "{(reason.minute / 60).zero_pad(2)}:{(reason.minute % 60).zero_pad(2)}"
+    "{reason.verb}{purpose} on 1970-01-01 at {clock}"
+  })
+
+  expect lines.map(line => Text(line.cut_text(" UTC").0)).sorted() == expected.sorted()
 }
 
 fn Town.check_job(self, pipe: Int, section: Str, ready: [Int]) {
   // Really dry is enough, even if it's only a doubtful valve that keeps the water out.
-  if not @wet_pipes((_, valve) => valve.position == :open)[pipe] {
-    expect not @wet_pipes((end, valve) => valve.position == :open or ready.has(end))[pipe]
+  if not @wet_places((_, valve) => valve.position == :open)[pipe] {
+    expect not @wet_places((end, valve) => valve.position == :open or ready.has(end))[pipe]
   }
 
   is_hopeless = @may_be_wet(pipe, @valves.keys(), [])
   expect section.contains(": CAN'T BE ISOLATED\n") == is_hopeless
   expect section.contains(": isolated\n") == not @may_be_wet(pipe, [], [])
-  if is_hopeless { return }
 
-  shut = valves_under(section, "  Shut:")
-  relied_on = shut + valves_under(section, "  Keep shut:")
+  // No shutoff can leave less dry than this.
+  zone = @area_around(pipe, @valves.keys())
+  doubtful = @valves_where((end, valve) => not valve.is_trusted() and @sides_in(end, zone) > 0)
+  expect lines_under(section, "  Not relied on:").sorted()
+    == doubtful.map(end => "{@locate(end)}: {@valves[end].condition()}").sorted()
+  if is_hopeless {
+    expect not section.contains("Shut:") and not section.contains("Streets")
+    return
+  }
+
+  shut = @valves_under(section, "  Shut:")
+  kept = @valves_under(section, "  Keep shut:")
+  relied_on = shut + kept
   expect relied_on.all(end => @valves.get(end)?.is_trusted() == true)
-  expect not @wet_pipes((end, _) => not relied_on.has(end))[pipe]
+  expect not @wet_places((end, _) => not relied_on.has(end))[pipe]
   expect not @may_be_wet(pipe, shut, ready)
   for end in shut {
     expect @may_be_wet(pipe, shut.filter(other => other != end), [])
   }
 
-  lost = @streets_with_water([]).difference(@streets_with_water(shut))
-  expect items(section, "  Streets that would lose water:") == lost.keys().sorted()
+  // The valves to shut are the nearest ones, and those to keep shut are the rest of the boundary.
+  expect shut.all(end => @valves[end].position == :open and @sides_in(end, zone) == 1)
+  area = @area_around(pipe, shut)
+  expect kept
+    == @valves_where((end, valve) => valve.position == :shut and @sides_in(end, area) == 1)
+  expect kept.all(end => not ready.has(end))
+  @check_streets(section, shut)
+}
+
+fn Town.check_streets(self, section: Str, shut: [Int]) {
+  before = @wet_places((_, valve) => valve.position != :shut)
+  after = @wet_places((end, valve) => valve.position != :shut and not shut.has(end))
+  out = @streets_where(n => before[n]).difference(@streets_where(n => after[n]))
+  expect lines_under(section, "  Streets that would lose water:") == out.keys().sorted()
+
+  losing = @streets_where(n => before[n] and not after[n])
+  expect lines_under(section, "  Streets that would lose water in part:")
+    == losing.difference(out).keys().sorted()
+
+  // The doubt spreads from the shutoff's valves, and stops at the places that are sure of water.
+  sure = @wet_places((end, valve) => valve.position == :open and not shut.has(end))
+  doubted = @spread(
+    shut.flat_map(end => @sides(end)).filter(place => not sure[place]),
+    end => @valves.get(end)?.position != :shut and @sides_in(end, sure) == 0,
+  )
+  expect lines_under(section, "  Streets that may lose water, if an unconfirmed valve is shut:")
+    == @streets_where(n => before[n] and doubted[n]).difference(losing).keys().sorted()
 }
