@@ -69,6 +69,18 @@ pub spec fn Network.connects(self, passes: [Bool], from: Int, to: Int) -> Bool {
   any route: Route { leads(@links, passes, from, route.links, to) }
 }
 
+// Whether the place has a path to either end of the link.
+pub spec fn Network.borders(self, passes: [Bool], place: Int, link: Int) -> Bool {
+  0 <= link < @links.size
+    and (@connects(passes, place, @links[link].pipe)
+      or @connects(passes, place, @links[link].junction))
+}
+
+// What the links pass once those in `shut` have been shut.
+pub spec fn without(passes: [Bool], shut: [Size]) -> [Bool] {
+  range_list(0, passes.size).map(link => passes[link] and every other in shut { other != link })
+}
+
 // Whether the place has a path to a source.
 pub spec fn Network.feeds(self, passes: [Bool], place: Int) -> Bool {
   any source in @sources { @connects(passes, source, place) }

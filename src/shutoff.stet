@@ -2,6 +2,18 @@
 import ./network
 import ./waterworks { Waterworks }
 
+// Whether these valves can be relied on, and shutting them leaves the pipe no possible way to get
+// water.
+pub spec fn isolates(works: Waterworks, shut: [Size], pipe: Size) -> Bool {
+  (every link in shut { works.is_reliably(link, :open) })
+    and not works.network.feeds(works.passing(:at_worst, shut), pipe)
+}
+
+// Whether no valve that can be relied on stands between the pipe and this link.
+pub spec fn is_nearest(works: Waterworks, pipe: Size, link: Size) -> Bool {
+  works.network.borders(works.passing(:all_shut, []), pipe, link)
+}
+
 // Returns the valves to shut so that no water reaches the pipe, or none if there's no way to. They
 // are the nearest ones that can be relied on. The list is empty if the pipe is isolated already.
 pub fn valves_to_shut(works: Waterworks, pipe: Size) -> List<Size>? {
@@ -9,9 +21,9 @@ pub fn valves_to_shut(works: Waterworks, pipe: Size) -> List<Size>? {
 
   // It only gives up if shutting every valve that can be relied on wouldn't do.
   claim (result is none) == works.network.feeds(works.passing(:all_shut, []), pipe)
+  claim if result is some(shut) { isolates(works, shut, pipe) }
   claim if result is some(shut) {
-    (every link in shut { works.is_reliably(link, :open) })
-      and not works.network.feeds(works.passing(:at_worst, shut), pipe)
+    every link in shut { is_nearest(works, pipe, link) }
   }
 
   // Each valve on the list is needed.
@@ -55,11 +67,22 @@ pub fn valves_to_shut(works: Waterworks, pipe: Size) -> List<Size>? {
   shut
 }
 
+// Whether the link has a valve that's reliably shut, and once `shut` is shut too, water could get
+// to the pipe from just one side of it.
+pub spec fn is_on_boundary(works: Waterworks, pipe: Size, shut: [Size], link: Size) -> Bool {
+  passes = works.passing(:at_worst, shut)
+  works.is_reliably(link, :shut)
+    and works.network.connects(passes, pipe, works.network.links[link].pipe)
+      != works.network.connects(passes, pipe, works.network.links[link].junction)
+}
+
 // Returns the valves that are shut already, and that the pipe's isolation rests on along with
 // `shut`.
 pub fn valves_to_keep_shut(works: Waterworks, pipe: Size, shut: [Size]) -> List<Size> {
   require pipe < works.network.place_count, shut.all(link => link < works.valves.size)
-  claim every link in result { works.is_reliably(link, :shut) }
+
+  // They're just the shut valves that have the job's area on one side, and not on the other.
+  claim every link: Size { result.has(link) == is_on_boundary(works, pipe, shut, link) }
 
   // If `shut` isolates the pipe, then the two lists do even with every other valve open.
   claim if not works.network.feeds(works.passing(:at_worst, shut), pipe) {
@@ -91,6 +114,10 @@ pub fn valves_to_keep_shut(works: Waterworks, pipe: Size, shut: [Size]) -> List<
 
 // Returns the stuck and the unconfirmed valves that a shutoff of this pipe has to go past.
 pub fn doubtful_valves(works: Waterworks, pipe: Size) -> List<Size> {
+  claim every link: Size {
+    result.has(link) == (works.is_doubtful(link) and is_nearest(works, pipe, link))
+  }
+
   tightest = works.passes(:all_shut, [])
   zone = works.network.area_around(tightest, pipe)
   works.links_where(
@@ -108,5 +135,35 @@ pub proof fn shutoff_keeps_water_out(works: Waterworks, pipe: Size, flow: [Bool]
 
   if valves_to_shut(works, pipe) is some(shut) and works.could_be(flow, shut) {
     network.feeds_with_more(works.network, flow, works.passing(:at_worst, shut), pipe)
+  }
+}
+
+// No other shutoff would leave water anywhere that this one doesn't, whatever the stuck and the
+// unconfirmed valves really do.
+pub proof fn shutoff_dries_the_least(
+  works: Waterworks,
+  pipe: Size,
+  other: [Size],
+  now: [Bool],
+  place: Size,
+) {
+  require pipe < works.network.place_count, place < works.network.place_count
+  require works.could_be(now, []), isolates(works, other, pipe)
+  require works.network.feeds(network.without(now, other), place)
+  claim if valves_to_shut(works, pipe) is some(shut) {
+    works.network.feeds(network.without(now, shut), place)
+  }
+
+  tightest = works.passing(:all_shut, [])
+  sealed = works.passing(:at_worst, other)
+  if valves_to_shut(works, pipe) is some(shut) {
+    theirs = network.without(now, other)
+    prove every link in shut {
+      not theirs[link] or not works.network.feeds(theirs, works.network.links[link].pipe)
+    } by {
+      network.dry_at_border(works.network, tightest, theirs, sealed, pipe, link)
+    }
+
+    network.feeds_without_dry_links(works.network, theirs, network.without(now, shut), place)
   }
 }

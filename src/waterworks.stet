@@ -47,6 +47,13 @@ pub fn Waterworks.is_reliably(self, link: Size, position: Position) -> Bool {
     and not valve.is_stuck
 }
 
+// Whether the link has a valve that's stuck or unconfirmed.
+pub spec fn Waterworks.is_doubtful(self, link: Size) -> Bool {
+  link < @valves.size
+    and @valves[link] is some(valve)
+    and (valve.is_stuck or valve.position == :unconfirmed)
+}
+
 // Whether each link lets water through, after a crew has shut the valves in `shut`.
 pub spec fn Waterworks.passing(self, view: View, shut: [Size]) -> [Bool] {
   range_list(0, @valves.size).map(

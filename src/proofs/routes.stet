@@ -248,3 +248,47 @@ pub proof fn feeds_by_area(network: Network, area: [Bool], now: [Bool], later: [
 
   stays_inside(network, later, reachable)
 }
+
+// If a place is dry at worst, no water goes through a link that borders it.
+pub proof fn dry_at_border(
+  network: Network,
+  inner: [Bool],
+  flow: [Bool],
+  worst: [Bool],
+  place: Int,
+  at: Int,
+) {
+  require is_within(inner, worst), is_within(flow, worst), worst.size == network.links.size
+  require network.borders(inner, place, at), not network.feeds(worst, place)
+  claim not flow[at] or not network.feeds(flow, network.links[at].pipe)
+
+  if flow[at] and network.feeds(flow, network.links[at].pipe) {
+    feeds_through(network, worst, flow, inner, at, place)
+  }
+}
+
+// Shutting links that carry no water takes no path to a source away.
+pub proof fn feeds_without_dry_links(network: Network, now: [Bool], later: [Bool], place: Int) {
+  require now.size == network.links.size, later.size == now.size, 0 <= place < network.place_count
+  require every at, link in network.links {
+    if now[at] and not later[at] { not network.feeds(now, link.pipe) }
+  }
+
+  claim if network.feeds(now, place) { network.feeds(later, place) }
+
+  kept = range_list(0, network.place_count)
+    .map(other => network.feeds(now, other) and network.feeds(later, other))
+  prove every at, link in network.links {
+    if now[at] { kept[link.pipe] == kept[link.junction] }
+  } by {
+    feeds_across(network, now, at)
+    if later[at] { feeds_across(network, later, at) }
+  }
+
+  prove every source in network.sources { kept[source] } by {
+    connects_to_itself(network, now, source)
+    connects_to_itself(network, later, source)
+  }
+
+  stays_inside(network, now, kept)
+}
