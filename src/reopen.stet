@@ -20,11 +20,27 @@ pub spec fn could_surround(works: Waterworks, pipe: Size, flow: [Bool]) -> Bool 
     or (shutoff.valves_to_shut(works, pipe) is some(shut) and works.could_be(flow, shut))
 }
 
+// Whether the link has a valve that's reliably shut, and that touches the dry area around the pipe.
+// The pipe's shutoff only counts toward that area while water is known to be running into it.
+pub spec fn is_held_by(works: Waterworks, pipe: Size, link: Size) -> Bool {
+  is_running = works.network.feeds(works.passing(:surely, []), pipe)
+  works.is_reliably(link, :shut)
+    and if is_running and shutoff.valves_to_shut(works, pipe) is some(shut) {
+      works.network.borders(works.passing(:at_worst, shut), pipe, link)
+    } else {
+      works.network.borders(works.passing(:at_worst, []), pipe, link)
+    }
+}
+
 // `jobs` has each active job's pipe, and `reserved` has the valves that were shut for those jobs.
 pub fn advise(works: Waterworks, jobs: [Size], reserved: Set<Size>) -> Advice {
   require jobs.all(pipe => pipe < works.network.place_count)
   claim result.held.size == jobs.size
   claim every at, pipe in jobs { result.held[at] == valves_held_by(works, pipe) }
+  claim every at, pipe in jobs {
+    every link: Size { result.held[at].has(link) == is_held_by(works, pipe, link) }
+  }
+
   claim every link: Size {
     result.ready.has(link)
       == (works.is_reliably(link, :shut)
@@ -68,6 +84,7 @@ pub fn advise(works: Waterworks, jobs: [Size], reserved: Set<Size>) -> Advice {
 // either lets water in, or feeds nobody. So the rest can be opened in any order.
 pub fn valves_held_by(works: Waterworks, pipe: Size) -> List<Size> {
   require pipe < works.network.place_count
+  claim every link: Size { result.has(link) == is_held_by(works, pipe, link) }
   claim every now: List<Bool> {
     every later: List<Bool> {
       if could_surround(works, pipe, now) and spares(works, result, now, later) {
@@ -108,5 +125,53 @@ pub fn valves_held_by(works: Waterworks, pipe: Size) -> List<Size> {
 spec fn spares(works: Waterworks, held: [Size], now: [Bool], later: [Bool]) -> Bool {
   later.size == now.size and every link, passes in now {
     later[link] == passes or (works.is_reliably(link, :shut) and not held.has(link))
+  }
+}
+
+// Nobody goes without water for the sake of a valve that an isolated job holds, unless opening it
+// would give water a possible way into that job.
+pub proof fn nothing_is_held_needlessly(
+  works: Waterworks,
+  pipe: Size,
+  link: Size,
+  now: [Bool],
+  place: Size,
+) {
+  require pipe < works.network.place_count, place < works.network.place_count
+  require shutoff.isolates(works, [], pipe), works.could_be(now, [])
+  claim if is_held_by(works, pipe, link)
+      and works.network.feeds(now.with_item_at(link, true), place)
+      and not works.network.feeds(now, place) {
+    works.network.feeds(works.passing(:at_worst, []).with_item_at(link, true), pipe)
+  }
+
+  worst = works.passing(:at_worst, [])
+  network.feeds_with_more(works.network, works.passing(:surely, []), worst, pipe)
+  if is_held_by(works, pipe, link)
+      and not works.network.feeds(worst.with_item_at(link, true), pipe) {
+    later = now.with_item_at(link, true)
+    network.dry_at_border(works.network, worst, later, worst.with_item_at(link, true), pipe, link)
+    network.feeds_without_dry_links(works.network, later, now, place)
+  }
+}
+
+// A valve that one crew is told to keep shut is held, so another isn't told to reopen it.
+pub proof fn kept_valves_are_held(works: Waterworks, pipe: Size, link: Size) {
+  require pipe < works.network.place_count
+  claim if shutoff.valves_to_shut(works, pipe) is some(shut)
+      and shutoff.is_on_boundary(works, pipe, shut, link) {
+    is_held_by(works, pipe, link)
+  }
+
+  if shutoff.valves_to_shut(works, pipe) is some(shut) and link < works.valves.size {
+    (sealed, worst) = (works.passing(:at_worst, shut), works.passing(:at_worst, []))
+    network.connects_with_more(works.network, sealed, worst, pipe, works.network.links[link].pipe)
+    network.connects_with_more(
+      works.network,
+      sealed,
+      worst,
+      pipe,
+      works.network.links[link].junction,
+    )
   }
 }

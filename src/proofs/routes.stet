@@ -121,7 +121,7 @@ proof fn route_with_more(
   claim leads(links, more, from, route, to)
 }
 
-proof fn connects_with_more(network: Network, fewer: [Bool], more: [Bool], from: Int, to: Int) {
+pub proof fn connects_with_more(network: Network, fewer: [Bool], more: [Bool], from: Int, to: Int) {
   require is_within(fewer, more)
   claim if network.connects(fewer, from, to) { network.connects(more, from, to) }
 
