@@ -31,6 +31,43 @@ pub spec fn could_change(works: Waterworks, shut: [Size], before: [Bool], after:
     and every link, passes in before { after[link] == (passes and not shut.has(link)) }
 }
 
+// Whether the place would still have a path to a source if every unconfirmed valve were shut.
+pub spec fn is_sure_of_water(works: Waterworks, shut: [Size], place: Int) -> Bool {
+  works.network.feeds(works.passing(:surely, shut), place)
+}
+
+// The links that may be open now, between two places that wouldn't be sure of water.
+pub spec fn unsure_links(works: Waterworks, shut: [Size]) -> [Bool] {
+  range_list(0, works.valves.size).map(
+    at => works.passing(:possibly, [])[at]
+      and not is_sure_of_water(works, shut, works.network.links[at].pipe)
+      and not is_sure_of_water(works, shut, works.network.links[at].junction)
+  )
+}
+
+// Whether the place leads to one of these valves without meeting a place that's sure of water.
+pub spec fn is_at_risk(works: Waterworks, shut: [Size], place: Int) -> Bool {
+  not is_sure_of_water(works, shut, place) and any link in shut {
+    works.network.borders(unsure_links(works, shut), place, link)
+  }
+}
+
+// Whether shutting these valves has this effect on the street.
+pub spec fn has_effect(works: Waterworks, shut: [Size], street: Street, effect: Effect) -> Bool {
+  before = works.passing(:possibly, [])
+  is_losing = loses_a_pipe(works, before, works.passing(:possibly, shut), street)
+  is_doubted = any pipe in street.pipes {
+    works.network.feeds(before, pipe) and is_at_risk(works, shut, pipe)
+  }
+
+  match effect {
+    :out => has_path(works, [], street) and not has_path(works, shut, street)
+    :partly_out => is_losing and has_path(works, shut, street)
+    :in_doubt => is_doubted and not is_losing
+    :unaffected => not is_doubted and not is_losing
+  }
+}
+
 // Returns the effect on each street of shutting these valves.
 pub fn effects(works: Waterworks, streets: [Street], shut: [Size]) -> List<Effect> {
   require shut.all(link => link < works.valves.size)
@@ -43,6 +80,22 @@ pub fn effects(works: Waterworks, streets: [Street], shut: [Size]) -> List<Effec
   claim every at, street in streets {
     (result[at] is :out | :partly_out)
       == loses_a_pipe(works, works.passing(:possibly, []), works.passing(:possibly, shut), street)
+  }
+
+  claim every at, street in streets {
+    every effect: Effect {
+      (result[at] == effect) == has_effect(works, shut, street, effect)
+    }
+  }
+
+  // A street is only in doubt if one of its pipes would depend on an unconfirmed valve.
+  claim every at, street in streets {
+    if result[at] == :in_doubt {
+      any pipe in street.pipes {
+        works.network.feeds(works.passing(:possibly, shut), pipe)
+          and not is_sure_of_water(works, shut, pipe)
+      }
+    }
   }
 
   // No street loses water without a warning, however the unconfirmed valves really stand.
@@ -85,6 +138,7 @@ pub fn effects(works: Waterworks, streets: [Street], shut: [Size]) -> List<Effec
 fn places_at_risk(works: Waterworks, shut: [Size]) -> List<Bool> {
   proved require every link in shut { link < works.valves.size }
   claim result.size == works.network.place_count
+  claim every place in 0..result.size { result[place] == is_at_risk(works, shut, place) }
   claim every now: List<Bool> {
     every later: List<Bool> {
       every place in 0..result.size {
@@ -107,6 +161,29 @@ fn places_at_risk(works: Waterworks, shut: [Size]) -> List<Bool> {
 
   prove every at in shut { ends.has(links[at].pipe) and ends.has(links[at].junction) }
   prove every place in ends { is_safe[place] or at_risk[place] }
+  prove unsafe_links == unsure_links(works, shut)
+  proof network.stays_inside(works.network, unsafe_links, is_safe)
+  prove every place in 0..at_risk.size {
+    every end in ends {
+      works.network.connects(unsafe_links, end, place)
+        == works.network.connects(unsafe_links, place, end)
+    }
+  } by {
+    network.connects_both_ways(works.network, unsafe_links, end, place)
+  }
+
+  prove every end in ends {
+    any at in shut { network.touches(links[at], end) }
+  }
+
+  prove every place in 0..at_risk.size {
+    if at_risk[place] { is_at_risk(works, shut, place) }
+  }
+
+  prove every place in 0..at_risk.size {
+    if is_at_risk(works, shut, place) { at_risk[place] }
+  }
+
   prove every now: List<Bool> {
     every later: List<Bool> {
       if could_change(works, shut, now, later) {

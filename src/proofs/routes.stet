@@ -163,6 +163,24 @@ proof fn route_joins(
   }
 }
 
+pub proof fn connects_both_ways(network: Network, passes: [Bool], from: Int, to: Int) {
+  claim network.connects(passes, from, to) == network.connects(passes, to, from)
+
+  connects_to_itself(network, passes, from)
+  connects_to_itself(network, passes, to)
+  prove every route: Route {
+    if leads(network.links, passes, from, route.links, to) { network.connects(passes, to, from) }
+  } by {
+    route_joins(network, passes, to, from, route.links, to)
+  }
+
+  prove every route: Route {
+    if leads(network.links, passes, to, route.links, from) { network.connects(passes, from, to) }
+  } by {
+    route_joins(network, passes, from, to, route.links, from)
+  }
+}
+
 // If two places have a path between them, both are fed or neither is.
 pub proof fn feeds_alike(network: Network, passes: [Bool], from: Int, to: Int) {
   claim if network.connects(passes, from, to) {
