@@ -7,11 +7,47 @@ pub data Pipe { name: Text, place: Size, first_link: Size, street: Text? }
 pub data Street { name: Text, pipes: List<Size> }
 pub data ValveSite { name: Text, link: Size, pipe: Text, junction: Text, is_normally_open: Bool }
 
-pub data PipeMap {
-  network: Network,
-  pipes: Map<Text, Pipe>,
-  valves: Map<Text, ValveSite>,
-  streets: List<Street>,  // In order of their names.
+pub type PipeMap {
+  pub readonly network: Network,
+  pub readonly pipes: Map<Text, Pipe>,
+  pub readonly valves: Map<Text, ValveSite>,
+  pub readonly streets: List<Street>,  // In order of their names.
+}
+  claim are_sited(@valves, @pipes, @network.links)
+  claim are_apart(@valves)
+  claim are_streets_of(@streets, @pipes)
+
+// Whether each valve is kept under its own name, and is on a link of the pipe that it names.
+spec fn are_sited(valves: Map<Text, ValveSite>, pipes: Map<Text, Pipe>, links: [Link]) -> Bool {
+  every name, site in valves {
+    site.name == name
+      and site.link < links.size
+      and pipes.get(site.pipe) is some(pipe)
+      and links[site.link].pipe == pipe.place
+  }
+}
+
+// Whether each valve has a link to itself, so that it can't take on another one's position.
+spec fn are_apart(valves: Map<Text, ValveSite>) -> Bool {
+  every name, site in valves {
+    every other_name, other in valves { site.link != other.link or name == other_name }
+  }
+}
+
+// Whether each pipe's street is listed, with all of its pipes and no others.
+spec fn are_streets_of(streets: [Street], pipes: Map<Text, Pipe>) -> Bool {
+  (every _, pipe in pipes {
+    if pipe.street is some(name) {
+      any street in streets { street.name == name }
+    }
+  }) and every street in streets { holds_street(street.pipes, street.name, pipes) }
+}
+
+spec fn holds_street(places: [Size], street: Text, pipes: Map<Text, Pipe>) -> Bool {
+  (every _, pipe in pipes { pipe.street != street or places.has(pipe.place) })
+    and every place in places {
+      any _, pipe in pipes { pipe.street == street and pipe.place == place }
+    }
 }
 
 // Without a source every job would seem to be isolated.
@@ -27,6 +63,13 @@ type Draft {
   valves: Map<Text, ValveSite> = Map(),
   valved_links: Set<Size> = Set(),
 }
+  claim are_sited(@valves, @pipes, @links) and are_apart(@valves)
+  claim every _, site in @valves { @valved_links.has(site.link) }
+  claim every _, pipe in @pipes {
+    pipe.first_link + 1 < @links.size
+      and @links[pipe.first_link].pipe == pipe.place
+      and @links[pipe.first_link + 1].pipe == pipe.place
+  }
 
 pub fn parse(text: Str) -> PipeMap {
   var draft = Draft {}
@@ -109,10 +152,31 @@ fn Draft.link_between(self, pipe_name: Str, junction_name: Str) -> Size {
 }
 
 fn streets_of(pipes: Map<Text, Pipe>) -> List<Street> {
+  claim are_streets_of(result, pipes)
+
   var places = Map<Text, List<Size>>()
   for _, pipe in pipes {
+    invariant every name, done in pipes {
+      if not _rest.has(name) and done.street is some(street) {
+        places.get(street) is some(found) and found.has(done.place)
+      }
+    }
+
+    invariant every street, found in places {
+      every place in found {
+        any _, done in pipes { done.street == street and done.place == place }
+      }
+    }
+
     if pipe.street is some(street) { places.get_or_insert(street, []).push(pipe.place) }
   }
 
-  places.map((name, on_street) => Street { name, pipes: on_street }).sorted_by(it => it.name[..])
+  streets = places.map((name, on_street) => Street { name, pipes: on_street })
+  prove every name, found in places { holds_street(found, name, pipes) }
+  prove every name, _ in places {
+    any street in streets { street.name == name }
+  }
+
+  prove are_streets_of(streets, pipes)
+  streets.sorted_by(it => it.name[..])
 }
