@@ -17,19 +17,28 @@ spec fn is_confirmed(reports: [ValveReport], action: ValveAction) -> Bool {
   }
 }
 
-pub fn valve(reports: [ValveReport], is_normally_open: Bool) -> Valve {
-  spec is_untouched = reports.all(report => report.action == :stuck)
-  claim result.is_normally_open == is_normally_open
-  claim (result.position == :shut)
-    == if is_untouched { not is_normally_open } else { is_confirmed(reports, :shut) }
-  claim (result.position == :open)
-    == if is_untouched { is_normally_open } else { is_confirmed(reports, :opened) }
+// Whether these reports leave a valve in this position, and stuck or not.
+pub spec fn leave(reports: [ValveReport], valve: Valve) -> Bool {
+  is_untouched = every report in reports { report.action == :stuck }
+  is_shut = if is_untouched { not valve.is_normally_open } else { is_confirmed(reports, :shut) }
+  is_open = if is_untouched { valve.is_normally_open } else { is_confirmed(reports, :opened) }
 
   // Only a later repair clears a report that the valve is stuck.
-  claim result.is_stuck == any jam in reports {
-    jam.action == :stuck
-      and every other in reports { other.action != :repaired or other.time <= jam.time }
+  is_stuck = any jam in reports {
+    jam.action == :stuck and none_since(reports, :repaired, jam.time)
   }
+
+  (valve.position == :shut) == is_shut
+    and (valve.position == :open) == is_open
+    and valve.is_stuck == is_stuck
+}
+
+pub spec fn none_since(reports: [ValveReport], action: ValveAction, time: Moment) -> Bool {
+  every report in reports { report.action != action or report.time <= time }
+}
+
+pub fn valve(reports: [ValveReport], is_normally_open: Bool) -> Valve {
+  claim result.is_normally_open == is_normally_open and leave(reports, result)
 
   opened = latest(reports, :opened)
   shut = latest(reports, :shut)
@@ -57,9 +66,24 @@ pub fn valve(reports: [ValveReport], is_normally_open: Bool) -> Valve {
   }
 }
 
+// Whether this is one of the reports, and still helps to explain how the valve stands.
+pub spec fn is_reason(reports: [ValveReport], is_normally_open: Bool, report: ValveReport) -> Bool {
+  (any known in reports { known == report }) and match report.action {
+    :stuck => none_since(reports, :repaired, report.time)
+    :opened => not is_normally_open and none_since(reports, :shut, report.time)
+    :shut => is_normally_open and none_since(reports, :opened, report.time)
+    :unconfirmed | :repaired =>
+      none_since(reports, if is_normally_open { :opened } else { :shut }, report.time)
+  }
+}
+
 // The reports that explain how the valve stands, oldest first: those since it was last seen in its
 // normal position, and any that it's stuck which no repair has cleared.
 pub fn reasons(reports: [ValveReport], is_normally_open: Bool) -> List<ValveReport> {
+  claim every report: ValveReport {
+    result.has(report) == is_reason(reports, is_normally_open, report)
+  }
+
   normal: ValveAction = if is_normally_open { :opened } else { :shut }
   restored = latest(reports, normal)
   repaired = latest(reports, :repaired)
@@ -72,11 +96,15 @@ pub fn reasons(reports: [ValveReport], is_normally_open: Bool) -> List<ValveRepo
 }
 
 // Whether the job has been started, and not finished since.
-pub fn is_active(reports: [JobReport]) -> Bool {
-  claim result == any start in reports {
+pub spec fn is_unfinished(reports: [JobReport]) -> Bool {
+  any start in reports {
     start.action is :started(_)
       and every other in reports { other.action is :started(_) or other.time <= start.time }
   }
+}
+
+pub fn is_active(reports: [JobReport]) -> Bool {
+  claim result == is_unfinished(reports)
 
   start = reports.filter(report => report.action is :started(_)).max_by(report => report.time)?.time
   finish = reports.filter(report => report.action is :finished).max_by(report => report.time)?.time

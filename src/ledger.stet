@@ -22,6 +22,15 @@ pub fn Ledger.has(self, report: Report) -> Bool {
   }
 }
 
+// The reports about one valve, and those about one job.
+pub spec fn Ledger.of_valve(self, name: Text) -> [ValveReport] {
+  if @valves.get(name) is some(known) { known.keys() } else { [] }
+}
+
+pub spec fn Ledger.of_job(self, name: Text) -> [JobReport] {
+  if @jobs.get(name) is some(known) { known.keys() } else { [] }
+}
+
 fn Ledger.add(edit self, report: Report) {
   claim every other: Report { @has(other) == ((old self).has(other) or other == report) }
 
