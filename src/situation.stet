@@ -57,23 +57,84 @@ spec fn is_active(job: Job, map: PipeMap, book: Ledger) -> Bool {
     and map.pipes.get(pipe) == job.pipe
 }
 
-pub fn of(map: PipeMap, book: Ledger) -> Situation {
-  claim if succeeds {
-    identical(result.works.network, map.network)
-      and are_as_reported(result.works.valves, map, book)
-      and are_active(result.jobs, map, book)
+// Whether these are all of the valves that aren't as usual and no others, each with its reasons.
+pub spec fn are_odd(odd_valves: [OddValve], valves: [Valve?], map: PipeMap, book: Ledger) -> Bool {
+  valves.size == map.network.links.size
+    and (every _, site in map.valves {
+      if valves[site.link] is some(valve) and not valve.is_normal() {
+        any odd in odd_valves { odd.site == site }
+      }
+    })
+    and every odd in odd_valves {
+      map.valves.get(odd.site.name) == odd.site
+        and valves[odd.site.link] == odd.valve
+        and not odd.valve.is_normal()
+        and is_explained(odd, book)
+    }
+}
+
+spec fn is_explained(odd: OddValve, book: Ledger) -> Bool {
+  past = book.of_valve(odd.site.name)
+  (every report: ValveReport {
+    odd.reasons.has(report) == history.is_reason(past, odd.site.is_normally_open, report)
+  }) and every job: Text { odd.active_jobs.has(job) == is_out_for(odd.site, job, book) }
+}
+
+// Whether the job is active, and is named by one of the reasons for how the valve stands.
+pub spec fn is_out_for(site: ValveSite, job: Text, book: Ledger) -> Bool {
+  past = book.of_valve(site.name)
+  history.is_unfinished(book.of_job(job)) and any report in past {
+    report.job == job and history.is_reason(past, site.is_normally_open, report)
   }
+}
+
+// Whether this is how the network on the map stands, by the reports in the ledger.
+pub spec fn Situation.describes(self, map: PipeMap, book: Ledger) -> Bool {
+  identical(@works.network, map.network)
+    and are_as_reported(@works.valves, map, book)
+    and are_active(@jobs, map, book)
+    and are_odd(@odd_valves, @works.valves, map, book)
+}
+
+// Whether an active job was started on a pipe that has left the map.
+pub spec fn has_lost_pipe(map: PipeMap, book: Ledger) -> Bool {
+  any name, known in book.jobs {
+    history.is_unfinished(book.of_job(name))
+      and any report in known { report.action is :started(pipe) and not map.pipes.has(pipe) }
+  }
+}
+
+pub fn of(map: PipeMap, book: Ledger) -> Situation {
+  claim if succeeds { result.describes(map, book) }
+  claim if fails { has_lost_pipe(map, book) }
 
   jobs = active_jobs(map, book)
-  active = Set.of(jobs.map(job => job.name))
-  var valves = List<Valve?>.filled(map.network.links.size, none), odd_valves = List<OddValve>()
-  for name, site in map.valves {
+  valves = reported_valves(map, book)
+  Situation {
+    works: Waterworks { network: map.network, valves },
+    jobs,
+    odd_valves: odd_valves(map, book, valves, Set.of(jobs.map(job => job.name))),
+    lost_valves: book.valves.keys().filter(name => not map.valves.has(name)).sorted(),
+  }
+}
+
+fn reports_of(site: ValveSite, book: Ledger) -> List<ValveReport> {
+  claim result == book.of_valve(site.name)
+
+  book.valves.get(site.name)?.keys() else []
+}
+
+fn reported_valves(map: PipeMap, book: Ledger) -> List<Valve?> {
+  claim are_as_reported(result, map, book)
+
+  var valves = List<Valve?>.filled(map.network.links.size, none)
+  for _, site in map.valves {
     invariant valves.size == map.network.links.size
-    invariant every done, known in map.valves {
-      if not _rest.has(done) {
-        valves[known.link] is some(valve)
-          and valve.is_normally_open == known.is_normally_open
-          and history.leave(book.of_valve(done), valve)
+    invariant every name, done in map.valves {
+      if not _rest.has(name) {
+        valves[done.link] is some(valve)
+          and valve.is_normally_open == done.is_normally_open
+          and history.leave(book.of_valve(name), valve)
       }
     }
 
@@ -81,32 +142,52 @@ pub fn of(map: PipeMap, book: Ledger) -> Situation {
       slot is none or any _, known in map.valves { known.link == link }
     }
 
-    past: List<ValveReport> = book.valves.get(name)?.keys() else []
-    prove past == book.of_valve(name)
-    valve = history.valve(past, site.is_normally_open)
-    valves[site.link] = valve
-    if valve.is_normal() { continue }
-
-    reasons = history.reasons(past, site.is_normally_open)
-    named = reasons.filter_map(reason => reason.job).filter(job => active.has(job))
-    odd_valves.push(OddValve { site, valve, reasons, active_jobs: named })
+    valves[site.link] = history.valve(reports_of(site, book), site.is_normally_open)
   }
 
-  odd_valves.sort_by(odd => odd.site.name[..])
-  lost_valves = book.valves.keys().filter(name => not map.valves.has(name)).sorted()
-  Situation { works: Waterworks { network: map.network, valves }, jobs, odd_valves, lost_valves }
+  valves
+}
+
+fn odd_valves(map: PipeMap, book: Ledger, valves: [Valve?], active: Set<Text>) -> List<OddValve> {
+  require valves.size == map.network.links.size
+  proved require every job: Text { active.has(job) == history.is_unfinished(book.of_job(job)) }
+  claim are_odd(result, valves, map, book)
+
+  var found = List<OddValve>()
+  for _, site in map.valves {
+    invariant every name, done in map.valves {
+      if not _rest.has(name) and valves[done.link] is some(valve) and not valve.is_normal() {
+        any odd in found { odd.site == done }
+      }
+    }
+
+    invariant every odd in found {
+      map.valves.get(odd.site.name) == odd.site
+        and valves[odd.site.link] == odd.valve
+        and not odd.valve.is_normal()
+        and is_explained(odd, book)
+    }
+
+    valve = valves[site.link] else panic("each of the map's valves has a position")
+    if not valve.is_normal() { found.push(explained(site, valve, book, active)) }
+  }
+
+  found.sort_by(odd => odd.site.name[..])
+  found
+}
+
+fn explained(site: ValveSite, valve: Valve, book: Ledger, active: Set<Text>) -> OddValve {
+  proved require every job: Text { active.has(job) == history.is_unfinished(book.of_job(job)) }
+  claim result.site == site and result.valve == valve and is_explained(result, book)
+
+  reasons = history.reasons(reports_of(site, book), site.is_normally_open)
+  named = reasons.filter_map(reason => reason.job).filter(job => active.has(job))
+  OddValve { site, valve, reasons, active_jobs: named }
 }
 
 fn active_jobs(map: PipeMap, book: Ledger) -> List<Job> {
   claim if succeeds { are_active(result, map, book) }
-
-  // It only fails if an active job was started on a pipe that has left the map.
-  claim if fails {
-    any name, known in book.jobs {
-      history.is_unfinished(book.of_job(name))
-        and any report in known { report.action is :started(pipe) and not map.pipes.has(pipe) }
-    }
-  }
+  claim if fails { has_lost_pipe(map, book) }
 
   var jobs = List<Job>()
   for name, known in book.jobs {
@@ -134,5 +215,10 @@ fn active_jobs(map: PipeMap, book: Ledger) -> List<Job> {
 
 // The valves that are out of position for a job that's still active.
 pub fn Situation.reserved(self) -> Set<Size> {
+  claim every link: Size {
+    result.has(link)
+      == any odd in @odd_valves { odd.site.link == link and odd.active_jobs.size > 0 }
+  }
+
   Set.of(@odd_valves.filter(odd => not odd.active_jobs.is_empty()).map(odd => odd.site.link))
 }

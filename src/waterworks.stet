@@ -5,6 +5,9 @@ pub type Position = open | shut | unconfirmed
 pub data Valve { is_normally_open: Bool, position: Position, is_stuck: Bool }
 
 pub fn Valve.is_normal(self) -> Bool {
+  claim result
+    == (not @is_stuck and @position != :unconfirmed and (@position == :open) == @is_normally_open)
+
   not @is_stuck and @position == if @is_normally_open { :open } else { :shut }
 }
 
