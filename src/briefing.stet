@@ -1,65 +1,59 @@
 // Words what a run prints.
 import printf
 import time
-import ./outage { Effect }
-import ./pipe_map { PipeMap, Street, ValveSite }
-import ./reopen { Advice }
+import ./pipe_map { PipeMap, ValveSite }
+import ./plan { JobPlan, Outage }
 import ./reports { ValveReport }
-import ./shutoff
-import ./situation { Job, Situation }
+import ./situation { Situation }
 import ./waterworks { Valve }
 
 pub data Briefing { text: Text, can_isolate_all: Bool }
 
 pub fn write(map: PipeMap, now: Situation, at: Moment) -> Briefing {
   sites = Map.of(map.valves.values(), site => (site.link, site))
-  plans = now.jobs.map(job => shutoff.valves_to_shut(now.works, job.pipe.place))
-  advice = reopen.advise(now.works, now.jobs.map(job => job.pipe.place), now.reserved())
+  decided = plan.make(map, now)
 
   var sections = List<List<Text>>()
-  if now.jobs.is_empty() { sections.push(list("Active jobs", [])) }
-  for index, job in now.jobs {
-    details = job_details(now, sites, map.streets, job, plans[index])
+  if decided.jobs.is_empty() { sections.push(list("Active jobs", [])) }
+  for planned in decided.jobs {
+    start = planned.job.start
     sections.push(
-      [job_heading(job, plans[index]), "  started {when(job.start.time, job.start.note, at)}"]
-        + indent(details)
+      [job_heading(planned), "  started {when(start.time, start.note, at)}"]
+        + indent(job_details(now, sites, planned))
     )
   }
 
-  sections.push(joint_section(now, map.streets, plans))
-  sections.push(odd_valve_section(now, advice, at))
+  if decided.joint is some(joint) {
+    sections.push(list("With all {joint.count} shutoffs made", street_lists(joint.outage)))
+  }
+
+  sections.push(odd_valve_section(now, decided.jobs, at))
   if not now.lost_valves.is_empty() {
     sections.push(list("Reported, but no longer on the map", now.lost_valves))
   }
 
-  sections.push(list("Ready to reopen", locate_all(sites, advice.ready)))
+  sections.push(list("Ready to reopen", locate_all(sites, decided.ready)))
 
   // Names and notes are other people's text, which mustn't be able to redraw a terminal.
   text = sections
-    .filter(lines => not lines.is_empty())
     .map(lines => lines.map(line => "{printf.replace_control_chars(line)}\n").join(""))
     .join("\n")
-  Briefing { text, can_isolate_all: plans.all(plan => plan is not none) }
+  Briefing { text, can_isolate_all: decided.jobs.all(planned => planned.shutoff is not none) }
 }
 
-fn job_heading(job: Job, plan: List<Size>?) -> Text {
+fn job_heading(planned: JobPlan) -> Text {
+  job = planned.job
   street = if job.pipe.street is some(name) { " in {name}" } else { "" }
-  status = match plan {
+  status = match planned.shutoff {
     none => "CAN'T BE ISOLATED"
-    some(shut) => if shut.is_empty() { "isolated" } else { "NOT ISOLATED YET" }
+    some(shutoff) => if shutoff.shut.is_empty() { "isolated" } else { "NOT ISOLATED YET" }
   }
 
   "Job {job.name} on {job.pipe.name}{street}: {status}"
 }
 
-fn job_details(
-  now: Situation,
-  sites: Map<Size, ValveSite>,
-  streets: [Street],
-  job: Job,
-  plan: List<Size>?,
-) -> List<Text> {
-  doubtful = Set.of(shutoff.doubtful_valves(now.works, job.pipe.place))
+fn job_details(now: Situation, sites: Map<Size, ValveSite>, planned: JobPlan) -> List<Text> {
+  doubtful = Set.of(planned.doubtful)
   not_relied_on = list_if_any(
     "Not relied on",
     now.odd_valves
@@ -67,51 +61,24 @@ fn job_details(
       .map(odd => "{locate(odd.site)}: {condition(odd.valve)}"),
   )
 
-  shut =
-    plan else return ["A path from a source has no valve that can be relied on."] + not_relied_on
-  kept = shutoff.valves_to_keep_shut(now.works, job.pipe.place, shut)
-  valves = list_if_any("Shut", locate_all(sites, shut))
-    + list_if_any("Keep shut", locate_all(sites, kept))
+  shutoff = planned.shutoff
+    else return ["A path from a source has no valve that can be relied on."] + not_relied_on
+  valves = list_if_any("Shut", locate_all(sites, shutoff.shut))
+    + list_if_any("Keep shut", locate_all(sites, shutoff.kept))
     + not_relied_on
-  if shut.is_empty() { valves } else { valves + street_lists(now, streets, shut) }
+  if shutoff.outage is some(outage) { valves + street_lists(outage) } else { valves }
 }
 
-// Two shutoffs can cut both ends of a loop, and so dry out a street that neither would alone.
-fn joint_section(now: Situation, streets: [Street], plans: [List<Size>?]) -> List<Text> {
-  pending = plans.filter_map(plan => plan).filter(shut => not shut.is_empty())
-  if pending.size < 2 { return [] }
-  list(
-    "With all {pending.size} shutoffs made",
-    street_lists(now, streets, pending.flat_map(shut => shut)),
-  )
+fn street_lists(outage: Outage) -> List<Text> {
+  list("Streets that would lose water", outage.out)
+    + list_if_any("Streets that would lose water in part", outage.partly_out)
+    + list_if_any("Streets that may lose water, if an unconfirmed valve is shut", outage.in_doubt)
 }
 
-fn street_lists(now: Situation, streets: [Street], shut: [Size]) -> List<Text> {
-  effects = outage.effects(now.works, streets, shut)
-  list("Streets that would lose water", streets_with(:out, streets, effects))
-    + list_if_any(
-      "Streets that would lose water in part",
-      streets_with(:partly_out, streets, effects),
-    )
-    + list_if_any(
-      "Streets that may lose water, if an unconfirmed valve is shut",
-      streets_with(:in_doubt, streets, effects),
-    )
-}
-
-fn streets_with(effect: Effect, streets: [Street], effects: [Effect]) -> List<Text> {
-  var names = List<Text>()
-  for index, street in streets {
-    if effects[index] == effect { names.push(street.name) }
-  }
-
-  names
-}
-
-fn odd_valve_section(now: Situation, advice: Advice, at: Moment) -> List<Text> {
+fn odd_valve_section(now: Situation, plans: [JobPlan], at: Moment) -> List<Text> {
   var holders = Map<Size, List<Text>>()
-  for index, job in now.jobs {
-    for link in advice.held[index] { holders.get_or_insert(link, []).push(job.name) }
+  for planned in plans {
+    for link in planned.held { holders.get_or_insert(link, []).push(planned.job.name) }
   }
 
   active = Set.of(now.jobs.map(job => job.name))

@@ -1,0 +1,167 @@
+// Decides all that a run tells the crews, which leaves only the wording to a briefing.
+import ./outage { Effect }
+import ./pipe_map { PipeMap, Street }
+import ./reopen
+import ./shutoff
+import ./situation { Job, Situation }
+import ./waterworks { Waterworks }
+
+// The names of the streets that a shutoff affects.
+pub data Outage { out: List<Text>, partly_out: List<Text>, in_doubt: List<Text> }
+
+pub data Shutoff {
+  shut: List<Size>,
+  kept: List<Size>,
+  outage: Outage?,  // None if there's nothing left to shut.
+}
+
+pub data JobPlan {
+  job: Job,
+  shutoff: Shutoff?,     // None if the job can't be isolated.
+  doubtful: List<Size>,  // The stuck and the unconfirmed valves that a shutoff has to go past.
+  held: List<Size>,      // The shut valves that could let water into the job.
+}
+
+// Two shutoffs can cut both ends of a loop, and so dry out a street that neither would alone.
+pub data Joint { count: Size, shut: List<Size>, outage: Outage }
+
+pub data Plan {
+  jobs: List<JobPlan>,
+  joint: Joint?,  // None unless several shutoffs are waiting.
+  ready: List<Size>,
+}
+
+pub fn make(map: PipeMap, now: Situation) -> Plan {
+  claim result.jobs.size == now.jobs.size
+  claim every at, job in now.jobs {
+    result.jobs[at].job == job and is_right(result.jobs[at], now.works, map.streets)
+  }
+
+  claim is_joint_of(result.joint, result.jobs, now.works, map.streets)
+  claim every link: Size { result.ready.has(link) == is_free(now, link) }
+
+  advice = reopen.advise(now.works, now.jobs.map(job => job.pipe.place), now.reserved())
+  jobs = List.filled_by(now.jobs.size, at => {
+    job = now.jobs[at]
+    JobPlan {
+      job,
+      shutoff: shutoff_of(now.works, map.streets, job.pipe.place),
+      doubtful: shutoff.doubtful_valves(now.works, job.pipe.place),
+      held: advice.held[at],
+    }
+  })
+
+  Plan { joint: joint_of(now.works, map.streets, jobs), jobs, ready: advice.ready }
+}
+
+// Whether the valve is reliably shut, is normally open, and no active job reserves it or holds it.
+spec fn is_free(now: Situation, link: Size) -> Bool {
+  now.works.is_reliably(link, :shut)
+    and now.works.valves[link]?.is_normally_open == true
+    and (every odd in now.odd_valves { odd.site.link != link or odd.active_jobs.size == 0 })
+    and every job in now.jobs { not reopen.is_held_by(now.works, job.pipe.place, link) }
+}
+
+// Whether each of a job's lists is the one for its own pipe.
+spec fn is_right(plan: JobPlan, works: Waterworks, streets: [Street]) -> Bool {
+  pipe = plan.job.pipe.place
+  is_shutoff_of(plan.shutoff, works, streets, pipe)
+    and (every link: Size {
+      plan.doubtful.has(link) == (works.is_doubtful(link) and shutoff.is_nearest(works, pipe, link))
+    })
+    and every link: Size { plan.held.has(link) == reopen.is_held_by(works, pipe, link) }
+}
+
+spec fn is_shutoff_of(found: Shutoff?, works: Waterworks, streets: [Street], pipe: Size) -> Bool {
+  pipe < works.network.place_count and match found {
+    none => works.network.feeds(works.passing(:all_shut, []), pipe)
+    some(it) => shutoff.valves_to_shut(works, pipe) == it.shut
+      and (every link: Size {
+        it.kept.has(link) == shutoff.is_on_boundary(works, pipe, it.shut, link)
+      })
+      and (it.outage is none) == (it.shut.size == 0)
+      and if it.outage is some(lists) { is_outage_of(lists, works, streets, it.shut) }
+  }
+}
+
+fn shutoff_of(works: Waterworks, streets: [Street], pipe: Size) -> Shutoff? {
+  claim is_shutoff_of(result, works, streets, pipe)
+
+  shut = try shutoff.valves_to_shut(works, pipe)
+  kept = shutoff.valves_to_keep_shut(works, pipe, shut)
+  if shut.is_empty() { return Shutoff { shut, kept, outage: none } }
+  Shutoff { shut, kept, outage: outage_of(works, streets, shut) }
+}
+
+// The valves that a job still needs to have shut.
+fn JobPlan.waiting(self) -> List<Size> {
+  if @shutoff is some(it) { it.shut } else { [] }
+}
+
+// Whether there's a joint outage just if several jobs wait, and it's that of all of their valves.
+spec fn is_joint_of(joint: Joint?, jobs: [JobPlan], works: Waterworks, streets: [Street]) -> Bool {
+  count = jobs.count(job => job.shutoff is some(it) and it.shut.size > 0)
+  all = joint else return count < 2
+  all.count == count
+    and count >= 2
+    and (every link: Size {
+      all.shut.has(link) == any job in jobs { job.shutoff is some(it) and it.shut.has(link) }
+    })
+    and is_outage_of(all.outage, works, streets, all.shut)
+}
+
+fn joint_of(works: Waterworks, streets: [Street], jobs: [JobPlan]) -> Joint? {
+  claim is_joint_of(result, jobs, works, streets)
+
+  count = jobs.count(job => not job.waiting().is_empty())
+  if count < 2 { return none }
+
+  shut = jobs.flat_map(job => job.waiting())
+  Joint { count, shut, outage: outage_of(works, streets, shut) }
+}
+
+// Whether each list has just the streets on which shutting these valves has that effect.
+spec fn is_outage_of(lists: Outage, works: Waterworks, streets: [Street], shut: [Size]) -> Bool {
+  names_all(lists.out, works, streets, shut, :out)
+    and names_all(lists.partly_out, works, streets, shut, :partly_out)
+    and names_all(lists.in_doubt, works, streets, shut, :in_doubt)
+}
+
+spec fn names_all(
+  names: [Text],
+  works: Waterworks,
+  streets: [Street],
+  shut: [Size],
+  effect: Effect,
+) -> Bool {
+  every name: Text {
+    names.has(name) == any street in streets {
+      street.name == name and outage.has_effect(works, shut, street, effect)
+    }
+  }
+}
+
+fn outage_of(works: Waterworks, streets: [Street], shut: [Size]) -> Outage {
+  claim is_outage_of(result, works, streets, shut)
+
+  effects = outage.effects(works, streets, shut)
+  Outage {
+    out: streets_with(:out, streets, effects),
+    partly_out: streets_with(:partly_out, streets, effects),
+    in_doubt: streets_with(:in_doubt, streets, effects),
+  }
+}
+
+fn streets_with(effect: Effect, streets: [Street], effects: [Effect]) -> List<Text> {
+  require effects.size == streets.size
+  claim every name: Text {
+    result.has(name) == any at, street in streets { street.name == name and effects[at] == effect }
+  }
+
+  var names = List<Text>()
+  for index, street in streets {
+    if effects[index] == effect { names.push(street.name) }
+  }
+
+  names
+}
