@@ -9,6 +9,7 @@ import ./briefing { Briefing }
 import ./input { BadLine }
 import ./ledger { BadReport, Ledger }
 import ./pipe_map { NoSource, PipeMap }
+import ./plan
 import ./reports { Entry }
 import ./situation { LostPipe, Situation }
 
@@ -22,6 +23,18 @@ data Options {
 }
 
 Options is cli.Cli { map as "MAP", ledger as "LEDGER", reports as "REPORTS" }
+
+// Plans are only made from the map that was read, and the ledger with this run's reports in it.
+claim before plan.make(map, now) {
+  last read_map returned parsed
+    and identical(parsed, map)
+    and last Ledger.with_entries returned book
+    and now.describes(map, book)
+}
+
+// Nothing is planned until the reports are saved, and no file is written in any other way.
+claim before plan.make(_, _) { io.update returned _ }
+claim never uses files except [files.read, io.update]
 
 // Why a run stopped, in words for the user.
 data Stop { message: Text }
@@ -66,6 +79,11 @@ fn record(options: Options, map: PipeMap) -> Situation {
   var standing: Situation? = none
   now = Clock.now()
   io.update(options.ledger.path(), saved => {
+    // What's saved is the ledger that the plan is made from.
+    claim if succeeds {
+      last Ledger.with_entries returned kept and json.spells(result, kept)
+    }
+
     book = decode_ledger(saved, options).with_entries(entries, map, now)
     standing = situation.of(map, book)
     json.encode(book).into_bytes()

@@ -1,10 +1,13 @@
 // Decides all that a run tells the crews, which leaves only the wording to a briefing.
+import ./history
+import ./ledger { Ledger }
 import ./outage { Effect }
 import ./pipe_map { PipeMap, Street }
 import ./reopen
+import ./reports { ValveReport }
 import ./shutoff
 import ./situation { Job, Situation }
-import ./waterworks { Waterworks }
+import ./waterworks { Valve, Waterworks }
 
 // The names of the streets that a shutoff affects.
 pub data Outage { out: List<Text>, partly_out: List<Text>, in_doubt: List<Text> }
@@ -39,6 +42,7 @@ pub fn make(map: PipeMap, now: Situation) -> Plan {
 
   claim is_joint_of(result.joint, result.jobs, now.works, map.streets)
   claim every link: Size { result.ready.has(link) == is_free(now, link) }
+  claim every job in now.jobs { stays_dry(now.works, job.pipe.place, result.ready) }
 
   advice = reopen.advise(now.works, now.jobs.map(job => job.pipe.place), now.reserved())
   jobs = List.filled_by(now.jobs.size, at => {
@@ -60,6 +64,17 @@ spec fn is_free(now: Situation, link: Size) -> Bool {
     and now.works.valves[link]?.is_normally_open == true
     and (every odd in now.odd_valves { odd.site.link != link or odd.active_jobs.size == 0 })
     and every job in now.jobs { not reopen.is_held_by(now.works, job.pipe.place, link) }
+}
+
+// Whether opening any of these valves brings no water to the pipe, if it would have been dry.
+spec fn stays_dry(works: Waterworks, pipe: Size, ready: [Size]) -> Bool {
+  pipe < works.network.place_count and every now: List<Bool> {
+    every later: List<Bool> {
+      if reopen.could_surround(works, pipe, now) and reopen.opens_some(ready, now, later) {
+        works.network.feeds(now, pipe) or not works.network.feeds(later, pipe)
+      }
+    }
+  }
 }
 
 // Whether each of a job's lists is the one for its own pipe.
@@ -164,4 +179,80 @@ fn streets_with(effect: Effect, streets: [Street], effects: [Effect]) -> List<Te
   }
 
   names
+}
+
+// The rules below start from the map and the reports in the ledger, and end at the plan.
+
+// Every active job is planned for, and no valve that's ready can let water into it.
+pub proof fn no_job_is_overlooked(map: PipeMap, book: Ledger, now: Situation, name: Text) {
+  require now.describes(map, book), history.is_unfinished(book.of_job(name))
+  claim if make(map, now) returns plan {
+    any planned in plan.jobs {
+      planned.job.name == name
+        and situation.is_active(planned.job, map, book)
+        and is_right(planned, now.works, map.streets)
+        and stays_dry(now.works, planned.job.pipe.place, plan.ready)
+    }
+  }
+}
+
+// A valve that was shut for an active job, and hasn't been opened since, is never ready.
+pub proof fn shut_for_a_job_is_not_ready(
+  map: PipeMap,
+  book: Ledger,
+  now: Situation,
+  name: Text,
+  report: ValveReport,
+) {
+  require now.describes(map, book), book.has(:valve(name, report)), report.action == :shut
+  require report.job is some(job) and history.is_unfinished(book.of_job(job))
+  require history.none_since(book.of_valve(name), :opened, report.time)
+  claim if make(map, now) returns plan and map.valves.get(name) is some(site) {
+    not plan.ready.has(site.link)
+  }
+}
+
+// With no job active, every valve that was forgotten shut is ready, so long as it can be relied on.
+pub proof fn forgotten_valves_are_ready(map: PipeMap, book: Ledger, now: Situation, name: Text) {
+  require now.describes(map, book),
+    every job, _ in book.jobs { not history.is_unfinished(book.of_job(job)) }
+  require history.leave(book.of_valve(name), Valve {
+    is_normally_open: true,
+    position: :shut,
+    is_stuck: false,
+  })
+
+  claim if make(map, now) returns plan
+      and map.valves.get(name) is some(site)
+      and site.is_normally_open {
+    plan.ready.has(site.link)
+  }
+
+  prove every job: Text { not history.is_unfinished(book.of_job(job)) }
+  prove if now.jobs.size > 0 { situation.is_active(now.jobs[0], map, book) }
+  prove now.jobs.size == 0
+  prove every odd in now.odd_valves {
+    if odd.active_jobs.size > 0 { situation.is_out_for(odd.site, odd.active_jobs[0], book) }
+  }
+
+  prove if map.valves.get(name) is some(site) and site.is_normally_open { is_free(now, site.link) }
+}
+
+// No crew is told to reopen a valve that another is told to keep shut.
+pub proof fn kept_valves_are_not_ready(map: PipeMap, now: Situation, link: Size) {
+  claim if make(map, now) returns plan and plan.ready.has(link) {
+    every planned in plan.jobs {
+      if planned.shutoff is some(it) { not it.kept.has(link) }
+    }
+  }
+
+  prove every job in now.jobs {
+    if job.pipe.place < now.works.network.place_count
+        and shutoff.valves_to_shut(now.works, job.pipe.place) is some(shut)
+        and shutoff.is_on_boundary(now.works, job.pipe.place, shut, link) {
+      reopen.is_held_by(now.works, job.pipe.place, link)
+    }
+  } by {
+    reopen.kept_valves_are_held(now.works, job.pipe.place, link)
+  }
 }

@@ -39,7 +39,7 @@ pub spec fn are_as_reported(valves: [Valve?], map: PipeMap, book: Ledger) -> Boo
     }
 }
 
-// Whether these are all of the active jobs and no others, each on the pipe of its latest start.
+// Whether these are all of the active jobs, and no others.
 pub spec fn are_active(jobs: [Job], map: PipeMap, book: Ledger) -> Bool {
   (every name, _ in book.jobs {
     if history.is_unfinished(book.of_job(name)) {
@@ -48,7 +48,8 @@ pub spec fn are_active(jobs: [Job], map: PipeMap, book: Ledger) -> Bool {
   }) and every job in jobs { is_active(job, map, book) }
 }
 
-spec fn is_active(job: Job, map: PipeMap, book: Ledger) -> Bool {
+// Whether the job is active, and is on the pipe of its latest start.
+pub spec fn is_active(job: Job, map: PipeMap, book: Ledger) -> Bool {
   past = book.of_job(job.name)
   history.is_unfinished(past)
     and (any report in past { report == job.start })
