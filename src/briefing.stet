@@ -10,6 +10,10 @@ import ./waterworks { Valve }
 pub data Briefing { text: Text, can_isolate_all: Bool }
 
 pub fn write(map: PipeMap, now: Situation, at: Moment) -> Briefing {
+  claim result.can_isolate_all == every job in now.jobs {
+    not now.works.network.feeds(now.works.passing(:all_shut, []), job.pipe.place)
+  }
+
   sites = Map.of(map.valves.values(), site => (site.link, site))
   decided = plan.make(map, now)
 

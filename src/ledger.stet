@@ -40,6 +40,14 @@ fn Ledger.add(edit self, report: Report) {
   }
 }
 
+spec fn fits(report: Report, map: PipeMap, now: Moment) -> Bool {
+  match report {
+    :valve(name, about) => about.time <= now and map.valves.has(name)
+    :job(_, about) => about.time <= now
+      and if about.action is :started(pipe) { map.pipes.has(pipe) }
+  }
+}
+
 // Returns the ledger with these reports in it too, or fails at the first that can't be right.
 pub fn Ledger.with_entries(self, entries: [Entry], map: PipeMap, now: Moment) -> Ledger {
   // No report is forgotten, and none is made up.
@@ -47,6 +55,11 @@ pub fn Ledger.with_entries(self, entries: [Entry], map: PipeMap, now: Moment) ->
     every report: Report {
       result.has(report) == (@has(report) or entries.any(entry => entry.report == report))
     }
+  }
+
+  // No new report is from the future, or is about a valve or a pipe that isn't on the map.
+  claim if succeeds {
+    every entry in entries { @has(entry.report) or fits(entry.report, map, now) }
   }
 
   // All are added before any is checked, since a report may name a job that starts further down.

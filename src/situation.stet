@@ -20,7 +20,7 @@ pub data Situation {
   jobs: List<Job>,             // The active ones, oldest first.
   odd_valves: List<OddValve>,  // In order of their names.
   lost_valves: List<Text>,     // These have reports, but are no longer on the map.
-}
+} where jobs.all(job => job.pipe.place < works.network.place_count)
 
 // An active job's pipe has left the map, so nothing can be said to be safe for that job.
 pub data LostPipe { job: Text, pipe: Text }
