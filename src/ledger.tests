@@ -1,3 +1,5 @@
+import time
+
 const town = "source R\njunction A B\npipe P1 R A\npipe P2 A B\nvalve V1 on P1 at R"
 
 // Reads the text as a report file, an hour after the epoch.
@@ -21,6 +23,22 @@ test "a ledger reads back as it was saved" {
   expect json.decode_saved<Ledger>(json.encode(ledger)) == ledger
 }
 
+// A report whose time or note changed on the way would count as a new one when it's read again.
+test "any report reads back as it was saved" (
+  name: Text,
+  note: Text?,
+  job: Text?,
+  action: reports.ValveAction,
+) {
+  stamp =
+    each("0000-01-01T00:00:00Z", "1969-12-31T23:59:59.999999Z", "2027-01-09T08:30:00.000001+05:45")
+  at = time.parse(stamp) else panic("{stamp} is a time")
+  var ledger = Ledger.new()
+  ledger.add(:valve(name, ValveReport { time: at, action, job, note }))
+  ledger.add(:job(name, JobReport { time: at, action: :started(name), note }))
+  expect json.decode_saved<Ledger>(json.encode(ledger)) == ledger
+}
+
 table Mistake | line: Str                               | reason: Str {
   future      | "1970-01-01T01:00:01Z opened V1"        | "1970-01-01T01:00:01.000Z is in the future"
   valve       | "1970-01-01T00:05:00Z shut V9"          | "the map has no valve V9"
@@ -37,4 +55,12 @@ test "a report that can't be right is refused" {
     line_number: 1,
     reason: mistake.reason,
   }
+}
+
+test "a job can't move to another pipe, even after it has finished or by an earlier start" {
+  done = Ledger.new()
+    .with_text("1970-01-01T00:10:00Z started J1 on P1\n1970-01-01T00:20:00Z finished J1")
+  at = each("1970-01-01T00:05:00Z", "1970-01-01T00:30:00Z")
+  expect done.with_text("{at} started J1 on P2") fails BadReport { line_number: 1, .. }
+  expect done.with_text("{at} started J1 on P1").pipe_of("J1") == "P1"
 }

@@ -56,6 +56,9 @@ fn read_reports(file: cli.File) -> List<Entry> {
 }
 
 fn decode_ledger(saved: [u8]?, options: Options) -> Ledger {
+  // A ledger that exists is never passed over.
+  claim if succeeds and saved is some(bytes) { json.decode_saved<Ledger>(bytes) == result }
+
   name = options.ledger.text()
   if saved is some(bytes) {
     return json.decode_saved<Ledger>(bytes) catch e {

@@ -201,6 +201,25 @@ fn write_crews_logs() {
   write_file("second", "2027-02-01T08:01:00Z stuck V1\n2027-02-01T08:02:00Z shut V7")
 }
 
+test "every file's reports are added to what's there, even with --create" with scenarios {
+  with_town(() => {
+    write_crews_logs()
+    write_file("third", "2027-02-01T08:00:00Z shut V3")
+    expect run_command("map ledger second third --create").exit_code == 0
+    expect run_command("map ledger").stdout
+      .ends_with("Ready to reopen:\n  V3 on P3 at C\n  V5 on P5 at D\n  V7 on P6 at C\n")
+  })
+}
+
+test "two runs that both start a ledger keep each other's reports" with scenarios {
+  scenarios.run(main, autostart: false, files: [("map", town)], () => {
+    write_crews_logs()
+    check_concurrent("map ledger first --create", "map ledger second --create", reads: [
+      "map ledger --create",
+    ])
+  })
+}
+
 test "two runs at once act as if one ran after the other" (first: Command, second: Command)
     with scenarios {
   with_town(() => {

@@ -35,3 +35,10 @@ test "a changed map may lose a valve or a finished job's pipe, but not an active
   expect situation_after(job, "source R") fails LostPipe { job: "J1", pipe: "P2" }
   expect situation_after(job + ["finished J1"], "source R").lost_valves == ["V2"]
 }
+
+test "jobs are in order of their starts, and odd valves in order of their names" {
+  map = "source R\njunction A B\npipe P1 R A\npipe P2 A B\nvalve V2 on P1 at R\nvalve V1 on P2 at A"
+  now = situation_after(["started J2 on P1", "started J1 on P2", "shut V2", "shut V1"], map)
+  expect now.jobs.map(job => job.name) == ["J2", "J1"]
+  expect now.odd_valves.map(odd => odd.site.name) == ["V1", "V2"]
+}

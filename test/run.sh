@@ -30,5 +30,15 @@ expect_exit 0 "$PROGRAM" map data/ledger
 expect_text out 'V1 on P1 at R: shut'
 expect_text out 'days ago -- flushing'
 
+# Output that's lost has its own code, and the reports are recorded all the same.
+if [ -c /dev/full ]; then
+  echo '2020-01-02T08:00:00Z stuck V1' > log
+  expect_exit 3 sh -c '"$PROGRAM" map data/ledger log > /dev/full'
+  expect_text err 'the reports are recorded'
+  expect_exit 0 "$PROGRAM" map data/ledger
+  expect_text out 'V1 on P1 at R: stuck shut'
+fi
+
+expect_exit 2 "$PROGRAM" map
 expect_exit 0 "$PROGRAM" --help
 expect_text out usage
