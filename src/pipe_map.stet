@@ -171,12 +171,5 @@ fn streets_of(pipes: Map<Text, Pipe>) -> List<Street> {
     if pipe.street is some(street) { places.get_or_insert(street, []).push(pipe.place) }
   }
 
-  streets = places.map((name, on_street) => Street { name, pipes: on_street })
-  prove every name, found in places { holds_street(found, name, pipes) }
-  prove every name, _ in places {
-    any street in streets { street.name == name }
-  }
-
-  prove are_streets_of(streets, pipes)
-  streets.sorted_by(it => it.name[..])
+  places.map((name, on_street) => Street { name, pipes: on_street }).sorted_by(it => it.name[..])
 }

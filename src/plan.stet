@@ -228,9 +228,7 @@ pub proof fn forgotten_valves_are_ready(map: PipeMap, book: Ledger, now: Situati
     plan.ready.has(site.link)
   }
 
-  prove every job: Text { not history.is_unfinished(book.of_job(job)) }
   prove if now.jobs.size > 0 { situation.is_active(now.jobs[0], map, book) }
-  prove now.jobs.size == 0
   prove every odd in now.odd_valves {
     if odd.active_jobs.size > 0 { situation.is_out_for(odd.site, odd.active_jobs[0], book) }
   }

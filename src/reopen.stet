@@ -163,15 +163,9 @@ pub proof fn kept_valves_are_held(works: Waterworks, pipe: Size, link: Size) {
     is_held_by(works, pipe, link)
   }
 
+  // The job's area before its shutoff takes in the area after it.
   if shutoff.valves_to_shut(works, pipe) is some(shut) and link < works.valves.size {
     (sealed, worst) = (works.passing(:at_worst, shut), works.passing(:at_worst, []))
     network.connects_with_more(works.network, sealed, worst, pipe, works.network.links[link].pipe)
-    network.connects_with_more(
-      works.network,
-      sealed,
-      worst,
-      pipe,
-      works.network.links[link].junction,
-    )
   }
 }

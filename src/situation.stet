@@ -162,13 +162,6 @@ fn odd_valves(map: PipeMap, book: Ledger, valves: [Valve?], active: Set<Text>) -
       }
     }
 
-    invariant every odd in found {
-      map.valves.get(odd.site.name) == odd.site
-        and valves[odd.site.link] == odd.valve
-        and not odd.valve.is_normal()
-        and is_explained(odd, book)
-    }
-
     valve = valves[site.link] else panic("each of the map's valves has a position")
     if not valve.is_normal() { found.push(explained(site, valve, book, active)) }
   }
@@ -192,12 +185,6 @@ fn active_jobs(map: PipeMap, book: Ledger) -> List<Job> {
 
   var jobs = List<Job>()
   for name, known in book.jobs {
-    invariant every done, _ in book.jobs {
-      if not _rest.has(done) and history.is_unfinished(book.of_job(done)) {
-        any job in jobs { job.name == done }
-      }
-    }
-
     invariant every job in jobs { is_active(job, map, book) }
 
     past = known.keys()

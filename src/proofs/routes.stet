@@ -166,8 +166,6 @@ proof fn route_joins(
 pub proof fn connects_both_ways(network: Network, passes: [Bool], from: Int, to: Int) {
   claim network.connects(passes, from, to) == network.connects(passes, to, from)
 
-  connects_to_itself(network, passes, from)
-  connects_to_itself(network, passes, to)
   prove every route: Route {
     if leads(network.links, passes, from, route.links, to) { network.connects(passes, to, from) }
   } by {
@@ -294,19 +292,18 @@ pub proof fn feeds_without_dry_links(network: Network, now: [Bool], later: [Bool
 
   claim if network.feeds(now, place) { network.feeds(later, place) }
 
+  // The places that are fed both times have the sources, and no link that's open now leads out.
   kept = range_list(0, network.place_count)
     .map(other => network.feeds(now, other) and network.feeds(later, other))
   prove every at, link in network.links {
     if now[at] { kept[link.pipe] == kept[link.junction] }
   } by {
+    // Each link has water at both ends or at neither, now and later.
     feeds_across(network, now, at)
     if later[at] { feeds_across(network, later, at) }
   }
 
-  prove every source in network.sources { kept[source] } by {
-    connects_to_itself(network, now, source)
-    connects_to_itself(network, later, source)
-  }
+  prove every source in network.sources { kept[source] }
 
   stays_inside(network, now, kept)
 }
