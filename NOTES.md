@@ -11,6 +11,9 @@
   the job and it has a shutoff list, yes, apart from the valves that its shutoff rests on. If the job
   may be dry behind a doubtful valve, or can't be isolated, every shut valve with a possible path to
   it is held, which can be nearly all of them.
+- **Does a job count as dry before its valves are reported shut?** No. One that has water running
+  into it might go dry partway through its shutoff, or by another crew's, and a valve on an earlier
+  list to reopen could then wet it again. It isn't called isolated until a later run says so.
 
 ## Rules that must always hold
 1. No valve that I'm told to reopen lets water into an active job, whichever of them I open and in
@@ -30,7 +33,10 @@
   reopening the ready ones.
 - A shut valve is held if it was shut for a job that's still active, or if it touches the dry area
   around one, even where opening it would feed nothing.
-- A valve that was shut for no job is ready as soon as no job needs it, whatever its note says.
+- Any other report among a valve's reasons that names an active job holds it too, such as
+  `unconfirmed V for J`. A `stuck` is a reason until a later repair, and the rest are until the valve
+  is later seen in its normal position.
+- A valve whose reasons name no job is ready as soon as no job needs it, whatever its note says.
 - A valve that's normally shut is listed when it's left open, but the tool never proposes to move it
   back.
 - Reports with the same time that disagree leave a valve unconfirmed or stuck, and a job active.

@@ -66,26 +66,57 @@ correct one, add a later one. If a report is dated in the future, or names an un
 job, the run is refused and records nothing.
 
 ## What's proved
-For any network, with its valves and active jobs as given to the planner:
-- Opening any of the valves that are ready to reopen brings no water to an active job that would
-  have been dry, either as things stand or after that job's shutoff. This holds whatever the
-  unconfirmed and the stuck-shut valves really do.
-- A shutoff's "Shut" and "Keep shut" lists have no stuck or unconfirmed valve, and they isolate the
-  job even if every other valve is open.
-- Leaving out any one valve under "Shut" would give water a possible way in. A job is only said to
-  be impossible to isolate if shutting every reliable valve wouldn't do.
-- The outage list has exactly the streets that have a path to a source and would have none, where
-  an unconfirmed valve counts as a path. However those really stand, every street that would lose
-  water in any pipe is on one of the three street lists.
+The proofs run from the map and the reports, once they're parsed, to the lists that a run decides
+on, before they're worded. They cover any network, and any run that ends without a panic.
 
-And of the reports:
-- Adding reports to a ledger loses none and makes none up.
-- Given a valve's reports, it counts as open or shut only if its latest ones agree on that. With
-  none about its position, it's in its normal one. It's stuck until a later repair, and a job is
+From the reports to the plan:
+- Adding reports to a ledger loses none and makes none up. No new one is dated in the future, or is
+  about a valve or a pipe that isn't on the map.
+- A run only plans once it has saved the ledger, and it plans from that ledger and the map it read.
+- Each valve stands as its own reports leave it. It counts as open or shut only if its latest ones
+  agree on that, and with none about its position it's in its normal one. It's stuck until a later
+  repair. Just those that aren't as usual are listed, each with just the reports that explain it.
+- Every active job is planned for, on the pipe of its latest start, and no other job is. A job is
   active until a later finish.
 
+Of a shutoff:
+- Its "Shut" and "Keep shut" lists have no stuck or unconfirmed valve, and they isolate the job even
+  if every other valve is open. A job is said to be impossible to isolate just if shutting every
+  reliable valve wouldn't do.
+- The valves under "Shut" are the nearest reliable ones, and leaving out any one would give water a
+  possible way in. No other shutoff with reliable valves would keep water anywhere that this dries.
+- "Keep shut" has just the reliably shut valves with the job's area on one side only, and "Not
+  relied on" has just the stuck and the unconfirmed ones that the shutoff has to go past.
+
+Of the streets, for each shutoff and for all of the waiting ones together:
+- The outage list has exactly the streets that have a path to a source and would have none, where
+  an unconfirmed valve counts as a path. "In part" has exactly the others that would lose a pipe.
+- However the unconfirmed valves really stand, every street that would lose water in any pipe is on
+  one of the three lists. A street is only under "may lose water" if one of its pipes would depend
+  on an unconfirmed valve, and leads to the shutoff without meeting a place that's sure of water.
+
+Of reopening:
+- Opening any of the valves that are ready brings no water to an active job that would have been
+  dry, either as things stand or after that job's shutoff. This holds whatever the unconfirmed and
+  the stuck-shut valves really do. It doesn't cover a job that's dry only because of a shutoff that's
+  half made, or another job's, until those valves are reported shut.
+- A valve that was shut for an active job and not opened since is never ready, and nor is one under
+  "Keep shut".
+- Any other reliably shut valve that's normally open is ready, unless its reasons name an active job
+  or it touches the dry area around one, as NOTES.md describes. If opening a valve that touches an
+  isolated job's area would bring anyone water, it would give water a possible way into that job.
+
 ## What's only tested
-Reading the files, matching reports to the map, wording the output, the reasons shown for a valve,
-finding the valves that were shut for an active job, and that no valve is held needlessly. The whole
-command is compared with a plain model on generated towns. Saving is tested with crashes, power cuts
-and two runs at once. A city of 180,000 pipes with 40 breaks takes about a second and 200 MB.
+- Parsing the files, and handing every file's reports to the ledger.
+- Refusing a report that names an unknown job or moves a job to another pipe, and accepting the
+  reports that are right.
+- Wording and ordering the output, which includes naming the valves on each list, and the jobs that
+  a valve is held for. The exit codes, and the list of valves that have left the map.
+- That a saved ledger reads back the same. Saving is tested with crashes, power cuts and two runs at
+  once.
+
+The command's lists of valves and streets are compared with a plain model, on generated layouts of
+eight pipes with late reports and reports that have the same time. A city of 180,000 pipes with 40
+breaks takes about a second and 200 MB.
+
+That the map's and the jobs' places are numbered within the network is checked at run time.
