@@ -70,8 +70,8 @@ The proofs run from the map and the reports, once they're parsed, to the lists t
 on, before they're worded. They cover any network, and any run that ends without a panic.
 
 From the reports to the plan:
-- Adding reports to a ledger loses none and makes none up. No new one is dated in the future, or is
-  about a valve or a pipe that isn't on the map.
+- Adding reports to a ledger loses none and makes none up. No new one is dated in the future, or
+  names a valve or a pipe that isn't on the map.
 - A run only plans once it has saved the ledger, and it plans from that ledger and the map it read.
 - Each valve stands as its own reports leave it. It counts as open or shut only if its latest ones
   agree on that, and with none about its position it's in its normal one. It's stuck until a later
