@@ -118,6 +118,35 @@ test "a valve that a second job has come to need is only ready when that one fin
   })
 }
 
+test "a valve isn't ready if it would flood a job that another crew's shutoff dries"
+    with scenarios {
+  with_town(() => {
+    // Neither shutoff rests on V5, but both jobs are dry as soon as V1 and V8 are shut.
+    write_file(
+      "map",
+      """
+        source R S
+        junction A
+        pipe P2 R A
+        pipe P6 A S
+        pipe P5 A R
+        valve V1 on P2 at R
+        valve V2 on P2 at A
+        valve V7 on P6 at A
+        valve V8 on P6 at S
+        valve V5 on P5 at R
+        """,
+    )
+    output = run_with(["started J2 on P2", "started J3 on P6"]).stdout
+    expect output.ends_with("Ready to reopen: none\n")
+    expect output.contains("V5 on P5 at R: shut, held for J2, J3\n")
+
+    // It's only held until the shutoffs are reported.
+    expect run_with(["shut V1", "shut V2", "shut V7", "shut V8"]).stdout
+      .ends_with("Ready to reopen:\n  V5 on P5 at R\n")
+  })
+}
+
 test "a valve that was shut for an active job is held, even if the map sees no need"
     with scenarios {
   with_town(() => {

@@ -32,3 +32,15 @@ test "a job that's dry behind a stuck valve isn't flooded before its shutoff is 
   expect shutoff.valves_to_shut(works, 2) == [2]
   expect advise(works, [2], Set()).ready == []
 }
+
+test "a job that goes dry partway through its shutoff isn't flooded by a ready valve" {
+  doubtful: Fitting = each(:unconfirmed, :stuck_open)
+  works = works_of([(0, :open, 1), (1, :open, 2), (2, doubtful, 0), (2, :shut, 0)])
+  expect shutoff.valves_to_shut(works, 1) == [0, 1]
+  expect advise(works, [1], Set()).ready == []
+}
+
+test "a job that's dry behind a valve that jammed as it was being shut isn't flooded" {
+  works = works_of([(0, :stuck_open, 1), (0, :shut, 1), (1, :open, 2)])
+  expect advise(works, [2], Set()).ready == []
+}
