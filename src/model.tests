@@ -328,6 +328,7 @@ pub fn Town.check(self, output: Str, exit_code: Int) {
   joint = sections.first_where(it => it.starts_with("With all {waiting.size} shutoffs made:"))
   expect output.contains("With all") == (waiting.size > 1) and (joint is none) == (waiting.size < 2)
   if joint is some(section) { @check_streets(section, waiting.flat_map(shut => shut)) }
+  if not ready.is_empty() { @check_reopening(ready, waiting.flat_map(shut => shut)) }
 
   expect exit_code
     == if @active_jobs.any(job => @may_be_wet(job % 8, @valves.keys(), [])) { 1 } else { 0 }
@@ -356,6 +357,19 @@ pub fn Town.check(self, output: Str, exit_code: Int) {
     line = "{@locate(end)}: {valve.condition()}{held}"
     expect odd.filter(it => it.starts_with("V{end} ")) == if is_usual { [] } else { [line] }
     if not is_usual { @check_reasons(valve, lines_under(output, "  {line}")) }
+  }
+}
+
+// The ready valves wet no job that's dry when all of the listed and the doubtful valves are shut,
+// or all but one.
+fn Town.check_reopening(self, ready: [Int], listed: [Int]) {
+  unsettled = @valves_where((end, valve) => listed.has(end) or not valve.is_trusted())
+  for passing in [List<Int>()] + unsettled.map(end => List.filled(1, end)) {
+    open =
+      passing + @valves_where((end, valve) => valve.position == :open and not unsettled.has(end))
+    before = @wet_places((end, _) => open.has(end))
+    after = @wet_places((end, _) => open.has(end) or ready.has(end))
+    expect @active_jobs.all(job => before[job % 8] or not after[job % 8])
   }
 }
 

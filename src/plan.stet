@@ -42,9 +42,9 @@ pub fn make(map: PipeMap, now: Situation) -> Plan {
 
   claim is_joint_of(result.joint, result.jobs, now.works, map.streets)
   claim every link: Size { result.ready.has(link) == is_free(now, link) }
-  claim every job in now.jobs { stays_dry(now.works, job.pipe.place, result.ready) }
+  claim every job in now.jobs { stays_dry(now, job.pipe.place, result.ready) }
 
-  advice = reopen.advise(now.works, now.jobs.map(job => job.pipe.place), now.reserved())
+  advice = reopen.advise(now.works, now.job_pipes(), now.reserved())
   jobs = List.filled_by(now.jobs.size, at => {
     job = now.jobs[at]
     JobPlan {
@@ -66,12 +66,14 @@ spec fn is_free(now: Situation, link: Size) -> Bool {
     and every job in now.jobs { not reopen.is_held_by(now.works, job.pipe.place, link) }
 }
 
-// Whether opening any of these valves brings no water to the pipe, if it would have been dry.
-spec fn stays_dry(works: Waterworks, pipe: Size, ready: [Size]) -> Bool {
-  pipe < works.network.place_count and every now: List<Bool> {
-    every later: List<Bool> {
-      if reopen.could_surround(works, pipe, now) and reopen.opens_some(ready, now, later) {
-        works.network.feeds(now, pipe) or not works.network.feeds(later, pipe)
+// Whether opening any of these valves brings no water to the pipe if it would have been dry,
+// however far the crews have got with their shutoffs.
+spec fn stays_dry(now: Situation, pipe: Size, ready: [Size]) -> Bool {
+  pipe < now.works.network.place_count and every before: List<Bool> {
+    every after: List<Bool> {
+      if reopen.could_become(now.works, now.job_pipes(), before)
+          and reopen.opens_some(ready, before, after) {
+        now.works.network.feeds(before, pipe) or not now.works.network.feeds(after, pipe)
       }
     }
   }
@@ -191,7 +193,7 @@ pub proof fn no_job_is_overlooked(map: PipeMap, book: Ledger, now: Situation, na
       planned.job.name == name
         and situation.is_active(planned.job, map, book)
         and is_right(planned, now.works, map.streets)
-        and stays_dry(now.works, planned.job.pipe.place, plan.ready)
+        and stays_dry(now, planned.job.pipe.place, plan.ready)
     }
   }
 }

@@ -1,7 +1,7 @@
 // Decides which shut valves can be opened again without letting water into a job.
 import ./network
 import ./shutoff
-import ./waterworks { Waterworks }
+import ./waterworks { Valve, Waterworks }
 
 pub data Advice {
   held: List<List<Size>>,  // For each job, the shut valves that could let water into it.
@@ -14,10 +14,27 @@ pub spec fn opens_some(valves: [Size], now: [Bool], later: [Bool]) -> Bool {
     and every link, passes in now { later[link] == passes or (later[link] and valves.has(link)) }
 }
 
-// Whether the links could be as in `flow`, either now or once the pipe's own shutoff is made.
-pub spec fn could_surround(works: Waterworks, pipe: Size, flow: [Bool]) -> Bool {
-  works.could_be(flow, [])
-    or (shutoff.valves_to_shut(works, pipe) is some(shut) and works.could_be(flow, shut))
+// Whether the valve is on the shutoff list of any of these jobs.
+spec fn is_waiting(works: Waterworks, jobs: [Size], link: Size) -> Bool {
+  any pipe in jobs {
+    pipe < works.network.place_count
+      and shutoff.valves_to_shut(works, pipe) is some(shut)
+      and shut.has(link)
+  }
+}
+
+// Whether the links could be as in `flow` at some moment while crews work through these jobs'
+// shutoff lists, in any order. A valve that's stuck or unconfirmed may do anything.
+pub spec fn could_become(works: Waterworks, jobs: [Size], flow: [Bool]) -> Bool {
+  flow.size == works.valves.size and every link, slot in works.valves {
+    match slot {
+      none => flow[link]
+      some(Valve { position: :open, is_stuck: false, .. }) =>
+        flow[link] or is_waiting(works, jobs, link)
+      some(Valve { position: :shut, is_stuck: false, .. }) => not flow[link]
+      some(_) => true
+    }
+  }
 }
 
 // Whether the link has a valve that's reliably shut, and that touches the dry area around the pipe.
@@ -36,7 +53,7 @@ pub spec fn is_held_by(works: Waterworks, pipe: Size, link: Size) -> Bool {
 pub fn advise(works: Waterworks, jobs: [Size], reserved: Set<Size>) -> Advice {
   require jobs.all(pipe => pipe < works.network.place_count)
   claim result.held.size == jobs.size
-  claim every at, pipe in jobs { result.held[at] == valves_held_by(works, pipe) }
+  claim every at, pipe in jobs { result.held[at] == valves_held_by(works, jobs, pipe) }
   claim every at, pipe in jobs {
     every link: Size { result.held[at].has(link) == is_held_by(works, pipe, link) }
   }
@@ -53,14 +70,14 @@ pub fn advise(works: Waterworks, jobs: [Size], reserved: Set<Size>) -> Advice {
   claim every pipe in jobs {
     every now: List<Bool> {
       every later: List<Bool> {
-        if could_surround(works, pipe, now) and opens_some(result.ready, now, later) {
+        if could_become(works, jobs, now) and opens_some(result.ready, now, later) {
           works.network.feeds(now, pipe) or not works.network.feeds(later, pipe)
         }
       }
     }
   }
 
-  held = jobs.map(pipe => valves_held_by(works, pipe))
+  held = jobs.map(pipe => valves_held_by(works, jobs, pipe))
   var unavailable = copy reserved
   for done, valves in held {
     invariant every link: Size {
@@ -82,12 +99,12 @@ pub fn advise(works: Waterworks, jobs: [Size], reserved: Set<Size>) -> Advice {
 
 // Returns the shut valves that touch any place from which water could get to the pipe. Opening one
 // either lets water in, or feeds nobody. So the rest can be opened in any order.
-pub fn valves_held_by(works: Waterworks, pipe: Size) -> List<Size> {
+pub fn valves_held_by(works: Waterworks, jobs: [Size], pipe: Size) -> List<Size> {
   require pipe < works.network.place_count
   claim every link: Size { result.has(link) == is_held_by(works, pipe, link) }
   claim every now: List<Bool> {
     every later: List<Bool> {
-      if could_surround(works, pipe, now) and spares(works, result, now, later) {
+      if could_become(works, jobs, now) and spares(works, result, now, later) {
         works.network.feeds(now, pipe) or not works.network.feeds(later, pipe)
       }
     }
@@ -106,7 +123,7 @@ pub fn valves_held_by(works: Waterworks, pipe: Size) -> List<Size> {
 
   prove every now: List<Bool> {
     every later: List<Bool> {
-      if could_surround(works, pipe, now) and spares(works, held, now, later) {
+      if could_become(works, jobs, now) and spares(works, held, now, later) {
         works.network.feeds(now, pipe) or not works.network.feeds(later, pipe)
       }
     }
