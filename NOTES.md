@@ -8,16 +8,14 @@
   list. A street that could lose water if one is really shut is listed as "may lose water". That
   list errs on the long side.
 - **May valves be reopened while a break is still running?** If water is known to be running into
-  the job and it has a shutoff list, yes, apart from the valves that its shutoff rests on. If the job
-  may be dry behind a doubtful valve, or can't be isolated, every shut valve with a possible path to
-  it is held, which can be nearly all of them.
-- **Does a job count as dry before its valves are reported shut?** No. One that has water running
-  into it might go dry partway through its shutoff, or by another crew's, and a valve on an earlier
-  list to reopen could then wet it again. It isn't called isolated until a later run says so.
+  the job and it has a shutoff list, yes, apart from those that touch its area. That area reaches as
+  far as the places that would keep their water with every waiting shutoff made and every stuck or
+  unconfirmed valve shut. If the job may be dry behind a doubtful valve, or can't be isolated, every
+  shut valve with a possible path to it is held, which can be nearly all of them.
 
 ## Rules that must always hold
 1. No valve that I'm told to reopen lets water into an active job, whichever of them I open and in
-   whatever order.
+   whatever order, and however far the crews have got with the shutoffs that were printed with it.
 2. Once I've shut the valves on a job's list, no water reaches it, whatever the stuck and the
    unconfirmed valves really do.
 3. I'm never sent to shut a valve that the job doesn't need, or told that a job can't be isolated
@@ -31,7 +29,7 @@
 - A shutoff uses the nearest valves that can be relied on. One with no water behind it stays open.
 - Each job is planned by itself. No plan counts on valves that another crew has yet to shut, or on
   reopening the ready ones.
-- A shut valve is held if it was shut for a job that's still active, or if it touches the dry area
+- A shut valve is held if it was shut for a job that's still active, or if it touches the area
   around one, even where opening it would feed nothing.
 - Any other report among a valve's reasons that names an active job holds it too, such as
   `unconfirmed V for J`. A `stuck` is a reason until a later repair, and the rest are until the valve

@@ -97,13 +97,13 @@ Of the streets, for each shutoff and for all of the waiting ones together:
 
 Of reopening:
 - Opening any of the valves that are ready brings no water to an active job that would have been
-  dry, either as things stand or after that job's shutoff. This holds whatever the unconfirmed and
-  the stuck-shut valves really do. It doesn't cover a job that's dry only because of a shutoff that's
-  half made, or another job's, until those valves are reported shut.
+  dry. This holds whichever of the valves on that run's "Shut" lists have been shut so far, and
+  whatever the stuck and the unconfirmed valves really do. It doesn't cover a job that hasn't been
+  reported, or any other valve that's turned without a report.
 - A valve that was shut for an active job and not opened since is never ready, and nor is one under
   "Keep shut".
 - Any other reliably shut valve that's normally open is ready, unless its reasons name an active job
-  or it touches the dry area around one, as NOTES.md describes. If opening a valve that touches an
+  or it touches the area around one, as NOTES.md describes. If opening a valve that touches an
   isolated job's area would bring anyone water, it would give water a possible way into that job.
 
 ## What's only tested

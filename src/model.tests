@@ -373,14 +373,21 @@ fn Town.check_reopening(self, ready: [Int], listed: [Int]) {
   }
 }
 
-// The jobs that a valve is held for: those that its reasons name, and those whose dry area it
-// touches. A job's shutoff only counts toward that area while water is known to be running into it.
+// The jobs that a valve is held for: those that its reasons name, and those whose area it touches.
+// Around a running break that has a shutoff list, that area stops at the places that can't go dry.
 fn Town.holders(self, end: Int, valve: Valve, shutoffs: Map<Int, List<Int>>) -> List<Text> {
   var jobs = Set.of(@jobs_of(valve).map(job => "J{job}"))
   if valve.is_trusted() and valve.position == :shut {
     running = @wet_places((_, it) => it.position == :open)
+    listed = shutoffs.values().flat_map(shut => shut)
+    fed = @wet_places((at, it) => it.is_trusted() and it.position == :open and not listed.has(at))
     for job, shut in shutoffs {
-      area = @area_around(job % 8, if running[job % 8] { shut[..] } else { [] })
+      is_bounded = running[job % 8] and not shut.is_empty()
+      area = @spread([job % 8], at => {
+        is_tight = @valves.get(at) is some(it) and it.is_trusted() and it.position == :shut
+        not is_tight and not (is_bounded and @sides_in(at, fed) > 0)
+      })
+
       if @sides_in(end, area) > 0 { jobs.add("J{job}") }
     }
   }

@@ -26,67 +26,84 @@ pub data JobPlan {
 }
 
 // Two shutoffs can cut both ends of a loop, and so dry out a street that neither would alone.
-pub data Joint { count: Size, shut: List<Size>, outage: Outage }
+pub data Joint { count: Size, outage: Outage }
 
 pub data Plan {
   jobs: List<JobPlan>,
-  joint: Joint?,  // None unless several shutoffs are waiting.
+  waiting: List<Size>,  // The valves that all of the jobs still need to have shut.
+  joint: Joint?,        // None unless several shutoffs are waiting.
   ready: List<Size>,
 }
 
 pub fn make(map: PipeMap, now: Situation) -> Plan {
   claim result.jobs.size == now.jobs.size
   claim every at, job in now.jobs {
-    result.jobs[at].job == job and is_right(result.jobs[at], now.works, map.streets)
+    result.jobs[at].job == job and is_right(result.jobs[at], now.works, map.streets, result.waiting)
   }
 
-  claim is_joint_of(result.joint, result.jobs, now.works, map.streets)
-  claim every link: Size { result.ready.has(link) == is_free(now, link) }
-  claim every job in now.jobs { stays_dry(now, job.pipe.place, result.ready) }
+  claim every link: Size {
+    result.waiting.has(link)
+      == any job in result.jobs { job.shutoff is some(it) and it.shut.has(link) }
+  }
 
-  advice = reopen.advise(now.works, now.job_pipes(), now.reserved())
-  jobs = List.filled_by(now.jobs.size, at => {
-    job = now.jobs[at]
-    JobPlan {
-      job,
-      shutoff: shutoff_of(now.works, map.streets, job.pipe.place),
-      doubtful: shutoff.doubtful_valves(now.works, job.pipe.place),
-      held: advice.held[at],
-    }
+  claim is_joint_of(result.joint, result.jobs, now.works, map.streets, result.waiting)
+  claim every link: Size { result.ready.has(link) == is_free(now, result.waiting, link) }
+  claim every job in now.jobs { stays_dry(now.works, job.pipe.place, result) }
+
+  pipes = now.jobs.map(job => job.pipe.place)
+  shutoffs = pipes.map(pipe => shutoff_of(now.works, map.streets, pipe))
+  waiting = waiting_valves(shutoffs)
+  advice = reopen.advise(now.works, pipes, waiting, now.reserved())
+  jobs = List.filled_by(now.jobs.size, at => JobPlan {
+    job: now.jobs[at],
+    shutoff: shutoffs[at],
+    doubtful: shutoff.doubtful_valves(now.works, pipes[at]),
+    held: advice.held[at],
   })
 
-  Plan { joint: joint_of(now.works, map.streets, jobs), jobs, ready: advice.ready }
+  prove every at, found in shutoffs { jobs[at].shutoff == found }
+
+  Plan {
+    joint: joint_of(now.works, map.streets, jobs, waiting),
+    jobs,
+    waiting,
+    ready: advice.ready,
+  }
 }
 
 // Whether the valve is reliably shut, is normally open, and no active job reserves it or holds it.
-spec fn is_free(now: Situation, link: Size) -> Bool {
+spec fn is_free(now: Situation, waiting: [Size], link: Size) -> Bool {
   now.works.is_reliably(link, :shut)
     and now.works.valves[link]?.is_normally_open == true
     and (every odd in now.odd_valves { odd.site.link != link or odd.active_jobs.size == 0 })
-    and every job in now.jobs { not reopen.is_held_by(now.works, job.pipe.place, link) }
+    and every job in now.jobs {
+      not reopen.is_held_by(now.works, waiting, job.pipe.place, link)
+    }
 }
 
-// Whether opening any of these valves brings no water to the pipe if it would have been dry,
+// Whether opening any of the ready valves brings no water to the pipe if it would have been dry,
 // however far the crews have got with their shutoffs.
-spec fn stays_dry(now: Situation, pipe: Size, ready: [Size]) -> Bool {
-  pipe < now.works.network.place_count and every before: List<Bool> {
-    every after: List<Bool> {
-      if reopen.could_become(now.works, now.job_pipes(), before)
-          and reopen.opens_some(ready, before, after) {
-        now.works.network.feeds(before, pipe) or not now.works.network.feeds(after, pipe)
+spec fn stays_dry(works: Waterworks, pipe: Size, plan: Plan) -> Bool {
+  pipe < works.network.place_count and every now: List<Bool> {
+    every later: List<Bool> {
+      if reopen.could_become(works, plan.waiting, now)
+          and reopen.opens_some(plan.ready, now, later) {
+        works.network.feeds(now, pipe) or not works.network.feeds(later, pipe)
       }
     }
   }
 }
 
 // Whether each of a job's lists is the one for its own pipe.
-spec fn is_right(plan: JobPlan, works: Waterworks, streets: [Street]) -> Bool {
+spec fn is_right(plan: JobPlan, works: Waterworks, streets: [Street], waiting: [Size]) -> Bool {
   pipe = plan.job.pipe.place
   is_shutoff_of(plan.shutoff, works, streets, pipe)
     and (every link: Size {
       plan.doubtful.has(link) == (works.is_doubtful(link) and shutoff.is_nearest(works, pipe, link))
     })
-    and every link: Size { plan.held.has(link) == reopen.is_held_by(works, pipe, link) }
+    and every link: Size {
+      plan.held.has(link) == reopen.is_held_by(works, waiting, pipe, link)
+    }
 }
 
 spec fn is_shutoff_of(found: Shutoff?, works: Waterworks, streets: [Street], pipe: Size) -> Bool {
@@ -110,31 +127,39 @@ fn shutoff_of(works: Waterworks, streets: [Street], pipe: Size) -> Shutoff? {
   Shutoff { shut, kept, outage: outage_of(works, streets, shut) }
 }
 
-// The valves that a job still needs to have shut.
-fn JobPlan.waiting(self) -> List<Size> {
-  if @shutoff is some(it) { it.shut } else { [] }
+fn waiting_valves(shutoffs: [Shutoff?]) -> List<Size> {
+  claim every link: Size {
+    result.has(link) == any found in shutoffs { found is some(it) and it.shut.has(link) }
+  }
+
+  var waiting = List<Size>()
+  for found in shutoffs {
+    if found is some(it) { waiting.extend(it.shut) }
+  }
+
+  waiting
 }
 
 // Whether there's a joint outage just if several jobs wait, and it's that of all of their valves.
-spec fn is_joint_of(joint: Joint?, jobs: [JobPlan], works: Waterworks, streets: [Street]) -> Bool {
+spec fn is_joint_of(
+  joint: Joint?,
+  jobs: [JobPlan],
+  works: Waterworks,
+  streets: [Street],
+  waiting: [Size],
+) -> Bool {
   count = jobs.count(job => job.shutoff is some(it) and it.shut.size > 0)
   all = joint else return count < 2
-  all.count == count
-    and count >= 2
-    and (every link: Size {
-      all.shut.has(link) == any job in jobs { job.shutoff is some(it) and it.shut.has(link) }
-    })
-    and is_outage_of(all.outage, works, streets, all.shut)
+  all.count == count and count >= 2 and is_outage_of(all.outage, works, streets, waiting)
 }
 
-fn joint_of(works: Waterworks, streets: [Street], jobs: [JobPlan]) -> Joint? {
-  claim is_joint_of(result, jobs, works, streets)
+fn joint_of(works: Waterworks, streets: [Street], jobs: [JobPlan], waiting: [Size]) -> Joint? {
+  claim is_joint_of(result, jobs, works, streets, waiting)
 
-  count = jobs.count(job => not job.waiting().is_empty())
+  count = jobs.count(job => job.shutoff is some(it) and not it.shut.is_empty())
   if count < 2 { return none }
 
-  shut = jobs.flat_map(job => job.waiting())
-  Joint { count, shut, outage: outage_of(works, streets, shut) }
+  Joint { count, outage: outage_of(works, streets, waiting) }
 }
 
 // Whether each list has just the streets on which shutting these valves has that effect.
@@ -192,8 +217,8 @@ pub proof fn no_job_is_overlooked(map: PipeMap, book: Ledger, now: Situation, na
     any planned in plan.jobs {
       planned.job.name == name
         and situation.is_active(planned.job, map, book)
-        and is_right(planned, now.works, map.streets)
-        and stays_dry(now, planned.job.pipe.place, plan.ready)
+        and is_right(planned, now.works, map.streets, plan.waiting)
+        and stays_dry(now.works, planned.job.pipe.place, plan)
     }
   }
 }
@@ -235,7 +260,11 @@ pub proof fn forgotten_valves_are_ready(map: PipeMap, book: Ledger, now: Situati
     if odd.active_jobs.size > 0 { situation.is_out_for(odd.site, odd.active_jobs[0], book) }
   }
 
-  prove if map.valves.get(name) is some(site) and site.is_normally_open { is_free(now, site.link) }
+  prove if make(map, now) returns plan
+      and map.valves.get(name) is some(site)
+      and site.is_normally_open {
+    is_free(now, plan.waiting, site.link)
+  }
 }
 
 // No crew is told to reopen a valve that another is told to keep shut.
@@ -246,13 +275,13 @@ pub proof fn kept_valves_are_not_ready(map: PipeMap, now: Situation, link: Size)
     }
   }
 
-  prove every job in now.jobs {
-    if job.pipe.place < now.works.network.place_count
-        and shutoff.valves_to_shut(now.works, job.pipe.place) is some(shut)
-        and shutoff.is_on_boundary(now.works, job.pipe.place, shut, link) {
-      reopen.is_held_by(now.works, job.pipe.place, link)
+  if make(map, now) returns plan {
+    prove every planned in plan.jobs {
+      if planned.shutoff is some(it) and it.kept.has(link) {
+        reopen.is_held_by(now.works, plan.waiting, planned.job.pipe.place, link)
+      }
+    } by {
+      reopen.kept_valves_are_held(now.works, plan.waiting, planned.job.pipe.place, link)
     }
-  } by {
-    reopen.kept_valves_are_held(now.works, job.pipe.place, link)
   }
 }

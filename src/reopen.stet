@@ -14,48 +14,58 @@ pub spec fn opens_some(valves: [Size], now: [Bool], later: [Bool]) -> Bool {
     and every link, passes in now { later[link] == passes or (later[link] and valves.has(link)) }
 }
 
-// Whether the valve is on the shutoff list of any of these jobs.
-spec fn is_waiting(works: Waterworks, jobs: [Size], link: Size) -> Bool {
-  any pipe in jobs {
-    pipe < works.network.place_count
-      and shutoff.valves_to_shut(works, pipe) is some(shut)
-      and shut.has(link)
-  }
-}
-
-// Whether the links could be as in `flow` at some moment while crews work through these jobs'
-// shutoff lists, in any order. A valve that's stuck or unconfirmed may do anything.
-pub spec fn could_become(works: Waterworks, jobs: [Size], flow: [Bool]) -> Bool {
+// Whether the links could be as in `flow` at some moment while crews shut the waiting valves, in
+// any order. A valve that's stuck or unconfirmed may do anything.
+pub spec fn could_become(works: Waterworks, waiting: [Size], flow: [Bool]) -> Bool {
   flow.size == works.valves.size and every link, slot in works.valves {
     match slot {
       none => flow[link]
-      some(Valve { position: :open, is_stuck: false, .. }) =>
-        flow[link] or is_waiting(works, jobs, link)
+      some(Valve { position: :open, is_stuck: false, .. }) => flow[link] or waiting.has(link)
       some(Valve { position: :shut, is_stuck: false, .. }) => not flow[link]
       some(_) => true
     }
   }
 }
 
-// Whether the link has a valve that's reliably shut, and that touches the dry area around the pipe.
-// The pipe's shutoff only counts toward that area while water is known to be running into it.
-pub spec fn is_held_by(works: Waterworks, pipe: Size, link: Size) -> Bool {
-  is_running = works.network.feeds(works.passing(:surely, []), pipe)
-  works.is_reliably(link, :shut)
-    and if is_running and shutoff.valves_to_shut(works, pipe) is some(shut) {
-      works.network.borders(works.passing(:at_worst, shut), pipe, link)
-    } else {
-      works.network.borders(works.passing(:at_worst, []), pipe, link)
-    }
+// Whether the place keeps its water even if all of the waiting and the doubtful valves are shut.
+spec fn stays_fed(works: Waterworks, waiting: [Size], place: Int) -> Bool {
+  works.network.feeds(works.passing(:reliably, waiting), place)
 }
 
-// `jobs` has each active job's pipe, and `reserved` has the valves that were shut for those jobs.
-pub fn advise(works: Waterworks, jobs: [Size], reserved: Set<Size>) -> Advice {
+// Whether water could go through the link, and both of its ends could go dry.
+spec fn could_drain(works: Waterworks, waiting: [Size], at: Size) -> Bool {
+  works.passing(:at_worst, [])[at]
+    and not stays_fed(works, waiting, works.network.links[at].pipe)
+    and not stays_fed(works, waiting, works.network.links[at].junction)
+}
+
+// The links that the area around a job spreads through. If water is known to be running into the
+// job and it can be isolated, the area stops at the places that stay fed.
+spec fn area_links(works: Waterworks, waiting: [Size], pipe: Size) -> [Bool] {
+  is_running = works.network.feeds(works.passing(:surely, []), pipe)
+  if is_running and not works.network.feeds(works.passing(:all_shut, []), pipe) {
+    range_list(0, works.valves.size).map(at => could_drain(works, waiting, at))
+  } else {
+    works.passing(:at_worst, [])
+  }
+}
+
+// Whether the link has a valve that's reliably shut, and that touches the area around the pipe.
+pub spec fn is_held_by(works: Waterworks, waiting: [Size], pipe: Size, link: Size) -> Bool {
+  works.is_reliably(link, :shut)
+    and works.network.borders(area_links(works, waiting, pipe), pipe, link)
+}
+
+// `jobs` has each active job's pipe, `waiting` the valves on all of their shutoff lists, and
+// `reserved` the valves that were shut for them.
+pub fn advise(works: Waterworks, jobs: [Size], waiting: [Size], reserved: Set<Size>) -> Advice {
   require jobs.all(pipe => pipe < works.network.place_count)
+  require waiting.all(link => link < works.valves.size)
   claim result.held.size == jobs.size
-  claim every at, pipe in jobs { result.held[at] == valves_held_by(works, jobs, pipe) }
   claim every at, pipe in jobs {
-    every link: Size { result.held[at].has(link) == is_held_by(works, pipe, link) }
+    every link: Size {
+      result.held[at].has(link) == is_held_by(works, waiting, pipe, link)
+    }
   }
 
   claim every link: Size {
@@ -70,14 +80,15 @@ pub fn advise(works: Waterworks, jobs: [Size], reserved: Set<Size>) -> Advice {
   claim every pipe in jobs {
     every now: List<Bool> {
       every later: List<Bool> {
-        if could_become(works, jobs, now) and opens_some(result.ready, now, later) {
+        if could_become(works, waiting, now) and opens_some(result.ready, now, later) {
           works.network.feeds(now, pipe) or not works.network.feeds(later, pipe)
         }
       }
     }
   }
 
-  held = jobs.map(pipe => valves_held_by(works, jobs, pipe))
+  fed = works.network.fed(works.passes(:reliably, waiting))
+  held = jobs.map(pipe => valves_held_by(works, waiting, fed, pipe))
   var unavailable = copy reserved
   for done, valves in held {
     invariant every link: Size {
@@ -97,42 +108,53 @@ pub fn advise(works: Waterworks, jobs: [Size], reserved: Set<Size>) -> Advice {
   Advice { held, ready }
 }
 
-// Returns the shut valves that touch any place from which water could get to the pipe. Opening one
-// either lets water in, or feeds nobody. So the rest can be opened in any order.
-pub fn valves_held_by(works: Waterworks, jobs: [Size], pipe: Size) -> List<Size> {
-  require pipe < works.network.place_count
-  claim every link: Size { result.has(link) == is_held_by(works, pipe, link) }
+// Returns the shut valves that touch any place from which water could get to the pipe while it's
+// dry. The rest can be opened in any order. `fed` marks the places that stay fed.
+fn valves_held_by(works: Waterworks, waiting: [Size], fed: [Bool], pipe: Size) -> List<Size> {
+  require pipe < works.network.place_count, fed.size == works.network.place_count
+  proved require every place in 0..fed.size { fed[place] == stays_fed(works, waiting, place) }
+  claim every link: Size { result.has(link) == is_held_by(works, waiting, pipe, link) }
   claim every now: List<Bool> {
     every later: List<Bool> {
-      if could_become(works, jobs, now) and spares(works, result, now, later) {
+      if could_become(works, waiting, now) and spares(works, result, now, later) {
         works.network.feeds(now, pipe) or not works.network.feeds(later, pipe)
       }
     }
   }
 
-  // If water is known to be running into the job, only its shutoff has to be kept sound. Otherwise
-  // the job may be dry as it stands, behind a doubtful valve, so no valve counts until it's shut.
-  is_surely_fed = works.network.fed(works.passes(:surely, []))[pipe]
-  planned = shutoff.valves_to_shut(works, pipe)
-  counted: List<Size> = if is_surely_fed and planned is some(shut) { shut } else { [] }
-  area = works.network.area_around(works.passes(:at_worst, counted), pipe)
+  // A break that's running can go dry by any of the waiting shutoffs, or partway through one, but
+  // only along with places that don't stay fed. Any other job holds all that has a path to it.
+  is_running = works.network.fed(works.passes(:surely, []))[pipe]
+  is_bounded = is_running and not works.network.fed(works.passes(:all_shut, []))[pipe]
   links = works.network.links
+  worst = works.passes(:at_worst, [])
+  through = List.filled_by(
+    links.size,
+    at => worst[at] and not (is_bounded and (fed[links[at].pipe] or fed[links[at].junction])),
+  )
+  area = works.network.area_around(through, pipe)
   held = works.links_where(
     at => works.is_reliably(at, :shut) and (area[links[at].pipe] or area[links[at].junction])
   )
 
+  prove through == area_links(works, waiting, pipe)
   prove every now: List<Bool> {
     every later: List<Bool> {
-      if could_become(works, jobs, now) and spares(works, held, now, later) {
+      if could_become(works, waiting, now) and spares(works, held, now, later) {
         works.network.feeds(now, pipe) or not works.network.feeds(later, pipe)
       }
     }
   } by {
-    if is_surely_fed and works.could_be(now, []) {
-      network.feeds_with_more(works.network, works.passing(:surely, []), now, pipe)
-    } else {
-      network.feeds_by_area(works.network, area, now, later, pipe)
+    // Water can only leave the area at a place that stays fed.
+    spec least = works.passing(:reliably, waiting)
+    prove network.is_within(least, now)
+    prove every place in 0..fed.size {
+      if fed[place] { works.network.feeds(now, place) }
+    } by {
+      network.feeds_with_more(works.network, least, now, place)
     }
+
+    network.feeds_by_area(works.network, area, now, later, pipe)
   }
 
   held
@@ -149,6 +171,7 @@ spec fn spares(works: Waterworks, held: [Size], now: [Bool], later: [Bool]) -> B
 // would give water a possible way into that job.
 pub proof fn nothing_is_held_needlessly(
   works: Waterworks,
+  waiting: [Size],
   pipe: Size,
   link: Size,
   now: [Bool],
@@ -156,7 +179,7 @@ pub proof fn nothing_is_held_needlessly(
 ) {
   require pipe < works.network.place_count, place < works.network.place_count
   require shutoff.isolates(works, [], pipe), works.could_be(now, [])
-  claim if is_held_by(works, pipe, link)
+  claim if is_held_by(works, waiting, pipe, link)
       and works.network.feeds(now.with_item_at(link, true), place)
       and not works.network.feeds(now, place) {
     works.network.feeds(works.passing(:at_worst, []).with_item_at(link, true), pipe)
@@ -164,7 +187,7 @@ pub proof fn nothing_is_held_needlessly(
 
   worst = works.passing(:at_worst, [])
   network.feeds_with_more(works.network, works.passing(:surely, []), worst, pipe)
-  if is_held_by(works, pipe, link)
+  if is_held_by(works, waiting, pipe, link)
       and not works.network.feeds(worst.with_item_at(link, true), pipe) {
     later = now.with_item_at(link, true)
     network.dry_at_border(works.network, worst, later, worst.with_item_at(link, true), pipe, link)
@@ -173,16 +196,28 @@ pub proof fn nothing_is_held_needlessly(
 }
 
 // A valve that one crew is told to keep shut is held, so another isn't told to reopen it.
-pub proof fn kept_valves_are_held(works: Waterworks, pipe: Size, link: Size) {
+pub proof fn kept_valves_are_held(works: Waterworks, waiting: [Size], pipe: Size, link: Size) {
   require pipe < works.network.place_count
   claim if shutoff.valves_to_shut(works, pipe) is some(shut)
+      and (every at in shut { waiting.has(at) })
       and shutoff.is_on_boundary(works, pipe, shut, link) {
-    is_held_by(works, pipe, link)
+    is_held_by(works, waiting, pipe, link)
   }
 
-  // The job's area before its shutoff takes in the area after it.
-  if shutoff.valves_to_shut(works, pipe) is some(shut) and link < works.valves.size {
-    (sealed, worst) = (works.passing(:at_worst, shut), works.passing(:at_worst, []))
-    network.connects_with_more(works.network, sealed, worst, pipe, works.network.links[link].pipe)
+  // The job's area takes in all that its own shutoff would dry.
+  if shutoff.valves_to_shut(works, pipe) is some(shut)
+      and (every at in shut { waiting.has(at) })
+      and link < works.valves.size {
+    sealed = works.passing(:at_worst, shut)
+    least = works.passing(:reliably, waiting)
+    prove network.is_within(least, sealed)
+    prove every place in 0..works.network.place_count {
+      if works.network.connects(sealed, pipe, place) { not stays_fed(works, waiting, place) }
+    } by {
+      network.feeds_alike(works.network, sealed, pipe, place)
+      network.feeds_with_more(works.network, least, sealed, place)
+    }
+
+    network.connects_by_same_links(works.network, sealed, area_links(works, waiting, pipe), pipe)
   }
 }

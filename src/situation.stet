@@ -201,8 +201,6 @@ fn active_jobs(map: PipeMap, book: Ledger) -> List<Job> {
   jobs.sorted_by(job => (job.start.time, job.name[..]))
 }
 
-pub fn Situation.job_pipes(self) -> List<Size> { @jobs.map(job => job.pipe.place) }
-
 // The valves that are out of position for a job that's still active.
 pub fn Situation.reserved(self) -> Set<Size> {
   claim every link: Size {

@@ -15,16 +15,19 @@ pub fn Valve.is_normal(self) -> Bool {
 pub data Waterworks { network: Network, valves: List<Valve?> }
   where valves.size == network.links.size
 
-// What to assume of the valves. Supply is judged by the first two, and isolation by the others.
+// What to assume of the valves. Reopening is judged by the first, supply by the next two, and
+// isolation by the last two.
 pub type View =
-  | surely    // Water only passes valves that are known to be open.
+  | reliably  // Water only passes valves that are known to be open, and aren't stuck.
+  | surely    // It passes those that are stuck open too.
   | possibly  // It passes the unconfirmed ones too.
   | at_worst  // It also leaks past those that are stuck shut.
   | all_shut  // As at worst, but after every valve that can be relied on has been shut.
 
 pub table lets_through(view: View, position: Position, is_stuck: Bool) -> Bool {
   :at_worst or :all_shut | _            | true => true
-  :surely                | :unconfirmed | _    => false
+  :reliably              | _            | true => false
+  :reliably or :surely   | :unconfirmed | _    => false
   _                      | :unconfirmed | _    => true
   :all_shut              | :open        | _    => false
   _                      | :open        | _    => true
@@ -34,7 +37,8 @@ pub table lets_through(view: View, position: Position, is_stuck: Bool) -> Bool {
 // Claims about supply and isolation are stated by these views, so this says what each one means.
 claim every position: Position {
   every is_stuck: Bool {
-    lets_through(:surely, position, is_stuck) == (position == :open)
+    lets_through(:reliably, position, is_stuck) == (position == :open and not is_stuck)
+      and lets_through(:surely, position, is_stuck) == (position == :open)
       and lets_through(:possibly, position, is_stuck) == (position != :shut)
       and lets_through(:at_worst, position, is_stuck) == (is_stuck or position != :shut)
       and lets_through(:all_shut, position, is_stuck) == (is_stuck or position == :unconfirmed)

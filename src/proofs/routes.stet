@@ -242,9 +242,17 @@ pub proof fn feeds_across(network: Network, passes: [Bool], at: Int) {
   connects_across(network, passes, network.links[at].pipe, at)
 }
 
-// A change that touches no link of an enclosed area brings no water into it.
+// A change that touches no link of an area brings no water into it, if any link that leads out of
+// the area has water already.
 pub proof fn feeds_by_area(network: Network, area: [Bool], now: [Bool], later: [Bool], place: Int) {
-  require network.encloses(now, area), later.size == now.size, 0 <= place < area.size, area[place]
+  require now.size == network.links.size, later.size == now.size, area.size == network.place_count
+  require 0 <= place < area.size, area[place]
+  require every at, link in network.links {
+    if now[at] and link.leaves(area) {
+      network.feeds(now, link.pipe) or network.feeds(now, link.junction)
+    }
+  }
+
   require every at, link in network.links {
     if area[link.pipe] or area[link.junction] { later[at] == now[at] }
   }
@@ -263,6 +271,36 @@ pub proof fn feeds_by_area(network: Network, area: [Bool], now: [Bool], later: [
   prove every source in network.sources { reachable[source] }
 
   stays_inside(network, later, reachable)
+}
+
+// A path from a place only needs the links that pass water around that place.
+pub proof fn connects_by_same_links(network: Network, passes: [Bool], others: [Bool], from: Int) {
+  require passes.size == network.links.size, others.size == passes.size
+  require 0 <= from < network.place_count
+  require every at, link in network.links {
+    if passes[at]
+        and network.connects(passes, from, link.pipe)
+        and network.connects(passes, from, link.junction) {
+      others[at]
+    }
+  }
+
+  claim every to in 0..network.place_count {
+    if network.connects(passes, from, to) { network.connects(others, from, to) }
+  }
+
+  both = range_list(0, network.place_count)
+    .map(to => network.connects(passes, from, to) and network.connects(others, from, to))
+  prove every at, link in network.links {
+    if passes[at] { both[link.pipe] == both[link.junction] }
+  } by {
+    connects_across(network, passes, from, at)
+    if others[at] { connects_across(network, others, from, at) }
+  }
+
+  connects_to_itself(network, passes, from)
+  connects_to_itself(network, others, from)
+  stays_inside(network, passes, both)
 }
 
 // If a place is dry at worst, no water goes through a link that borders it.
