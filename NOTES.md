@@ -42,4 +42,5 @@
 - The map may change between runs. A valve that has reports and leaves the map is pointed out on
   every run. If an active job's pipe leaves it, runs are refused until one finishes that job.
 - Names are matched exactly, including their case, and so are streets. Times are printed in UTC.
-- Lines end with LF or CR LF. A map or a report file with a lone CR inside a line is refused.
+- Lines end with LF or CR LF. A map or a report file with any other line break inside a line is
+  refused: a lone CR, a vertical tab, a form feed, U+0085, U+2028 or U+2029.

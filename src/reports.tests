@@ -57,5 +57,8 @@ test "a report after a lone carriage return isn't swallowed by a comment or a no
 
 test "a report after a Unicode line separator isn't swallowed by a note" {
   text = "2027-01-09T08:00:00Z shut V1 -- stiff\u{2028}2027-01-09T08:30:00Z started J1 on P1"
-  expect parse("log", text) fails BadLine { line_number: 1, .. }
+  expect parse("log", text) fails BadLine {
+    line_number: 1,
+    reason: "lines have to end with LF or CR LF, not U+2028",
+  }
 }
