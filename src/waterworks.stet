@@ -85,13 +85,12 @@ pub fn Waterworks.passes(self, view: View, shut: [Size]) -> List<Bool> {
 }
 
 // Whether `flow` could be what the links really do, after a crew has shut the valves in `shut`. A
-// valve that's unconfirmed or stuck shut may do anything. This doesn't use the views, so that
+// valve that's stuck or unconfirmed may do anything. This doesn't use the views, so that
 // claims about harm don't share a mistake in their table.
 pub spec fn Waterworks.could_be(self, flow: [Bool], shut: [Size]) -> Bool {
   flow.size == @valves.size and every link, slot in @valves {
     match slot {
       none => flow[link]
-      some(Valve { position: :open, is_stuck: true, .. }) => flow[link]
       some(Valve { position: :open, is_stuck: false, .. }) => flow[link] == not shut.has(link)
       some(Valve { position: :shut, is_stuck: false, .. }) => not flow[link]
       some(_) => true
