@@ -12,6 +12,18 @@
   far as the places that would keep their water with every waiting shutoff made and every stuck or
   unconfirmed valve shut. If the job may be dry behind a doubtful valve, or can't be isolated, every
   shut valve with a possible path to it is held, which can be nearly all of them.
+- **Should a plan offer to reopen a valve to keep streets supplied?** It doesn't. In the example
+  after June, a break on P3 takes out Church Lane and Orchard Close, because the plan shuts V2 and
+  keeps V5 shut. Shutting V3 too would free V5 to feed them, but the crew has to think of that.
+- **Is a valve confirmed if it's repaired and shut, or opened, at the very same time?** Yes: the
+  position is taken to have been seen after the repair, whichever line comes first, and is relied
+  on. The safer reading would leave it unconfirmed until a later report.
+- **Should a run be refused if a stuck or shut valve has left the map?** It isn't, and the old name
+  is only listed. So a stuck valve that's renamed starts afresh, and a crew can be sent to shut it.
+  Refusing would need a way to report that a valve was renamed or removed.
+- **May a statement in the map end with a comment?** No, and `#` there is an ordinary word. So
+  `in High Street # relined` makes a street of its own, which can put High Street on the outage
+  list while that pipe is still fed. Refusing it would also refuse a name such as `Route # 9`.
 
 ## Rules that must always hold
 1. No valve that I'm told to reopen lets water into an active job, whichever of them I open and in

@@ -39,10 +39,12 @@ A job counts as isolated only once its valves are reported shut. If several shut
 there's also an outage list for all of them together.
 
 It exits with 0, or with 1 if a job can't be isolated. 2 means that the run was refused or a file
-couldn't be read or saved, and 3 that the reports were recorded but the output was lost.
+couldn't be read or saved, and 3 that the reports were recorded but the output was lost. If the
+reader of a pipe goes away, as `head` does, the reports are recorded and the code is 141.
 
 ## The map
-Each line is a statement, or a comment that starts with `#`. Declare a name before you use it.
+Each line is either a statement or a comment, which starts with `#`. A comment can't follow a
+statement on its line. Declare a name before you use it.
 
     source NAME...
     junction NAME...
@@ -84,7 +86,8 @@ Of a shutoff:
   if every other valve is open. A job is said to be impossible to isolate just if shutting every
   reliable valve wouldn't do.
 - The valves under "Shut" are the nearest reliable ones, and leaving out any one would give water a
-  possible way in. No other shutoff with reliable valves would keep water anywhere that this dries.
+  possible way in. No other set of reliable valves to shut would isolate the job and keep water
+  anywhere that this dries, though also reopening a valve might.
 - "Keep shut" has just the reliably shut valves with the job's area on one side only, and "Not
   relied on" has just the stuck and the unconfirmed ones that the shutoff has to go past.
 
