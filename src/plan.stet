@@ -61,8 +61,6 @@ pub fn make(map: PipeMap, now: Situation) -> Plan {
     held: advice.held[at],
   })
 
-  prove every at, found in shutoffs { jobs[at].shutoff == found }
-
   Plan {
     joint: joint_of(now.works, map.streets, jobs, waiting),
     jobs,

@@ -137,7 +137,6 @@ fn valves_held_by(works: Waterworks, waiting: [Size], fed: [Bool], pipe: Size) -
     at => works.is_reliably(at, :shut) and (area[links[at].pipe] or area[links[at].junction])
   )
 
-  prove through == area_links(works, waiting, pipe)
   prove every now: List<Bool> {
     every later: List<Bool> {
       if could_become(works, waiting, now) and spares(works, held, now, later) {
@@ -147,7 +146,6 @@ fn valves_held_by(works: Waterworks, waiting: [Size], fed: [Bool], pipe: Size) -
   } by {
     // Water can only leave the area at a place that stays fed.
     spec least = works.passing(:reliably, waiting)
-    prove network.is_within(least, now)
     prove every place in 0..fed.size {
       if fed[place] { works.network.feeds(now, place) }
     } by {

@@ -294,6 +294,7 @@ pub proof fn connects_by_same_links(network: Network, passes: [Bool], others: [B
   prove every at, link in network.links {
     if passes[at] { both[link.pipe] == both[link.junction] }
   } by {
+    // Each link has a path to both ends or to neither, in both lists.
     connects_across(network, passes, from, at)
     if others[at] { connects_across(network, others, from, at) }
   }
