@@ -61,11 +61,16 @@ A pipe's ends are junctions or sources, and each end can have a valve. Water can
     TIME unconfirmed VALVE [for JOB]    nobody is sure how it stands, until it's opened or shut
     TIME stuck VALVE [for JOB]          it won't turn, and keeps its recorded position
     TIME repaired VALVE [for JOB]       it turns again, and is unconfirmed until opened or shut
+    TIME removed VALVE                  it has been taken off the map, or renamed
 
 TIME is like `2027-01-08T06:40:00Z` or `2027-01-08T07:40:00+01:00`, and any line may end with
 `-- a note`. Reports take effect in order of their times, so they can come late or be read twice. To
 correct one, add a later one. If a report is dated in the future, or names an unknown valve, pipe or
 job, the run is refused and records nothing.
+
+A new `removed` has to name a valve that has reports and is no longer on the map. If that name is
+ever on the map again, `removed` acts as an `unconfirmed` at that time would. So the valve isn't
+relied on until it's later opened or shut, and if it was stuck it stays stuck until it's repaired.
 
 ## What's proved
 The proofs run from the map and the reports, once they're parsed, to the lists that a run decides

@@ -11,7 +11,8 @@ spec fn is_confirmed(reports: [ValveReport], action: ValveAction) -> Bool {
       match other.action {
         :stuck => true
         :repaired => other.time <= seen.time
-        :opened | :shut | :unconfirmed => other.action == action or other.time < seen.time
+        :opened | :shut | :unconfirmed | :removed =>
+          other.action == action or other.time < seen.time
       }
     }
   }
@@ -42,7 +43,9 @@ pub fn valve(reports: [ValveReport], is_normally_open: Bool) -> Valve {
 
   opened = latest(reports, :opened)
   shut = latest(reports, :shut)
-  doubted = latest(reports, :unconfirmed)
+
+  // Nobody knows how a valve stands if it was removed and is on the map again.
+  doubted = later(latest(reports, :unconfirmed), latest(reports, :removed))
   repaired = latest(reports, :repaired)
   position: Position = if is_after(shut, opened)
       and is_after(shut, doubted)
@@ -72,7 +75,7 @@ pub spec fn is_reason(reports: [ValveReport], is_normally_open: Bool, report: Va
     :stuck => none_since(reports, :repaired, report.time)
     :opened => not is_normally_open and none_since(reports, :shut, report.time)
     :shut => is_normally_open and none_since(reports, :opened, report.time)
-    :unconfirmed | :repaired =>
+    :unconfirmed | :repaired | :removed =>
       none_since(reports, if is_normally_open { :opened } else { :shut }, report.time)
   }
 }
@@ -119,6 +122,10 @@ fn latest(reports: [ValveReport], action: ValveAction) -> Moment? {
   }
 
   reports.filter(report => report.action == action).max_by(report => report.time)?.time
+}
+
+fn later(first: Moment?, second: Moment?) -> Moment? {
+  if is_after(first, second) { first } else { second }
 }
 
 // Whether the first thing has happened, and the second hasn't since or at the same time.

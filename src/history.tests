@@ -30,6 +30,15 @@ test "a valve stays stuck where it was until it's repaired, and then has to be s
   expect position_after([(2, :shut), (2, :repaired)]) == :shut
 }
 
+test "a removed valve is unconfirmed until it's seen later, and stays stuck until it's repaired" {
+  seen: ValveAction = each(:opened, :shut)
+  expect position_after([(each(1, 2), seen), (2, :removed)]) == :unconfirmed
+  expect position_after([(1, :stuck), (2, :removed)]) == :unconfirmed
+  expect position_after([(2, :removed), (3, seen)]) == position_after([(3, seen)])
+  expect is_stuck_after([(1, :stuck), (2, :removed), (3, seen)])
+  expect not is_stuck_after([(1, :stuck), (2, :removed), (3, :repaired)])
+}
+
 test "reasons last until the valve is back to normal" {
   events = log([
     (5, :unconfirmed),

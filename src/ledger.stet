@@ -40,9 +40,14 @@ fn Ledger.add(edit self, report: Report) {
   }
 }
 
-spec fn fits(report: Report, map: PipeMap, now: Moment) -> Bool {
+spec fn Ledger.fits(self, report: Report, map: PipeMap, now: Moment) -> Bool {
   match report {
-    :valve(name, about) => about.time <= now and map.valves.has(name)
+    :valve(name, about) => about.time <= now
+      and if about.action == :removed {
+        not map.valves.has(name) and @of_valve(name).size > 0
+      } else {
+        map.valves.has(name)
+      }
     :job(_, about) => about.time <= now
       and if about.action is :started(pipe) { map.pipes.has(pipe) }
   }
@@ -57,18 +62,19 @@ pub fn Ledger.with_entries(self, entries: [Entry], map: PipeMap, now: Moment) ->
     }
   }
 
-  // No new report is from the future, or is about a valve or a pipe that isn't on the map.
+  // No new report is from the future. A removal is about a valve that was reported before and has
+  // left the map, and no other report is about a valve or a pipe that isn't on it.
   claim if succeeds {
-    every entry in entries { @has(entry.report) or fits(entry.report, map, now) }
+    every entry in entries { @has(entry.report) or @fits(entry.report, map, now) }
   }
 
   // All are added before any is checked, since a report may name a job that starts further down.
   var updated = copy self
   for entry in entries { updated.add(entry.report) }
 
-  // A report that was accepted before stays acceptable, even if its valve has left the map.
+  // A report that was accepted before stays acceptable, however the map has changed since.
   for entry in entries {
-    if not @has(entry.report) and updated.objection(entry.report, map, now) is some(reason) {
+    if not @has(entry.report) and @objection(entry.report, updated, map, now) is some(reason) {
       fail BadReport { file: entry.file, line_number: entry.line_number, reason }
     }
   }
@@ -85,7 +91,8 @@ pub fn Ledger.pipe_of(self, job: Str) -> Text? {
   none
 }
 
-fn Ledger.objection(self, report: Report, map: PipeMap, now: Moment) -> Text? {
+// Why the report can't be added. `updated` is this ledger with all of the run's reports in it.
+fn Ledger.objection(self, report: Report, updated: Ledger, map: PipeMap, now: Moment) -> Text? {
   // A mistyped year would otherwise outrank every true report that came after it.
   time = match report {
     :valve(_, about) => about.time
@@ -95,12 +102,18 @@ fn Ledger.objection(self, report: Report, map: PipeMap, now: Moment) -> Text? {
   if time > now { return "{time} is in the future" }
 
   match report {
+    :valve(name, about) if about.action == :removed => {
+      if map.valves.has(name) { return "valve {name} is still on the map" }
+      if (@valves.get(name)?.size else 0) == 0 { return "valve {name} has never been reported" }
+    }
     :valve(name, about) => {
       if not map.valves.has(name) { return "the map has no valve {name}" }
-      if about.job is some(job) and @pipe_of(job) is none { return "no job {job} has been started" }
+      if about.job is some(job) and updated.pipe_of(job) is none {
+        return "no job {job} has been started"
+      }
     }
     :job(name, about) => {
-      known_pipe = @pipe_of(name) else return "no job {name} has been started"
+      known_pipe = updated.pipe_of(name) else return "no job {name} has been started"
       if about.action is :started(pipe) {
         if not map.pipes.has(pipe) { return "the map has no pipe {pipe}" }
         if pipe != known_pipe {

@@ -46,6 +46,8 @@ table Mistake | line: Str                               | reason: Str {
   job         | "1970-01-01T00:05:00Z shut V1 for J9"   | "no job J9 has been started"
   finish      | "1970-01-01T00:05:00Z finished J9"      | "no job J9 has been started"
   moved       | "1970-01-01T00:05:00Z started J1 on P2" | "job J1 is on P1, so P2 needs a job of its own"
+  still_there | "1970-01-01T00:05:00Z removed V1"       | "valve V1 is still on the map"
+  never_there | "1970-01-01T00:05:00Z removed V9"       | "valve V9 has never been reported"
 }
 
 test "a report that can't be right is refused" {
@@ -63,4 +65,24 @@ test "a job can't move to another pipe, even after it has finished or by an earl
   at = each("1970-01-01T00:05:00Z", "1970-01-01T00:30:00Z")
   expect done.with_text("{at} started J1 on P2") fails BadReport { line_number: 1, .. }
   expect done.with_text("{at} started J1 on P1").pipe_of("J1") == "P1"
+}
+
+test "a removal that was accepted can be read again, even once its valve is back on the map" {
+  removal = "1970-01-01T00:05:00Z removed V1"
+  once = Ledger.new().with_text(shift).with_text(removal, "source R")
+  expect once.valves["V1"].size == 2
+  expect once.with_text("{shift}\n{removal}", each(town, "source R")) == once
+  expect once.with_text("{removal} -- again") fails BadReport { line_number: 1, .. }
+}
+
+test "a removal can't be in the future, or vouch for another one" {
+  known = Ledger.new().with_text(shift)
+  expect known.with_text("1970-01-01T01:00:01Z removed V1", "source R") fails BadReport {
+    file: "log",
+    line_number: 1,
+    reason: "1970-01-01T01:00:01.000Z is in the future",
+  }
+
+  twice = "1970-01-01T00:05:00Z removed V9\n1970-01-01T00:06:00Z removed V9"
+  expect known.with_text(twice) fails BadReport { line_number: 1, .. }
 }

@@ -17,6 +17,9 @@ fn with_town(scene: fn()) {
   })
 }
 
+// The example's map, with one piece of text in place of another.
+fn town_with(before: Str, after: Str) -> Text { town.utf8_lossy().replace(before, after) }
+
 // Runs the command with these reports, a minute apart from 08:00 today.
 fn run_with(lines: [Str]) -> CommandResult {
   var text = ""
@@ -73,6 +76,20 @@ test "a valve that has left the map is pointed out, and a note can't redraw the 
 
       Ready to reopen: none
       """)
+  })
+}
+
+test "a removed valve that's back on the map isn't relied on until it's seen again" with scenarios {
+  with_town(() => {
+    write_file("map", town_with("valve V5 on P5 at D\n", ""))
+    expect run_with(["removed V5 -- dug up"]).exit_code == 0
+
+    write_file("map", town)
+    back = ["removed V5 -- dug up", "started J2 on P4"]
+    output = run_with(back).stdout
+    expect output.contains("    V6 on P5 at A\n  Not relied on:\n    V5 on P5 at D: unconfirmed\n")
+    expect output.contains("\n    removed on 2027-03-01 at 08:00 UTC -- dug up\n")
+    expect run_with(back + ["shut V5"]).stdout.contains("  Keep shut:\n    V5 on P5 at D\n")
   })
 }
 

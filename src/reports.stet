@@ -3,7 +3,7 @@ import json { Json }
 import time
 import ./input { refusal }
 
-pub type ValveAction = opened | shut | unconfirmed | stuck | repaired
+pub type ValveAction = opened | shut | unconfirmed | stuck | repaired | removed
 pub type JobAction = started(pipe: Text) | finished
 
 pub data ValveReport { time: Moment, action: ValveAction, job: Text? = none, note: Text? = none }
@@ -43,8 +43,14 @@ fn parse_report(words: [Str]) -> Report {
     return :job(name, JobReport { time: at, action: :finished, note })
   }
 
-  action = ValveAction.from_name(verb)
-    else fail refusal("expected opened, shut, unconfirmed, stuck, repaired, started or finished")
+  action = ValveAction.from_name(verb) else fail refusal(
+    "expected opened, shut, unconfirmed, stuck, repaired, removed, started or finished"
+  )
+
+  if action == :removed and not rest.is_empty() {
+    fail refusal("expected `TIME removed VALVE [-- NOTE]`")
+  }
+
   job: Text? = match rest {
     [] => none
     ["for", job_name] => job_name

@@ -7,25 +7,28 @@ test "each kind of report is read, with its job and its note" {
     1970-01-01T01:02:00+01:00 shut V1 for J1
     1970-01-01T00:03:00Z stuck V2 --
     1970-01-01T00:04:00Z finished J1
+    1970-01-01T00:05:00Z removed #12 -- now #13
     """
   at = Moment.epoch()
   entries = parse("log", text)
-  expect entries.map(entry => entry.line_number) == [2, 3, 4, 5]
+  expect entries.map(entry => entry.line_number) == [2, 3, 4, 5, 6]
   expect entries.map(entry => entry.report) == [
     :job("J1", JobReport { time: at + 1m, action: :started("P2"), note: "burst main -- urgent" }),
     :valve("V1", ValveReport { time: at + 2m, action: :shut, job: "J1" }),
     :valve("V2", ValveReport { time: at + 3m, action: :stuck }),
     :job("J1", JobReport { time: at + 4m, action: :finished }),
+    :valve("#12", ValveReport { time: at + 5m, action: :removed, note: "now #13" }),
   ]
 }
 
-table Mistake  | words: Str       | reason: Str {
-  no_name      | "shut -- V1"     | "expected a time, what happened and a name"
-  unknown_verb | "closed V1"      | "expected opened, shut, unconfirmed, stuck, repaired, started or finished"
-  no_pipe      | "started J1"     | "expected `TIME started JOB on PIPE [-- NOTE]`"
-  two_jobs     | "finished J1 J2" | "expected `TIME finished JOB [-- NOTE]`"
-  two_valves   | "shut V1 V2"     | "expected `TIME shut VALVE [for JOB] [-- NOTE]`"
-  cut_short    | "shut V1 for"    | "expected `TIME shut VALVE [for JOB] [-- NOTE]`"
+table Mistake  | words: Str          | reason: Str {
+  no_name      | "shut -- V1"        | "expected a time, what happened and a name"
+  unknown_verb | "closed V1"         | "expected opened, shut, unconfirmed, stuck, repaired, removed, started or finished"
+  no_pipe      | "started J1"        | "expected `TIME started JOB on PIPE [-- NOTE]`"
+  two_jobs     | "finished J1 J2"    | "expected `TIME finished JOB [-- NOTE]`"
+  two_valves   | "shut V1 V2"        | "expected `TIME shut VALVE [for JOB] [-- NOTE]`"
+  cut_short    | "shut V1 for"       | "expected `TIME shut VALVE [for JOB] [-- NOTE]`"
+  removed_for  | "removed V1 for J1" | "expected `TIME removed VALVE [-- NOTE]`"
 }
 
 test "a mistake is refused with its line" {
