@@ -8,7 +8,11 @@ fn checked_briefing(story: Story) -> Text {
   outcome = story.play()
   map = pipe_map.parse(outcome.town.map())
   at = Moment.epoch() + 12h
-  book = Ledger.new().with_entries(reports.parse("log", outcome.prompt + outcome.late), map, at)
+  interim_map = pipe_map.parse(outcome.town.without(outcome.removed).map())
+  book = Ledger.new()
+    .with_entries(reports.parse("prompt", outcome.prompt), map, at)
+    .with_entries(reports.parse("removals", outcome.removals), interim_map, at)
+    .with_entries(reports.parse("late", outcome.late), map, at)
   briefing = write(map, situation.of(map, book), at)
   outcome.town.check(briefing.text, if briefing.can_isolate_all { 0 } else { 1 })
   briefing.text
@@ -33,6 +37,7 @@ test "the model is compared with every part of a briefing" {
     "may lose water",
     "shutoffs made:",
     "held for",
+    "removed on",
     "Ready to reopen:\n",
   ] {
     expect texts.count(text => text.contains(part)) >= 10

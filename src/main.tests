@@ -294,10 +294,13 @@ test "the command matches a plain model" (story: Story) with scenarios {
   scenarios.run(main, autostart: false, () => {
     write_file("map", outcome.town.map())
     write_file("prompt", outcome.prompt)
+    write_file("interim", outcome.town.without(outcome.removed).map())
+    write_file("removals", outcome.removals)
     write_file("late", outcome.late)
     expect run_command("map ledger prompt --create").stderr == ""
+    expect run_command("interim ledger removals").stderr == ""
     result = run_command("map ledger late")
     outcome.town.check(result.stdout, result.exit_code)
-    expect run_command("map ledger prompt") == result
+    expect run_command("map ledger prompt removals") == result
   })
 }

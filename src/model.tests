@@ -32,6 +32,7 @@ type Step =
   | doubt(End, JobNumber?)
   | jam(End, JobNumber?)
   | repair(End, JobNumber?)
+  | remove(End)  // It leaves the map for one run, and then comes back.
   | start(JobNumber)
   | finish(JobNumber)
 
@@ -74,37 +75,62 @@ fn random_pipe(edit rng: random.Rng) -> Pipe {
 
 fn random_step(edit rng: random.Rng, end: End, job: JobNumber) -> Step {
   purpose: JobNumber? = if rng.chance(0.5) { job } else { none }
-  match rng.below(12) {
+  match rng.below(14) {
     0 | 1 => :open(end, purpose)
     2..=5 => :shut(end, purpose)
     6 => :doubt(end, purpose)
     7 => :jam(end, purpose)
     8 => :repair(end, purpose)
     9 | 10 => :start(job)
-    else => :finish(job)
+    11 => :finish(job)
+    else => :remove(end)
   }
 }
 
-// The town at the story's end, and the two files of reports that tell of it.
-pub data Outcome { town: Town, prompt: Text, late: Text }
+// The town at the story's end, and the files of reports that tell of it, in the order they're read.
+pub data Outcome {
+  town: Town,
+  prompt: Text,
+  removals: Text,  // These are read with a map that lacks the removed valves.
+  removed: List<End>,
+  late: Text,
+}
 
 pub fn Story.play(self) -> Outcome {
-  var town = Town.new(self), prompt = "", late = ""
+  var town = Town.new(self), prompt = "", removals = "", late = ""
+  var last_prompt = Map<Int, Int>(), removed = List<End>()
   last = Event { step: :start(@last_break), is_tied: false, is_late: true }
   for n, event in @events + [last] {
     if not event.is_tied { town.minute += 1 }
+
+    // A removal has to be later than the reports that were read before it, and there must be some.
+    if event.step is :remove(end) {
+      reported = last_prompt.get(end) else continue
+      if reported == town.minute { continue }
+    }
+
     report = town.apply(event.step) else continue
     line = "{Moment.epoch() + 1m * town.minute} {report}\n"
 
     // A start can't come in after the reports that name its job.
-    if event.is_late and (event.step is not :start(_) or n == @events.size) {
-      late = line + late
-    } else {
-      prompt += line
+    is_late = event.is_late and (event.step is not :start(_) or n == @events.size)
+    match event.step {
+      :remove(end) => {
+        removals += line
+        removed.push_unique(end)
+      }
+      :open(end, _) | :shut(end, _) | :doubt(end, _) | :jam(end, _) | :repair(end, _) => if is_late
+          or removed.has(end) {
+        late = line + late
+      } else {
+        prompt += line
+        last_prompt[end] = town.minute
+      }
+      :start(_) | :finish(_) => if is_late { late = line + late } else { prompt += line }
     }
   }
 
-  Outcome { town, prompt, late }
+  Outcome { town, prompt, removals, removed, late }
 }
 
 type Position = open | shut | unknown
@@ -151,6 +177,12 @@ fn Town.junction_at(self, end: Int) -> Int {
   if end % 2 == 0 { @pipes[end / 2].from } else { @pipes[end / 2].to }
 }
 
+pub fn Town.without(self, ends: [End]) -> Town {
+  var town = copy self
+  town.valves.retain((end, _) => not ends.any(gone => gone == end))
+  town
+}
+
 pub fn Town.map(self) -> Text {
   var text = "source N0 N6\njunction N1 N2 N3 N4 N5\n"
   for n, pipe in @pipes {
@@ -174,6 +206,7 @@ fn Town.apply(edit self, step: Step) -> Text? {
     :doubt(end, job) => @remark(end, "unconfirmed", job)
     :jam(end, job) => @remark(end, "stuck", job)
     :repair(end, job) => @remark(end, "repaired", job)
+    :remove(end) => @remark(end, "removed", none)
     :start(job) => {
       @last_starts[job] = @minute
       @active_jobs.add(job)
@@ -199,7 +232,7 @@ fn Valve.hear(edit self, remark: Remark) {
   @minute = remark.minute
   @verbs.add(remark.verb)
 
-  match ["opened", "shut", "unconfirmed"].filter(verb => @verbs.has(verb)) {
+  match ["opened", "shut", "unconfirmed", "removed"].filter(verb => @verbs.has(verb)) {
     ["opened"] => @position = :open
     ["shut"] => @position = :shut
     [] => if @verbs.has("repaired") { @position = :unknown }
