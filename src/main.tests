@@ -79,6 +79,41 @@ test "a valve that has left the map is pointed out, and a note can't redraw the 
   })
 }
 
+test "no crew is sent to shut a stuck valve under its new name" with scenarios {
+  with_town(() => {
+    write_file("january", january)
+    expect run_command("map ledger january").exit_code == 0
+
+    write_file("map", town_with("V2", "V2A"))
+    result = run_command("map ledger")
+    expect result.exit_code == 2 and result.stdout == "" and result.stderr.contains("V2: stuck")
+  })
+}
+
+// A map with a valve that's normally shut, under this name.
+fn boundary_map(name: Str) -> Text {
+  """
+    source R
+    junction A B
+    pipe P1 R A in Route No#9
+    pipe P2 A B in Mill Road
+    valve #12 on P1 at R
+    valve {name} on P2 at A normally shut
+    """
+}
+
+test "no job is called isolated behind an open valve under its new name" with scenarios {
+  scenarios.run(main, autostart: false, () => {
+    write_file("map", boundary_map("B1"))
+    write_file("june", "2026-06-01T08:00:00Z opened B1")
+    expect run_command("map ledger june --create").exit_code == 0
+
+    write_file("map", boundary_map("B1A"))
+    result = run_with(["started J1 on P2"])
+    expect result.exit_code == 2 and result.stdout == "" and result.stderr.contains("B1: open")
+  })
+}
+
 test "a removed valve that's back on the map isn't relied on until it's seen again" with scenarios {
   with_town(() => {
     write_file("map", town_with("valve V5 on P5 at D\n", ""))
