@@ -98,6 +98,14 @@ pub fn reasons(reports: [ValveReport], is_normally_open: Bool) -> List<ValveRepo
   current.sorted_by(report => report.time)
 }
 
+// Whether each of the reports is a removal, or has a later one.
+pub spec fn are_retired(reports: [ValveReport]) -> Bool {
+  every report in reports {
+    report.action == :removed
+      or any removal in reports { removal.action == :removed and removal.time > report.time }
+  }
+}
+
 // Whether the job has been started, and not finished since.
 pub spec fn is_unfinished(reports: [JobReport]) -> Bool {
   any start in reports {

@@ -32,6 +32,11 @@ claim before plan.make(map, now) {
     and now.describes(map, book)
 }
 
+// No plan leaves out a report about a valve, unless that valve has since been reported removed.
+claim before plan.make(map, _) {
+  last Ledger.with_entries returned book and situation.accounts_for_valves(map, book)
+}
+
 // Nothing is planned until the reports are saved, and no file is written in any other way.
 claim before plan.make(_, _) { io.update returned _ }
 claim never uses files except [files.read, io.update]

@@ -105,8 +105,18 @@ pub spec fn has_lost_pipe(map: PipeMap, book: Ledger) -> Bool {
   }
 }
 
+// Whether each valve that has reports is on the map, or has since been reported removed.
+pub spec fn accounts_for_valves(map: PipeMap, book: Ledger) -> Bool {
+  every name, _ in book.valves {
+    map.valves.has(name) or history.are_retired(book.of_valve(name))
+  }
+}
+
 pub fn of(map: PipeMap, book: Ledger) -> Situation {
-  claim if succeeds { result.describes(map, book) }
+  claim if succeeds {
+    result.describes(map, book) and accounts_for_valves(map, book)
+  }
+
   claim if fails { has_lost_pipe(map, book) }
 
   jobs = active_jobs(map, book)
