@@ -18,9 +18,6 @@
 - **Is a valve confirmed if it's repaired and shut, or opened, at the very same time?** Yes: the
   position is taken to have been seen after the repair, whichever line comes first, and is relied
   on. The safer reading would leave it unconfirmed until a later report.
-- **Should a run be refused if a stuck or shut valve has left the map?** It isn't, and the old name
-  is only listed. So a stuck valve that's renamed starts afresh, and a crew can be sent to shut it.
-  Refusing would need a way to report that a valve was renamed or removed.
 - **May a statement in the map end with a comment?** No, and `#` there is an ordinary word. So
   `in High Street # relined` makes a street of its own, which can put High Street on the outage
   list while that pipe is still fed. Refusing it would also refuse a name such as `Route # 9`.
@@ -35,7 +32,10 @@
 4. The outage list has exactly the streets that have a path to a source now and would have none.
 5. A valve stands as its latest report says, however late or often the reports are read.
 6. No report is forgotten: a run records all of its reports or none, even if it crashes or another
-   run is going on.
+   run is going on. A refused run records nothing.
+7. No plan is printed while a valve that has reports is missing from the map, unless I've since
+   reported it removed.
+8. A removed valve that comes back is never relied on until it's been seen again.
 
 ## Other rules
 - A shutoff uses the nearest valves that can be relied on. One with no water behind it stays open.
@@ -51,8 +51,13 @@
   back.
 - Reports with the same time that disagree leave a valve unconfirmed or stuck, and a job active.
 - A job has one pipe for good. It can be started again after it has finished.
-- The map may change between runs. A valve that has reports and leaves the map is pointed out on
-  every run. If an active job's pipe leaves it, runs are refused until one finishes that job.
+- The map may change between runs. If an active job's pipe leaves it, runs are refused until one
+  finishes that job. That refusal names any valves that have left the map too.
+- A refusal says how each missing valve stands by the saved ledger, so a `removed` that doesn't count
+  makes no difference. One that was only ever reported stuck is called just "stuck", since the map no
+  longer gives its normal position.
+- While a valve is off the map, the only new report that it takes is `removed`. Any other is refused,
+  even if it's dated before the removal.
 - Names are matched exactly, including their case, and so are streets. Times are printed in UTC.
 - Lines end with LF or CR LF. A map or a report file with any other line break inside a line is
   refused: a lone CR, a vertical tab, a form feed, U+0085, U+2028 or U+2029.

@@ -72,6 +72,21 @@ A new `removed` has to name a valve that has reports and is no longer on the map
 ever on the map again, `removed` acts as an `unconfirmed` at that time would. So the valve isn't
 relied on until it's later opened or shut, and if it was stuck it stays stuck until it's repaired.
 
+## Renaming or taking out a valve
+A run is refused while a valve that has reports is missing from the map, however it last stood,
+until it's reported `removed`. That only counts if it's later than every other kind of report about
+the valve, so the same time won't do. The refusal names each such valve, and says how its reports
+leave it. A removed valve isn't mentioned while it's off the map.
+
+To rename a valve, change the map. Then, in the next run, report the old name removed, and report
+how the valve stands under its new name, with any job that it's shut for. Nothing is carried over.
+
+    2027-01-09T09:00:00Z removed V2 -- now V2A
+    2027-01-09T09:00:00Z stuck V2A -- spindle sheared
+
+A valve is known by its name alone, so its reports follow that name if the map moves it. If two
+valves swap names, nothing is refused, and you have to report how each one stands.
+
 ## What's proved
 The proofs run from the map and the reports, once they're parsed, to the lists that a run decides
 on, before they're worded. They cover any network, and any run that ends without a panic.
@@ -119,7 +134,7 @@ Of reopening:
 - Refusing a report that names an unknown job or moves a job to another pipe, and accepting the
   reports that are right.
 - Wording and ordering the output, which includes naming the valves on each list, and the jobs that
-  a valve is held for. The exit codes, and the list of valves that have left the map.
+  a valve is held for. The exit codes.
 - That a saved ledger reads back the same. Saving is tested with crashes, power cuts and two runs at
   once.
 

@@ -4,8 +4,8 @@ import time
 import ./pipe_map { PipeMap, ValveSite }
 import ./plan { JobPlan, Outage }
 import ./reports { ValveReport }
-import ./situation { Situation }
-import ./waterworks { Valve }
+import ./situation { Losses, Situation }
+import ./waterworks { Position, Valve }
 
 pub data Briefing { text: Text, can_isolate_all: Bool }
 
@@ -32,17 +32,38 @@ pub fn write(map: PipeMap, now: Situation, at: Moment) -> Briefing {
   }
 
   sections.push(odd_valve_section(now, decided.jobs, at))
-  if not now.lost_valves.is_empty() {
-    sections.push(list("Reported, but no longer on the map", now.lost_valves))
-  }
-
   sections.push(list("Ready to reopen", locate_all(sites, decided.ready)))
 
-  // Names and notes are other people's text, which mustn't be able to redraw a terminal.
-  text = sections
-    .map(lines => lines.map(line => "{printf.replace_control_chars(line)}\n").join(""))
-    .join("\n")
+  text = sections.map(lines => "{safe_text(lines)}\n").join("\n")
   Briefing { text, can_isolate_all: decided.jobs.all(planned => planned.shutoff is not none) }
+}
+
+// Says why no plan can be made, and what to report about it.
+pub fn refusal(losses: Losses) -> Text {
+  var lines = List<Text>()
+  if losses.pipe is some(lost) {
+    lines.push("valves: job {lost.job} is active, but the map has no pipe {lost.pipe}")
+  }
+
+  if not losses.valves.is_empty() {
+    lines += list(
+      "valves: these valves have reports, but aren't on the map",
+      losses.valves.map(
+        lost => "{lost.name}: {state(lost.position, lost.is_stuck)}, last reported {lost.last_reported}"
+      ),
+    )
+    lines += list("If one was taken out or renamed, say so with a time after its last report", [
+      "TIME removed VALVE [-- NOTE]",
+    ])
+    lines.push("If it was renamed, also report how it stands under its new name.")
+  }
+
+  safe_text(lines)
+}
+
+// Names and notes are other people's text, which mustn't be able to redraw a terminal.
+fn safe_text(lines: [Text]) -> Text {
+  lines.map(line => printf.replace_control_chars(line)).join("\n")
 }
 
 fn job_heading(planned: JobPlan) -> Text {
@@ -118,14 +139,17 @@ fn locate_all(sites: Map<Size, ValveSite>, links: [Size]) -> List<Text> {
 fn locate(site: ValveSite) -> Text { "{site.name} on {site.pipe} at {site.junction}" }
 
 fn condition(valve: Valve) -> Text {
-  state = match (valve.is_stuck, valve.position) {
-    (false, position) => position.name
-    (true, :unconfirmed) => "stuck and unconfirmed"
-    (true, :open) => "stuck open"
-    (true, :shut) => "stuck shut"
-  }
+  words = state(valve.position, valve.is_stuck)
+  if valve.is_normally_open { words } else { "{words} (normally shut)" }
+}
 
-  if valve.is_normally_open { state } else { "{state} (normally shut)" }
+fn state(position: Position?, is_stuck: Bool) -> Text {
+  match (is_stuck, position) {
+    (_, none) => "stuck"  // Every other report says something of the position.
+    (false, some(known)) => known.name
+    (true, some(:unconfirmed)) => "stuck and unconfirmed"
+    (true, some(known)) => "stuck {known.name}"
+  }
 }
 
 fn explain(reason: ValveReport, active_jobs: Set<Text>, at: Moment) -> Text {

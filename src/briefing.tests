@@ -13,7 +13,7 @@ fn checked_briefing(story: Story) -> Text {
     .with_entries(reports.parse("prompt", outcome.prompt), map, at)
     .with_entries(reports.parse("removals", outcome.removals), interim_map, at)
     .with_entries(reports.parse("late", outcome.late), map, at)
-  briefing = write(map, situation.of(map, book), at)
+  briefing = write(map, situation.of(map, book, book), at)
   outcome.town.check(briefing.text, if briefing.can_isolate_all { 0 } else { 1 })
   briefing.text
 }

@@ -24,14 +24,23 @@ pub spec fn leave(reports: [ValveReport], valve: Valve) -> Bool {
   is_shut = if is_untouched { not valve.is_normally_open } else { is_confirmed(reports, :shut) }
   is_open = if is_untouched { valve.is_normally_open } else { is_confirmed(reports, :opened) }
 
-  // Only a later repair clears a report that the valve is stuck.
-  is_stuck = any jam in reports {
-    jam.action == :stuck and none_since(reports, :repaired, jam.time)
-  }
-
   (valve.position == :shut) == is_shut
     and (valve.position == :open) == is_open
-    and valve.is_stuck == is_stuck
+    and valve.is_stuck == is_jammed(reports)
+}
+
+// The same for a valve whose normal position isn't known, which none stands for.
+pub spec fn is_position(reports: [ValveReport], found: Position?) -> Bool {
+  (found is none) == (every report in reports { report.action == :stuck })
+    and (found == :shut) == is_confirmed(reports, :shut)
+    and (found == :open) == is_confirmed(reports, :opened)
+}
+
+// Only a later repair clears a report that the valve is stuck.
+pub spec fn is_jammed(reports: [ValveReport]) -> Bool {
+  any jam in reports {
+    jam.action == :stuck and none_since(reports, :repaired, jam.time)
+  }
 }
 
 pub spec fn none_since(reports: [ValveReport], action: ValveAction, time: Moment) -> Bool {
@@ -41,32 +50,38 @@ pub spec fn none_since(reports: [ValveReport], action: ValveAction, time: Moment
 pub fn valve(reports: [ValveReport], is_normally_open: Bool) -> Valve {
   claim result.is_normally_open == is_normally_open and leave(reports, result)
 
+  normal: Position = if is_normally_open { :open } else { :shut }
+  Valve { is_normally_open, position: position(reports) else normal, is_stuck: is_stuck(reports) }
+}
+
+// The position that the reports leave a valve in, or none if they say nothing of that.
+pub fn position(reports: [ValveReport]) -> Position? {
+  claim is_position(reports, result)
+
   opened = latest(reports, :opened)
   shut = latest(reports, :shut)
+  repaired = latest(reports, :repaired)
 
   // Nobody knows how a valve stands if it was removed and is on the map again.
   doubted = later(latest(reports, :unconfirmed), latest(reports, :removed))
-  repaired = latest(reports, :repaired)
-  position: Position = if is_after(shut, opened)
-      and is_after(shut, doubted)
-      and not is_after(repaired, shut) {
+  if is_after(shut, opened) and is_after(shut, doubted) and not is_after(repaired, shut) {
     :shut
   } else if is_after(opened, shut)
       and is_after(opened, doubted)
       and not is_after(repaired, opened) {
     :open
   } else if opened is none and shut is none and doubted is none and repaired is none {
-    if is_normally_open { :open } else { :shut }
+    none
   } else {
     :unconfirmed
   }
+}
+
+pub fn is_stuck(reports: [ValveReport]) -> Bool {
+  claim result == is_jammed(reports)
 
   stuck = latest(reports, :stuck)
-  Valve {
-    is_normally_open,
-    position,
-    is_stuck: stuck is not none and not is_after(repaired, stuck),
-  }
+  stuck is not none and not is_after(latest(reports, :repaired), stuck)
 }
 
 // Whether this is one of the reports, and still helps to explain how the valve stands.
@@ -104,6 +119,18 @@ pub spec fn are_retired(reports: [ValveReport]) -> Bool {
     report.action == :removed
       or any removal in reports { removal.action == :removed and removal.time > report.time }
   }
+}
+
+// The time that a removal has to be later than, or none if no report is still waiting for one.
+pub fn outstanding(reports: [ValveReport]) -> Moment? {
+  claim (result is none) == are_retired(reports)
+  claim if result is some(time) {
+    (any report in reports { report.time == time })
+      and every report in reports { report.time <= time }
+  }
+
+  last = reports.filter(report => report.action != :removed).max_by(report => report.time)?.time
+  if is_after(latest(reports, :removed), last) { none } else { last }
 }
 
 // Whether the job has been started, and not finished since.

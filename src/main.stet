@@ -11,7 +11,7 @@ import ./ledger { BadReport, Ledger }
 import ./pipe_map { NoSource, PipeMap }
 import ./plan
 import ./reports { Entry }
-import ./situation { LostPipe, Situation }
+import ./situation { Losses, Situation }
 
 // Records crews' reports in the ledger, and prints shutoff lists, the streets that would lose water
 // and the valves that are ready to reopen.
@@ -92,8 +92,9 @@ fn record(options: Options, map: PipeMap) -> Situation {
       last Ledger.with_entries returned kept and json.spells(result, kept)
     }
 
-    book = decode_ledger(saved, options).with_entries(entries, map, now)
-    standing = situation.of(map, book)
+    earlier = decode_ledger(saved, options)
+    book = earlier.with_entries(entries, map, now)
+    standing = situation.of(map, book, earlier)
     json.encode(book).into_bytes()
   })
 
@@ -112,7 +113,10 @@ fn main() -> u8 {
     return report_error(2, match e {
       Stop(stop) => stop.message
       BadReport(bad) => "{bad.file}:{bad.line_number}: {bad.reason}"
-      LostPipe(lost) => "job {lost.job} is active, but the map has no pipe {lost.pipe}"
+      Losses(losses) => {
+        io.print_error(briefing.refusal(losses))
+        return 2
+      }
       io.Error(error) => "{error.unquoted()}"
     })
   }

@@ -34,6 +34,16 @@ fn refused(message: Str) -> CommandResult {
   CommandResult { exit_code: 2, stderr: "valves: {message}\n" }
 }
 
+fn all_normal() -> CommandResult {
+  printed(
+    "Active jobs: none\n\nValves out of position, stuck or unconfirmed: none\n\nReady to reopen: none"
+  )
+}
+
+fn expect_lost(result: CommandResult, valve: Str) {
+  expect result.exit_code == 2 and result.stdout == "" and result.stderr.contains("\n  {valve}, ")
+}
+
 test "a later run remembers a forgotten valve, and why it was shut" with scenarios {
   with_town(() => {
     expect run_command("map ledger") == printed("""
@@ -51,31 +61,55 @@ test "a later run remembers a forgotten valve, and why it was shut" with scenari
 
 test "an old file that's read again doesn't undo what came after it" with scenarios {
   with_town(() => {
-    all_normal = printed(
-      "Active jobs: none\n\nValves out of position, stuck or unconfirmed: none\n\nReady to reopen: none"
-    )
-    expect run_with(["opened V5"]) == all_normal
-    expect run_command("map ledger june") == all_normal
+    expect run_with(["opened V5"]) == all_normal()
+    expect run_command("map ledger june") == all_normal()
   })
 }
 
-test "a valve that has left the map is pointed out, and a note can't redraw the terminal"
-    with scenarios {
+test "a removed valve isn't mentioned, and a note can't redraw the terminal" with scenarios {
   with_town(() => {
     write_file("map", "source R\njunction A\npipe P R A\nvalve V1 on P at A normally shut")
-    expect run_with(["opened V1 -- \u{1b}[2J"]) == printed("""
+    expect run_with(["opened V1 -- \u{1b}[2J", "removed V5", "removed V6"]) == printed("""
       Active jobs: none
 
       Valves out of position, stuck or unconfirmed:
         V1 on P at A: open (normally shut)
           opened on 2027-03-01 at 08:00 UTC -- \u{fffd}[2J
 
-      Reported, but no longer on the map:
-        V5
-        V6
-
       Ready to reopen: none
       """)
+  })
+}
+
+test "every valve that has left the map is named, and nothing is recorded" with scenarios {
+  with_town(() => {
+    write_file("map", town_with("V7", "V7\u{1b}[31m"))
+    expect run_with([
+      "stuck V7\u{1b}[31m",
+      "stuck V5",
+      "unconfirmed V3",
+      "stuck V2",
+      "unconfirmed V2",
+      "shut V1",
+      "shut V4",
+    ]).exit_code == 0
+
+    before = read_file("ledger")
+    write_file("map", "source R")
+    write_file("log", "2027-03-01T08:30:00Z removed V4")
+    expect run_command("map ledger log") == refused("""
+      these valves have reports, but aren't on the map:
+        V1: shut, last reported 2027-03-01T08:05:00.000Z
+        V2: stuck and unconfirmed, last reported 2027-03-01T08:04:00.000Z
+        V3: unconfirmed, last reported 2027-03-01T08:02:00.000Z
+        V5: stuck shut, last reported 2027-03-01T08:01:00.000Z
+        V6: open, last reported 2026-06-02T15:10:00.000Z
+        V7\u{fffd}[31m: stuck, last reported 2027-03-01T08:00:00.000Z
+      If one was taken out or renamed, say so with a time after its last report:
+        TIME removed VALVE [-- NOTE]
+      If it was renamed, also report how it stands under its new name.
+      """)
+    expect read_file("ledger") == before
   })
 }
 
@@ -85,8 +119,7 @@ test "no crew is sent to shut a stuck valve under its new name" with scenarios {
     expect run_command("map ledger january").exit_code == 0
 
     write_file("map", town_with("V2", "V2A"))
-    result = run_command("map ledger")
-    expect result.exit_code == 2 and result.stdout == "" and result.stderr.contains("V2: stuck")
+    expect_lost(run_command("map ledger"), "V2: stuck")
   })
 }
 
@@ -102,15 +135,66 @@ fn boundary_map(name: Str) -> Text {
     """
 }
 
-test "no job is called isolated behind an open valve under its new name" with scenarios {
+// Runs a test's commands after B1 was reported opened, and then renamed B1A in the map.
+fn with_renamed_boundary(scene: fn()) {
   scenarios.run(main, autostart: false, () => {
     write_file("map", boundary_map("B1"))
     write_file("june", "2026-06-01T08:00:00Z opened B1")
     expect run_command("map ledger june --create").exit_code == 0
 
     write_file("map", boundary_map("B1A"))
-    result = run_with(["started J1 on P2"])
-    expect result.exit_code == 2 and result.stdout == "" and result.stderr.contains("B1: open")
+    scene()
+  })
+}
+
+test "no job is called isolated behind an open valve under its new name" with scenarios {
+  with_renamed_boundary(() => expect_lost(run_with(["started J1 on P2"]), "B1: open"))
+}
+
+test "a removal only counts if it's later than every other report about its valve" with scenarios {
+  with_renamed_boundary(() => {
+    write_file("log", "{each("2026-06-01T09:00:00+01:00", "2026-05-01T08:00:00Z")} removed B1")
+    expect_lost(run_command("map ledger log"), "B1: open")
+
+    write_file(
+      "rename",
+      """
+        2026-07-02T09:00:00Z removed B1 -- now B1A
+        2026-07-02T09:00:00Z shut B1A
+        """,
+    )
+    expect run_command("map ledger june rename") == all_normal()
+    expect run_command("map ledger") == all_normal()
+
+    write_file("back_map", "{boundary_map("B1A")}\nvalve B1 on P2 at B normally shut")
+    write_file("back", "2026-08-01T09:00:00Z shut B1")
+    expect run_command("back_map ledger rename back") == all_normal()
+    expect_lost(run_command("map ledger"), "B1: shut")
+  })
+}
+
+test "a first run that removes a valve that's on the map starts no ledger" with scenarios {
+  scenarios.run(main, autostart: false, () => {
+    write_file("map", boundary_map("B1"))
+    write_file("log", "2026-06-01T08:00:00Z opened #12\n2026-06-02T08:00:00Z removed #12")
+    expect run_command("map ledger log --create") == refused("log:2: valve #12 is still on the map")
+    expect read_file("ledger") is none
+  })
+}
+
+test "a ledger from before there were removals is held to the same rules" with scenarios {
+  with_town(() => {
+    write_file(
+      "ledger",
+      `{"valves":{"V2":[{"time":"2027-01-08T07:05:00.000Z","action":"stuck","note":"spindle sheared"}]},`
+        + `"jobs":{"J2":[{"time":"2027-01-08T06:40:00.000Z","action":{"started":"P3"},"note":"burst main"}]}}`,
+    )
+    write_file("map", town_with("V2", "V2A"))
+    expect_lost(run_command("map ledger"), "V2: stuck")
+
+    output = run_with(["removed V2 -- now V2A", "stuck V2A"]).stdout
+    expect output.contains("  Not relied on:\n    V2A on P3 at B: stuck open\n")
+    expect output.count("V2") == output.count("V2A")
   })
 }
 
@@ -189,7 +273,7 @@ test "a valve isn't ready if it would flood a job that another crew's shutoff dr
         valve V5 on P5 at R
         """,
     )
-    output = run_with(["started J2 on P2", "started J3 on P6"]).stdout
+    output = run_with(["started J2 on P2", "started J3 on P6", "removed V6"]).stdout
     expect output.ends_with("Ready to reopen: none\n")
     expect output.contains("V5 on P5 at R: shut, held for J2, J3\n")
 
@@ -236,7 +320,16 @@ test "a job that can't be isolated is recorded, and the exit code is 1" with sce
       """)
 
     write_file("map", "source R")
-    expect run_command("map ledger") == refused("job J2 is active, but the map has no pipe P2")
+    lost_pipe = "job J2 is active, but the map has no pipe P2"
+    both = run_command("map ledger")
+    expect both.exit_code == 2 and both.stderr.starts_with("valves: {lost_pipe}\n")
+    expect both.stderr.contains("\n  V1: unconfirmed, ")
+
+    write_file(
+      "log",
+      ["V1", "V5", "V6"].map(name => "2027-03-01T08:30:00Z removed {name}\n").join(""),
+    )
+    expect run_command("map ledger log") == refused(lost_pipe)
   })
 }
 

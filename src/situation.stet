@@ -3,7 +3,7 @@ import ./history
 import ./ledger { Ledger }
 import ./pipe_map { Pipe, PipeMap, ValveSite }
 import ./reports { JobReport, ValveReport }
-import ./waterworks { Valve, Waterworks }
+import ./waterworks { Position, Valve, Waterworks }
 
 pub data Job { name: Text, pipe: Pipe, start: JobReport }
 
@@ -19,11 +19,21 @@ pub data Situation {
   works: Waterworks,
   jobs: List<Job>,             // The active ones, oldest first.
   odd_valves: List<OddValve>,  // In order of their names.
-  lost_valves: List<Text>,     // These have reports, but are no longer on the map.
 } where jobs.all(job => job.pipe.place < works.network.place_count)
 
 // An active job's pipe has left the map, so nothing can be said to be safe for that job.
 pub data LostPipe { job: Text, pipe: Text }
+
+// A valve has left the map without being reported removed, so it may be there under another name.
+pub data LostValve {
+  name: Text,
+  position: Position?,  // None if it's in its normal position, which only the map could give.
+  is_stuck: Bool,
+  last_reported: Moment,
+}
+
+// What the map has lost, so that it can't be planned from. A pipe's valves often go with it.
+pub data Losses { pipe: LostPipe?, valves: List<LostValve> }
 
 // Whether the map's valves are on their links and there are no others, each as its own reports
 // leave it.
@@ -112,27 +122,74 @@ pub spec fn accounts_for_valves(map: PipeMap, book: Ledger) -> Bool {
   }
 }
 
-pub fn of(map: PipeMap, book: Ledger) -> Situation {
+// Whether these are all of the valves that aren't accounted for and no others, each as its saved
+// reports leave it.
+spec fn are_lost(valves: [LostValve], map: PipeMap, book: Ledger, saved: Ledger) -> Bool {
+  (every name, _ in book.valves {
+    map.valves.has(name)
+      or history.are_retired(book.of_valve(name))
+      or any lost in valves { lost.name == name }
+  }) and every lost in valves { is_lost(lost, map, book, saved) }
+}
+
+spec fn is_lost(lost: LostValve, map: PipeMap, book: Ledger, saved: Ledger) -> Bool {
+  past = saved.of_valve(lost.name)
+  not map.valves.has(lost.name)
+    and not history.are_retired(book.of_valve(lost.name))
+    and history.is_position(past, lost.position)
+    and lost.is_stuck == history.is_jammed(past)
+}
+
+// `book` is the ledger with this run's reports in it, and `saved` is the ledger without them.
+pub fn of(map: PipeMap, book: Ledger, saved: Ledger) -> Situation {
   claim if succeeds {
     result.describes(map, book) and accounts_for_valves(map, book)
   }
 
-  claim if fails { has_lost_pipe(map, book) }
+  claim if fails Losses(losses) {
+    are_lost(losses.valves, map, book, saved)
+      and (losses.valves.size > 0 or has_lost_pipe(map, book))
+  }
 
-  jobs = active_jobs(map, book)
+  lost = lost_valves(map, book, saved)
+  jobs = active_jobs(map, book) catch pipe { fail Losses { pipe, valves: lost } }
+  if not lost.is_empty() { fail Losses { pipe: none, valves: lost } }
+
   valves = reported_valves(map, book)
   Situation {
     works: Waterworks { network: map.network, valves },
     jobs,
     odd_valves: odd_valves(map, book, valves, Set.of(jobs.map(job => job.name))),
-    lost_valves: book.valves.keys().filter(name => not map.valves.has(name)).sorted(),
   }
 }
 
-fn reports_of(site: ValveSite, book: Ledger) -> List<ValveReport> {
-  claim result == book.of_valve(site.name)
+// In order of their names.
+fn lost_valves(map: PipeMap, book: Ledger, saved: Ledger) -> List<LostValve> {
+  claim are_lost(result, map, book, saved)
 
-  book.valves.get(site.name)?.keys() else []
+  var lost = List<LostValve>()
+  for name, known in book.valves {
+    if map.valves.has(name) { continue }
+
+    last_reported = history.outstanding(known.keys()) else continue
+
+    // A removal that doesn't count won't be saved, so it mustn't make the valve look unconfirmed.
+    past = reports_of(name, saved)
+    lost.push(LostValve {
+      name,
+      position: history.position(past),
+      is_stuck: history.is_stuck(past),
+      last_reported,
+    })
+  }
+
+  lost.sorted_by(valve => valve.name[..])
+}
+
+fn reports_of(name: Text, book: Ledger) -> List<ValveReport> {
+  claim result == book.of_valve(name)
+
+  book.valves.get(name)?.keys() else []
 }
 
 fn reported_valves(map: PipeMap, book: Ledger) -> List<Valve?> {
@@ -153,7 +210,7 @@ fn reported_valves(map: PipeMap, book: Ledger) -> List<Valve?> {
       slot is none or any _, known in map.valves { known.link == link }
     }
 
-    valves[site.link] = history.valve(reports_of(site, book), site.is_normally_open)
+    valves[site.link] = history.valve(reports_of(site.name, book), site.is_normally_open)
   }
 
   valves
@@ -184,7 +241,7 @@ fn explained(site: ValveSite, valve: Valve, book: Ledger, active: Set<Text>) -> 
   proved require every job: Text { active.has(job) == history.is_unfinished(book.of_job(job)) }
   claim result.site == site and result.valve == valve and is_explained(result, book)
 
-  reasons = history.reasons(reports_of(site, book), site.is_normally_open)
+  reasons = history.reasons(reports_of(site.name, book), site.is_normally_open)
   named = reasons.filter_map(reason => reason.job).filter(job => active.has(job))
   OddValve { site, valve, reasons, active_jobs: named }
 }

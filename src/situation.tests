@@ -14,7 +14,7 @@ fn situation_after(lines: [Str], map: Str = town) -> Situation {
   for minute, line in lines { text.add("{Moment.epoch() + 1m * minute} {line}\n") }
   book =
     Ledger.new().with_entries(reports.parse("log", text), pipe_map.parse(town), Moment.epoch() + 1h)
-  of(pipe_map.parse(map), book)
+  of(pipe_map.parse(map), book, book)
 }
 
 test "only the valves that aren't as usual are odd" {
@@ -30,10 +30,21 @@ test "a valve that was shut for two jobs is reserved until both have finished" {
   expect situation_after(both + ["finished J2"]).reserved().is_empty()
 }
 
-test "a changed map may lose a valve or a finished job's pipe, but not an active job's" {
-  job = ["started J1 on P2", "shut V2 for J1"]
-  expect situation_after(job, "source R") fails LostPipe { job: "J1", pipe: "P2" }
-  expect situation_after(job + ["finished J1"], "source R").lost_valves == ["V2"]
+test "a changed map may lose a finished job's pipe, but not an active job's" {
+  expect situation_after(["started J1 on P2"], "source R") fails Losses {
+    pipe: LostPipe { job: "J1", pipe: "P2" },
+    valves: [],
+  }
+
+  expect situation_after(["started J1 on P2", "finished J1"], "source R").jobs.is_empty()
+}
+
+test "a changed map may not lose a valve that has reports, even if it's back to normal" {
+  last_reported = Moment.epoch() + 1m
+  expect situation_after(["shut V2", "opened V2"], "source R") fails Losses {
+    pipe: none,
+    valves: [LostValve { name: "V2", position: :open, is_stuck: false, last_reported }],
+  }
 }
 
 test "jobs are in order of their starts, and odd valves in order of their names" {

@@ -53,3 +53,19 @@ for n in spots:
     assert {line.split()[0] for line in valves.splitlines()} == expected, section
     assert streets == f"    E{n - 1}_{n} Street\n    S{n}_{n - 1} Street", section
 assert output.endswith("Ready to reopen:\n  E200_10 on E200_10 at 200_10\n")
+
+# The map is drawn again with a new name for every valve, and each of the old ones is named.
+with open("map") as file:
+    write("map", [line.replace("valve ", "valve new-") for line in file.read().splitlines()])
+reported = sorted({name for name, _, _ in pipes[:100_000]} | {"E200_10"})
+refusal = subprocess.run([os.environ["PROGRAM"], "map", "ledger"], capture_output=True, text=True)
+assert refusal.returncode == 2 and refusal.stdout == ""
+listed = [line.split(",")[0] for line in refusal.stderr.splitlines() if "last reported" in line]
+assert listed == [f"  {name}: {'shut' if name == 'E200_10' else 'open'}" for name in reported]
+
+write(
+    "renames",
+    [f"2020-03-01T08:00:00Z removed {name}" for name in reported]
+    + ["2020-03-01T08:00:00Z shut new-E200_10"],
+)
+assert run("renames").endswith("Ready to reopen:\n  new-E200_10 on E200_10 at 200_10\n")
