@@ -2,8 +2,9 @@ import ./ledger { Ledger }
 import ./model { Story }
 import ./pipe_map
 
-// Checks a story's briefing against the model, and returns it. With no simulated machine, this is
-// quick enough to run on many more stories than the whole command is.
+// Checks a story's briefing against the model, and then a run whose map has dropped some valves.
+// Returns the briefing, and what came of that run. With no simulated machine, this is quick enough
+// to run on many more stories than the whole command is.
 fn checked_briefing(story: Story) -> Text {
   outcome = story.play()
   map = pipe_map.parse(outcome.town.map())
@@ -15,7 +16,16 @@ fn checked_briefing(story: Story) -> Text {
     .with_entries(reports.parse("late", outcome.late), map, at)
   briefing = write(map, situation.of(map, book, book), at)
   outcome.town.check(briefing.text, if briefing.can_isolate_all { 0 } else { 1 })
+
+  last_map = pipe_map.parse(outcome.town.without(story.dropped).map())
+  last = write(last_map, situation.of(last_map, book, book), at) catch losses {
+    outcome.town.check_without(story.dropped, "", refusal(losses), 2)
+    return briefing.text + refusal(losses)
+  }
+
+  outcome.town.check_without(story.dropped, last.text, "", if last.can_isolate_all { 0 } else { 1 })
   briefing.text
+    + if story.dropped.any(end => outcome.removed.has(end)) { "gone for good" } else { "" }
 }
 
 test "a busy town's briefing matches the model" (seed: Int) {
@@ -38,6 +48,10 @@ test "the model is compared with every part of a briefing" {
     "shutoffs made:",
     "held for",
     "removed on",
+    ": open, last reported",
+    ": stuck, last reported",
+    "unconfirmed, last reported",
+    "gone for good",
     "Ready to reopen:\n",
   ] {
     expect texts.count(text => text.contains(part)) >= 10

@@ -430,5 +430,9 @@ test "the command matches a plain model" (story: Story) with scenarios {
     result = run_command("map ledger late")
     outcome.town.check(result.stdout, result.exit_code)
     expect run_command("map ledger prompt removals") == result
+
+    write_file("map", outcome.town.without(story.dropped).map())
+    last = run_command("map ledger late")
+    outcome.town.check_without(story.dropped, last.stdout, last.stderr, last.exit_code)
   })
 }

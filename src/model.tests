@@ -42,6 +42,7 @@ pub data Story {
   fittings: List<(End, Fitting)>,      // Every other end has a valve that's normally open.
   events: List<Event>,
   last_break: JobNumber,
+  dropped: List<End>,  // When it's all over, these valves are left out of the map.
 }
 
 data Event {
@@ -66,6 +67,7 @@ pub fn Story.busy(seed: Int) -> Story {
     fittings: List.filled_by(rng.below(6), _ => (rng.below(16), Fitting.all[rng.below(3)])),
     events,
     last_break: rng.below(10),
+    dropped: [end] + List.filled_by(rng.below(3), _ => rng.below(16)),
   }
 }
 
@@ -142,6 +144,7 @@ data Valve {
   is_boundary: Bool,
   position: Position,
   is_stuck: Bool = false,
+  is_placed: Bool = false,   // Whether anything was said of it but that it's stuck.
   verbs: Set<Text> = Set(),  // All that was said of it in its latest minute.
   minute: Int = 0,
   reasons: List<Remark> = [],
@@ -231,6 +234,7 @@ fn Valve.hear(edit self, remark: Remark) {
   if remark.minute > @minute { @verbs = Set() }
   @minute = remark.minute
   @verbs.add(remark.verb)
+  if remark.verb != "stuck" { @is_placed = true }
 
   match ["opened", "shut", "unconfirmed", "removed"].filter(verb => @verbs.has(verb)) {
     ["opened"] => @position = :open
@@ -332,9 +336,13 @@ fn lines_under(section: Str, heading: Str) -> List<Text> {
 fn Town.locate(self, end: Int) -> Text { "V{end} on P{end / 2} at N{@junction_at(end)}" }
 
 fn Valve.condition(self) -> Text {
+  "{@state()}{if @is_boundary { " (normally shut)" } else { "" }}"
+}
+
+fn Valve.state(self) -> Text {
   position = if @position == :unknown { "unconfirmed" } else { @position.name }
   stuck = if not @is_stuck { "" } else if @position == :unknown { "stuck and " } else { "stuck " }
-  "{stuck}{position}{if @is_boundary { " (normally shut)" } else { "" }}"
+  "{stuck}{position}"
 }
 
 // The valves on a list, each of which has to be given with its own pipe and junction.
@@ -391,6 +399,28 @@ pub fn Town.check(self, output: Str, exit_code: Int) {
     expect odd.filter(it => it.starts_with("V{end} ")) == if is_usual { [] } else { [line] }
     if not is_usual { @check_reasons(valve, lines_under(output, "  {line}")) }
   }
+}
+
+// Checks a run whose map lacks these valves. It's refused unless the last word on each is a
+// removal.
+pub fn Town.check_without(self, ends: [End], output: Str, error: Str, exit_code: Int) {
+  lost = @valves_where(
+    (end, valve) => ends.any(gone => gone == end) and valve.verbs.any(verb => verb != "removed")
+  )
+  if lost.is_empty() {
+    expect error == "" and ends.all(end => not output.contains("V{end} "))
+    @without(ends).check(output, exit_code)
+    return
+  }
+
+  expected = lost.map(end => {
+    valve = @valves[end]
+    state = if valve.is_placed { valve.state() } else { "stuck" }
+    "V{end}: {state}, last reported {Moment.epoch() + 1m * valve.minute}"
+  })
+
+  named = lines_under(error, "valves: these valves have reports, but aren't on the map:")
+  expect exit_code == 2 and output == "" and named.sorted() == expected.sorted()
 }
 
 // The ready valves wet no job that's dry when all of the listed and the doubtful valves are shut,
