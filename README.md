@@ -92,9 +92,15 @@ The proofs run from the map and the reports, once they're parsed, to the lists t
 on, before they're worded. They cover any network, and any run that ends without a panic.
 
 From the reports to the plan:
-- Adding reports to a ledger loses none and makes none up. No new one is dated in the future, or
-  names a valve or a pipe that isn't on the map.
+- Adding reports to a ledger loses none and makes none up. No new one is dated in the future. A new
+  `removed` names a valve that has reports and isn't on the map, and no other new report names a
+  valve or a pipe that isn't on it.
 - A run only plans once it has saved the ledger, and it plans from that ledger and the map it read.
+- No plan is made, and no ledger is handed over to be saved, while a valve that has reports is missing
+  from the map without a later `removed`. That refusal has just those valves, each as its saved
+  reports leave it. A run that has saved the ledger isn't refused.
+- A removed valve that's on the map again is on no "Shut", "Keep shut" or "Ready to reopen" list, and
+  counts as unconfirmed, until it's opened or shut at a later time.
 - Each valve stands as its own reports leave it. It counts as open or shut only if its latest ones
   agree on that, and with none about its position it's in its normal one. It's stuck until a later
   repair. Just those that aren't as usual are listed, each with just the reports that explain it.
@@ -132,14 +138,14 @@ Of reopening:
 ## What's only tested
 - Parsing the files, and handing every file's reports to the ledger.
 - Refusing a report that names an unknown job or moves a job to another pipe, and accepting the
-  reports that are right.
+  reports that are right. That a refused run leaves the ledger's file as it was.
 - Wording and ordering the output, which includes naming the valves on each list, and the jobs that
   a valve is held for. The exit codes.
 - That a saved ledger reads back the same. Saving is tested with crashes, power cuts and two runs at
   once.
 
 The command's lists of valves and streets are compared with a plain model, on generated layouts of
-eight pipes with late reports and reports that have the same time. A city of 180,000 pipes with 40
-breaks takes about a second and 200 MB.
+eight pipes with late reports, reports that have the same time, and valves that leave the map or come
+back. A city of 180,000 pipes with 40 breaks takes about a second and 200 MB.
 
 That the map's and the jobs' places are numbered within the network is checked at run time.

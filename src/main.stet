@@ -87,9 +87,12 @@ fn record(options: Options, map: PipeMap) -> Situation {
   var standing: Situation? = none
   now = Clock.now()
   io.update(options.ledger.path(), saved => {
-    // What's saved is the ledger that the plan is made from.
+    // What's saved is the ledger that the plan is made from, so none is if the map has lost a
+    // valve.
     claim if succeeds {
-      last Ledger.with_entries returned kept and json.spells(result, kept)
+      last Ledger.with_entries returned kept
+        and json.spells(result, kept)
+        and situation.accounts_for_valves(map, kept)
     }
 
     earlier = decode_ledger(saved, options)
@@ -102,6 +105,9 @@ fn record(options: Options, map: PipeMap) -> Situation {
 }
 
 fn run(options: Options) -> Briefing {
+  // Once the ledger has been saved, the run can't be refused.
+  claim if io.update returned _ { succeeds }
+
   map = read_map(options.map)
   standing = record(options, map)
   briefing.write(map, standing, Clock.now())

@@ -237,6 +237,29 @@ pub proof fn shut_for_a_job_is_not_ready(
   }
 }
 
+// A removed valve that's on the map again is on no list of valves to shut, keep shut or reopen,
+// until it has been seen open or shut at a later time.
+pub proof fn returned_valves_are_not_relied_on(
+  map: PipeMap,
+  book: Ledger,
+  now: Situation,
+  name: Text,
+  removal: ValveReport,
+) {
+  require now.describes(map, book), book.has(:valve(name, removal)), removal.action == :removed
+  require history.none_since(book.of_valve(name), :opened, removal.time)
+  require history.none_since(book.of_valve(name), :shut, removal.time)
+  claim if map.valves.get(name) is some(site) {
+    now.works.valves[site.link]?.position == :unconfirmed
+  }
+
+  claim if make(map, now) returns plan and map.valves.get(name) is some(site) {
+    not plan.ready.has(site.link) and every planned in plan.jobs {
+      if planned.shutoff is some(it) { not it.shut.has(site.link) and not it.kept.has(site.link) }
+    }
+  }
+}
+
 // With no job active, every valve that was forgotten shut is ready, so long as it can be relied on.
 pub proof fn forgotten_valves_are_ready(map: PipeMap, book: Ledger, now: Situation, name: Text) {
   require now.describes(map, book),
