@@ -349,6 +349,23 @@ test "a run that's refused records nothing" with scenarios {
   })
 }
 
+test "a comment after a street's name doesn't put that street on the outage list" with scenarios {
+  with_town(() => {
+    comment = each("# relined", "#relined", "-- relined")
+    write_file("map", town_with("Station Road", "High Street {comment}"))
+    expect run_with(["opened V5", "started J2 on P2"])
+      == refused("map:13: a comment needs a line of its own, which starts with #")
+  })
+}
+
+test "a comment after a source doesn't declare more sources" with scenarios {
+  with_town(() => {
+    write_file("map", town_with("source Reservoir", "source Reservoir # north works"))
+    expect run_command("map ledger")
+      == refused("map:6: a comment needs a line of its own, which starts with #")
+  })
+}
+
 test "a missing or damaged ledger never passes for an empty one" with scenarios {
   with_town(() => {
     expect run_command("map legder")
