@@ -1,4 +1,5 @@
 import ./input { BadLine }
+import ./model { Story }
 
 const start = """
   # A comment, and a blank line.
@@ -47,4 +48,27 @@ test "a map needs a source" {
 
 test "a pipe after a lone carriage return isn't swallowed by a street's name" {
   expect parse("{start}\npipe P3 A B in Ash Way\rpipe P4 R B") fails BadLine { line_number: 8, .. }
+}
+
+test "no statement in any map takes a comment for more of its words" (story: Story, remark: Text) {
+  lines = story.play().town.map().lines().map(line => Text(line))
+  for at, line in lines {
+    for opening in [" #", "\t# ", " --", " -- "] {
+      commented = lines[..at] + ["{line}{opening}{remark}"] + lines[at + 1..]
+      expect parse(commented.join("\n")) fails BadLine { line_number: at + 1, .. }
+    }
+  }
+}
+
+test "a name may have # or -- later in a word, and a pipe's or a valve's may begin with one" {
+  word = each("No#9", "A--B", "-", "-#")
+  name = each("#12", "--12", "#")
+  map = parse("""
+    source R{word}
+    junction {word}
+    pipe {name} R{word} {word} in {word} Route {word}
+    valve {name} on {name} at {word}
+    """)
+  expect map.streets.map(street => street.name) == ["{word} Route {word}"]
+  expect map.valves[name].pipe == name and map.valves[name].junction == word
 }
