@@ -18,9 +18,6 @@
 - **Is a valve confirmed if it's repaired and shut, or opened, at the very same time?** Yes: the
   position is taken to have been seen after the repair, whichever line comes first, and is relied
   on. The safer reading would leave it unconfirmed until a later report.
-- **May a statement in the map end with a comment?** No, and `#` there is an ordinary word. So
-  `in High Street # relined` makes a street of its own, which can put High Street on the outage
-  list while that pipe is still fed. Refusing it would also refuse a name such as `Route # 9`.
 
 ## Rules that must always hold
 1. No valve that I'm told to reopen lets water into an active job, whichever of them I open and in
@@ -59,5 +56,6 @@
 - While a valve is off the map, the only new report that it takes is `removed`. Any other is refused,
   even if it's dated before the removal.
 - Names are matched exactly, including their case, and so are streets. Times are printed in UTC.
+- A no-break space doesn't separate words, so a `#` after one counts as later in a word.
 - Lines end with LF or CR LF. A map or a report file with any other line break inside a line is
   refused: a lone CR, a vertical tab, a form feed, U+0085, U+2028 or U+2029.

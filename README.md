@@ -43,8 +43,10 @@ couldn't be read or saved, and 3 that the reports were recorded but the output w
 reader of a pipe goes away, as `head` does, the reports are recorded and the code is 141.
 
 ## The map
-Each line is either a statement or a comment, which starts with `#`. A comment can't follow a
-statement on its line. Declare a name before you use it.
+Each line is either a statement or a comment, which starts with `#`. A comment needs a line of
+its own, so the map is refused if a source's name, a junction's name or any word of a street's name
+begins with `#` or `--`. Pipes and valves may have names such as `#12`, and a `#` later in a word is
+ordinary. Declare a name before you use it.
 
     source NAME...
     junction NAME...
@@ -136,7 +138,8 @@ Of reopening:
   isolated job's area would bring anyone water, it would give water a possible way into that job.
 
 ## What's only tested
-- Parsing the files, and handing every file's reports to the ledger.
+- Parsing the files, which includes refusing a comment after a statement, and handing every file's
+  reports to the ledger.
 - Refusing a report that names an unknown job or moves a job to another pipe, and accepting the
   reports that are right. That a refused run leaves the ledger's file as it was.
 - Wording and ordering the output, which includes naming the valves on each list, and the jobs that

@@ -89,7 +89,10 @@ fn Draft.add(edit self, words: [Str]) {
     }
     ["junction", _, ..] => for name in words[1..] { _ = @add_junction(name) }
     ["pipe", name, from, to] => @add_pipe(name, from, to, none)
-    ["pipe", name, from, to, "in", _, ..] => @add_pipe(name, from, to, words[5..].join(" "))
+    ["pipe", name, from, to, "in", _, ..] => {
+      for word in words[5..] { refuse_comment(word) }
+      @add_pipe(name, from, to, words[5..].join(" "))
+    }
     ["pipe", ..] => fail refusal("expected `pipe NAME FROM TO [in STREET]`")
     ["valve", name, "on", pipe, "at", junction] => @add_valve(name, pipe, junction, true)
     ["valve", name, "on", pipe, "at", junction, "normally", "shut"] =>
@@ -99,12 +102,20 @@ fn Draft.add(edit self, words: [Str]) {
   }
 }
 
+// Where a statement can have any number of words, a comment would pass for more of them.
+fn refuse_comment(word: Str) {
+  if word.starts_with("#") or word.starts_with("--") {
+    fail refusal("a comment needs a line of its own, which starts with #")
+  }
+}
+
 fn Draft.add_place(edit self) -> Size {
   @place_count += 1
   @place_count - 1
 }
 
 fn Draft.add_junction(edit self, name: Str) -> Size {
+  refuse_comment(name)
   if @junctions.has(name) {
     fail refusal("there's already a junction or a source {name}")
   }

@@ -25,6 +25,7 @@ table Mistake    | line: Str                  | reason: Str {
   unknown_word   | "hydrant H1"               | "expected source, junction, pipe or valve, and then a name"
   no_name        | "source"                   | "expected source, junction, pipe or valve, and then a name"
   junction_twice | "junction C R"             | "there's already a junction or a source R"
+  commented      | "junction C -- C is new"   | "a comment needs a line of its own, which starts with #"
   short_pipe     | "pipe P3 A"                | "expected `pipe NAME FROM TO [in STREET]`"
   third_end      | "pipe P3 A B R"            | "expected `pipe NAME FROM TO [in STREET]`"
   pipe_twice     | "pipe P1 A B"              | "there's already a pipe P1"
