@@ -1,23 +1,7 @@
 # Notes
 
 ## Open questions about the spec
-- **Is a street out when only some of its pipes go dry?** The spec says "every path", so the outage
-  list has only streets with no fed pipe left. The others have a list of their own, since people on
-  them lose water too.
-- **Does an unconfirmed valve count as a path?** It may be one, so it keeps a street off the outage
-  list. A street that could lose water if one is really shut is listed as "may lose water". That
-  list errs on the long side.
-- **May valves be reopened while a break is still running?** If water is known to be running into
-  the job and it has a shutoff list, yes, apart from those that touch its area. That area reaches as
-  far as the places that would keep their water with every waiting shutoff made and every stuck or
-  unconfirmed valve shut. If the job may be dry behind a doubtful valve, or can't be isolated, every
-  shut valve with a possible path to it is held, which can be nearly all of them.
-- **Should a plan offer to reopen a valve to keep streets supplied?** It doesn't. In the example
-  after June, a break on P3 takes out Church Lane and Orchard Close, because the plan shuts V2 and
-  keeps V5 shut. Shutting V3 too would free V5 to feed them, but the crew has to think of that.
-- **Is a valve confirmed if it's repaired and shut, or opened, at the very same time?** Yes: the
-  position is taken to have been seen after the repair, whichever line comes first, and is relied
-  on. The safer reading would leave it unconfirmed until a later report.
+None.
 
 ## Rules that must always hold
 1. No valve that I'm told to reopen lets water into an active job, whichever of them I open and in
@@ -38,6 +22,17 @@
 - A shutoff uses the nearest valves that can be relied on. One with no water behind it stays open.
 - Each job is planned by itself. No plan counts on valves that another crew has yet to shut, or on
   reopening the ready ones.
+- A plan never offers to reopen a valve to keep streets supplied, even where shutting one more would
+  free it to.
+- A street is only on the outage list if it has no fed pipe left. One that loses just some of its
+  pipes is on a list of its own.
+- An unconfirmed valve counts as a path, so it keeps a street off the outage list. A street that could
+  lose water if one is really shut is listed as "may lose water". That list errs on the long side.
+- If water is known to be running into a job and it has a shutoff list, valves may be reopened, apart
+  from those that touch its area. That area reaches as far as the places that would keep their water
+  with every waiting shutoff made and every stuck or unconfirmed valve shut. If the job may be dry
+  behind a doubtful valve, or can't be isolated, every shut valve with a possible path to it is
+  held, which can be nearly all of them.
 - A shut valve is held if it was shut for a job that's still active, or if it touches the area
   around one, even where opening it would feed nothing.
 - Any other report among a valve's reasons that names an active job holds it too, such as
@@ -47,6 +42,8 @@
 - A valve that's normally shut is listed when it's left open, but the tool never proposes to move it
   back.
 - Reports with the same time that disagree leave a valve unconfirmed or stuck, and a job active.
+- A valve that's repaired and shut, or opened, at the very same time is confirmed, whichever line
+  comes first. The position is taken to have been seen after the repair.
 - A job has one pipe for good. It can be started again after it has finished.
 - The map may change between runs. If an active job's pipe leaves it, runs are refused until one
   finishes that job. That refusal names any valves that have left the map too.
