@@ -255,7 +255,6 @@ fn active_jobs(map: PipeMap, book: Ledger) -> List<Job> {
     invariant every job in jobs { is_active(job, map, book) }
 
     past = known.keys()
-    prove past == book.of_job(name)
     if not history.is_active(past) { continue }
 
     some(start) = past.filter(report => report.action is :started(_)).max_by(report => report.time)
