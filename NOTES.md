@@ -26,18 +26,19 @@ None.
   free it to.
 - A street is only on the outage list if it has no fed pipe left. One that loses just some of its
   pipes is on a list of its own.
-- An unconfirmed valve counts as a path, so it keeps a street off the outage list. A street that could
-  lose water if one is really shut is listed as "may lose water". That list errs on the long side.
-- If water is known to be running into a job and it has a shutoff list, valves may be reopened, apart
-  from those that touch its area. That area reaches as far as the places that would keep their water
-  with every waiting shutoff made and every stuck or unconfirmed valve shut. If the job may be dry
-  behind a doubtful valve, or can't be isolated, every shut valve with a possible path to it is
+- An unconfirmed valve counts as a path, so it keeps a street off the outage list. A street that
+  could lose water if one is really shut is listed as "may lose water". That list errs on the long
+  side.
+- If water is known to be running into a job and it has a shutoff list, valves may be reopened,
+  apart from those that touch its area. That area reaches as far as the places that would keep their
+  water with every waiting shutoff made and every stuck or unconfirmed valve shut. If the job may be
+  dry behind a doubtful valve, or can't be isolated, every shut valve with a possible path to it is
   held, which can be nearly all of them.
 - A shut valve is held if it was shut for a job that's still active, or if it touches the area
   around one, even where opening it would feed nothing.
 - Any other report among a valve's reasons that names an active job holds it too, such as
-  `unconfirmed V for J`. A `stuck` is a reason until a later repair, and the rest are until the valve
-  is later seen in its normal position.
+  `unconfirmed V for J`. A `stuck` is a reason until a later repair, and the rest are until the
+  valve is later seen in its normal position.
 - A valve whose reasons name no job is ready as soon as no job needs it, whatever its note says.
 - A valve that's normally shut is listed when it's left open, but the tool never proposes to move it
   back.
@@ -47,11 +48,11 @@ None.
 - A job has one pipe for good. It can be started again after it has finished.
 - The map may change between runs. If an active job's pipe leaves it, runs are refused until one
   finishes that job. That refusal names any valves that have left the map too.
-- A refusal says how each missing valve stands by the saved ledger, so a `removed` that doesn't count
-  makes no difference. One that was only ever reported stuck is called just "stuck", since the map no
-  longer gives its normal position.
-- While a valve is off the map, the only new report that it takes is `removed`. Any other is refused,
-  even if it's dated before the removal.
+- A refusal says how each missing valve stands by the saved ledger, so a `removed` that doesn't
+  count makes no difference. One that was only ever reported stuck is called just "stuck", since the
+  map no longer gives its normal position.
+- While a valve is off the map, the only new report that it takes is `removed`. Any other is
+  refused, even if it's dated before the removal.
 - Names are matched exactly, including their case, and so are streets. Times are printed in UTC.
 - A no-break space doesn't separate words, so a `#` after one counts as later in a word.
 - Lines end with LF or CR LF. A map or a report file with any other line break inside a line is

@@ -98,11 +98,11 @@ From the reports to the plan:
   `removed` names a valve that has reports and isn't on the map, and no other new report names a
   valve or a pipe that isn't on it.
 - A run only plans once it has saved the ledger, and it plans from that ledger and the map it read.
-- No plan is made, and no ledger is handed over to be saved, while a valve that has reports is missing
-  from the map without a later `removed`. That refusal has just those valves, each as its saved
-  reports leave it. A run that has saved the ledger isn't refused.
-- A removed valve that's on the map again is on no "Shut", "Keep shut" or "Ready to reopen" list, and
-  counts as unconfirmed, until it's opened or shut at a later time.
+- No plan is made, and no ledger is handed over to be saved, while a valve that has reports is
+  missing from the map without a later `removed`. That refusal has just those valves. A run whose
+  save has succeeded isn't refused.
+- A removed valve that's on the map again is on no "Shut", "Keep shut" or "Ready to reopen" list,
+  and counts as unconfirmed, until it's opened or shut at a later time.
 - Each valve stands as its own reports leave it. It counts as open or shut only if its latest ones
   agree on that, and with none about its position it's in its normal one. It's stuck until a later
   repair. Just those that aren't as usual are listed, each with just the reports that explain it.
@@ -141,14 +141,16 @@ Of reopening:
 - Parsing the files, which includes refusing a comment after a statement, and handing every file's
   reports to the ledger.
 - Refusing a report that names an unknown job or moves a job to another pipe, and accepting the
-  reports that are right. That a refused run leaves the ledger's file as it was.
+  reports that are right.
+- That a refused run leaves the ledger's file as it was, and says how each missing valve stands by
+  that file.
 - Wording and ordering the output, which includes naming the valves on each list, and the jobs that
   a valve is held for. The exit codes.
 - That a saved ledger reads back the same. Saving is tested with crashes, power cuts and two runs at
   once.
 
 The command's lists of valves and streets are compared with a plain model, on generated layouts of
-eight pipes with late reports, reports that have the same time, and valves that leave the map or come
-back. A city of 180,000 pipes with 40 breaks takes about a second and 200 MB.
+eight pipes with late reports, reports that have the same time, and valves that leave the map or
+come back. A city of 180,000 pipes with 40 breaks takes about a second and 200 MB.
 
 That the map's and the jobs' places are numbered within the network is checked at run time.

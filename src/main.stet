@@ -87,8 +87,7 @@ fn record(options: Options, map: PipeMap) -> Situation {
   var standing: Situation? = none
   now = Clock.now()
   io.update(options.ledger.path(), saved => {
-    // What's saved is the ledger that the plan is made from, so none is if the map has lost a
-    // valve.
+    // What's saved is the ledger that the plan is made from, and the map accounts for its valves.
     claim if succeeds {
       last Ledger.with_entries returned kept
         and json.spells(result, kept)

@@ -146,8 +146,9 @@ pub fn of(map: PipeMap, book: Ledger, saved: Ledger) -> Situation {
     result.describes(map, book) and accounts_for_valves(map, book)
   }
 
-  claim if fails Losses(losses) {
-    are_lost(losses.valves, map, book, saved)
+  claim if fails {
+    fails Losses(losses)
+      and are_lost(losses.valves, map, book, saved)
       and (losses.valves.size > 0 or has_lost_pipe(map, book))
   }
 
