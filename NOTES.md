@@ -1,10 +1,13 @@
 # Notes
 
 ## Open questions about the spec
-None.
+- Should rule 1 also cover valves that are shut again before the ready ones are reopened? Shutting
+  one can dry a job whose own shutoff is still waiting, and reopening another could then wet it
+  again. That takes a stuck valve that isn't as recorded, or a job on a pipe that's normally dry.
+  For now both lists are just as the tickets define them, and README.md says to reopen first.
 
 ## Rules that must always hold
-1. No valve that I'm told to reopen lets water into an active job, whichever of them I open and in
+1. No valve that's ready to reopen lets water into an active job, whichever of them I open and in
    whatever order, and however far the crews have got with the shutoffs that were printed with it.
 2. Once I've shut the valves on a job's list, no water reaches it, whatever the stuck and the
    unconfirmed valves really do.
@@ -17,13 +20,19 @@ None.
 7. No plan is printed while a valve that has reports is missing from the map, unless I've since
    reported it removed.
 8. A removed valve that comes back is never relied on until it's been seen again.
+9. Once I've shut a back-feed's "First shut" valves, opening any under "Then open" lets no water
+   into its job, or into another that would have been dry, whatever the stuck and the unconfirmed
+   valves really do.
+10. Once a back-feed is made, every pipe under "Supplied" has water, however the unconfirmed valves
+    stand.
+11. Shutting any valves that are ready to shut again takes water from no pipe that normally has it.
 
 ## Other rules
 - A shutoff uses the nearest valves that can be relied on. One with no water behind it stays open.
 - Each job is planned by itself. No plan counts on valves that another crew has yet to shut, or on
   reopening the ready ones.
-- A plan never offers to reopen a valve to keep streets supplied, even where shutting one more would
-  free it to.
+- Only `--back-feed` offers to open a valve to keep streets supplied. An ordinary run doesn't, even
+  where shutting one more would free it to.
 - A street is only on the outage list if it has no fed pipe left. One that loses just some of its
   pipes is on a list of its own.
 - An unconfirmed valve counts as a path, so it keeps a street off the outage list. A street that
@@ -40,8 +49,15 @@ None.
   `unconfirmed V for J`. A `stuck` is a reason until a later repair, and the rest are until the
   valve is later seen in its normal position.
 - A valve whose reasons name no job is ready as soon as no job needs it, whatever its note says.
-- A valve that's normally shut is listed when it's left open, but the tool never proposes to move it
-  back.
+- A back-feed judges a boundary valve's reasons as if it were normally open. So one that was
+  reported `shut B for J` isn't opened while J is active, even for J's own back-feed.
+- In finding the pipes that are cut off, a boundary valve counts as shut if it's recorded as shut
+  now, stuck or not. One that's only on the job's "Shut" list doesn't.
+- A stuck valve keeps its recorded position when supply is judged, so a back-feed may run through
+  one that's stuck open. But no place is safe on account of a boundary valve that's stuck open.
+- A pipe can be at risk even if it's in no street, or is dry now. A valve that's waiting to be shut
+  doesn't stop a boundary valve from leading to it.
+- A back-feed's exit code depends on its own job alone.
 - Reports with the same time that disagree leave a valve unconfirmed or stuck, and a job active.
 - A valve that's repaired and shut, or opened, at the very same time is confirmed, whichever line
   comes first. The position is taken to have been seen after the repair.
