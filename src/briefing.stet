@@ -33,6 +33,9 @@ pub fn write(map: PipeMap, now: Situation, at: Moment) -> Briefing {
 
   sections.push(odd_valve_section(now, decided.jobs, at))
   sections.push(list("Ready to reopen", locate_all(sites, decided.ready)))
+  if not decided.ready_to_shut.is_empty() {
+    sections.push(list("Ready to shut again", locate_all(sites, decided.ready_to_shut)))
+  }
 
   text = sections.map(lines => "{safe_text(lines)}\n").join("\n")
   Briefing { text, can_isolate_all: decided.jobs.all(planned => planned.shutoff is not none) }

@@ -32,10 +32,15 @@ test "a busy town's briefing matches the model" (seed: Int) {
   _ = checked_briefing(Story.busy(seed))
 }
 
+test "a zoned town's briefing matches the model" (seed: Int) {
+  _ = checked_briefing(Story.zoned(seed))
+}
+
 // These stories are counted, so that no check can pass for want of a list to look at.
 test "the model is compared with every part of a briefing" {
   set_time_limit(120s)
   texts = List.filled_by(1000, seed => checked_briefing(Story.busy(seed)))
+    + List.filled_by(500, seed => checked_briefing(Story.zoned(seed)))
   for part in [
     ": isolated",
     "NOT ISOLATED YET",
@@ -53,6 +58,7 @@ test "the model is compared with every part of a briefing" {
     "unconfirmed, last reported",
     "gone for good",
     "Ready to reopen:\n",
+    "Ready to shut again:\n",
   ] {
     expect texts.count(text => text.contains(part)) >= 10
   }

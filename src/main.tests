@@ -6,6 +6,7 @@ import server/scenarios {
 import ./model { Story }
 
 const town: [u8] = embed "../example/town.map"
+const hill: [u8] = embed "../example/hill.map"
 const june: [u8] = embed "../example/june.log"
 const january: [u8] = embed "../example/january.log"
 
@@ -77,6 +78,9 @@ test "a removed valve isn't mentioned, and a note can't redraw the terminal" wit
           opened on 2027-03-01 at 08:00 UTC -- \u{fffd}[2J
 
       Ready to reopen: none
+
+      Ready to shut again:
+        V1 on P at A
       """)
   })
 }
@@ -330,6 +334,46 @@ test "a job that can't be isolated is recorded, and the exit code is 1" with sce
       ["V1", "V5", "V6"].map(name => "2027-03-01T08:30:00Z removed {name}\n").join(""),
     )
     expect run_command("map ledger log") == refused(lost_pipe)
+  })
+}
+
+test "boundary valves are ready to shut again, but for one that streets still depend on"
+    with scenarios {
+  opened = `[{"time":"2099-01-01T08:00:00.000Z","action":"opened"}]`
+  shut = opened.replace("opened", "shut")
+  scenarios.run(main, autostart: false, files: [("map", hill)], () => {
+    write_file(
+      "ledger",
+      `{"valves":{"V3":`
+        + shut
+        + `,"B3":`
+        + opened
+        + `,"B5":`
+        + opened
+        + `,"B6":`
+        + opened
+        + `},"jobs":{}}`,
+    )
+    expect run_command("map ledger") == printed("""
+      Active jobs: none
+
+      Valves out of position, stuck or unconfirmed:
+        B3 on L2 at D: open (normally shut)
+          opened on 2099-01-01 at 08:00 UTC
+        B5 on L4 at A: open (normally shut)
+          opened on 2099-01-01 at 08:00 UTC
+        B6 on L4 at F: open (normally shut)
+          opened on 2099-01-01 at 08:00 UTC
+        V3 on P3 at B: shut
+          shut on 2099-01-01 at 08:00 UTC
+
+      Ready to reopen:
+        V3 on P3 at B
+
+      Ready to shut again:
+        B5 on L4 at A
+        B6 on L4 at F
+      """)
   })
 }
 

@@ -71,6 +71,34 @@ pub fn Story.busy(seed: Int) -> Story {
   }
 }
 
+// A calmer story, in a town with several boundary valves. Many of its reports are about those.
+pub fn Story.zoned(seed: Int) -> Story {
+  var rng = random.new(seed), events = List<Event>()
+  boundaries: List<End> = List.filled_by(1 + rng.below(5), _ => rng.below(16))
+  last_break = rng.below(10)
+  other_job = rng.below(10)
+  for _ in 0..rng.below(10) {
+    end = if rng.chance(0.4) { boundaries[rng.below(boundaries.size)] } else { rng.below(16) }
+    job = if rng.chance(0.5) { last_break } else { other_job }
+    step = if boundaries.has(end) and rng.chance(0.4) {
+      Step.open(end, none)
+    } else {
+      random_step(edit rng, end, job)
+    }
+
+    events.push(Event { step, is_tied: rng.chance(0.1), is_late: rng.chance(0.3) })
+  }
+
+  Story {
+    rerouted: List.filled_by(rng.below(6), _ => (rng.below(8), random_pipe(edit rng))),
+    fittings: boundaries.map(end => (end, Fitting.boundary))
+      + List.filled_by(rng.below(6), _ => (rng.below(16), Fitting.missing)),
+    events,
+    last_break,
+    dropped: [],
+  }
+}
+
 fn random_pipe(edit rng: random.Rng) -> Pipe {
   Pipe { from: rng.below(7), to: rng.below(7), street: Street.all.get(rng.below(7)) }
 }
@@ -309,6 +337,10 @@ fn Town.valves_where(self, test: fn(Int, Valve) -> Bool) -> List<Int> {
   @valves.filter(test).keys().sorted()
 }
 
+fn Town.pipes_where(self, test: fn(Int) -> Bool) -> List<Int> {
+  List.filled_by(@pipes.size, n => Int(n)).filter(test)
+}
+
 // The streets that have one of the pipes that `test` picks.
 fn Town.streets_where(self, test: fn(Int) -> Bool) -> Set<Text> {
   var streets = Set<Text>()
@@ -370,6 +402,7 @@ pub fn Town.check(self, output: Str, exit_code: Int) {
   expect output.contains("With all") == (waiting.size > 1) and (joint is none) == (waiting.size < 2)
   if joint is some(section) { @check_streets(section, waiting.flat_map(shut => shut)) }
   if not ready.is_empty() { @check_reopening(ready, waiting.flat_map(shut => shut)) }
+  @check_shutting_again(output, waiting.flat_map(shut => shut))
 
   expect exit_code
     == if @active_jobs.any(job => @may_be_wet(job % 8, @valves.keys(), [])) { 1 } else { 0 }
@@ -433,6 +466,39 @@ fn Town.check_reopening(self, ready: [Int], listed: [Int]) {
     before = @wet_places((end, _) => open.has(end))
     after = @wet_places((end, _) => open.has(end) or ready.has(end))
     expect @active_jobs.all(job => before[job % 8] or not after[job % 8])
+  }
+}
+
+fn Town.check_shutting_again(self, output: Str, listed: [Int]) {
+  safe =
+    @wet_places((end, it) => it.position == :open and not it.is_boundary and not listed.has(end))
+  normal = @wet_places((_, it) => not it.is_boundary)
+  expected = @valves_where((end, valve) => {
+    reached = @spread(
+      @sides(end).filter(place => not safe[place]),
+      at => @valves.get(at)?.position != :shut and @sides_in(at, safe) == 0,
+    )
+    valve.is_boundary
+      and valve.is_trusted()
+      and valve.position == :open
+      and @jobs_of(valve).is_empty()
+      and @pipes_where(n => reached[n] and normal[n]).is_empty()
+  })
+
+  expect @valves_under(output, "Ready to shut again:") == expected
+  expect output.contains("Ready to shut again") == not expected.is_empty()
+
+  // No pipe that normally has water loses it, with the unsettled valves all open or all shut.
+  for is_open in [true, false] {
+    open = @valves_where((end, it) => if it.position == :unknown or listed.has(end) {
+      is_open
+    } else {
+      it.position == :open
+    })
+
+    before = @wet_places((end, _) => open.has(end))
+    after = @wet_places((end, _) => open.has(end) and not expected.has(end))
+    expect @pipes_where(n => normal[n] and before[n] and not after[n]) == []
   }
 }
 

@@ -93,6 +93,16 @@ pub spec fn Network.encloses(self, passes: [Bool], area: [Bool]) -> Bool {
   }
 }
 
+// What the links pass if no path may enter the area.
+pub fn Network.avoiding(self, passes: [Bool], area: [Bool]) -> List<Bool> {
+  require passes.size == @links.size, area.size == @place_count
+
+  List.filled_by(
+    @links.size,
+    at => passes[at] and not area[@links[at].pipe] and not area[@links[at].junction],
+  )
+}
+
 // Marks the places that have a path to a source.
 pub fn Network.fed(self, passes: [Bool]) -> List<Bool> {
   require passes.size == @links.size

@@ -5,6 +5,7 @@ import ./outage { Effect }
 import ./pipe_map { PipeMap, Street }
 import ./reopen
 import ./reports { ValveReport }
+import ./shut_again
 import ./shutoff
 import ./situation { Job, Situation }
 import ./waterworks { Valve, Waterworks }
@@ -33,6 +34,7 @@ pub data Plan {
   waiting: List<Size>,  // The valves that all of the jobs still need to have shut.
   joint: Joint?,        // None unless several shutoffs are waiting.
   ready: List<Size>,
+  ready_to_shut: List<Size>,  // The open boundary valves that can go back.
 }
 
 pub fn make(map: PipeMap, now: Situation) -> Plan {
@@ -53,7 +55,8 @@ pub fn make(map: PipeMap, now: Situation) -> Plan {
   pipes = now.jobs.map(job => job.pipe.place)
   shutoffs = pipes.map(pipe => shutoff_of(now.works, map.streets, pipe))
   waiting = waiting_valves(shutoffs)
-  advice = reopen.advise(now.works, pipes, waiting, now.reserved())
+  reserved = now.reserved()
+  advice = reopen.advise(now.works, pipes, waiting, reserved)
   jobs = List.filled_by(now.jobs.size, at => JobPlan {
     job: now.jobs[at],
     shutoff: shutoffs[at],
@@ -63,6 +66,7 @@ pub fn make(map: PipeMap, now: Situation) -> Plan {
 
   Plan {
     joint: joint_of(now.works, map.streets, jobs, waiting),
+    ready_to_shut: shut_again.ready_valves(now.works, waiting, reserved),
     jobs,
     waiting,
     ready: advice.ready,

@@ -54,6 +54,11 @@ pub fn Waterworks.is_reliably(self, link: Size, position: Position) -> Bool {
     and not valve.is_stuck
 }
 
+// Whether the link has a valve that's normally shut.
+pub fn Waterworks.is_boundary(self, link: Size) -> Bool {
+  link < @valves.size and @valves[link] is some(valve) and not valve.is_normally_open
+}
+
 // Whether the link has a valve that's stuck or unconfirmed.
 pub spec fn Waterworks.is_doubtful(self, link: Size) -> Bool {
   link < @valves.size
