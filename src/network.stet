@@ -10,6 +10,10 @@ pub data Link { pipe: Size, junction: Size }
 // Whether just one of the link's ends is in the area.
 pub fn Link.leaves(self, area: [Bool]) -> Bool { area[@pipe] != area[@junction] }
 
+fn Link.across_from(self, place: Size) -> Size {
+  if @pipe == place { @junction } else { @pipe }
+}
+
 pub type Network {
   pub readonly place_count: Size,
   pub readonly links: List<Link>,
@@ -151,8 +155,7 @@ pub fn Network.flood(self, passes: [Bool], starts: [Size]) -> List<Bool> {
         if passes[at] { wet[@links[at].pipe] and wet[@links[at].junction] }
       }
 
-      link = @links[through]
-      next = if link.pipe == place { link.junction } else { link.pipe }
+      next = @links[through].across_from(place)
       if passes[through] and not wet[next] {
         prove every start in starts {
           if @connects(passes, start, place) { @connects(passes, start, next) }
@@ -176,3 +179,61 @@ pub fn Network.flood(self, passes: [Bool], starts: [Size]) -> List<Bool> {
 
   wet
 }
+
+// Chooses links to open among `ranked`, to feed each of the wanted places that they can. It does
+// without the last if the rest feed as many, then without the next to last, and so on.
+//
+// Trying that link by link would take a flood for each. But what it leaves is the paths to the
+// wanted places in the minimum spanning tree, with the ranks as costs, and one search finds those.
+pub fn Network.links_to_open(self, passes: [Bool], ranked: [Size], wanted: [Size]) -> List<Size> {
+  require passes.size == @links.size
+  require ranked.all(at => at < @links.size), wanted.all(place => place < @place_count)
+
+  var costs: List<Int?> = passes.map(is_open => if is_open { 0 } else { none })
+  for rank, at in ranked {
+    if not passes[at] { costs[at] = rank + 1 }
+  }
+
+  inlets = @cheapest_inlets(costs)
+
+  var is_used = List.filled(@links.size, false)
+  for start in wanted {
+    var place = start
+    while inlets[place] is some(at) and not is_used[at] {
+      is_used[at] = true
+      place = @links[at].across_from(place)
+    }
+  }
+
+  ranked.filter(at => is_used[at] and not passes[at])
+}
+
+// Spreads water from the sources, always through the cheapest link that's at hand, and never
+// through one that has no cost. Returns the link by which it enters each place, if any.
+fn Network.cheapest_inlets(self, costs: [Int?]) -> List<Size?> {
+  var inlets = List<Size?>.filled(@place_count, none), wet = List.filled(@place_count, false)
+  var steps = Heap<Step>()
+  for place in @sources {
+    steps.push(Step { cost: -1, inlet: none, place }, is_cheaper)
+  }
+
+  while steps.pop(is_cheaper) is some(step) {
+    if wet[step.place] { continue }
+
+    wet[step.place] = true
+    inlets[step.place] = step.inlet
+    for at in @links_at[step.place] {
+      place = @links[at].across_from(step.place)
+      if not wet[place] and costs[at] is some(cost) {
+        steps.push(Step { cost, inlet: at, place }, is_cheaper)
+      }
+    }
+  }
+
+  inlets
+}
+
+// A way for water to enter a place. A source needs no inlet.
+data Step { cost: Int, inlet: Size?, place: Size }
+
+fn is_cheaper(first: Step, second: Step) -> Bool { first.cost < second.cost }

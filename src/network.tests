@@ -1,3 +1,5 @@
+import random
+
 type Place = Int where 0 <= it <= 5
 
 test "water goes both ways along a link, and stops at one that doesn't pass it" {
@@ -29,4 +31,37 @@ test "a flood matches spreading water until nothing changes" (
   links = joints.map(((pipe, junction, _)) => Link { pipe, junction })
   network = Network.new(6, links, sources.map(source => Size(source)))
   expect network.fed(joints.map(joint => joint.2)) == wet
+}
+
+test "the links to open aren't always the fewest" {
+  links = [
+    Link { pipe: 1, junction: 0 },
+    Link { pipe: 1, junction: 2 },
+    Link { pipe: 2, junction: 0 },
+  ]
+  network = Network.new(4, links, [0])
+  shut = [false, false, false]
+  expect network.links_to_open(shut, [0, 1, 2], [2, 3]) == [0, 1]
+  expect network.links_to_open(shut, [0, 2, 1], [2, 3]) == [2]
+  expect network.links_to_open(shut, [0, 1, 2], [3]) == []
+}
+
+test "the links to open are those left by doing without each in turn, from the last" (seed: Int) {
+  var rng = random.new(seed)
+  links = List.filled_by(rng.below(30), _ => Link { pipe: rng.below(12), junction: rng.below(12) })
+  network = Network.new(12, links, [0, rng.below(3)])
+  passes = links.map(_ => rng.chance(0.2))
+  wanted = List.filled_by(rng.below(5), _ => Size(rng.below(12)))
+  var ranked = List.filled_by(links.size, at => Size(at)).filter(_ => rng.chance(0.8))
+  rng.shuffle(edit ranked)
+
+  most = network.fed(List.filled_by(links.size, at => passes[at] or ranked.has(at)))
+  var kept = copy ranked
+  for spare in ranked.reversed() {
+    rest = kept.filter(at => at != spare)
+    wet = network.fed(List.filled_by(links.size, at => passes[at] or rest.has(at)))
+    if wanted.all(place => wet[place] == most[place]) { kept = rest }
+  }
+
+  expect network.links_to_open(passes, ranked, wanted) == kept
 }
