@@ -17,8 +17,9 @@ pub data OddValve {
 
 pub data Situation {
   works: Waterworks,
-  jobs: List<Job>,             // The active ones, oldest first.
-  odd_valves: List<OddValve>,  // In order of their names.
+  jobs: List<Job>,                 // The active ones, oldest first.
+  odd_valves: List<OddValve>,      // In order of their names.
+  reserved_boundaries: Set<Size>,  // Those that a job would reserve if they were normally open.
 } where jobs.all(job => job.pipe.place < works.network.place_count)
 
 // An active job's pipe has left the map, so nothing can be said to be safe for that job.
@@ -157,10 +158,12 @@ pub fn of(map: PipeMap, book: Ledger, saved: Ledger) -> Situation {
   if not lost.is_empty() { fail Losses { pipe: none, valves: lost } }
 
   valves = reported_valves(map, book)
+  active = Set.of(jobs.map(job => job.name))
   Situation {
     works: Waterworks { network: map.network, valves },
     jobs,
-    odd_valves: odd_valves(map, book, valves, Set.of(jobs.map(job => job.name))),
+    odd_valves: odd_valves(map, book, valves, active),
+    reserved_boundaries: reserved_boundaries(map, book, active),
   }
 }
 
@@ -245,6 +248,20 @@ fn explained(site: ValveSite, valve: Valve, book: Ledger, active: Set<Text>) -> 
   reasons = history.reasons(reports_of(site.name, book), site.is_normally_open)
   named = reasons.filter_map(reason => reason.job).filter(job => active.has(job))
   OddValve { site, valve, reasons, active_jobs: named }
+}
+
+// A boundary valve that's shut for a job is in its normal position, so it has no reasons of its
+// own.
+fn reserved_boundaries(map: PipeMap, book: Ledger, active: Set<Text>) -> Set<Size> {
+  var links = Set<Size>()
+  for _, site in map.valves {
+    if site.is_normally_open { continue }
+
+    reasons = history.reasons(reports_of(site.name, book), true)
+    if reasons.any(reason => reason.job is some(job) and active.has(job)) { links.add(site.link) }
+  }
+
+  links
 }
 
 fn active_jobs(map: PipeMap, book: Ledger) -> List<Job> {

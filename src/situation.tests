@@ -30,6 +30,14 @@ test "a valve that was shut for two jobs is reserved until both have finished" {
   expect situation_after(both + ["finished J2"]).reserved().is_empty()
 }
 
+test "a boundary valve is reserved by the reports that would reserve one that's normally open" {
+  held = ["started J1 on P2", "{each("shut", "unconfirmed", "repaired")} V3 for J1", "shut V3"]
+  expect situation_after(held).reserved_boundaries.keys() == [3]
+  expect situation_after(held).odd_valves.is_empty()
+  expect situation_after(held + ["finished J1"]).reserved_boundaries.is_empty()
+  expect situation_after(held + ["opened V3 for J1", "shut V3"]).reserved_boundaries.is_empty()
+}
+
 test "a changed map may lose a finished job's pipe, but not an active job's" {
   expect situation_after(["started J1 on P2"], "source R") fails Losses {
     pipe: LostPipe { job: "J1", pipe: "P2" },
