@@ -112,6 +112,14 @@ pub fn valves_to_keep_shut(works: Waterworks, pipe: Size, shut: [Size]) -> List<
   kept
 }
 
+// Returns the nearest valves to the pipe that can be relied on, whether they're open or shut.
+pub fn nearest_valves(works: Waterworks, pipe: Size) -> List<Size> {
+  links = works.network.links
+  tightest = works.passes(:all_shut, [])
+  zone = works.network.area_around(tightest, pipe)
+  works.links_where(at => not tightest[at] and (zone[links[at].pipe] or zone[links[at].junction]))
+}
+
 // Returns the stuck and the unconfirmed valves that a shutoff of this pipe has to go past.
 pub fn doubtful_valves(works: Waterworks, pipe: Size) -> List<Size> {
   claim every link: Size {

@@ -103,6 +103,16 @@ pub spec fn Waterworks.could_be(self, flow: [Bool], shut: [Size]) -> Bool {
   }
 }
 
+// How the network would stand with these valves opened.
+pub fn Waterworks.with_open(self, links: [Size]) -> Waterworks {
+  var valves = copy @valves
+  for link in links {
+    if edit valves[link] is some(valve) { valve.position = :open }
+  }
+
+  Waterworks { network: @network, valves }
+}
+
 // The numbers of the links that pass the test, in order.
 pub fn Waterworks.links_where(self, test: fn(Size) -> Bool) -> List<Size> {
   claim every link in result { link < @valves.size and test(link) }
