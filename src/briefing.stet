@@ -1,10 +1,11 @@
 // Words what a run prints.
 import printf
 import time
+import ./back_feed
 import ./pipe_map { PipeMap, ValveSite }
 import ./plan { JobPlan, Outage }
 import ./reports { ValveReport }
-import ./situation { Losses, Situation }
+import ./situation { Job, Losses, Situation }
 import ./waterworks { Position, Valve }
 
 pub data Briefing { text: Text, can_isolate_all: Bool }
@@ -14,7 +15,7 @@ pub fn write(map: PipeMap, now: Situation, at: Moment) -> Briefing {
     not now.works.network.feeds(now.works.passing(:all_shut, []), job.pipe.place)
   }
 
-  sites = Map.of(map.valves.values(), site => (site.link, site))
+  sites = sites_by_link(map)
   decided = plan.make(map, now)
 
   var sections = List<List<Text>>()
@@ -39,6 +40,40 @@ pub fn write(map: PipeMap, now: Situation, at: Moment) -> Briefing {
 
   text = sections.map(lines => "{safe_text(lines)}\n").join("\n")
   Briefing { text, can_isolate_all: decided.jobs.all(planned => planned.shutoff is not none) }
+}
+
+// Words the back-feed for the job at this position in `now.jobs`, and says nothing of the others.
+pub fn write_back_feed(map: PipeMap, now: Situation, job: Size) -> Briefing {
+  heading = "Back-feed for {describe(now.jobs[job])}:"
+  feed = back_feed.make(map, now, job) else return Briefing {
+    text: "{safe_text(["{heading} CAN'T BE ISOLATED"])}\n",
+    can_isolate_all: false,
+  }
+
+  sites = sites_by_link(map)
+  opened = feed.opened.map(link => site_on(sites, link)).sorted_by(site => site.name[..])
+  lists = list("First shut", locate_all(sites, feed.shut))
+    + list("Keep shut", locate_all(sites, feed.kept))
+    + list(
+      "Then open",
+      opened.map(site => with_normal_position(locate(site), site.is_normally_open)),
+    )
+    + list("Supplied", pipes_by_street(map, feed.supplied))
+    + list("Still cut off", pipes_by_street(map, feed.still_cut_off))
+  Briefing { text: "{safe_text([heading] + indent(lists))}\n", can_isolate_all: true }
+}
+
+// As in "Park Road: P3, P4", for each street that has a pipe at one of these places.
+fn pipes_by_street(map: PipeMap, places: [Size]) -> List<Text> {
+  listed = Set.of(places)
+  var names = Map<Text, List<Text>>()
+  for name, pipe in map.pipes {
+    if listed.has(pipe.place) and pipe.street is some(street) {
+      names.get_or_insert(street, []).push(name)
+    }
+  }
+
+  names.keys().sorted().map(street => "{street}: {names[street].sorted().join(", ")}")
 }
 
 // Says why no plan can be made, and what to report about it.
@@ -70,14 +105,17 @@ fn safe_text(lines: [Text]) -> Text {
 }
 
 fn job_heading(planned: JobPlan) -> Text {
-  job = planned.job
-  street = if job.pipe.street is some(name) { " in {name}" } else { "" }
   status = match planned.shutoff {
     none => "CAN'T BE ISOLATED"
     some(shutoff) => if shutoff.shut.is_empty() { "isolated" } else { "NOT ISOLATED YET" }
   }
 
-  "Job {job.name} on {job.pipe.name}{street}: {status}"
+  "Job {describe(planned.job)}: {status}"
+}
+
+fn describe(job: Job) -> Text {
+  street = if job.pipe.street is some(name) { " in {name}" } else { "" }
+  "{job.name} on {job.pipe.name}{street}"
 }
 
 fn job_details(now: Situation, sites: Map<Size, ValveSite>, planned: JobPlan) -> List<Text> {
@@ -132,18 +170,27 @@ fn list_if_any(title: Str, items: [Text]) -> List<Text> {
 
 fn indent(lines: [Text]) -> List<Text> { lines.map(line => "  {line}") }
 
+fn sites_by_link(map: PipeMap) -> Map<Size, ValveSite> {
+  Map.of(map.valves.values(), site => (site.link, site))
+}
+
+fn site_on(sites: Map<Size, ValveSite>, link: Size) -> ValveSite {
+  sites.get(link) else panic("only a link with a valve is listed")
+}
+
 // Says where the valves on these links are, in order of their names.
 fn locate_all(sites: Map<Size, ValveSite>, links: [Size]) -> List<Text> {
-  links
-    .map(link => locate(sites.get(link) else panic("only a link with a valve is listed")))
-    .sorted()
+  links.map(link => locate(site_on(sites, link))).sorted()
 }
 
 fn locate(site: ValveSite) -> Text { "{site.name} on {site.pipe} at {site.junction}" }
 
 fn condition(valve: Valve) -> Text {
-  words = state(valve.position, valve.is_stuck)
-  if valve.is_normally_open { words } else { "{words} (normally shut)" }
+  with_normal_position(state(valve.position, valve.is_stuck), valve.is_normally_open)
+}
+
+fn with_normal_position(words: Str, is_normally_open: Bool) -> Text {
+  if is_normally_open { words } else { "{words} (normally shut)" }
 }
 
 fn state(position: Position?, is_stuck: Bool) -> Text {

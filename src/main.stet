@@ -1,4 +1,4 @@
-// valves MAP LEDGER [REPORTS]... [--create]
+// valves MAP LEDGER [REPORTS]... [--create] [--back-feed JOB]
 //
 // Adds the reports to the ledger, and prints how the network stands.
 import cli
@@ -20,9 +20,12 @@ data Options {
   ledger: cli.File,         // where reports are kept between runs
   reports: List<cli.File>,  // files of reports to add
   create: Bool,             // start a ledger if there isn't one
+  back_feed: Text?,         // print only how to supply the streets that this job cuts off
 }
 
-Options is cli.Cli { map as "MAP", ledger as "LEDGER", reports as "REPORTS" }
+Options is cli.Cli {
+  map as "MAP", ledger as "LEDGER", reports as "REPORTS", back_feed as "--back-feed JOB"
+}
 
 // Plans are only made from the map that was read, and the ledger with this run's reports in it.
 claim before plan.make(map, now) {
@@ -96,7 +99,12 @@ fn record(options: Options, map: PipeMap) -> Situation {
 
     earlier = decode_ledger(saved, options)
     book = earlier.with_entries(entries, map, now)
-    standing = situation.of(map, book, earlier)
+    found = situation.of(map, book, earlier)
+    if options.back_feed is some(job) and found.find_job(job) is none {
+      fail Stop { message: "job {job} isn't active, so it has no back-feed" }
+    }
+
+    standing = found
     json.encode(book).into_bytes()
   })
 
@@ -109,7 +117,9 @@ fn run(options: Options) -> Briefing {
 
   map = read_map(options.map)
   standing = record(options, map)
-  briefing.write(map, standing, Clock.now())
+  name = options.back_feed else return briefing.write(map, standing, Clock.now())
+  job = standing.find_job(name) else panic("a run is refused if its job isn't active")
+  briefing.write_back_feed(map, standing, job)
 }
 
 fn main() -> u8 {

@@ -337,6 +337,155 @@ test "a job that can't be isolated is recorded, and the exit code is 1" with sce
   })
 }
 
+// Plans the job's back-feed, after reading these reports.
+fn back_feed_with(job: Str, reports: Str) -> CommandResult {
+  write_file("log", reports)
+  run_command("map ledger log --create --back-feed {job}")
+}
+
+test "a back-feed shuts one more valve, so that the forgotten one can be opened" with scenarios {
+  with_town(() => {
+    expect back_feed_with("J2", january.utf8_lossy()) == printed("""
+      Back-feed for J2 on P3 in Mill Road:
+        First shut:
+          V1 on P2 at A
+          V3 on P3 at C
+        Keep shut: none
+        Then open:
+          V5 on P5 at D
+        Supplied:
+          Church Lane: P4
+          Orchard Close: P6
+        Still cut off:
+          High Street: P2
+          Mill Road: P3
+      """)
+    expect run_command("map ledger").stdout.starts_with("Job J2 ")
+  })
+}
+
+test "a back-feed for a job that isn't active is refused, and records nothing" with scenarios {
+  with_town(() => {
+    expect back_feed_with("J2", january.utf8_lossy()).exit_code == 0
+
+    before = read_file("ledger")
+    job = each("J2", "J1", "J9")
+    expect back_feed_with(job, "2027-01-08T07:30:00Z finished J2")
+      == refused("job {job} isn't active, so it has no back-feed")
+    expect read_file("ledger") == before
+    expect run_command("map fresh june --create --back-feed {job}").exit_code == 2
+    expect read_file("fresh") is none
+  })
+}
+
+test "a back-feed waits until a second job that it would flood has been shut off" with scenarios {
+  with_town(() => {
+    expect back_feed_with("J2", january.utf8_lossy()).exit_code == 0
+
+    second = "2027-01-08T08:00:00Z shut V1 for J2\n2027-01-08T09:00:00Z started J3 on P6"
+    expect back_feed_with("J2", second) == printed("""
+      Back-feed for J2 on P3 in Mill Road:
+        First shut: none
+        Keep shut:
+          V1 on P2 at A
+          V5 on P5 at D
+        Then open: none
+        Supplied: none
+        Still cut off:
+          Church Lane: P4
+          High Street: P2
+          Mill Road: P3
+          Orchard Close: P6
+      """)
+    expect back_feed_with("J2", "2027-01-08T09:30:00Z shut V7 for J3") == printed("""
+      Back-feed for J2 on P3 in Mill Road:
+        First shut:
+          V3 on P3 at C
+        Keep shut:
+          V1 on P2 at A
+        Then open:
+          V5 on P5 at D
+        Supplied:
+          Church Lane: P4
+        Still cut off:
+          High Street: P2
+          Mill Road: P3
+          Orchard Close: P6
+      """)
+  })
+}
+
+test "a back-feed opens boundary valves, and goes round doubtful ones" with scenarios {
+  scenarios.run(main, autostart: false, files: [("map", hill)], () => {
+    start = "2026-03-01T08:00:00Z shut V8\n2026-07-01T06:00:00Z started J1 on P2"
+    expect back_feed_with("J1", start) == printed("""
+      Back-feed for J1 on P2 in Hill Road:
+        First shut:
+          V2 on P2 at A
+          V3 on P3 at B
+          V6 on P6 at B
+          V7 on P7 at B
+        Keep shut:
+          B6 on L4 at F
+        Then open:
+          B1 on L1 at N (normally shut)
+          B2 on L1 at C (normally shut)
+          V8 on P8 at E
+        Supplied:
+          Elm Close: P7
+          Park Road: P3, P4
+        Still cut off:
+          Hill Road: P2
+      """)
+
+    doubts = "2026-07-01T07:00:00Z unconfirmed V5\n2026-07-01T07:10:00Z stuck V8"
+    expect back_feed_with("J1", doubts) == printed("""
+      Back-feed for J1 on P2 in Hill Road:
+        First shut:
+          V2 on P2 at A
+          V3 on P3 at B
+          V6 on P6 at B
+          V7 on P7 at B
+        Keep shut:
+          B6 on L4 at F
+        Then open:
+          B3 on L2 at D (normally shut)
+          B4 on L3 at E (normally shut)
+        Supplied:
+          Elm Close: P7
+          Park Road: P3, P4
+        Still cut off:
+          Hill Road: P2
+      """)
+
+    // Only the job that's asked about decides the exit code.
+    expect back_feed_with("J2", "2026-07-01T08:00:00Z started J2 on P1")
+      == CommandResult { exit_code: 1, stdout: "Back-feed for J2 on P1: CAN'T BE ISOLATED\n" }
+    expect back_feed_with("J1", "").exit_code == 0 and run_command("map ledger").exit_code == 1
+  })
+}
+
+test "a back-feed lists streets and pipes by name, and no name can redraw the terminal"
+    with scenarios {
+  scenarios.run(main, autostart: false, () => {
+    write_file(
+      "map",
+      """
+        source R
+        junction A
+        pipe P9 R A in Park Road
+        pipe P10 R A in Park Road
+        pipe P\u{1b} R A in Park
+        valve V1 on P9 at R
+        valve V2 on P10 at R
+        valve V3 on P\u{1b} at R
+        """,
+    )
+    expect back_feed_with("J1", "2027-01-08T08:00:00Z started J1 on P9").stdout
+      .ends_with("Still cut off:\n    Park: P\u{fffd}\n    Park Road: P10, P9\n")
+  })
+}
+
 test "boundary valves are ready to shut again, but for one that streets still depend on"
     with scenarios {
   opened = `[{"time":"2099-01-01T08:00:00.000Z","action":"opened"}]`

@@ -285,6 +285,9 @@ fn active_jobs(map: PipeMap, book: Ledger) -> List<Job> {
   jobs.sorted_by(job => (job.start.time, job.name[..]))
 }
 
+// The job's position in `jobs`, or none if it isn't active.
+pub fn Situation.find_job(self, name: Str) -> Size? { @jobs.find_where(job => job.name == name) }
+
 // The valves that are out of position for a job that's still active.
 pub fn Situation.reserved(self) -> Set<Size> {
   claim every link: Size {

@@ -30,6 +30,15 @@ expect_exit 0 "$PROGRAM" map data/ledger
 expect_text out 'V1 on P1 at R: shut'
 expect_text out 'days ago -- flushing'
 
+# The job's name isn't taken for a file, wherever it comes.
+echo '2020-01-01T09:00:00Z started J1 on P1' > log
+expect_exit 0 "$PROGRAM" --back-feed J1 map data/ledger log
+expect_text out 'Mill Road: P1'
+echo '2020-01-01T10:00:00Z finished J1' > log
+expect_exit 2 "$PROGRAM" map data/ledger log --back-feed J1
+expect_text err "job J1 isn't active"
+expect_exit 0 "$PROGRAM" map data/ledger log
+
 # Output that's lost has its own code, and the reports are recorded all the same.
 if [ -c /dev/full ]; then
   echo '2020-01-02T08:00:00Z stuck V1' > log
