@@ -1,6 +1,15 @@
 import ./ledger { Ledger }
-import ./model { Story }
+import ./model { Outcome, Story }
 import ./pipe_map
+
+fn ledger_of(outcome: Outcome, map: PipeMap) -> Ledger {
+  at = Moment.epoch() + 12h
+  interim_map = pipe_map.parse(outcome.town.without(outcome.removed).map())
+  Ledger.new()
+    .with_entries(reports.parse("prompt", outcome.prompt), map, at)
+    .with_entries(reports.parse("removals", outcome.removals), interim_map, at)
+    .with_entries(reports.parse("late", outcome.late), map, at)
+}
 
 // Checks a story's briefing against the model, and then a run whose map has dropped some valves.
 // Returns the briefing, and what came of that run. With no simulated machine, this is quick enough
@@ -9,11 +18,7 @@ fn checked_briefing(story: Story) -> Text {
   outcome = story.play()
   map = pipe_map.parse(outcome.town.map())
   at = Moment.epoch() + 12h
-  interim_map = pipe_map.parse(outcome.town.without(outcome.removed).map())
-  book = Ledger.new()
-    .with_entries(reports.parse("prompt", outcome.prompt), map, at)
-    .with_entries(reports.parse("removals", outcome.removals), interim_map, at)
-    .with_entries(reports.parse("late", outcome.late), map, at)
+  book = ledger_of(outcome, map)
   briefing = write(map, situation.of(map, book, book), at)
   outcome.town.check(briefing.text, if briefing.can_isolate_all { 0 } else { 1 })
 
@@ -59,6 +64,45 @@ test "the model is compared with every part of a briefing" {
     "gone for good",
     "Ready to reopen:\n",
     "Ready to shut again:\n",
+  ] {
+    expect texts.count(text => text.contains(part)) >= 10
+  }
+}
+
+// Checks each active job's back-feed against the model, and returns them.
+fn checked_back_feeds(story: Story) -> List<Text> {
+  outcome = story.play()
+  map = pipe_map.parse(outcome.town.map())
+  book = ledger_of(outcome, map)
+  now = situation.of(map, book, book)
+  List.filled_by(now.jobs.size, job => {
+    feed = write_back_feed(map, now, job)
+    outcome.town.check_back_feed(
+      now.jobs[job].name,
+      feed.text,
+      if feed.can_isolate_all { 0 } else { 1 },
+    )
+    feed.text
+  })
+}
+
+test "back-feeds match the model" (seed: Int) {
+  _ = checked_back_feeds(Story.busy(seed))
+  _ = checked_back_feeds(Story.zoned(seed))
+}
+
+test "the model is compared with every part of a back-feed" {
+  set_time_limit(120s)
+  texts = List.filled_by(3000, seed => checked_back_feeds(Story.zoned(seed))).flat_map(it => it)
+  for part in [
+    "CAN'T BE ISOLATED",
+    "First shut: none",
+    "Keep shut:\n",
+    "Then open: none",
+    "(normally shut)\n    V",
+    "Supplied:\n",
+    "Still cut off: none",
+    ", P",
   ] {
     expect texts.count(text => text.contains(part)) >= 10
   }

@@ -640,6 +640,8 @@ test "the command matches a plain model" (story: Story) with scenarios {
     result = run_command("map ledger late")
     outcome.town.check(result.stdout, result.exit_code)
     expect run_command("map ledger prompt removals") == result
+    feed = run_command("map ledger --back-feed J{story.last_break}")
+    outcome.town.check_back_feed("J{story.last_break}", feed.stdout, feed.exit_code)
 
     write_file("map", outcome.town.without(story.dropped).map())
     last = run_command("map ledger late")

@@ -176,6 +176,7 @@ data Valve {
   verbs: Set<Text> = Set(),  // All that was said of it in its latest minute.
   minute: Int = 0,
   reasons: List<Remark> = [],
+  reasons_if_normally_open: List<Remark> = [],
 }
 
 pub type Town {
@@ -273,13 +274,17 @@ fn Valve.hear(edit self, remark: Remark) {
 
   @is_stuck = @verbs.has("stuck") or (@is_stuck and not @verbs.has("repaired"))
 
-  // A repair does away with earlier jams, and a return to normal with all other earlier reasons.
-  normal = if @is_boundary { "shut" } else { "opened" }
-  @reasons.retain(
+  update_reasons(edit @reasons, remark, if @is_boundary { "shut" } else { "opened" })
+  update_reasons(edit @reasons_if_normally_open, remark, "opened")
+}
+
+// A repair does away with earlier jams, and a return to normal with all other earlier reasons.
+fn update_reasons(edit reasons: List<Remark>, remark: Remark, normal: Str) {
+  reasons.retain(
     reason => reason.minute == remark.minute
       or remark.verb != if reason.verb == "stuck" { "repaired" } else { normal }
   )
-  if remark.verb != normal { @reasons.push_unique(remark) }
+  if remark.verb != normal { reasons.push_unique(remark) }
 }
 
 // The active jobs that the valve's reasons name.
@@ -503,9 +508,15 @@ fn Town.check_shutting_again(self, output: Str, listed: [Int]) {
 }
 
 // The jobs that a valve is held for: those that its reasons name, and those whose area it touches.
-// Around a running break that has a shutoff list, that area stops at the places that can't go dry.
 fn Town.holders(self, end: Int, valve: Valve, shutoffs: Map<Int, List<Int>>) -> List<Text> {
   var jobs = Set.of(@jobs_of(valve).map(job => "J{job}"))
+  jobs.extend(@jobs_touched(end, valve, shutoffs).map(job => "J{job}"))
+  jobs.keys().sorted()
+}
+
+// Around a running break that has a shutoff list, its area stops at the places that can't go dry.
+fn Town.jobs_touched(self, end: Int, valve: Valve, shutoffs: Map<Int, List<Int>>) -> List<Int> {
+  var jobs = List<Int>()
   if valve.is_trusted() and valve.position == :shut {
     running = @wet_places((_, it) => it.position == :open)
     listed = shutoffs.values().flat_map(shut => shut)
@@ -517,11 +528,11 @@ fn Town.holders(self, end: Int, valve: Valve, shutoffs: Map<Int, List<Int>>) -> 
         not is_tight and not (is_bounded and @sides_in(at, fed) > 0)
       })
 
-      if @sides_in(end, area) > 0 { jobs.add("J{job}") }
+      if @sides_in(end, area) > 0 { jobs.push(job) }
     }
   }
 
-  jobs.keys().sorted()
+  jobs
 }
 
 fn Town.check_reasons(self, valve: Valve, lines: [Text]) {
@@ -595,4 +606,128 @@ fn Town.check_streets(self, section: Str, shut: [Int]) {
   )
   expect lines_under(section, "  Streets that may lose water, if an unconfirmed valve is shut:")
     == @streets_where(n => before[n] and doubted[n]).difference(losing).keys().sorted()
+}
+
+// The reliable valves that touch the least area that any shutoff of this pipe could leave dry.
+fn Town.nearest(self, pipe: Int) -> List<Int> {
+  zone = @area_around(pipe, @valves.keys())
+  @valves_where((end, valve) => valve.is_trusted() and @sides_in(end, zone) > 0)
+}
+
+// The nearest open valves that the pipe couldn't do without. It's empty if they wouldn't do.
+fn Town.shutoff(self, pipe: Int) -> List<Int> {
+  open = @nearest(pipe).filter(end => @valves[end].position == :open)
+  if @may_be_wet(pipe, open, []) { return [] }
+  open.filter(end => @may_be_wet(pipe, open.filter(other => other != end), []))
+}
+
+// Checks what `--back-feed` printed for an active job, and its exit code, against the ticket.
+pub fn Town.check_back_feed(self, name: Str, output: Str, exit_code: Int) {
+  job = @active_jobs.keys().first_where(n => "J{n}" == name) else panic("{name} isn't active")
+  pipe = job % 8
+  place = if @pipes[pipe].street is some(street) { " in {street.name}" } else { "" }
+  heading = "Back-feed for {name} on P{pipe}{place}:"
+  if @may_be_wet(pipe, @valves.keys(), []) {
+    expect output == "{heading} CAN'T BE ISOLATED\n" and exit_code == 1
+    return
+  }
+
+  shutoffs = Map.of(@active_jobs.keys(), n => (n, @shutoff(n % 8)))
+  cut_off = @cut_off(pipe, shutoffs[job])
+  opened = @valves_to_open(job, cut_off, shutoffs)
+  supplied = @supplied(pipe, cut_off, opened)
+
+  var changed = copy self
+  for end in opened { changed.valves[end].position = :open }
+  shut = changed.shutoff(pipe)
+  area = changed.area_around(pipe, shut)
+  kept = changed.valves_where((end, valve) => valve.position == :shut and @sides_in(end, area) == 1)
+
+  expect exit_code == 0
+  expect output
+    == "{heading}\n"
+      + titled("First shut", shut.map(end => @locate(end)))
+      + titled("Keep shut", kept.map(end => @locate(end)))
+      + titled(
+        "Then open",
+        opened.map(
+          end => "{@locate(end)}{if @valves[end].is_boundary { " (normally shut)" } else { "" }}"
+        ),
+      )
+      + titled("Supplied", @street_lines(supplied))
+      + titled("Still cut off", @street_lines(cut_off.filter(n => not supplied.has(n))))
+  @check_back_feed_is_harmless(pipe, shut, opened, supplied, shutoffs.values().flat_map(it => it))
+}
+
+fn Town.cut_off(self, pipe: Int, shut: [Int]) -> List<Int> {
+  wet = @wet_places((end, valve) => valve.position != :shut and not shut.has(end))
+  reached = @spread([pipe], end => {
+    is_border = @valves.get(end) is some(valve) and valve.is_boundary and valve.position == :shut
+    @sides_in(end, wet) == 0 and not is_border
+  })
+
+  @pipes_where(n => @pipes[n].street is not none and not wet[n] and reached[n])
+}
+
+fn Town.supplied(self, pipe: Int, cut_off: [Int], opened: [Int]) -> List<Int> {
+  nearest = @nearest(pipe)
+  wet = @wet_places((end, it) => opened.has(end) or (it.position == :open and not nearest.has(end)))
+  cut_off.filter(n => wet[n])
+}
+
+fn Town.valves_to_open(self, job: Int, cut_off: [Int], shutoffs: Map<Int, List<Int>>) -> List<Int> {
+  pipe = job % 8
+  allowed = @valves_where((end, valve) => {
+    valve.is_trusted()
+      and valve.position == :shut
+      and not valve.reasons_if_normally_open.any(it => it.job is some(n) and @active_jobs.has(n))
+      and @jobs_touched(end, valve, shutoffs).all(other => other == job)
+      and not @nearest(pipe).has(end)
+  })
+
+  most = @supplied(pipe, cut_off, allowed)
+  var opened = copy allowed
+  for spare in allowed.sorted_by(end => (@valves[end].is_boundary, "V{end}")).reversed() {
+    rest = opened.filter(end => end != spare)
+    if @supplied(pipe, cut_off, rest) == most { opened = rest }
+  }
+
+  opened
+}
+
+// Tries the other jobs' shutoffs and the doubtful valves all shut, all open, and all shut but one.
+fn Town.check_back_feed_is_harmless(
+  self,
+  pipe: Int,
+  shut: [Int],
+  opened: [Int],
+  supplied: [Int],
+  listed: [Int],
+) {
+  unsettled =
+    @valves_where((end, it) => (listed.has(end) and not shut.has(end)) or not it.is_trusted())
+  settled = @valves_where(
+    (end, it) => it.position == :open and not unsettled.has(end) and not shut.has(end)
+  )
+  stuck_open = @valves_where((_, it) => it.is_stuck and it.position == :open)
+  for passing in [List<Int>(), unsettled] + unsettled.map(end => List.filled(1, end)) {
+    before = @wet_places((end, _) => settled.has(end) or passing.has(end))
+    after = @wet_places((end, _) => settled.has(end) or passing.has(end) or opened.has(end))
+    expect not after[pipe] and @active_jobs.all(job => before[job % 8] or not after[job % 8])
+  }
+
+  least = @wet_places((end, _) => settled.has(end) or stuck_open.has(end) or opened.has(end))
+  expect supplied.all(n => least[n])
+}
+
+fn Town.street_lines(self, pipes: [Int]) -> List<Text> {
+  Street.all.filter_map(street => {
+    names = pipes.filter(n => @pipes[n].street == street).map(n => "P{n}")
+    if names.is_empty() { none } else { "{street.name}: {names.join(", ")}" }
+  })
+}
+
+fn titled(title: Str, lines: [Text]) -> Text {
+  if lines.is_empty() { return "  {title}: none\n" }
+  "  {title}:\n" + lines.sorted().map(line => "    {line}\n").join("")
 }
