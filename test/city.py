@@ -54,6 +54,11 @@ for n in spots:
     assert streets == f"    E{n - 1}_{n} Street\n    S{n}_{n - 1} Street", section
 assert output.endswith("Ready to reopen:\n  E200_10 on E200_10 at 200_10\n")
 
+# These breaks only cut off pipes that can't be parted from them.
+feed = run("--back-feed", "J5")
+assert feed.endswith("Still cut off:\n    E4_5 Street: E4_5\n    S5_4 Street: S5_4\n"), feed
+assert "  Then open: none\n  Supplied: none\n" in feed, feed
+
 # The map is drawn again with a new name for every valve, and each of the old ones is named.
 with open("map") as file:
     write("map", [line.replace("valve ", "valve new-") for line in file.read().splitlines()])
@@ -69,3 +74,34 @@ write(
     + ["2020-03-01T08:00:00Z shut new-E200_10"],
 )
 assert run("renames").endswith("Ready to reopen:\n  new-E200_10 on E200_10 at 200_10\n")
+
+# One main feeds the same grid, and a link at the far corner could. Every valve in the grid has been
+# left shut, so a back-feed has 180,000 to choose from, and has to open hundreds in a row.
+os.remove("ledger")
+corner = f"{SIDE - 1}_{SIDE - 1}"
+write(
+    "map",
+    ["source R"]
+    + [f"junction {x}_{y}" for x, y in junctions]
+    + [f"pipe {name} {start} {end} in {name} Street" for name, start, end in pipes]
+    + [f"valve {name} on {name} at {start}" for name, start, _ in pipes]
+    + ["pipe Main R 0_0 in Main Street", "valve In on Main at R", "valve Out on Main at 0_0"]
+    + [f"pipe Link R {corner}", f"valve Boundary on Link at {corner} normally shut"],
+)
+write(
+    "shut",
+    [f"2020-01-01T08:00:00Z shut {name}" for name, _, _ in pipes]
+    + ["2020-02-01T08:00:00Z started J on Main"],
+)
+run("shut", "--create")
+head, rest = run("--back-feed", "J").split("  Then open:\n")
+opened, supplied = rest.split("  Supplied:\n")
+assert head.endswith("shut:\n    In on Main at R\n    Out on Main at 0_0\n  Keep shut: none\n"), head
+assert supplied.splitlines() == (
+    [f"    {name} Street: {name}" for name, _, _ in sorted(pipes)]
+    + ["  Still cut off:", "    Main Street: Main"]
+)
+
+# The valves of the rows come first by name, and then those of the west edge, which join the rows.
+expected = sorted(name for name, _, _ in pipes if name.startswith(("E", "S0_")))
+assert [line.split()[0] for line in opened.splitlines()] == ["Boundary"] + expected
