@@ -100,6 +100,9 @@ pub spec fn Network.encloses(self, passes: [Bool], area: [Bool]) -> Bool {
 // What the links pass if no path may enter the area.
 pub fn Network.avoiding(self, passes: [Bool], area: [Bool]) -> List<Bool> {
   require passes.size == @links.size, area.size == @place_count
+  claim result.size == @links.size and every at, link in @links {
+    result[at] == (passes[at] and not area[link.pipe] and not area[link.junction])
+  }
 
   List.filled_by(
     @links.size,

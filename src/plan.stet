@@ -51,6 +51,13 @@ pub fn make(map: PipeMap, now: Situation) -> Plan {
   claim is_joint_of(result.joint, result.jobs, now.works, map.streets, result.waiting)
   claim every link: Size { result.ready.has(link) == is_free(now, result.waiting, link) }
   claim every job in now.jobs { stays_dry(now.works, job.pipe.place, result) }
+  claim every link: Size {
+    result.ready_to_shut.has(link)
+      == (shut_again.is_spare(now.works, result.waiting, link)
+        and every odd in now.odd_valves { odd.site.link != link or odd.active_jobs.size == 0 })
+  }
+
+  claim shut_again.dries_no_pipe(now.works, result.waiting, result.ready_to_shut)
 
   pipes = now.jobs.map(job => job.pipe.place)
   shutoffs = pipes.map(pipe => shutoff_of(now.works, map.streets, pipe))

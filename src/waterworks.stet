@@ -56,6 +56,8 @@ pub fn Waterworks.is_reliably(self, link: Size, position: Position) -> Bool {
 
 // Whether the link has a valve that's normally shut.
 pub fn Waterworks.is_boundary(self, link: Size) -> Bool {
+  claim result == (link < @valves.size and @valves[link]?.is_normally_open == false)
+
   link < @valves.size and @valves[link] is some(valve) and not valve.is_normally_open
 }
 
