@@ -1,9 +1,14 @@
 // Plans how to supply the streets that a job cuts off, by opening valves that are shut.
+import ./history
+import ./ledger { Ledger }
+import ./network { is_within }
 import ./pipe_map { PipeMap, Street }
 import ./plan { Plan }
+import ./reopen
+import ./reports { ValveReport }
 import ./shutoff
 import ./situation { Situation }
-import ./waterworks { Valve, Waterworks }
+import ./waterworks { Waterworks }
 
 // Valves are given by their links, and pipes by their places.
 pub data BackFeed {
@@ -17,57 +22,400 @@ pub data BackFeed {
 // Plans for the job at this position in `now.jobs`. Returns none if it can't be isolated.
 pub fn make(map: PipeMap, now: Situation, job: Size) -> BackFeed? {
   require job < now.jobs.size
+  claim (result is none)
+    == now.works.network.feeds(now.works.passing(:all_shut, []), now.jobs[job].pipe.place)
+  claim if result is some(feed) and plan.make(map, now) returns ordinary {
+    ordinary.jobs[job].shutoff is some(it)
+      and are_cut_off(feed, now.works, map.streets, now.jobs[job].pipe.place, it.shut)
+      and (every link in feed.opened { may_open(now, ordinary.waiting, job, link) })
+      and wets_no_job(feed, now, ordinary.waiting, job)
+  }
+
+  claim if result is some(feed) {
+    has_water(feed, now.works) and every link in feed.opened { is_unreserved(now, link) }
+  }
+
+  claim if result is some(feed) and now.works.with_open(feed.opened) returns changed {
+    is_shutoff_of(feed, changed, now.jobs[job].pipe.place)
+  }
 
   works = now.works
   pipe = now.jobs[job].pipe.place
   ordinary = plan.make(map, now)
-  cut_off = cut_off_pipes(works, map.streets, pipe, (try ordinary.jobs[job].shutoff).shut)
+  usual = try ordinary.jobs[job].shutoff
+  cut_off = cut_off_pipes(works, map.streets, pipe, usual.shut)
   nearest = shutoff.nearest_valves(works, pipe)
   candidates = ranked(map, openable(now, ordinary, job, nearest))
   opened = works.network.links_to_open(works.passes(:surely, nearest), candidates, cut_off)
+  feed = with_opened(works, pipe, opened, nearest, cut_off)
+  proof other_jobs_stay_dry(now, ordinary.waiting, job, usual.shut, feed)
+  feed
+}
+
+// Works out the other four lists, once the valves to open have been chosen.
+fn with_opened(
+  works: Waterworks,
+  pipe: Size,
+  opened: [Size],
+  nearest: [Size],
+  cut_off: [Size],
+) -> BackFeed {
+  proved require pipe < works.network.place_count
+  proved require every link: Size {
+    nearest.has(link) == shutoff.is_nearest_reliable(works, pipe, link)
+  }
+
+  proved require every link in opened { works.is_reliably(link, :shut) and not nearest.has(link) }
+  claim result.opened == opened
+  claim every place: Size {
+    result.supplied.has(place) == (cut_off.has(place) and is_supplied(works, pipe, opened, place))
+      and result.still_cut_off.has(place)
+        == (cut_off.has(place) and not is_supplied(works, pipe, opened, place))
+  }
+
+  claim if works.with_open(opened) returns changed { is_shutoff_of(result, changed, pipe) }
+  claim isolates(result, works, pipe) and has_water(result, works)
 
   changed = works.with_open(opened)
   shut =
     shutoff.valves_to_shut(changed, pipe) else panic("the nearest valves still isolate the job")
-  is_supplied = changed.network.fed(changed.passes(:surely, nearest))
-  BackFeed {
+  supply = changed.passes(:surely, nearest)
+  wet = changed.network.fed(supply)
+  feed = BackFeed {
     kept: shutoff.valves_to_keep_shut(changed, pipe, shut),
     shut,
     opened,
-    supplied: cut_off.filter(place => is_supplied[place]),
-    still_cut_off: cut_off.filter(place => not is_supplied[place]),
+    supplied: cut_off.filter(place => wet[place]),
+    still_cut_off: cut_off.filter(place => not wet[place]),
   }
+
+  // Opening reliable valves doesn't change which ones are nearest.
+  prove changed.passing(:all_shut, []) == works.passing(:all_shut, [])
+  prove every link in feed.shut { nearest.has(link) and works.is_reliably(link, :open) }
+  prove supply == supply_links(works, pipe, opened)
+  prove every flow: List<Bool> {
+    if could_follow(feed, works, flow) { not works.network.feeds(flow, pipe) }
+  } by {
+    network.feeds_with_more(works.network, flow, changed.passing(:at_worst, feed.shut), pipe)
+  }
+
+  prove every flow: List<Bool> {
+    every place in feed.supplied {
+      if is_made(feed, works, flow) { works.network.feeds(flow, place) }
+    }
+  } by {
+    network.feeds_with_more(works.network, supply, flow, place)
+  }
+
+  feed
 }
 
-// The streets' pipes that are dry once `shut` is shut, and that the job's pipe leads to through dry
-// places without passing a shut boundary valve.
+// The links that have no shut boundary valve, and are dry at both ends once `shut` is shut.
+spec fn dry_links(works: Waterworks, shut: [Size]) -> [Bool] {
+  range_list(0, works.valves.size).map(
+    at => not (works.is_boundary(at) and works.valves[at]?.position == :shut)
+      and not works.network.feeds(works.passing(:possibly, shut), works.network.links[at].pipe)
+      and not works.network.feeds(works.passing(:possibly, shut), works.network.links[at].junction)
+  )
+}
+
+// Whether the place is a street's pipe, and the job's pipe leads to it through those links.
+spec fn is_cut_off(
+  works: Waterworks,
+  streets: [Street],
+  pipe: Size,
+  shut: [Size],
+  place: Size,
+) -> Bool {
+  (any street in streets { street.pipes.has(place) })
+    and works.network.connects(dry_links(works, shut), pipe, place)
+}
+
 fn cut_off_pipes(works: Waterworks, streets: [Street], pipe: Size, shut: [Size]) -> List<Size> {
+  claim every place: Size {
+    result.has(place) == is_cut_off(works, streets, pipe, shut, place)
+  }
+
   wet = works.network.fed(works.passes(:possibly, shut))
   within_zone = List.filled_by(
     works.valves.size,
     at => not (works.is_boundary(at) and works.valves[at]?.position == :shut),
   )
-  area = works.network.area_around(works.network.avoiding(within_zone, wet), pipe)
+  through = works.network.avoiding(within_zone, wet)
+  prove through == dry_links(works, shut)
+  area = works.network.area_around(through, pipe)
   streets.flat_map(street => street.pipes).filter(place => area[place])
 }
 
-// The valves that would be ready to reopen if they were normally open and this job didn't hold
-// them, apart from its nearest ones.
+// Whether the valve is reliably shut, and its reasons would name no active job if it were normally
+// open.
+spec fn is_unreserved(now: Situation, link: Size) -> Bool {
+  now.works.is_reliably(link, :shut)
+    and (every odd in now.odd_valves { odd.site.link != link or odd.active_jobs.size == 0 })
+    and not now.reserved_boundaries.has(link)
+}
+
+// Whether the valve would be ready to reopen if it were normally open and this job didn't hold it,
+// and isn't one of this job's nearest.
+spec fn may_open(now: Situation, waiting: [Size], job: Size, link: Size) -> Bool {
+  is_unreserved(now, link) and every at, other in now.jobs {
+    if at == job {
+      not shutoff.is_nearest(now.works, other.pipe.place, link)
+    } else {
+      not reopen.is_held_by(now.works, waiting, other.pipe.place, link)
+    }
+  }
+}
+
 fn openable(now: Situation, ordinary: Plan, job: Size, nearest: [Size]) -> Set<Size> {
-  var unavailable = now.reserved().union(now.reserved_boundaries)
-  unavailable.extend(nearest)
-  for other, planned in ordinary.jobs {
-    if other != job { unavailable.extend(planned.held) }
+  proved require job < now.jobs.size and ordinary.jobs.size == now.jobs.size
+  proved require every link: Size {
+    nearest.has(link) == shutoff.is_nearest_reliable(now.works, now.jobs[job].pipe.place, link)
   }
 
-  Set.of(now.works.links_where(at => now.works.is_reliably(at, :shut) and not unavailable.has(at)))
+  proved require every at, other in now.jobs {
+    every link: Size {
+      ordinary.jobs[at].held.has(link)
+        == reopen.is_held_by(now.works, ordinary.waiting, other.pipe.place, link)
+    }
+  }
+
+  claim every link: Size {
+    result.has(link) == may_open(now, ordinary.waiting, job, link)
+  }
+
+  var held = Set<Size>()
+  for other, planned in ordinary.jobs {
+    invariant every link: Size {
+      held.has(link) == any at in 0..other { at != job and ordinary.jobs[at].held.has(link) }
+    }
+
+    if other != job { held.extend(planned.held) }
+  }
+
+  reserved = now.reserved()
+  rim = Set.of(nearest)
+  Set.of(now.works.links_where(link => {
+    now.works.is_reliably(link, :shut)
+      and not reserved.has(link)
+      and not now.reserved_boundaries.has(link)
+      and not held.has(link)
+      and not rim.has(link)
+  }))
 }
 
 // Valves that are normally open come before boundary valves, and then they go by name.
 fn ranked(map: PipeMap, links: Set<Size>) -> List<Size> {
-  map.valves
-    .filter((_, site) => links.has(site.link))
-    .values()
+  claim every link in result { links.has(link) }
+
+  map.valves.values()
+    .filter(site => links.has(site.link))
     .sorted_by(site => (not site.is_normally_open, site.name[..]))
     .map(site => site.link)
+}
+
+// What the links pass with these valves open, and the unconfirmed and the pipe's nearest ones shut.
+spec fn supply_links(works: Waterworks, pipe: Size, opened: [Size]) -> [Bool] {
+  range_list(0, works.valves.size).map(
+    at => opened.has(at)
+      or (works.passing(:surely, [])[at] and not shutoff.is_nearest_reliable(works, pipe, at))
+  )
+}
+
+spec fn is_supplied(works: Waterworks, pipe: Size, opened: [Size], place: Size) -> Bool {
+  works.network.feeds(supply_links(works, pipe, opened), place)
+}
+
+// Whether the two lists of pipes have just those that `shut` cuts off, each on the right one.
+spec fn are_cut_off(
+  feed: BackFeed,
+  works: Waterworks,
+  streets: [Street],
+  pipe: Size,
+  shut: [Size],
+) -> Bool {
+  every place: Size {
+    feed.supplied.has(place)
+        == (is_cut_off(works, streets, pipe, shut, place)
+          and is_supplied(works, pipe, feed.opened, place))
+      and feed.still_cut_off.has(place)
+        == (is_cut_off(works, streets, pipe, shut, place)
+          and not is_supplied(works, pipe, feed.opened, place))
+  }
+}
+
+// Whether the valves to shut and to keep shut are the pipe's ordinary ones in `changed`.
+spec fn is_shutoff_of(feed: BackFeed, changed: Waterworks, pipe: Size) -> Bool {
+  pipe < changed.network.place_count
+    and shutoff.valves_to_shut(changed, pipe) == feed.shut
+    and every link: Size {
+      feed.kept.has(link) == shutoff.is_on_boundary(changed, pipe, feed.shut, link)
+    }
+}
+
+// The rules below are about harm.
+
+// Whether the links could be as in `flow` once the first valves are shut, and any are then opened.
+spec fn could_follow(feed: BackFeed, works: Waterworks, flow: [Bool]) -> Bool {
+  flow.size == works.valves.size and every link, passes in flow {
+    if passes {
+      not feed.shut.has(link) and (feed.opened.has(link) or not works.is_reliably(link, :shut))
+    }
+  }
+}
+
+// Whether the valves to shut are reliable and nearest, and keep the pipe dry whatever comes next.
+spec fn isolates(feed: BackFeed, works: Waterworks, pipe: Size) -> Bool {
+  (every link in feed.shut {
+    works.is_reliably(link, :open) and shutoff.is_nearest(works, pipe, link)
+  })
+    and every flow: List<Bool> {
+      if could_follow(feed, works, flow) { not works.network.feeds(flow, pipe) }
+    }
+}
+
+// Whether `before` could be how the links are once the first valves are shut, however far the crews
+// have got with the waiting ones, and `after` how they are once any of the others are opened.
+spec fn could_open(
+  feed: BackFeed,
+  works: Waterworks,
+  waiting: [Size],
+  before: [Bool],
+  after: [Bool],
+) -> Bool {
+  reopen.could_become(works, waiting + feed.shut, before)
+    and (every link in feed.shut { link < before.size and not before[link] })
+    and reopen.opens_some(feed.opened, before, after)
+}
+
+// Whether that lets no water into this job, or into another that would have been dry.
+spec fn wets_no_job(feed: BackFeed, now: Situation, waiting: [Size], job: Size) -> Bool {
+  every before: List<Bool> {
+    every after: List<Bool> {
+      if could_open(feed, now.works, waiting, before, after) {
+        every at, other in now.jobs {
+          if now.works.network.feeds(after, other.pipe.place) {
+            at != job and now.works.network.feeds(before, other.pipe.place)
+          }
+        }
+      }
+    }
+  }
+}
+
+// Whether the links could be as in `flow` once the back-feed is made. An unconfirmed valve may be
+// open or shut.
+spec fn is_made(feed: BackFeed, works: Waterworks, flow: [Bool]) -> Bool {
+  flow.size == works.valves.size and every link, slot in works.valves {
+    is_open = feed.opened.has(link) or slot is none or slot?.position == :open
+    if is_open and not feed.shut.has(link) { flow[link] }
+  }
+}
+
+spec fn has_water(feed: BackFeed, works: Waterworks) -> Bool {
+  every flow: List<Bool> {
+    every place in feed.supplied {
+      if is_made(feed, works, flow) { works.network.feeds(flow, place) }
+    }
+  }
+}
+
+// The other jobs' areas were drawn for the ordinary shutoffs. They still hold, since the further
+// valves that a back-feed shuts would have no water behind them.
+proof fn other_jobs_stay_dry(
+  now: Situation,
+  waiting: [Size],
+  job: Size,
+  usual: [Size],
+  feed: BackFeed,
+) {
+  require job < now.jobs.size, isolates(feed, now.works, now.jobs[job].pipe.place)
+  require shutoff.isolates(now.works, usual, now.jobs[job].pipe.place)
+  require every link in usual { waiting.has(link) }
+  require every link in feed.opened { may_open(now, waiting, job, link) }
+  claim wets_no_job(feed, now, waiting, job)
+
+  works = now.works
+  pipe = now.jobs[job].pipe.place
+  least = works.passing(:reliably, waiting)
+  fewer = works.passing(:reliably, waiting + feed.shut)
+  prove every link in feed.shut {
+    not least[link] or not works.network.feeds(least, works.network.links[link].pipe)
+  } by {
+    network.dry_at_border(
+      works.network,
+      works.passing(:all_shut, []),
+      least,
+      works.passing(:at_worst, usual),
+      pipe,
+      link,
+    )
+  }
+
+  prove every place in 0..works.network.place_count {
+    if works.network.feeds(least, place) { works.network.feeds(fewer, place) }
+  } by {
+    network.feeds_without_dry_links(works.network, least, fewer, place)
+  }
+
+  prove every before: List<Bool> {
+    every after: List<Bool> {
+      if could_open(feed, works, waiting, before, after) {
+        every at, other in now.jobs {
+          if works.network.feeds(after, other.pipe.place) {
+            at != job and works.network.feeds(before, other.pipe.place)
+          }
+        }
+      }
+    }
+  } by {
+    prove could_follow(feed, works, after)
+    prove is_within(fewer, before)
+    prove every place in 0..works.network.place_count {
+      if works.network.feeds(least, place) { works.network.feeds(before, place) }
+    } by {
+      network.feeds_with_more(works.network, fewer, before, place)
+    }
+
+    prove every at, other in now.jobs {
+      if at != job {
+        works.network.feeds(before, other.pipe.place)
+          or not works.network.feeds(after, other.pipe.place)
+      }
+    } by {
+      reopen.unheld_valves_bring_no_water(
+        works, waiting, other.pipe.place, feed.opened, before, after,
+      )
+    }
+  }
+}
+
+// No back-feed opens a valve that was shut for an active job and hasn't been opened since, even if
+// it's a boundary valve.
+pub proof fn shut_for_a_job_is_not_opened(
+  map: PipeMap,
+  book: Ledger,
+  now: Situation,
+  job: Size,
+  name: Text,
+  report: ValveReport,
+) {
+  require now.describes(map, book), job < now.jobs.size
+  require book.has(:valve(name, report)), report.action == :shut
+  require report.job is some(purpose) and history.is_unfinished(book.of_job(purpose))
+  require history.none_since(book.of_valve(name), :opened, report.time)
+  claim if make(map, now, job) returns some(feed) and map.valves.get(name) is some(site) {
+    not feed.opened.has(site.link)
+  }
+
+  prove history.is_reason(book.of_valve(name), true, report)
+  prove if map.valves.get(name) is some(site) and not site.is_normally_open {
+    now.reserved_boundaries.has(site.link)
+  }
+
+  prove if map.valves.get(name) is some(site)
+      and site.is_normally_open
+      and now.works.is_reliably(site.link, :shut) {
+    any odd in now.odd_valves { odd.site.link == site.link and odd.active_jobs.size > 0 }
+  }
 }

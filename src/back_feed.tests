@@ -1,4 +1,3 @@
-import ./ledger { Ledger }
 import ./pipe_map
 import ./reports
 

@@ -44,6 +44,10 @@ pub fn write(map: PipeMap, now: Situation, at: Moment) -> Briefing {
 
 // Words the back-feed for the job at this position in `now.jobs`, and says nothing of the others.
 pub fn write_back_feed(map: PipeMap, now: Situation, job: Size) -> Briefing {
+  require job < now.jobs.size
+  claim result.can_isolate_all
+    == not now.works.network.feeds(now.works.passing(:all_shut, []), now.jobs[job].pipe.place)
+
   heading = "Back-feed for {describe(now.jobs[job])}:"
   feed = back_feed.make(map, now, job) else return Briefing {
     text: "{safe_text(["{heading} CAN'T BE ISOLATED"])}\n",

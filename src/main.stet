@@ -5,7 +5,9 @@ import cli
 import io
 import json
 import system
+import ./back_feed
 import ./briefing { Briefing }
+import ./history
 import ./input { BadLine }
 import ./ledger { BadReport, Ledger }
 import ./pipe_map { NoSource, PipeMap }
@@ -29,6 +31,13 @@ Options is cli.Cli {
 
 // Plans are only made from the map that was read, and the ledger with this run's reports in it.
 claim before plan.make(map, now) {
+  last read_map returned parsed
+    and identical(parsed, map)
+    and last Ledger.with_entries returned book
+    and now.describes(map, book)
+}
+
+claim before back_feed.make(map, now, _) {
   last read_map returned parsed
     and identical(parsed, map)
     and last Ledger.with_entries returned book
@@ -95,6 +104,11 @@ fn record(options: Options, map: PipeMap) -> Situation {
       last Ledger.with_entries returned kept
         and json.spells(result, kept)
         and situation.accounts_for_valves(map, kept)
+    }
+
+    // Nothing is saved if a back-feed was asked for, and its job isn't active.
+    claim if succeeds and options.back_feed is some(job) {
+      last Ledger.with_entries returned kept and history.is_unfinished(kept.of_job(job))
     }
 
     earlier = decode_ledger(saved, options)

@@ -191,6 +191,7 @@ pub fn Network.flood(self, passes: [Bool], starts: [Size]) -> List<Bool> {
 pub fn Network.links_to_open(self, passes: [Bool], ranked: [Size], wanted: [Size]) -> List<Size> {
   require passes.size == @links.size
   require ranked.all(at => at < @links.size), wanted.all(place => place < @place_count)
+  claim every at in result { ranked.has(at) }
 
   var costs: List<Int?> = passes.map(is_open => if is_open { 0 } else { none })
   for rank, at in ranked {

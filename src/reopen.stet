@@ -219,3 +219,40 @@ pub proof fn kept_valves_are_held(works: Waterworks, waiting: [Size], pipe: Size
     network.connects_by_same_links(works.network, sealed, area_links(works, waiting, pipe), pipe)
   }
 }
+
+// Opening valves that a job doesn't hold brings it no water, so long as the places that should stay
+// fed still are.
+pub proof fn unheld_valves_bring_no_water(
+  works: Waterworks,
+  waiting: [Size],
+  pipe: Size,
+  opened: [Size],
+  now: [Bool],
+  later: [Bool],
+) {
+  require pipe < works.network.place_count
+  require network.is_within(now, works.passing(:at_worst, [])), opens_some(opened, now, later)
+  require every link in opened {
+    works.is_reliably(link, :shut) and not is_held_by(works, waiting, pipe, link)
+  }
+
+  require every place in 0..works.network.place_count {
+    if works.network.feeds(works.passing(:reliably, waiting), place) {
+      works.network.feeds(now, place)
+    }
+  }
+
+  claim works.network.feeds(now, pipe) or not works.network.feeds(later, pipe)
+
+  through = area_links(works, waiting, pipe)
+  area = range_list(0, works.network.place_count)
+    .map(place => works.network.connects(through, pipe, place))
+  prove every at, link in works.network.links {
+    if through[at] { area[link.pipe] == area[link.junction] }
+  } by {
+    network.connects_across(works.network, through, pipe, at)
+  }
+
+  network.connects_to_itself(works.network, through, pipe)
+  network.feeds_by_area(works.network, area, now, later, pipe)
+}

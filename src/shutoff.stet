@@ -112,8 +112,15 @@ pub fn valves_to_keep_shut(works: Waterworks, pipe: Size, shut: [Size]) -> List<
   kept
 }
 
-// Returns the nearest valves to the pipe that can be relied on, whether they're open or shut.
+// Whether the link has one of the pipe's nearest reliable valves, which may be open or shut.
+pub spec fn is_nearest_reliable(works: Waterworks, pipe: Size, link: Size) -> Bool {
+  (works.is_reliably(link, :open) or works.is_reliably(link, :shut))
+    and is_nearest(works, pipe, link)
+}
+
 pub fn nearest_valves(works: Waterworks, pipe: Size) -> List<Size> {
+  claim every link: Size { result.has(link) == is_nearest_reliable(works, pipe, link) }
+
   links = works.network.links
   tightest = works.passes(:all_shut, [])
   zone = works.network.area_around(tightest, pipe)

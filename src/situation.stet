@@ -100,12 +100,32 @@ pub spec fn is_out_for(site: ValveSite, job: Text, book: Ledger) -> Bool {
   }
 }
 
+// Whether it's a boundary valve, and its reasons would name an active job if it were normally open.
+spec fn is_reserved_boundary(site: ValveSite, book: Ledger) -> Bool {
+  past = book.of_valve(site.name)
+  not site.is_normally_open and any report in past {
+    report.job is some(job)
+      and history.is_unfinished(book.of_job(job))
+      and history.is_reason(past, true, report)
+  }
+}
+
+spec fn are_reserved_boundaries(links: Set<Size>, map: PipeMap, book: Ledger) -> Bool {
+  (every _, site in map.valves {
+    if is_reserved_boundary(site, book) { links.has(site.link) }
+  })
+    and every link in links {
+      any _, site in map.valves { site.link == link and is_reserved_boundary(site, book) }
+    }
+}
+
 // Whether this is how the network on the map stands, by the reports in the ledger.
 pub spec fn Situation.describes(self, map: PipeMap, book: Ledger) -> Bool {
   identical(@works.network, map.network)
     and are_as_reported(@works.valves, map, book)
     and are_active(@jobs, map, book)
     and are_odd(@odd_valves, @works.valves, map, book)
+    and are_reserved_boundaries(@reserved_boundaries, map, book)
 }
 
 // Whether an active job was started on a pipe that has left the map.
@@ -253,15 +273,32 @@ fn explained(site: ValveSite, valve: Valve, book: Ledger, active: Set<Text>) -> 
 // A boundary valve that's shut for a job is in its normal position, so it has no reasons of its
 // own.
 fn reserved_boundaries(map: PipeMap, book: Ledger, active: Set<Text>) -> Set<Size> {
+  proved require every job: Text { active.has(job) == history.is_unfinished(book.of_job(job)) }
+  claim are_reserved_boundaries(result, map, book)
+
   var links = Set<Size>()
   for _, site in map.valves {
-    if site.is_normally_open { continue }
+    invariant every name, done in map.valves {
+      if not _rest.has(name) and is_reserved_boundary(done, book) { links.has(done.link) }
+    }
 
-    reasons = history.reasons(reports_of(site.name, book), true)
-    if reasons.any(reason => reason.job is some(job) and active.has(job)) { links.add(site.link) }
+    invariant every link in links {
+      any _, done in map.valves { done.link == link and is_reserved_boundary(done, book) }
+    }
+
+    if would_be_reserved(site, book, active) { links.add(site.link) }
   }
 
   links
+}
+
+fn would_be_reserved(site: ValveSite, book: Ledger, active: Set<Text>) -> Bool {
+  proved require every job: Text { active.has(job) == history.is_unfinished(book.of_job(job)) }
+  claim result == is_reserved_boundary(site, book)
+
+  not site.is_normally_open
+    and history.reasons(reports_of(site.name, book), true)
+      .any(reason => reason.job is some(job) and active.has(job))
 }
 
 fn active_jobs(map: PipeMap, book: Ledger) -> List<Job> {
@@ -286,7 +323,14 @@ fn active_jobs(map: PipeMap, book: Ledger) -> List<Job> {
 }
 
 // The job's position in `jobs`, or none if it isn't active.
-pub fn Situation.find_job(self, name: Str) -> Size? { @jobs.find_where(job => job.name == name) }
+pub fn Situation.find_job(self, name: Str) -> Size? {
+  claim match result {
+    none => every job in @jobs { job.name != name }
+    some(at) => at < @jobs.size and @jobs[at].name == name
+  }
+
+  @jobs.find_where(job => job.name == name)
+}
 
 // The valves that are out of position for a job that's still active.
 pub fn Situation.reserved(self) -> Set<Size> {

@@ -105,10 +105,25 @@ pub spec fn Waterworks.could_be(self, flow: [Bool], shut: [Size]) -> Bool {
   }
 }
 
+// Whether `after` is `before` with the valves on these links open, and nothing else changed.
+spec fn are_opened(after: [Valve?], before: [Valve?], links: [Size]) -> Bool {
+  after.size == before.size and every link, slot in before {
+    if slot is some(valve) and links.has(link) {
+      after[link] == Valve { ..valve, position: :open }
+    } else {
+      after[link] == slot
+    }
+  }
+}
+
 // How the network would stand with these valves opened.
 pub fn Waterworks.with_open(self, links: [Size]) -> Waterworks {
+  claim identical(result.network, @network) and are_opened(result.valves, @valves, links)
+
   var valves = copy @valves
-  for link in links {
+  for done, link in links {
+    invariant are_opened(valves, @valves, links[..done])
+
     if edit valves[link] is some(valve) { valve.position = :open }
   }
 
