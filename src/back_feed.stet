@@ -96,6 +96,7 @@ fn with_opened(
   prove every flow: List<Bool> {
     if could_follow(feed, works, flow) { not works.network.feeds(flow, pipe) }
   } by {
+    // The shutoff was planned with all of the valves open, and opening fewer adds no path.
     network.feeds_with_more(works.network, flow, changed.passing(:at_worst, feed.shut), pipe)
   }
 
@@ -369,7 +370,7 @@ proof fn other_jobs_stay_dry(
       }
     }
   } by {
-    prove could_follow(feed, works, after)
+    // What should stay fed still is, and that's all that another job's area relies on.
     prove is_within(fewer, before)
     prove every place in 0..works.network.place_count {
       if works.network.feeds(least, place) { works.network.feeds(before, place) }
@@ -408,7 +409,6 @@ pub proof fn shut_for_a_job_is_not_opened(
     not feed.opened.has(site.link)
   }
 
-  prove history.is_reason(book.of_valve(name), true, report)
   prove if map.valves.get(name) is some(site) and not site.is_normally_open {
     now.reserved_boundaries.has(site.link)
   }

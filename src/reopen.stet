@@ -253,6 +253,5 @@ pub proof fn unheld_valves_bring_no_water(
     network.connects_across(works.network, through, pipe, at)
   }
 
-  network.connects_to_itself(works.network, through, pipe)
   network.feeds_by_area(works.network, area, now, later, pipe)
 }

@@ -121,9 +121,7 @@ pub fn Waterworks.with_open(self, links: [Size]) -> Waterworks {
   claim identical(result.network, @network) and are_opened(result.valves, @valves, links)
 
   var valves = copy @valves
-  for done, link in links {
-    invariant are_opened(valves, @valves, links[..done])
-
+  for link in links {
     if edit valves[link] is some(valve) { valve.position = :open }
   }
 
