@@ -2,7 +2,8 @@
 
 `valves` remembers which water valves crews have left out of their normal positions, and why. It
 plans each shutoff from the network as it really stands, and prints the valves to shut, the streets
-that would lose water and the valves that are ready to reopen.
+that would lose water and the valves that are ready to reopen or to shut again. It can also plan a
+back-feed, to supply the streets that a job cuts off.
 
 ## Running it
     stet release -o out/valves
@@ -41,6 +42,90 @@ there's also an outage list for all of them together.
 It exits with 0, or with 1 if a job can't be isolated. 2 means that the run was refused or a file
 couldn't be read or saved, and 3 that the reports were recorded but the output was lost. If the
 reader of a pipe goes away, as `head` does, the reports are recorded and the code is 141.
+
+## Back-feeding a job's streets
+`--back-feed JOB` records the reports as usual, and prints only that job's back-feed. For J2 above,
+it says to shut V3 as well as V1 and then open V5, which supplies Church Lane and Orchard Close.
+
+Here is one from planning to putting back. A boundary valve is one that's normally shut.
+
+    out/valves example/hill.map hill.json example/break.log --create --back-feed J1
+
+    Back-feed for J1 on P2 in Hill Road:
+      First shut:
+        V2 on P2 at A
+        V3 on P3 at B
+        V6 on P6 at B
+        V7 on P7 at B
+      Keep shut:
+        B6 on L4 at F
+      Then open:
+        B1 on L1 at N (normally shut)
+        B2 on L1 at C (normally shut)
+      Supplied:
+        Park Road: P3, P4
+      Still cut off:
+        Hill Road: P2
+
+Shut all of the first list before you open anything. Report each turn `for J1`, in a file that you
+give to an ordinary run, `out/valves example/hill.map hill.json FILE`. That holds those valves
+where they are until the job has finished.
+
+    2026-07-01T07:00:00Z shut V2 for J1
+    2026-07-01T07:05:00Z shut V3 for J1
+    2026-07-01T07:10:00Z shut V6 for J1
+    2026-07-01T07:15:00Z shut V7 for J1
+    2026-07-01T07:30:00Z opened B1 for J1
+    2026-07-01T07:35:00Z opened B2 for J1
+
+When the repair is done, report that.
+
+    2026-07-02T15:00:00Z finished J1
+
+V2, V3, V6 and V7 are now ready to reopen. B1 and B2 aren't ready to shut, since Park Road still
+depends on them.
+
+    2026-07-02T15:10:00Z opened V2 for J1
+    2026-07-02T15:15:00Z opened V3 for J1
+    2026-07-02T15:20:00Z opened V6 for J1
+    2026-07-02T15:25:00Z opened V7 for J1
+
+With its usual supply back, the run ends with a list that's left out when it's empty:
+
+    Ready to shut again:
+      B1 on L1 at N
+      B2 on L1 at C
+
+Shut those, and every valve is back in its normal position.
+
+    2026-07-02T16:00:00Z shut B1 for J1
+    2026-07-02T16:05:00Z shut B2 for J1
+
+If a run has valves both to reopen and to shut again, reopen first, and run it again.
+
+### How a back-feed is chosen
+- A place is dry if it would have no path to a source once the job's ordinary shutoff is made. An
+  unconfirmed valve counts as a path. A pipe is cut off if it's in a street, is dry, and can be
+  reached from the job's pipe through dry places, without passing a shut boundary valve.
+- A valve may be opened if it would be ready to reopen, except that it may touch this job's area,
+  and a boundary valve is judged as if it were normally open. It can't be one of the job's nearest
+  reliable valves.
+- Every cut-off pipe that such valves can supply is supplied, by a path through no shut or
+  unconfirmed valve, with all of the job's nearest reliable valves shut. The rest are still cut off,
+  so a street can be on both lists.
+- No valve is opened that isn't needed, but **it isn't always the fewest**. Normally open valves are
+  ranked before boundary valves, and then by name. The last is left out if the rest supply as much,
+  then the next to last, and so on. Above, B3 alone would have done, but B1 and B2 come first.
+- "First shut" and "Keep shut" are the job's ordinary lists, as they'd be with those valves open.
+
+It exits with 0, even with nothing to open, or with 1 if that job can't be isolated. If the job
+isn't active once the reports are read, the run is refused and records nothing.
+
+### When a boundary valve is ready to shut again
+It has to be reliably open, and its reasons mustn't name an active job. It also mustn't lead to a
+pipe at risk without passing a shut valve or a safe place. A place is safe if it would have water
+with every boundary valve shut, every unconfirmed one shut and every waiting shutoff made. A pipe is
+at risk if it isn't safe, but has water when all valves are in their normal positions.
 
 ## The map
 Each line is either a statement or a comment, which starts with `#`. A comment needs a line of
@@ -137,7 +222,28 @@ Of reopening:
   or it touches the area around one, as NOTES.md describes. If opening a valve that touches an
   isolated job's area would bring anyone water, it would give water a possible way into that job.
 
+Of a back-feed:
+- Once the "First shut" valves are shut, opening any under "Then open" lets no water into the job,
+  or into another that would have been dry. This holds whatever the stuck and the unconfirmed valves
+  really do, and however far the other crews have got with their shutoffs.
+- Once it's made, every pipe under "Supplied" has water, however the unconfirmed valves stand. That
+  takes a stuck valve to be as it's recorded, and no other valve to have been shut.
+- The two lists of streets have just the pipes that are cut off, and "Supplied" has just those that
+  the chosen valves supply. "First shut" and "Keep shut" are the ordinary lists with those open.
+- Each valve under "Then open" is one that may be opened. None was shut for an active job and not
+  opened since, even if it's a boundary valve. Which of them are chosen is only tested.
+- There's no back-feed just if shutting every reliable valve wouldn't isolate the job. If the job
+  isn't active, no ledger is handed over to be saved.
+
+Of shutting again:
+- The list has just the valves that the rule above gives.
+- Shutting any of them takes water from no pipe that normally has it, however the unconfirmed valves
+  stand and whichever valves on the "Shut" lists have been shut. That takes a stuck valve to be as
+  it's recorded.
+
 ## What's only tested
+- That a back-feed supplies every pipe that it could, opens no valve that isn't needed, and chooses
+  by rank.
 - Parsing the files, which includes refusing a comment after a statement, and handing every file's
   reports to the ledger.
 - Refusing a report that names an unknown job or moves a job to another pipe, and accepting the
@@ -151,6 +257,7 @@ Of reopening:
 
 The command's lists of valves and streets are compared with a plain model, on generated layouts of
 eight pipes with late reports, reports that have the same time, and valves that leave the map or
-come back. A city of 180,000 pipes with 40 breaks takes about a second and 200 MB.
+come back. A city of 180,000 pipes with 40 breaks takes a second or two and 200 MB, with or
+without `--back-feed`.
 
 That the map's and the jobs' places are numbered within the network is checked at run time.

@@ -7,6 +7,7 @@ import ./model { Story }
 
 const town: [u8] = embed "../example/town.map"
 const hill: [u8] = embed "../example/hill.map"
+const hill_break: [u8] = embed "../example/break.log"
 const june: [u8] = embed "../example/june.log"
 const january: [u8] = embed "../example/january.log"
 
@@ -483,6 +484,47 @@ test "a back-feed lists streets and pipes by name, and no name can redraw the te
     )
     expect back_feed_with("J1", "2027-01-08T08:00:00Z started J1 on P9").stdout
       .ends_with("Still cut off:\n    Park: P\u{fffd}\n    Park Road: P10, P9\n")
+  })
+}
+
+test "the README's back-feed is made, held while its job lasts, and put back" with scenarios {
+  scenarios.run(main, autostart: false, files: [("map", hill)], () => {
+    expect back_feed_with("J1", hill_break.utf8_lossy()) == printed("""
+      Back-feed for J1 on P2 in Hill Road:
+        First shut:
+          V2 on P2 at A
+          V3 on P3 at B
+          V6 on P6 at B
+          V7 on P7 at B
+        Keep shut:
+          B6 on L4 at F
+        Then open:
+          B1 on L1 at N (normally shut)
+          B2 on L1 at C (normally shut)
+        Supplied:
+          Park Road: P3, P4
+        Still cut off:
+          Hill Road: P2
+      """)
+
+    first = ["V2", "V3", "V6", "V7"]
+    var turns = first.map(name => "shut {name} for J1") + ["opened B1 for J1", "opened B2 for J1"]
+    made = run_with(turns.map(turn => turn[..])).stdout
+    expect made.starts_with("Job J1 on P2 in Hill Road: isolated\n")
+    expect made.count("held for J1") == 6 and made.ends_with("Ready to reopen: none\n")
+    expect back_feed_with("J1", "").stdout
+      .ends_with("Then open: none\n  Supplied: none\n  Still cut off:\n    Hill Road: P2\n")
+
+    turns.push("finished J1")
+    expect run_with(turns.map(turn => turn[..])).stdout
+      .ends_with("reopen:\n  V2 on P2 at A\n  V3 on P3 at B\n  V6 on P6 at B\n  V7 on P7 at B\n")
+
+    turns += first.map(name => "opened {name} for J1")
+    expect run_with(turns.map(turn => turn[..])).stdout
+      .ends_with("reopen: none\n\nReady to shut again:\n  B1 on L1 at N\n  B2 on L1 at C\n")
+
+    turns += ["shut B1 for J1", "shut B2 for J1"]
+    expect run_with(turns.map(turn => turn[..])) == all_normal()
   })
 }
 
