@@ -257,7 +257,7 @@ Of shutting again:
 
 The command's lists of valves and streets are compared with a plain model, on generated layouts of
 eight pipes with late reports, reports that have the same time, and valves that leave the map or
-come back. A city of 180,000 pipes with 40 breaks takes a second or two and 200 MB, with or
+come back. A city of 180,000 pipes with 40 breaks takes about a second and 200 MB, with or
 without `--back-feed`.
 
 That the map's and the jobs' places are numbered within the network is checked at run time.
