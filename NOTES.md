@@ -1,10 +1,10 @@
 # Notes
 
 ## Open questions about the spec
-- Should rule 1 also cover valves that are shut again before the ready ones are reopened? Shutting
-  one can dry a job whose own shutoff is still waiting, and reopening another could then wet it
-  again. That takes a stuck valve that isn't as recorded, or a job on a pipe that's normally dry.
-  For now both lists are just as the tickets define them, and README.md says to reopen first.
+- Should an unconfirmed valve be ready to reopen even if opening it could let water into an active
+  job? The ticket lists every one that isn't stuck and whose reasons name no active job. But it may
+  really be shut, and be all that keeps a crew's pipe dry. Rule 1 outranks the ticket, so just those
+  valves are left off the list, as the first of the other rules says.
 
 ## Rules that must always hold
 1. No valve that's ready to reopen lets water into an active job, whichever of them I open and in
@@ -26,8 +26,19 @@
 10. Once a back-feed is made, every pipe under "Supplied" has water, however the unconfirmed valves
     stand.
 11. Shutting any valves that are ready to shut again takes water from no pipe that normally has it.
+12. An unconfirmed valve that's ready to reopen stays unconfirmed, and no shutoff or back-feed
+    relies on it, until I report it opened or shut.
+13. A stuck valve is never ready to reopen.
 
 ## Other rules
+- A normally open valve that's unconfirmed, for whatever cause, is ready to reopen unless it's
+  stuck, its reasons name an active job, or opening it could break rule 1. It could if an active job
+  might be dry with it shut and wet with it open, for some way that the stuck, the unconfirmed and
+  the waiting valves could stand. Being in a job's area isn't enough, and an isolated job keeps none
+  back. One that's only kept back by rule 1 isn't marked "held for".
+- An unconfirmed valve that's normally shut is on neither ready list.
+- Rule 1 doesn't cover valves that are shut again before the ready ones are reopened. If a run has
+  both lists, I reopen first and run it again.
 - A shutoff uses the nearest valves that can be relied on. One with no water behind it stays open.
 - Each job is planned by itself. No plan counts on valves that another crew has yet to shut, or on
   reopening the ready ones.
