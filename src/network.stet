@@ -3,7 +3,7 @@
 // A place is a pipe, a junction or a source. A link joins one end of a pipe to a junction or a
 // source, and is where a valve can be. Both are numbered from 0. A list called `passes` says for
 // each link whether water goes through it, in either direction.
-part proofs/routes
+part deciding, proofs/routes
 
 pub data Link { pipe: Size, junction: Size }
 

@@ -65,3 +65,46 @@ test "the links to open are those left by doing without each in turn, from the l
 
   expect network.links_to_open(passes, ranked, wanted) == kept
 }
+
+test "a link decides if it's on the way to the place, and not if it's on a loop off to the side" {
+  links = [(0, 1), (1, 2), (1, 3), (3, 4), (4, 1), (2, 5)].map(((pipe, junction)) => Link {
+    pipe,
+    junction,
+  })
+
+  network = Network.new(6, links, [0])
+  all = List.filled(6, true)
+  expect network.deciding_links(List.filled(6, false), all, [2])
+    == [true, true, false, false, false, false]
+  expect network.deciding_links([true, false, false, false, false, false], all, [3])
+    == [false, false, true, true, true, false]
+  expect network.deciding_links([true, true, false, false, false, false], all, [2])
+    .all(it => not it)
+}
+
+test "the deciding links are those found by trying every way that the links could be" (seed: Int) {
+  var rng = random.new(seed)
+  links = List.filled_by(rng.below(12), _ => Link { pipe: rng.below(8), junction: rng.below(8) })
+  network = Network.new(8, links, [0, rng.below(2)])
+  most = links.map(_ => rng.chance(0.9))
+  least = most.map(passes => passes and rng.chance(0.25))
+  places = List.filled_by(rng.below(4), _ => Size(rng.below(8)))
+
+  // Each bit of a choice says whether one link is open, if it's free to be.
+  floods = List.filled_by(
+    1 << links.size,
+    choice => network.fed(
+      List.filled_by(links.size, at => least[at] or (most[at] and (choice >> at) % 2 == 1))
+    ),
+  )
+  var deciding = List.filled(links.size, false)
+  for choice, wet in floods {
+    for at in 0..links.size {
+      if places.any(place => floods[choice | (1 << at)][place] and not wet[place]) {
+        deciding[at] = true
+      }
+    }
+  }
+
+  expect network.deciding_links(least, most, places) == deciding
+}
