@@ -33,7 +33,7 @@ pub fn write(map: PipeMap, now: Situation, at: Moment) -> Briefing {
   }
 
   sections.push(odd_valve_section(now, decided.jobs, at))
-  sections.push(list("Ready to reopen", locate_all(sites, decided.ready)))
+  sections.push(list("Ready to reopen", reopening_lines(now, sites, decided.ready)))
   if not decided.ready_to_shut.is_empty() {
     sections.push(list("Ready to shut again", locate_all(sites, decided.ready_to_shut)))
   }
@@ -162,6 +162,15 @@ fn odd_valve_section(now: Situation, plans: [JobPlan], at: Moment) -> List<Text>
   }
 
   list("Valves out of position, stuck or unconfirmed", lines)
+}
+
+fn reopening_lines(now: Situation, sites: Map<Size, ValveSite>, ready: [Size]) -> List<Text> {
+  lines = ready.map(link => {
+    remark = if now.works.valves[link]?.position == :unconfirmed { " (unconfirmed)" } else { "" }
+    "{locate(site_on(sites, link))}{remark}"
+  })
+
+  lines.sorted()
 }
 
 fn list(title: Str, items: [Text]) -> List<Text> {

@@ -63,10 +63,22 @@ test "the model is compared with every part of a briefing" {
     "unconfirmed, last reported",
     "gone for good",
     "Ready to reopen:\n",
+    " (unconfirmed)\n",
     "Ready to shut again:\n",
   ] {
     expect texts.count(text => text.contains(part)) >= 10
   }
+
+  expect texts.count(text => keeps_one_back(text)) >= 10
+}
+
+// Whether an unconfirmed valve isn't ready, though it isn't stuck, normally shut or held.
+fn keeps_one_back(text: Str) -> Bool {
+  text.lines().any(
+    line => line.starts_with("  V")
+      and line.strip_suffix(": unconfirmed") is some(valve)
+      and not text.contains("{valve} (unconfirmed)")
+  )
 }
 
 // Checks each active job's back-feed against the model, and returns them.

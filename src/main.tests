@@ -568,6 +568,209 @@ test "boundary valves are ready to shut again, but for one that streets still de
   })
 }
 
+// Runs the command with these reports from yesterday, each of which starts with its time of day.
+fn run_after(lines: [Str]) -> CommandResult {
+  write_file("log", lines.map(line => "2027-02-28T{line[..5]}:00Z{line[5..]}\n").join(""))
+  run_command("map ledger log --create")
+}
+
+test "a crew is sent back to a repaired valve, and then the back-feed can be put back"
+    with scenarios {
+  scenarios.run(main, autostart: false, files: [("map", hill)], () => {
+    expect run_after([
+      "06:00 started J1 on P2",
+      "07:05 shut V3 for J1",
+      "07:30 opened B1 for J1",
+      "07:35 opened B2 for J1",
+      "15:00 finished J1",
+      "15:15 stuck V3",
+      "16:00 repaired V3",
+    ])
+      == printed("""
+        Active jobs: none
+
+        Valves out of position, stuck or unconfirmed:
+          B1 on L1 at N: open (normally shut)
+            opened for J1 (finished) on 2027-02-28 at 07:30 UTC, 1 day ago
+          B2 on L1 at C: open (normally shut)
+            opened for J1 (finished) on 2027-02-28 at 07:35 UTC, 1 day ago
+          V3 on P3 at B: unconfirmed
+            shut for J1 (finished) on 2027-02-28 at 07:05 UTC, 1 day ago
+            repaired on 2027-02-28 at 16:00 UTC, 1 day ago
+
+        Ready to reopen:
+          V3 on P3 at B (unconfirmed)
+        """)
+    expect run_after(["17:00 opened V3"]).stdout
+      .ends_with("reopen: none\n\nReady to shut again:\n  B1 on L1 at N\n  B2 on L1 at C\n")
+  })
+}
+
+test "an unconfirmed valve is ready however it came to be so, unless it's stuck" with scenarios {
+  scenarios.run(main, autostart: false, files: [("map", town)], () => {
+    expect run_after([
+      "08:00 unconfirmed V1",
+      "08:00 shut V2",
+      "08:00 opened V3",
+      "08:00 shut V3",
+      "08:00 shut V4",
+      "08:00 unconfirmed V5",
+      "08:00 shut V7",
+      "09:00 stuck V5",
+    ]).exit_code == 0
+
+    write_file("map", town_with("valve V4 on P4 at C\n", ""))
+    expect run_after(["09:00 removed V4"]).exit_code == 0
+
+    write_file("map", town)
+    expect run_command("map ledger") == printed("""
+      Active jobs: none
+
+      Valves out of position, stuck or unconfirmed:
+        V1 on P2 at A: unconfirmed
+          unconfirmed on 2027-02-28 at 08:00 UTC, 1 day ago
+        V2 on P3 at B: shut
+          shut on 2027-02-28 at 08:00 UTC, 1 day ago
+        V3 on P3 at C: unconfirmed
+          shut on 2027-02-28 at 08:00 UTC, 1 day ago
+        V4 on P4 at C: unconfirmed
+          shut on 2027-02-28 at 08:00 UTC, 1 day ago
+          removed on 2027-02-28 at 09:00 UTC, 1 day ago
+        V5 on P5 at D: stuck and unconfirmed
+          unconfirmed on 2027-02-28 at 08:00 UTC, 1 day ago
+          stuck on 2027-02-28 at 09:00 UTC, 1 day ago
+        V7 on P6 at C: shut
+          shut on 2027-02-28 at 08:00 UTC, 1 day ago
+
+      Ready to reopen:
+        V1 on P2 at A (unconfirmed)
+        V2 on P3 at B
+        V3 on P3 at C (unconfirmed)
+        V4 on P4 at C (unconfirmed)
+        V7 on P6 at C
+      """)
+  })
+}
+
+const spur = """
+  source R
+  junction A B C N
+  pipe P1 R A
+  pipe P2 A B in Hill Road
+  pipe P3 B C in Park Road
+  pipe P4 R N in North Road
+  pipe L1 N C
+  valve V1 on P2 at A
+  valve V2 on P2 at B
+  valve V4 on P4 at R
+  valve B1 on L1 at N normally shut
+  """
+
+test "an unconfirmed valve that's normally shut is on neither ready list" with scenarios {
+  scenarios.run(main, autostart: false, files: [("map", spur.bytes)], () => {
+    expect run_after(["08:00 unconfirmed B1", "08:00 stuck V1"]) == printed("""
+      Active jobs: none
+
+      Valves out of position, stuck or unconfirmed:
+        B1 on L1 at N: unconfirmed (normally shut)
+          unconfirmed on 2027-02-28 at 08:00 UTC, 1 day ago
+        V1 on P2 at A: stuck open
+          stuck on 2027-02-28 at 08:00 UTC, 1 day ago
+
+      Ready to reopen: none
+      """)
+  })
+}
+
+test "an unconfirmed valve isn't ready if its reasons name an active job" with scenarios {
+  scenarios.run(main, autostart: false, files: [("map", town)], () => {
+    expect run_after([
+      "06:00 started J1 on P6",
+      "07:00 shut V7 for J1",
+      "08:00 unconfirmed V2 for J1",
+      "08:00 unconfirmed V6",
+    ])
+      == printed("""
+        Job J1 on P6 in Orchard Close: isolated
+          started on 2027-02-28 at 06:00 UTC, 1 day ago
+          Keep shut:
+            V7 on P6 at C
+
+        Valves out of position, stuck or unconfirmed:
+          V2 on P3 at B: unconfirmed, held for J1
+            unconfirmed for J1 on 2027-02-28 at 08:00 UTC, 1 day ago
+          V6 on P5 at A: unconfirmed
+            unconfirmed on 2027-02-28 at 08:00 UTC, 1 day ago
+          V7 on P6 at C: shut, held for J1
+            shut for J1 on 2027-02-28 at 07:00 UTC, 1 day ago
+
+        Ready to reopen:
+          V6 on P5 at A (unconfirmed)
+        """)
+  })
+}
+
+test "no back-feed relies on an unconfirmed valve that's ready, until it's opened" with scenarios {
+  scenarios.run(main, autostart: false, files: [("map", spur.bytes)], () => {
+    expect run_after(["05:00 unconfirmed V4", "06:00 started J1 on P2"]) == printed("""
+      Job J1 on P2 in Hill Road: NOT ISOLATED YET
+        started on 2027-02-28 at 06:00 UTC, 1 day ago
+        Shut:
+          V1 on P2 at A
+        Keep shut:
+          B1 on L1 at N
+        Streets that would lose water:
+          Hill Road
+          Park Road
+
+      Valves out of position, stuck or unconfirmed:
+        V4 on P4 at R: unconfirmed
+          unconfirmed on 2027-02-28 at 05:00 UTC, 1 day ago
+
+      Ready to reopen:
+        V4 on P4 at R (unconfirmed)
+      """)
+    expect back_feed_with("J1", "") == printed("""
+      Back-feed for J1 on P2 in Hill Road:
+        First shut:
+          V1 on P2 at A
+        Keep shut:
+          B1 on L1 at N
+        Then open: none
+        Supplied: none
+        Still cut off:
+          Hill Road: P2
+          Park Road: P3
+      """)
+    expect back_feed_with("J1", "2027-02-28T07:00:00Z opened V4").stdout
+      .contains("Supplied:\n    Park Road: P3\n")
+  })
+}
+
+test "an unconfirmed valve is done with once it's reported opened" with scenarios {
+  scenarios.run(main, autostart: false, files: [("map", town)], () => {
+    expect run_after([
+      "08:00 unconfirmed V1",
+      "08:00 repaired V2",
+      "09:00 opened V1",
+      "09:00 opened V2",
+    ]) == all_normal()
+  })
+}
+
+test "no crew is sent to open an unconfirmed valve that may be keeping a job dry" with scenarios {
+  scenarios.run(main, autostart: false, files: [("map", spur.bytes)], () => {
+    // V2 may be all that keeps the water out of P3, but V4 can't let any in.
+    waiting = run_after(["05:00 unconfirmed V2", "05:00 unconfirmed V4", "06:00 started J1 on P3"])
+    expect waiting.stdout.starts_with("Job J1 on P3 in Park Road: NOT ISOLATED YET\n")
+    expect waiting.stdout.contains("\n  V2 on P2 at B: unconfirmed\n")
+    expect waiting.stdout.ends_with("Ready to reopen:\n  V4 on P4 at R (unconfirmed)\n")
+
+    both = "Ready to reopen:\n  V2 on P2 at B (unconfirmed)\n  V4 on P4 at R (unconfirmed)\n"
+    expect run_after([each("07:00 shut V1 for J1", "07:00 finished J1")]).stdout.ends_with(both)
+  })
+}
+
 test "a run that's refused records nothing" with scenarios {
   with_town(() => {
     before = read_file("ledger")

@@ -389,10 +389,22 @@ fn Town.valves_under(self, section: Str, heading: Str) -> List<Int> {
     .sorted()
 }
 
+// The valves that are ready to reopen. They're in order of name, and the unconfirmed ones say so.
+fn Town.ready_valves(self, output: Str) -> List<Int> {
+  lines = lines_under(output, "Ready to reopen:")
+  ready = @valves_where(
+    (end, valve) => lines.has(
+      "{@locate(end)}{if valve.position == :unknown { " (unconfirmed)" } else { "" }}"
+    )
+  )
+  expect lines.map(line => Text(line.cut(' ').0)) == ready.map(end => "V{end}").sorted()
+  ready
+}
+
 // Checks what a run printed, and its exit code, against the spec's rules.
 pub fn Town.check(self, output: Str, exit_code: Int) {
   sections = output.split_text("\n\n").list()
-  ready = @valves_under(output, "Ready to reopen:")
+  ready = @ready_valves(output)
   expect sections.count(section => section.starts_with("Job ")) == @active_jobs.size
   var shutoffs = Map<Int, List<Int>>()
   for job in @active_jobs {
@@ -417,7 +429,11 @@ pub fn Town.check(self, output: Str, exit_code: Int) {
       and valve.position == :shut
       and not valve.is_boundary
       and @jobs_of(valve).is_empty()
-    if ready.has(end) { expect is_free }
+    is_worth_a_visit = valve.position == :unknown
+      and not valve.is_stuck
+      and not valve.is_boundary
+      and @jobs_of(valve).is_empty()
+    if ready.has(end) { expect is_free or is_worth_a_visit }
 
     // A free valve that would bring water back is held only for the sake of a job.
     gives_water = @wet_places((at, it) => at == end or it.position == :open)[..8]
@@ -428,7 +444,12 @@ pub fn Town.check(self, output: Str, exit_code: Int) {
     }
 
     holders = @holders(end, valve, shutoffs)
-    expect ready.has(end) == (is_free and holders.is_empty())
+    expect ready.has(end)
+      == if is_worth_a_visit {
+        not @could_flood(end, ready + waiting.flat_map(shut => shut))
+      } else {
+        is_free and holders.is_empty()
+      }
 
     is_usual = not valve.is_stuck
       and valve.position == if valve.is_boundary { :shut } else { :open }
@@ -459,6 +480,25 @@ pub fn Town.check_without(self, ends: [End], output: Str, error: Str, exit_code:
 
   named = lines_under(error, "valves: these valves have reports, but aren't on the map:")
   expect exit_code == 2 and output == "" and named.sorted() == expected.sorted()
+}
+
+// Whether opening this valve could wet a dry job, however the listed and the doubtful ones stand.
+fn Town.could_flood(self, end: Int, listed: [Int]) -> Bool {
+  unsettled = @valves_where((at, it) => at != end and (listed.has(at) or not it.is_trusted()))
+  open = @valves_where((at, it) => it.position == :open and not unsettled.has(at))
+  @active_jobs.any(job => @could_wet(end, job % 8, open, unsettled))
+}
+
+// Tries each of the unsettled valves shut and open, for as long as the answer could be yes.
+fn Town.could_wet(self, end: Int, pipe: Int, open: [Int], unsettled: [Int]) -> Bool {
+  if @wet_places((at, _) => open.has(at))[pipe] { return false }
+  if not @wet_places((at, _) => at == end or open.has(at) or unsettled.has(at))[pipe] {
+    return false
+  }
+
+  next = unsettled.first() else return true
+  @could_wet(end, pipe, open, unsettled[1..])
+    or @could_wet(end, pipe, open + [next], unsettled[1..])
 }
 
 // The ready valves wet no job that's dry when all of the listed and the doubtful valves are shut,

@@ -49,7 +49,16 @@ pub fn make(map: PipeMap, now: Situation) -> Plan {
   }
 
   claim is_joint_of(result.joint, result.jobs, now.works, map.streets, result.waiting)
-  claim every link: Size { result.ready.has(link) == is_free(now, result.waiting, link) }
+  claim every link: Size {
+    if is_worth_a_visit(now, link) {
+      result.ready.has(link) or any job in now.jobs {
+        reopen.could_be_wetted(now.works, result.waiting, job.pipe.place)
+      }
+    } else {
+      result.ready.has(link) == is_free(now, result.waiting, link)
+    }
+  }
+
   claim every job in now.jobs { stays_dry(now.works, job.pipe.place, result) }
   claim every link: Size {
     result.ready_to_shut.has(link)
@@ -88,6 +97,14 @@ spec fn is_free(now: Situation, waiting: [Size], link: Size) -> Bool {
     and every job in now.jobs {
       not reopen.is_held_by(now.works, waiting, job.pipe.place, link)
     }
+}
+
+// Whether the valve is unconfirmed, is normally open, isn't stuck, and no active job reserves it.
+spec fn is_worth_a_visit(now: Situation, link: Size) -> Bool {
+  link < now.works.valves.size
+    and now.works.valves[link]
+      is some(Valve { is_normally_open: true, position: :unconfirmed, is_stuck: false })
+    and every odd in now.odd_valves { odd.site.link != link or odd.active_jobs.size == 0 }
 }
 
 // Whether opening any of the ready valves brings no water to the pipe if it would have been dry,
@@ -248,8 +265,8 @@ pub proof fn shut_for_a_job_is_not_ready(
   }
 }
 
-// A removed valve that's on the map again is on no list of valves to shut, keep shut or reopen,
-// until it has been seen open or shut at a later time.
+// A removed valve that's on the map again is unconfirmed, and on no list of valves to shut or keep
+// shut, until it has been seen open or shut at a later time.
 pub proof fn returned_valves_are_not_relied_on(
   map: PipeMap,
   book: Ledger,
@@ -265,7 +282,7 @@ pub proof fn returned_valves_are_not_relied_on(
   }
 
   claim if make(map, now) returns plan and map.valves.get(name) is some(site) {
-    not plan.ready.has(site.link) and every planned in plan.jobs {
+    every planned in plan.jobs {
       if planned.shutoff is some(it) { not it.shut.has(site.link) and not it.kept.has(site.link) }
     }
   }

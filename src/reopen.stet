@@ -1,11 +1,11 @@
-// Decides which shut valves can be opened again without letting water into a job.
+// Decides which shut or unconfirmed valves can be opened again without letting water into a job.
 import ./network
 import ./shutoff
 import ./waterworks { Valve, Waterworks }
 
 pub data Advice {
   held: List<List<Size>>,  // For each job, the shut valves that could let water into it.
-  ready: List<Size>,
+  ready: List<Size>,       // Each is reliably shut, or else unconfirmed.
 }
 
 // Whether `later` is `now` with some of these valves opened, and nothing else changed.
@@ -69,11 +69,15 @@ pub fn advise(works: Waterworks, jobs: [Size], waiting: [Size], reserved: Set<Si
   }
 
   claim every link: Size {
-    result.ready.has(link)
-      == (works.is_reliably(link, :shut)
-        and works.valves[link]?.is_normally_open == true
-        and not reserved.has(link)
-        and not result.held.any(valves => valves.has(link)))
+    if is_unconfirmed(works, link) and not reserved.has(link) {
+      result.ready.has(link) or any pipe in jobs { could_be_wetted(works, waiting, pipe) }
+    } else {
+      result.ready.has(link)
+        == (works.is_reliably(link, :shut)
+          and works.valves[link]?.is_normally_open == true
+          and not reserved.has(link)
+          and not result.held.any(valves => valves.has(link)))
+    }
   }
 
   // Whichever of them are opened, no job that would have been dry gets water.
@@ -99,13 +103,41 @@ pub fn advise(works: Waterworks, jobs: [Size], waiting: [Size], reserved: Set<Si
     unavailable.extend(valves)
   }
 
-  ready = works.links_where(link => {
+  shut = works.links_where(link => {
     works.is_reliably(link, :shut)
       and works.valves[link]?.is_normally_open == true
       and not unavailable.has(link)
   })
 
-  Advice { held, ready }
+  Advice { held, ready: shut + ready_unconfirmed(works, jobs, waiting, reserved) }
+}
+
+// Whether the link has a valve that's normally open, and is unconfirmed but not stuck.
+pub fn is_unconfirmed(works: Waterworks, link: Size) -> Bool {
+  link < works.valves.size
+    and works.valves[link]
+      == Valve { is_normally_open: true, position: :unconfirmed, is_stuck: false }
+}
+
+// Whether the pipe may be dry at some moment, and yet has a possible way to get water.
+pub spec fn could_be_wetted(works: Waterworks, waiting: [Size], pipe: Size) -> Bool {
+  not stays_fed(works, waiting, pipe) and works.network.feeds(works.passing(:at_worst, []), pipe)
+}
+
+// An unconfirmed valve may really be shut, so it isn't ready if it could be what keeps a job dry.
+// Touching a job's area isn't enough, since that already takes the valve to be open.
+fn ready_unconfirmed(
+  works: Waterworks,
+  jobs: [Size],
+  waiting: [Size],
+  reserved: Set<Size>,
+) -> List<Size> {
+  found = works.links_where(link => is_unconfirmed(works, link) and not reserved.has(link))
+  if found.is_empty() { return found }
+
+  least = works.passes(:reliably, waiting)
+  deciding = works.network.deciding_links(least, works.passes(:at_worst, []), jobs)
+  found.filter(link => not deciding[link])
 }
 
 // Returns the shut valves that touch any place from which water could get to the pipe while it's

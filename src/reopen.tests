@@ -5,7 +5,7 @@ fn advice_for(works: Waterworks, jobs: [Size]) -> Advice {
   advise(works, jobs, jobs.flat_map(pipe => shutoff.valves_to_shut(works, pipe) else []), Set())
 }
 
-test "a forgotten valve is ready, unless it's reserved, stuck, unconfirmed or normally shut" {
+test "a forgotten valve is ready, unless it's reserved, stuck or normally shut" {
   var works = works_of([
     (0, :shut, 1),
     (0, :shut, 2),
@@ -14,7 +14,7 @@ test "a forgotten valve is ready, unless it's reserved, stuck, unconfirmed or no
     (0, :shut, 5),
   ])
   works.valves[4] = waterworks.Valve { is_normally_open: false, position: :shut, is_stuck: false }
-  expect advise(works, [], [], Set.of([Size(1)])).ready == [0]
+  expect advise(works, [], [], Set.of([Size(1)])).ready == [0, 3]
 }
 
 test "of two shut valves in a row, the one beside the job is held" {
@@ -24,7 +24,8 @@ test "of two shut valves in a row, the one beside the job is held" {
 
 test "a valve is held if only a doubtful one is between it and the job" {
   doubtful: Fitting = each(:stuck_shut, :unconfirmed)
-  expect advice_for(works_of([(0, :shut, 1), (1, doubtful, 2)]), [2]).ready == []
+  expect advice_for(works_of([(0, :shut, 1), (1, doubtful, 2)]), [2])
+    == Advice { held: [[0]], ready: if doubtful == :unconfirmed { [1] } else { [] } }
 }
 
 test "a new break holds the valves that its shutoff counts on, and no others" {
@@ -53,4 +54,39 @@ test "a job that's dry behind a valve that jammed as it was being shut isn't flo
 test "a valve that's beyond a place that can't go dry is ready while a break is running" {
   works = works_of([(0, :open, 1), (1, :open, 2), (2, :open, 0), (2, :shut, 3)])
   expect advice_for(works, [1]) == Advice { held: [[]], ready: [3] }
+}
+
+test "an unconfirmed valve isn't ready if it's reserved, stuck or normally shut" {
+  var works = works_of(List.filled(4, (0, :unconfirmed, 1)))
+  works.valves[2] = Valve { is_normally_open: true, position: :unconfirmed, is_stuck: true }
+  works.valves[3] = Valve { is_normally_open: false, position: :unconfirmed, is_stuck: false }
+  expect advise(works, [], [], Set.of([Size(1)])).ready == [0]
+}
+
+test "an unconfirmed valve that may be keeping a job dry is only ready once the job is isolated" {
+  expect advice_for(works_of([(0, :open, 1), (1, :unconfirmed, 2)]), [2]).ready == []
+  expect advice_for(works_of([(0, :shut, 1), (1, :unconfirmed, 2)]), [2]).ready == [1]
+}
+
+test "of the unconfirmed valves around a job, those that can't bring it water are ready" {
+  first: Fitting = each(:open, :stuck_shut)
+  works = works_of([
+    (0, first, 1),
+    (1, :unconfirmed, 2),
+    (2, :unconfirmed, 3),
+    (1, :unconfirmed, 4),
+    (4, :unconfirmed, 1),
+  ])
+  expect advice_for(works, [2]).ready == [2, 3, 4]
+}
+
+test "an unconfirmed valve is ready if water gets past it anyway" {
+  expect advice_for(works_of([(0, :open, 1), (1, :unconfirmed, 2), (1, :bare, 2)]), [2]).ready
+    == [1]
+  expect advice_for(works_of([(0, :bare, 1), (1, :unconfirmed, 0)]), [1]).ready == [1]
+}
+
+test "two unconfirmed valves that could only flood a job together are both kept back" {
+  works = works_of([(0, :unconfirmed, 1), (1, :unconfirmed, 2)])
+  expect advice_for(works, [2]).ready == []
 }
