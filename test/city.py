@@ -105,3 +105,14 @@ assert supplied.splitlines() == (
 # The valves of the rows come first by name, and then those of the west edge, which join the rows.
 expected = sorted(name for name, _, _ in pipes if name.startswith(("E", "S0_")))
 assert [line.split()[0] for line in opened.splitlines()] == ["Boundary"] + expected
+
+# Now nobody is sure of any valve in the grid. They're all ready, since the main is beyond them.
+write("doubts", [f"2020-03-01T08:00:00Z unconfirmed {name}" for name, _, _ in pipes])
+every_valve = [f"  {name} on {name} at {start} (unconfirmed)" for name, start, _ in sorted(pipes)]
+assert run("doubts").split("Ready to reopen:\n")[1].splitlines() == every_valve
+
+# Any of them could be keeping a break in the middle dry, until the main has been shut off.
+write("middle", ["2020-03-02T08:00:00Z started K on E150_150"])
+assert run("middle").endswith("Ready to reopen: none\n")
+write("main", ["2020-03-02T09:00:00Z shut In for J"])
+assert run("main").split("Ready to reopen:\n")[1].splitlines() == every_valve
