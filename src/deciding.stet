@@ -9,33 +9,124 @@ part of network
 pub fn Network.deciding_links(self, least: [Bool], most: [Bool], places: [Size]) -> List<Bool> {
   require least.size == @links.size, most.size == @links.size
   require places.all(place => place < @place_count)
+  claim result.size == @links.size
+  claim every now: List<Bool> {
+    every later: List<Bool> {
+      if is_within(least, now) and is_within(later, most) and opens_none(result, now, later) {
+        every place in places { @feeds(now, place) or not @feeds(later, place) }
+      }
+    }
+  }
 
   source = @place_count
-  fed = @fed(least)
-  groups = @groups(least)
-  merged_places =
-    List.filled_by(@place_count, place => if fed[place] { source } else { groups[place] })
-  links = @links.map(link => Link {
-    pipe: merged_places[link.pipe],
-    junction: merged_places[link.junction],
-  })
-
-  wanted = places.map(place => merged_places[place])
+  merged = @merged_places(least)
+  links = @links.map(link => Link { pipe: merged[link.pipe], junction: merged[link.junction] })
+  wanted = places.map(place => merged[place])
   gates = Network.new(@place_count + 1, links, [source]).gates(most, source, wanted)
-  List.filled_by(links.size, at => most[at] and gates[links[at].pipe] != gates[links[at].junction])
+
+  // The search isn't proved, so its answer is checked.
+  if not are_gates(gates, links, most, source, wanted) { panic("a side branch has only one gate") }
+
+  deciding = List.filled_by(
+    links.size,
+    at => most[at] and gates[links[at].pipe] != gates[links[at].junction],
+  )
+  prove every now: List<Bool> {
+    every later: List<Bool> {
+      if is_within(least, now) and is_within(later, most) and opens_none(deciding, now, later) {
+        every place in places { @feeds(now, place) or not @feeds(later, place) }
+      }
+    }
+  } by {
+    // Water can only get to a place if its gate had water already.
+    spec reachable = range_list(0, @place_count)
+      .map(place => gates[merged[place]] is some(gate) and (gate == source or @feeds(now, gate)))
+    prove every place in 0..@place_count {
+      @feeds(now, place) == (merged[place] == source or @feeds(now, merged[place]))
+    } by {
+      feeds_with_more(self, least, now, place)
+      connects_with_more(self, least, now, merged[place], place)
+      feeds_alike(self, now, merged[place], place)
+    }
+
+    prove every at, link in @links {
+      if later[at] { reachable[link.pipe] == reachable[link.junction] }
+    } by {
+      if now[at] { feeds_across(self, now, at) }
+    }
+
+    prove every start in @sources { reachable[start] } by { connects_to_itself(self, least, start) }
+
+    stays_inside(self, later, reachable)
+  }
+
+  deciding
+}
+
+// Whether none of the marked links is shut in `now` and open in `later`.
+pub spec fn opens_none(marked: [Bool], now: [Bool], later: [Bool]) -> Bool {
+  now.size == marked.size
+    and later.size == marked.size
+    and every at, is_marked in marked { now[at] or not later[at] or not is_marked }
+}
+
+// What each place is merged into. Those that are fed become a new place, numbered `place_count`.
+fn Network.merged_places(self, passes: [Bool]) -> List<Size> {
+  claim result.size == @place_count
+  claim every place, merged in result {
+    if @feeds(passes, place) {
+      merged == @place_count
+    } else {
+      merged < @place_count and @connects(passes, merged, place)
+    }
+  }
+
+  fed = @fed(passes)
+  groups = @groups(passes)
+  List.filled_by(@place_count, place => if fed[place] { @place_count } else { groups[place] })
+}
+
+// Whether the source is its own gate, so is each wanted place that has one, and a link only leads
+// from one gate's places to another's at the gates themselves.
+fn are_gates(gates: [Size?], links: [Link], passes: [Bool], source: Size, wanted: [Size]) -> Bool {
+  gates[source] == source
+    and wanted.all(place => gates[place] is none or gates[place] == place)
+    and List
+      .filled_by(links.size, at => {
+        Link { pipe, junction } = links[at]
+        not passes[at]
+          or gates[pipe] == gates[junction]
+          or (gates[pipe] == pipe and gates[junction] == junction)
+      })
+      .all(it => it)
 }
 
 // For each place, the first place that it has a path to.
 fn Network.groups(self, passes: [Bool]) -> List<Size> {
+  claim @are_groups(passes, result)
+
   var groups = List.filled_by(@place_count, place => Size(place))
+  prove every place in 0..@place_count { @connects(passes, place, place) } by {
+    connects_to_itself(self, passes, place)
+  }
+
   for first in 0..@place_count {
+    invariant @are_groups(passes, groups)
+
     if groups[first] != first { continue }
 
     var waiting: List<Size> = [first]
     while waiting.pop() is some(place) {
+      invariant @are_groups(passes, groups)
+      invariant every other in waiting { @connects(passes, first, other) }
+
       for at in @links_at[place] {
+        invariant @are_groups(passes, groups)
+        invariant every other in waiting { @connects(passes, first, other) }
+
         next = @links[at].across_from(place)
         if passes[at] and groups[next] != first {
+          proof connects_across(self, passes, first, at)
           groups[next] = first
           waiting.push(next)
         }
@@ -44,6 +135,11 @@ fn Network.groups(self, passes: [Bool]) -> List<Size> {
   }
 
   groups
+}
+
+spec fn Network.are_groups(self, passes: [Bool], groups: [Size]) -> Bool {
+  groups.size == @place_count
+    and every place, first in groups { first < @place_count and @connects(passes, first, place) }
 }
 
 // A place is its own gate if it's on a route from the source to a wanted place that visits nowhere

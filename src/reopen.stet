@@ -27,6 +27,17 @@ pub spec fn could_become(works: Waterworks, waiting: [Size], flow: [Bool]) -> Bo
   }
 }
 
+// Whether the pipe gets no water if it would have been dry, whichever of these valves are opened.
+spec fn keeps_dry(works: Waterworks, waiting: [Size], valves: [Size], pipe: Size) -> Bool {
+  every now: List<Bool> {
+    every later: List<Bool> {
+      if could_become(works, waiting, now) and opens_some(valves, now, later) {
+        works.network.feeds(now, pipe) or not works.network.feeds(later, pipe)
+      }
+    }
+  }
+}
+
 // Whether the place keeps its water even if all of the waiting and the doubtful valves are shut.
 spec fn stays_fed(works: Waterworks, waiting: [Size], place: Int) -> Bool {
   works.network.feeds(works.passing(:reliably, waiting), place)
@@ -81,15 +92,7 @@ pub fn advise(works: Waterworks, jobs: [Size], waiting: [Size], reserved: Set<Si
   }
 
   // Whichever of them are opened, no job that would have been dry gets water.
-  claim every pipe in jobs {
-    every now: List<Bool> {
-      every later: List<Bool> {
-        if could_become(works, waiting, now) and opens_some(result.ready, now, later) {
-          works.network.feeds(now, pipe) or not works.network.feeds(later, pipe)
-        }
-      }
-    }
-  }
+  claim every pipe in jobs { keeps_dry(works, waiting, result.ready, pipe) }
 
   fed = works.network.fed(works.passes(:reliably, waiting))
   held = jobs.map(pipe => valves_held_by(works, waiting, fed, pipe))
@@ -109,7 +112,13 @@ pub fn advise(works: Waterworks, jobs: [Size], waiting: [Size], reserved: Set<Si
       and not unavailable.has(link)
   })
 
-  Advice { held, ready: shut + ready_unconfirmed(works, jobs, waiting, reserved) }
+  unconfirmed = ready_unconfirmed(works, jobs, waiting, reserved)
+  prove every pipe in jobs { keeps_dry(works, waiting, shut, pipe) }
+  prove every pipe in jobs { keeps_dry(works, waiting, shut + unconfirmed, pipe) } by {
+    both_keep_dry(works, waiting, shut, unconfirmed, pipe)
+  }
+
+  Advice { held, ready: shut + unconfirmed }
 }
 
 // Whether the link has a valve that's normally open, and is unconfirmed but not stuck.
@@ -132,12 +141,71 @@ fn ready_unconfirmed(
   waiting: [Size],
   reserved: Set<Size>,
 ) -> List<Size> {
+  claim every link in result { is_unconfirmed(works, link) and not reserved.has(link) }
+  claim every link: Size {
+    if is_unconfirmed(works, link) and not reserved.has(link) {
+      result.has(link) or any pipe in jobs { could_be_wetted(works, waiting, pipe) }
+    }
+  }
+
+  claim every pipe in jobs { keeps_dry(works, waiting, result, pipe) }
+
   found = works.links_where(link => is_unconfirmed(works, link) and not reserved.has(link))
   if found.is_empty() { return found }
 
   least = works.passes(:reliably, waiting)
-  deciding = works.network.deciding_links(least, works.passes(:at_worst, []), jobs)
-  found.filter(link => not deciding[link])
+  worst = works.passes(:at_worst, [])
+  fed = works.network.fed(least)
+  wet = works.network.fed(worst)
+  exposed = jobs.filter(pipe => wet[pipe] and not fed[pipe])
+  ready = if exposed.is_empty() {
+    found
+  } else {
+    deciding = works.network.deciding_links(least, worst, exposed)
+    found.filter(link => not deciding[link])
+  }
+
+  prove every pipe in jobs {
+    every now: List<Bool> {
+      every later: List<Bool> {
+        if could_become(works, waiting, now) and opens_some(ready, now, later) {
+          works.network.feeds(now, pipe) or not works.network.feeds(later, pipe)
+        }
+      }
+    }
+  } by {
+    prove network.is_within(least, now) and network.is_within(later, worst)
+    network.feeds_with_more(works.network, least, now, pipe)
+    network.feeds_with_more(works.network, later, worst, pipe)
+  }
+
+  ready
+}
+
+// Opening the unconfirmed valves first leaves the links as they could have been anyway.
+proof fn both_keep_dry(
+  works: Waterworks,
+  waiting: [Size],
+  shut: [Size],
+  unconfirmed: [Size],
+  pipe: Size,
+) {
+  require every link in unconfirmed { is_unconfirmed(works, link) }
+  require keeps_dry(works, waiting, shut, pipe), keeps_dry(works, waiting, unconfirmed, pipe)
+  claim keeps_dry(works, waiting, shut + unconfirmed, pipe)
+
+  prove every now: List<Bool> {
+    every later: List<Bool> {
+      if could_become(works, waiting, now) and opens_some(shut + unconfirmed, now, later) {
+        works.network.feeds(now, pipe) or not works.network.feeds(later, pipe)
+      }
+    }
+  } by {
+    between =
+      range_list(0, now.size).map(link => now[link] or (later[link] and unconfirmed.has(link)))
+    prove opens_some(unconfirmed, now, between)
+    prove could_become(works, waiting, between) and opens_some(shut, between, later)
+  }
 }
 
 // Returns the shut valves that touch any place from which water could get to the pipe while it's
