@@ -39,6 +39,11 @@ pub fn make(map: PipeMap, now: Situation, job: Size) -> BackFeed? {
     is_shutoff_of(feed, changed, now.jobs[job].pipe.place)
   }
 
+  // No stuck or unconfirmed valve is on any of its lists, even one that's ready to reopen.
+  claim if result is some(feed) {
+    every link in feed.shut + feed.kept + feed.opened { not now.works.is_doubtful(link) }
+  }
+
   works = now.works
   pipe = now.jobs[job].pipe.place
   ordinary = plan.make(map, now)
@@ -67,6 +72,7 @@ fn with_opened(
 
   proved require every link in opened { works.is_reliably(link, :shut) and not nearest.has(link) }
   claim result.opened == opened
+  claim every link in result.kept { works.is_reliably(link, :shut) }
   claim every place: Size {
     result.supplied.has(place) == (cut_off.has(place) and is_supplied(works, pipe, opened, place))
       and result.still_cut_off.has(place)

@@ -168,3 +168,16 @@ fn is_after(first: Moment?, second: Moment?) -> Bool {
   time = first else return false
   if second is some(other) { time > other } else { true }
 }
+
+// Only a new report that a valve is opened or shut can confirm it.
+pub proof fn stays_unconfirmed(earlier: [ValveReport], reports: [ValveReport], was: Valve) {
+  require leave(earlier, was), was.position == :unconfirmed
+  require every report in earlier { reports.has(report) }
+  require every report in reports { earlier.has(report) or report.action is not :opened | :shut }
+  claim every now: Valve {
+    if leave(reports, now) { now.position == :unconfirmed }
+  }
+
+  prove not is_confirmed(reports, :opened)
+  prove not is_confirmed(reports, :shut)
+}

@@ -334,3 +334,50 @@ pub proof fn kept_valves_are_not_ready(map: PipeMap, now: Situation, link: Size)
     }
   }
 }
+
+// A valve that was reported stuck, and hasn't been repaired since, is never ready.
+pub proof fn stuck_valves_are_not_ready(map: PipeMap, book: Ledger, now: Situation, name: Text) {
+  require now.describes(map, book), history.is_jammed(book.of_valve(name))
+  claim if make(map, now) returns plan and map.valves.get(name) is some(site) {
+    not plan.ready.has(site.link)
+  }
+}
+
+// A valve that's unconfirmed by one ledger still is by a later one, unless that has a new report
+// that it's opened or shut.
+pub proof fn unconfirmed_valves_stay_so(
+  map: PipeMap,
+  earlier: Ledger,
+  book: Ledger,
+  now: Situation,
+  name: Text,
+  valve: Valve,
+) {
+  require history.leave(earlier.of_valve(name), valve), valve.position == :unconfirmed
+  require every report in earlier.of_valve(name) { book.has(:valve(name, report)) }
+  require every report in book.of_valve(name) {
+    earlier.has(:valve(name, report)) or report.action is not :opened | :shut
+  }
+
+  require now.describes(map, book)
+  claim if map.valves.get(name) is some(site) {
+    now.works.valves[site.link]?.position == :unconfirmed
+  }
+
+  prove every report in earlier.of_valve(name) { book.of_valve(name).has(report) }
+  prove every report in book.of_valve(name) {
+    earlier.of_valve(name).has(report) or report.action is not :opened | :shut
+  }
+
+  history.stays_unconfirmed(earlier.of_valve(name), book.of_valve(name), valve)
+}
+
+// No shutoff relies on an unconfirmed valve, even if it's ready to reopen.
+pub proof fn unconfirmed_valves_are_in_no_shutoff(map: PipeMap, now: Situation, link: Size) {
+  require link < now.works.valves.size, now.works.valves[link]?.position == :unconfirmed
+  claim if make(map, now) returns plan {
+    every planned in plan.jobs {
+      if planned.shutoff is some(it) { not it.shut.has(link) and not it.kept.has(link) }
+    }
+  }
+}
