@@ -44,7 +44,6 @@ pub fn Network.deciding_links(self, least: [Bool], most: [Bool], places: [Size])
     prove every place in 0..@place_count {
       @feeds(now, place) == (merged[place] == source or @feeds(now, merged[place]))
     } by {
-      feeds_with_more(self, least, now, place)
       connects_with_more(self, least, now, merged[place], place)
       feeds_alike(self, now, merged[place], place)
     }
@@ -106,24 +105,14 @@ fn Network.groups(self, passes: [Bool]) -> List<Size> {
   claim @are_groups(passes, result)
 
   var groups = List.filled_by(@place_count, place => Size(place))
-  prove every place in 0..@place_count { @connects(passes, place, place) } by {
-    connects_to_itself(self, passes, place)
-  }
-
   for first in 0..@place_count {
-    invariant @are_groups(passes, groups)
-
     if groups[first] != first { continue }
 
     var waiting: List<Size> = [first]
     while waiting.pop() is some(place) {
-      invariant @are_groups(passes, groups)
       invariant every other in waiting { @connects(passes, first, other) }
 
       for at in @links_at[place] {
-        invariant @are_groups(passes, groups)
-        invariant every other in waiting { @connects(passes, first, other) }
-
         next = @links[at].across_from(place)
         if passes[at] and groups[next] != first {
           proof connects_across(self, passes, first, at)

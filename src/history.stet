@@ -177,7 +177,4 @@ pub proof fn stays_unconfirmed(earlier: [ValveReport], reports: [ValveReport], w
   claim every now: Valve {
     if leave(reports, now) { now.position == :unconfirmed }
   }
-
-  prove not is_confirmed(reports, :opened)
-  prove not is_confirmed(reports, :shut)
 }

@@ -364,11 +364,6 @@ pub proof fn unconfirmed_valves_stay_so(
     now.works.valves[site.link]?.position == :unconfirmed
   }
 
-  prove every report in earlier.of_valve(name) { book.of_valve(name).has(report) }
-  prove every report in book.of_valve(name) {
-    earlier.of_valve(name).has(report) or report.action is not :opened | :shut
-  }
-
   history.stays_unconfirmed(earlier.of_valve(name), book.of_valve(name), valve)
 }
 
