@@ -49,11 +49,11 @@
 - An unconfirmed valve counts as a path, so it keeps a street off the outage list. A street that
   could lose water if one is really shut is listed as "may lose water". That list errs on the long
   side.
-- If water is known to be running into a job and it has a shutoff list, valves may be reopened,
-  apart from those that touch its area. That area reaches as far as the places that would keep their
-  water with every waiting shutoff made and every stuck or unconfirmed valve shut. If the job may be
-  dry behind a doubtful valve, or can't be isolated, every shut valve with a possible path to it is
-  held, which can be nearly all of them.
+- If water is known to be running into a job and it has a shutoff list, shut valves may be
+  reopened, apart from those that touch its area. That area reaches as far as the places that would
+  keep their water with every waiting shutoff made and every stuck or unconfirmed valve shut. If the
+  job may be dry behind a doubtful valve, or can't be isolated, every shut valve with a possible
+  path to it is held, which can be nearly all of them.
 - A shut valve is held if it was shut for a job that's still active, or if it touches the area
   around one, even where opening it would feed nothing.
 - Any other report among a valve's reasons that names an active job holds it too, such as

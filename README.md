@@ -43,6 +43,21 @@ It exits with 0, or with 1 if a job can't be isolated. 2 means that the run was 
 couldn't be read or saved, and 3 that the reports were recorded but the output was lost. If the
 reader of a pipe goes away, as `head` does, the reports are recorded and the code is 141.
 
+## Reopening unconfirmed valves
+A crew can go to an unconfirmed valve and leave it open, whichever way they find it. So one that's
+normally open is ready to reopen, unless it's stuck or its reasons name an active job:
+
+    Ready to reopen:
+      V1 on P2 at A (unconfirmed)
+      V2 on P3 at B
+
+It stays unconfirmed, and nothing relies on it, until you report it opened or shut. One that's
+normally shut is on neither ready list.
+
+There's one more exception. **An unconfirmed valve isn't listed while opening it could let water
+into an active job**, since it may really be shut, and be what keeps that job dry. It's listed once
+each such job is isolated or finished.
+
 ## Back-feeding a job's streets
 `--back-feed JOB` records the reports as usual, and prints only that job's back-feed. For J2 above,
 it says to shut V3 as well as V1 and then open V5, which supplies Church Lane and Orchard Close.
@@ -107,9 +122,9 @@ If a run has valves both to reopen and to shut again, reopen first, and run it a
 - A place is dry if it would have no path to a source once the job's ordinary shutoff is made. An
   unconfirmed valve counts as a path. A pipe is cut off if it's in a street, is dry, and can be
   reached from the job's pipe through dry places, without passing a shut boundary valve.
-- A valve may be opened if it would be ready to reopen, except that it may touch this job's area,
-  and a boundary valve is judged as if it were normally open. It can't be one of the job's nearest
-  reliable valves.
+- A valve may be opened if it's reliably shut and would be ready to reopen, except that it may touch
+  this job's area, and a boundary valve is judged as if it were normally open. It can't be one of
+  the job's nearest reliable valves.
 - Every cut-off pipe that such valves can supply is supplied, by a path through no shut or
   unconfirmed valve, with all of the job's nearest reliable valves shut. The rest are still cut off,
   so a street can be on both lists.
@@ -186,8 +201,10 @@ From the reports to the plan:
 - No plan is made, and no ledger is handed over to be saved, while a valve that has reports is
   missing from the map without a later `removed`. That refusal has just those valves. A run whose
   save has succeeded isn't refused.
-- A removed valve that's on the map again is on no "Shut", "Keep shut" or "Ready to reopen" list,
-  and counts as unconfirmed, until it's opened or shut at a later time.
+- A removed valve that's on the map again is on no "Shut" or "Keep shut" list, and counts as
+  unconfirmed, until it's opened or shut at a later time.
+- An unconfirmed valve stays so until there's a new report that it's opened or shut, even if it's
+  ready to reopen. It's on no "Shut", "First shut", "Keep shut" or "Then open" list.
 - Each valve stands as its own reports leave it. It counts as open or shut only if its latest ones
   agree on that, and with none about its position it's in its normal one. It's stuck until a later
   repair. Just those that aren't as usual are listed, each with just the reports that explain it.
@@ -215,12 +232,17 @@ Of reopening:
 - Opening any of the valves that are ready brings no water to an active job that would have been
   dry. This holds whichever of the valves on that run's "Shut" lists have been shut so far, and
   whatever the stuck and the unconfirmed valves really do. It doesn't cover a job that hasn't been
-  reported, or any other valve that's turned without a report.
+  reported, or any other valve that's turned without a report. For the unconfirmed valves that are
+  ready, it rests on a search whose answer is checked on every call, with a panic if it's wrong.
+- A stuck valve is never ready, and nor is one that's normally shut.
 - A valve that was shut for an active job and not opened since is never ready, and nor is one under
   "Keep shut".
 - Any other reliably shut valve that's normally open is ready, unless its reasons name an active job
   or it touches the area around one, as NOTES.md describes. If opening a valve that touches an
   isolated job's area would bring anyone water, it would give water a possible way into that job.
+- An unconfirmed valve isn't ready if its reasons name an active job. Any other that's normally open
+  and isn't stuck is ready, so long as every active job is isolated or can't go dry. At other times,
+  that no more of them are kept back than have to be is only tested.
 
 Of a back-feed:
 - Once the "First shut" valves are shut, opening any under "Then open" lets no water into the job,
@@ -242,6 +264,8 @@ Of shutting again:
   it's recorded.
 
 ## What's only tested
+- That an unconfirmed valve is only kept back for a job's sake if opening it could wet that job. The
+  model tries each way that the stuck, the unconfirmed and the waiting valves could stand.
 - That a back-feed supplies every pipe that it could, opens no valve that isn't needed, and chooses
   by rank.
 - Parsing the files, which includes refusing a comment after a statement, and handing every file's
@@ -250,8 +274,8 @@ Of shutting again:
   reports that are right.
 - That a refused run leaves the ledger's file as it was, and says how each missing valve stands by
   that file.
-- Wording and ordering the output, which includes naming the valves on each list, and the jobs that
-  a valve is held for. The exit codes.
+- Wording and ordering the output, which includes naming the valves on each list, marking the
+  unconfirmed ones, and the jobs that a valve is held for. The exit codes.
 - That a saved ledger reads back the same. Saving is tested with crashes, power cuts and two runs at
   once.
 

@@ -162,8 +162,8 @@ spec fn is_unreserved(now: Situation, link: Size) -> Bool {
     and not now.reserved_boundaries.has(link)
 }
 
-// Whether the valve would be ready to reopen if it were normally open and this job didn't hold it,
-// and isn't one of this job's nearest.
+// Whether the valve is reliably shut, would be ready to reopen if it were normally open and this
+// job didn't hold it, and isn't one of this job's nearest.
 spec fn may_open(now: Situation, waiting: [Size], job: Size, link: Size) -> Bool {
   is_unreserved(now, link) and every at, other in now.jobs {
     if at == job {
