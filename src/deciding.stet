@@ -63,7 +63,7 @@ pub fn Network.deciding_links(self, least: [Bool], most: [Bool], places: [Size])
 }
 
 // Whether none of the marked links is shut in `now` and open in `later`.
-pub spec fn opens_none(marked: [Bool], now: [Bool], later: [Bool]) -> Bool {
+spec fn opens_none(marked: [Bool], now: [Bool], later: [Bool]) -> Bool {
   now.size == marked.size
     and later.size == marked.size
     and every at, is_marked in marked { now[at] or not later[at] or not is_marked }
@@ -88,16 +88,13 @@ fn Network.merged_places(self, passes: [Bool]) -> List<Size> {
 // Whether the source is its own gate, so is each wanted place that has one, and a link only leads
 // from one gate's places to another's at the gates themselves.
 fn are_gates(gates: [Size?], links: [Link], passes: [Bool], source: Size, wanted: [Size]) -> Bool {
-  gates[source] == source
-    and wanted.all(place => gates[place] is none or gates[place] == place)
-    and List
-      .filled_by(links.size, at => {
-        Link { pipe, junction } = links[at]
-        not passes[at]
-          or gates[pipe] == gates[junction]
-          or (gates[pipe] == pipe and gates[junction] == junction)
-      })
-      .all(it => it)
+  for at, link in links {
+    is_within_branch = gates[link.pipe] == gates[link.junction]
+    joins_gates = gates[link.pipe] == link.pipe and gates[link.junction] == link.junction
+    if passes[at] and not is_within_branch and not joins_gates { return false }
+  }
+
+  gates[source] == source and wanted.all(place => gates[place] is none or gates[place] == place)
 }
 
 // For each place, the first place that it has a path to.

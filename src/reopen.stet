@@ -122,7 +122,7 @@ pub fn advise(works: Waterworks, jobs: [Size], waiting: [Size], reserved: Set<Si
 }
 
 // Whether the link has a valve that's normally open, and is unconfirmed but not stuck.
-pub fn is_unconfirmed(works: Waterworks, link: Size) -> Bool {
+fn is_unconfirmed(works: Waterworks, link: Size) -> Bool {
   link < works.valves.size
     and works.valves[link]
       == Valve { is_normally_open: true, position: :unconfirmed, is_stuck: false }
