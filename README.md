@@ -54,9 +54,10 @@ normally open is ready to reopen, unless it's stuck or its reasons name an activ
 It stays unconfirmed, and nothing relies on it, until you report it opened or shut. One that's
 normally shut is on neither ready list.
 
-There's one more exception. **An unconfirmed valve isn't listed while opening it could let water
-into an active job**, since it may really be shut, and be what keeps that job dry. It's listed once
-each such job is isolated or finished.
+There's one more exception. **An unconfirmed valve isn't listed while it could be what keeps an
+active job dry**, since it may really be shut. It's listed once each such job is isolated or
+finished. But a job that can't be isolated, and is sure to have water anyway, keeps no valve back in
+this way, even one on its own pipe.
 
 ## Back-feeding a job's streets
 `--back-feed JOB` records the reports as usual, and prints only that job's back-feed. For J2 above,
@@ -191,7 +192,9 @@ valves swap names, nothing is refused, and you have to report how each one stand
 
 ## What's proved
 The proofs run from the map and the reports, once they're parsed, to the lists that a run decides
-on, before they're worded. They cover any network, and any run that ends without a panic.
+on, before they're worded. They cover any network, and any run that ends without a panic. They take
+the map and the reports to be true and complete. The rules about keeping a job dry hold however a
+stuck valve really stands. Those about supplying streets and pipes take it to be as it's recorded.
 
 From the reports to the plan:
 - Adding reports to a ledger loses none and makes none up. No new one is dated in the future. A new
@@ -205,9 +208,10 @@ From the reports to the plan:
   unconfirmed, until it's opened or shut at a later time.
 - An unconfirmed valve stays so until there's a new report that it's opened or shut, even if it's
   ready to reopen. It's on no "Shut", "First shut", "Keep shut" or "Then open" list.
-- Each valve stands as its own reports leave it. It counts as open or shut only if its latest ones
-  agree on that, and with none about its position it's in its normal one. It's stuck until a later
-  repair. Just those that aren't as usual are listed, each with just the reports that explain it.
+- A valve counts as open or shut only if its latest reports agree on that. With no report about its
+  position, it stands as today's map says it normally does. It's stuck until a later repair.
+- The valves listed as out of position, stuck or unconfirmed are exactly those that are, each with
+  just the reports that explain it.
 - Every active job is planned for, on the pipe of its latest start, and no other job is. A job is
   active until a later finish.
 
@@ -231,9 +235,10 @@ Of the streets, for each shutoff and for all of the waiting ones together:
 Of reopening:
 - Opening any of the valves that are ready brings no water to an active job that would have been
   dry. This holds whichever of the valves on that run's "Shut" lists have been shut so far, and
-  whatever the stuck and the unconfirmed valves really do. It doesn't cover a job that hasn't been
-  reported, or any other valve that's turned without a report. For the unconfirmed valves that are
+  whatever the stuck and the unconfirmed valves really do. For the unconfirmed valves that are
   ready, it rests on a search whose answer is checked on every call, with a panic if it's wrong.
+  It doesn't cover more water getting into a job that's wet already, or turning any other valve
+  first, even one that's ready to shut again.
 - A stuck valve is never ready, and nor is one that's normally shut.
 - A valve that was shut for an active job and not opened since is never ready, and nor is one under
   "Keep shut".
@@ -241,17 +246,19 @@ Of reopening:
   or it touches the area around one, as NOTES.md describes. If opening a valve that touches an
   isolated job's area would bring anyone water, it would give water a possible way into that job.
 - An unconfirmed valve isn't ready if its reasons name an active job. Any other that's normally open
-  and isn't stuck is ready, so long as every active job is isolated or can't go dry. At other times,
-  that no more of them are kept back than have to be is only tested.
+  and isn't stuck is ready, so long as every active job is either isolated or sure to stay wet
+  through that run's shutoffs. At other times, that none is kept back needlessly is only tested.
 
 Of a back-feed:
 - Once the "First shut" valves are shut, opening any under "Then open" lets no water into the job,
   or into another that would have been dry. This holds whatever the stuck and the unconfirmed valves
   really do, and however far the other crews have got with their shutoffs.
-- Once it's made, every pipe under "Supplied" has water, however the unconfirmed valves stand. That
-  takes a stuck valve to be as it's recorded, and no other valve to have been shut.
-- The two lists of streets have just the pipes that are cut off, and "Supplied" has just those that
-  the chosen valves supply. "First shut" and "Keep shut" are the ordinary lists with those open.
+- Once it's made, every pipe under "Supplied" has water, however the unconfirmed valves stand, so
+  long as no other valve has been shut.
+- The two lists of streets have just the pipes that are cut off, as defined above, and "Supplied"
+  has just those that the chosen valves supply. **They aren't an outage list.** A street beyond a
+  boundary valve that's stuck shut can lose its water and be on neither. An ordinary run lists it.
+- "First shut" and "Keep shut" are the ordinary lists, as they'd be with the chosen valves open.
 - Each valve under "Then open" is one that may be opened. None was shut for an active job and not
   opened since, even if it's a boundary valve. Which of them are chosen is only tested.
 - There's no back-feed just if shutting every reliable valve wouldn't isolate the job. If the job
@@ -260,16 +267,15 @@ Of a back-feed:
 Of shutting again:
 - The list has just the valves that the rule above gives.
 - Shutting any of them takes water from no pipe that normally has it, however the unconfirmed valves
-  stand and whichever valves on the "Shut" lists have been shut. That takes a stuck valve to be as
-  it's recorded.
+  stand and whichever valves on the "Shut" lists have been shut.
 
 ## What's only tested
 - That an unconfirmed valve is only kept back for a job's sake if opening it could wet that job. The
   model tries each way that the stuck, the unconfirmed and the waiting valves could stand.
 - That a back-feed supplies every pipe that it could, opens no valve that isn't needed, and chooses
   by rank.
-- Parsing the files, which includes refusing a comment after a statement, and handing every file's
-  reports to the ledger.
+- Parsing the files, which includes refusing a comment after a statement.
+- That a run starts from the ledger that was saved before, and adds every file's reports to it.
 - Refusing a report that names an unknown job or moves a job to another pipe, and accepting the
   reports that are right.
 - That a refused run leaves the ledger's file as it was, and says how each missing valve stands by
