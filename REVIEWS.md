@@ -68,3 +68,66 @@ Each follows README.md or NOTES.md, but could hurt someone. The worst are first.
 
 A run with both ready lists can still wet a job if the boundary valves are shut first. The ticket
 settles that, so it isn't asked again.
+
+## 2027-01-09, at 8cb1888
+No new bug, and eight more gaps for the owner to decide. The bug above is still there, and a
+vertical tab at the end of the line sets it off too. Gap 6 also happens if one pipe's `Café Road`
+has a combining accent.
+
+### What I tried
+- 5,000 towns of up to 60 pipes, each followed through about 75 runs, with hidden real positions
+  for the unconfirmed valves. Up to five crews made their shutoffs and back-feeds at once, while
+  others reopened valves. Nothing that was opened wetted a dry job, every "Supplied" pipe got water,
+  and no shutoff dried a street that the ordinary run hadn't listed. Once the jobs had finished and
+  the stuck valves were repaired, the ready lists put back all but the unconfirmed boundary valves.
+  Shuffling the map, or reading the whole history twice in one run, changed no output.
+- 60,000 runs with a damaged map, ledger or report file. None panicked or printed a control
+  character, and no refusal changed the ledger. The 23 given cases pass on a release build.
+- Leap seconds, the years 0 and 9999, closed standard streams, reports from a pipe, a dangling link,
+  and 60 runs at once through a ledger's two names, one of them a symbolic link. No report was lost.
+- 500,000 reports about one valve, 200,000 jobs, one job started 200,000 times, a 50 MB note, and a
+  shutoff of 100,000 valves along one main. Each takes about a second or less, and under 400 MB.
+
+### Gaps for the owner to decide
+Each follows README.md or NOTES.md, but could hurt someone. The worst are first. They use two maps:
+
+- Spur: `source R / junction A / pipe P R A in Mill Road / valve V on P at R`.
+- Loop: `source R / junction A B / pipe P1 R A / pipe P2 A B in Park Road / pipe L R B / valve V1 on
+  P1 at R / valve V2 on P1 at A / valve X on L at B normally shut`.
+
+7. **A report with last year's date has no effect, and nothing says so.** On the spur, report
+   `2027-01-02T08:00:00Z shut V`, then `2026-01-03T08:00:00Z opened V`, an easy slip in January. A new
+   job on P is "isolated" while water runs in, and the `opened` is shown nowhere. Likewise, a burst
+   that's reported under a finished job's name, with a date before that finish, gives "Active jobs:
+   none". And a ledger with `shut V` dated 2099, as a wrong clock could leave it, outranks every
+   correction. Should a run mention a new report that a later one has already overruled?
+8. **Renaming an active job's pipe steers you into freeing its valves.** On the spur, record
+   `T started J on P / T shut V for J`, and rename P to PA. Runs are refused, and so is `started J on
+   PA`. The way out is `finished J`, and then V is "Ready to reopen" with the crew still at work.
+   Starting a new job on PA in the same run would hold V, but neither README.md nor the refusal for
+   the lost pipe says to. Should they, as they do for a valve?
+9. **A map that's cut short can make a job "isolated".** Map: `source R / junction A B / pipe P1 R A /
+   valve V1 on P1 at R / pipe P2 A B / pipe P3 R B / valve V3 on P3 at R`. Reports: `T shut V1 /
+   T started J on P2`. The run says to shut V3. Without the map's last two lines, the next says
+   "isolated". So is a job on a pipe that the map joins to no source at all, with no valve to keep
+   shut. Should a run mention pipes that have left the map, or that no source could ever reach?
+10. **A back-feed ignores a street that depends on an unconfirmed valve.** On the loop, report
+    `T started J on P1 / T repaired X`. X is probably still shut, and an ordinary run says that Park
+    Road may lose water. `--back-feed J` shuts V1 and V2, says "Still cut off: none", and mentions
+    neither Park Road nor X. It's like gap 2, but any repair of a boundary valve can cause it, and
+    no ready list ever sends a crew to X. Should a back-feed list the streets that may lose water?
+11. **A stuck valve that nobody has seen open can hide an outage.** On the loop without `normally
+    shut`, report `T started J on P1 / T stuck X`. X is called "stuck open", and the run says
+    "Streets that would lose water: none". If the crew found X jammed shut, Park Road goes dry with
+    no warning. Should a street that depends on such a valve be under "may lose water"?
+12. **Putting a back-feed back as README.md shows bars it if the job starts again.** On the loop,
+    report `started J on P1`, `opened X for J`, `finished J`, `shut X for J` and `started J on P1`, in
+    that order of time. The first time, `--back-feed J` opened X. Now Park Road is "Still cut off",
+    and no run says that X is held, or why. Should a `shut` from before a job's latest start count?
+13. **A valve can be ready to shut again while a back-feed counts on it.** Add `valve Y on L at R
+    normally shut` to the loop, and report `T started J on P1 / T opened Y`. `--back-feed J` opens X
+    to supply Park Road, and doesn't mention Y. An ordinary run on the same ledger has Y under "Ready
+    to shut again". Do both, and Park Road is dry. Should a back-feed name the open boundary valves
+    that it needs?
+14. **A valve can't be kept shut on purpose without a job.** On the spur, `T shut V -- main abandoned,
+    DO NOT OPEN` makes V "Ready to reopen" at once, and that list doesn't repeat the note. Should it?
