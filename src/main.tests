@@ -771,6 +771,78 @@ test "no crew is sent to open an unconfirmed valve that may be keeping a job dry
   })
 }
 
+test "no crew is sent to open an unconfirmed valve on a burst pipe" with scenarios {
+  trunk = "source R S\npipe P R S\nvalve V1 on P at R\nvalve V2 on P at S"
+  scenarios.run(main, autostart: false, files: [("map", trunk.bytes)], () => {
+    expect run_after(["08:00 unconfirmed V2", "08:00 started J on P"]) == CommandResult {
+      exit_code: 1,
+      stdout: """
+        Job J on P: CAN'T BE ISOLATED
+          started on 2027-02-28 at 08:00 UTC, 1 day ago
+          A path from a source has no valve that can be relied on.
+          Not relied on:
+            V2 on P at S: unconfirmed
+
+        Valves out of position, stuck or unconfirmed:
+          V2 on P at S: unconfirmed
+            unconfirmed on 2027-02-28 at 08:00 UTC, 1 day ago
+
+        Ready to reopen: none
+
+        """,
+    }
+  })
+}
+
+test "a job that can't be isolated keeps unconfirmed valves back, as far as a shut one"
+    with scenarios {
+  scenarios.run(main, autostart: false, () => {
+    write_file(
+      "map",
+      """
+        source R
+        junction A B C D
+        pipe P1 R A in Mill Road
+        pipe P2 A B in Hill Road
+        pipe P3 B C
+        pipe P4 C D in Park Road
+        valve V1 on P2 at A
+        valve V2 on P2 at B
+        valve V3 on P3 at C
+        valve V4 on P4 at C
+        """,
+    )
+    expect run_after([
+      "08:00 unconfirmed V2",
+      "08:00 shut V3",
+      "08:00 unconfirmed V4",
+      "08:00 started J on P1",
+    ])
+      == CommandResult {
+        exit_code: 1,
+        stdout: """
+          Job J on P1 in Mill Road: CAN'T BE ISOLATED
+            started on 2027-02-28 at 08:00 UTC, 1 day ago
+            A path from a source has no valve that can be relied on.
+
+          Valves out of position, stuck or unconfirmed:
+            V2 on P2 at B: unconfirmed
+              unconfirmed on 2027-02-28 at 08:00 UTC, 1 day ago
+            V3 on P3 at C: shut, held for J
+              shut on 2027-02-28 at 08:00 UTC, 1 day ago
+            V4 on P4 at C: unconfirmed
+              unconfirmed on 2027-02-28 at 08:00 UTC, 1 day ago
+
+          Ready to reopen:
+            V4 on P4 at C (unconfirmed)
+
+          """,
+      }
+
+    expect run_after(["09:00 stuck V3"]).stdout.ends_with("Ready to reopen: none\n")
+  })
+}
+
 test "a run that's refused records nothing" with scenarios {
   with_town(() => {
     before = read_file("ledger")
