@@ -338,6 +338,10 @@ fn Town.area_around(self, pipe: Int, shut: [Int]) -> List<Bool> {
   )
 }
 
+fn Town.may_lead_to(self, end: Int, pipe: Int) -> Bool {
+  @sides_in(end, @area_around(pipe, [])) > 0
+}
+
 fn Town.valves_where(self, test: fn(Int, Valve) -> Bool) -> List<Int> {
   @valves.filter(test).keys().sorted()
 }
@@ -447,6 +451,9 @@ pub fn Town.check(self, output: Str, exit_code: Int) {
     expect ready.has(end)
       == if is_worth_a_visit {
         not @could_flood(end, ready + waiting.flat_map(shut => shut))
+          and not @active_jobs.any(
+            job => @may_be_wet(job % 8, @valves.keys(), []) and @may_lead_to(end, job % 8)
+          )
       } else {
         is_free and holders.is_empty()
       }
@@ -606,6 +613,7 @@ fn Town.check_job(self, pipe: Int, section: Str, ready: [Int]) {
     == doubtful.map(end => "{@locate(end)}: {@valves[end].condition()}").sorted()
   if is_hopeless {
     expect not section.contains("Shut:") and not section.contains("Streets")
+    expect ready.all(end => not @may_lead_to(end, pipe))
     return
   }
 

@@ -60,6 +60,16 @@ pub fn make(map: PipeMap, now: Situation) -> Plan {
   }
 
   claim every job in now.jobs { stays_dry(now.works, job.pipe.place, result) }
+
+  // While a job can't be isolated, no valve with a possible path to it is ready to reopen.
+  claim every planned in result.jobs {
+    every link in result.ready {
+      if planned.shutoff is none {
+        not reopen.may_lead_to(now.works, planned.job.pipe.place, link)
+      }
+    }
+  }
+
   claim every link: Size {
     result.ready_to_shut.has(link)
       == (shut_again.is_spare(now.works, result.waiting, link)

@@ -67,6 +67,11 @@ pub spec fn is_held_by(works: Waterworks, waiting: [Size], pipe: Size, link: Siz
     and works.network.borders(area_links(works, waiting, pipe), pipe, link)
 }
 
+// Whether the link has a path to the pipe that passes no reliably shut valve.
+pub spec fn may_lead_to(works: Waterworks, pipe: Size, link: Size) -> Bool {
+  works.network.borders(works.passing(:at_worst, []), pipe, link)
+}
+
 // `jobs` has each active job's pipe, `waiting` the valves on all of their shutoff lists, and
 // `reserved` the valves that were shut for them.
 pub fn advise(works: Waterworks, jobs: [Size], waiting: [Size], reserved: Set<Size>) -> Advice {
