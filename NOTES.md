@@ -1,10 +1,7 @@
 # Notes
 
 ## Open questions about the spec
-- Should an unconfirmed valve be ready to reopen even if opening it could let water into an active
-  job? The ticket lists every one that isn't stuck and whose reasons name no active job. But it may
-  really be shut, and be all that keeps a crew's pipe dry. Rule 1 outranks the ticket, so just those
-  valves are left off the list, as the first of the other rules says.
+None.
 
 ## Rules that must always hold
 1. No valve that's ready to reopen lets water into an active job, whichever of them I open and in
@@ -29,13 +26,15 @@
 12. An unconfirmed valve that's ready to reopen stays unconfirmed, and no shutoff or back-feed
     relies on it, until I report it opened or shut.
 13. A stuck valve is never ready to reopen.
+14. While a job can't be isolated, no valve with a possible path to it is ready to reopen.
 
 ## Other rules
 - A normally open valve that's unconfirmed, for whatever cause, is ready to reopen unless it's
-  stuck, its reasons name an active job, or opening it could break rule 1. It could if an active job
+  stuck, its reasons name an active job, or rule 1 or 14 keeps it back. Rule 1 does if an active job
   might be dry with it shut and wet with it open, for some way that the stuck, the unconfirmed and
-  the waiting valves could stand. Being in a job's area isn't enough, and an isolated job keeps none
-  back. One that's only kept back by rule 1 isn't marked "held for".
+  the waiting valves could stand. Being in a job's area isn't enough for that, and an isolated job
+  keeps none back. One that's only kept back by those rules isn't marked "held for".
+- A possible path to a job is one that passes no reliably shut valve. It may run through a source.
 - An unconfirmed valve that's normally shut is on neither ready list.
 - Rule 1 doesn't cover valves that are shut again before the ready ones are reopened. If a run has
   both lists, I reopen first and run it again.

@@ -54,10 +54,10 @@ normally open is ready to reopen, unless it's stuck or its reasons name an activ
 It stays unconfirmed, and nothing relies on it, until you report it opened or shut. One that's
 normally shut is on neither ready list.
 
-There's one more exception. **An unconfirmed valve isn't listed while it could be what keeps an
-active job dry**, since it may really be shut. It's listed once each such job is isolated or
-finished. But a job that can't be isolated, and is sure to have water anyway, keeps no valve back in
-this way, even one on its own pipe.
+There are two more exceptions, since it may really be shut. **An unconfirmed valve isn't listed
+while it could be what keeps an active job dry.** It's listed once each such job is isolated or
+finished. And **a job that can't be isolated keeps back every one that has a path to it** past no
+reliably shut valve, even if the job is sure to be wet anyway. Neither marks the valve "held for".
 
 ## Back-feeding a job's streets
 `--back-feed JOB` records the reports as usual, and prints only that job's back-feed. For J2 above,
@@ -239,6 +239,7 @@ Of reopening:
   ready, it rests on a search whose answer is checked on every call, with a panic if it's wrong.
   It doesn't cover more water getting into a job that's wet already, or turning any other valve
   first, even one that's ready to shut again.
+- While a job can't be isolated, no valve is ready that has a path to it past no reliably shut valve.
 - A stuck valve is never ready, and nor is one that's normally shut.
 - A valve that was shut for an active job and not opened since is never ready, and nor is one under
   "Keep shut".
@@ -246,8 +247,8 @@ Of reopening:
   or it touches the area around one, as NOTES.md describes. If opening a valve that touches an
   isolated job's area would bring anyone water, it would give water a possible way into that job.
 - An unconfirmed valve isn't ready if its reasons name an active job. Any other that's normally open
-  and isn't stuck is ready, so long as every active job is either isolated or sure to stay wet
-  through that run's shutoffs. At other times, that none is kept back needlessly is only tested.
+  and isn't stuck is ready, so long as no shutoff is waiting and the valve has no such path to a job
+  that can't be isolated. While one is waiting, that none is kept back needlessly is only tested.
 
 Of a back-feed:
 - Once the "First shut" valves are shut, opening any under "Then open" lets no water into the job,
@@ -270,8 +271,9 @@ Of shutting again:
   stand and whichever valves on the "Shut" lists have been shut.
 
 ## What's only tested
-- That an unconfirmed valve is only kept back for a job's sake if opening it could wet that job. The
-  model tries each way that the stuck, the unconfirmed and the waiting valves could stand.
+- That a job whose shutoff is waiting only keeps an unconfirmed valve back if opening it could wet
+  that job. The model tries each way that the stuck, the unconfirmed and the waiting valves could
+  stand.
 - That a back-feed supplies every pipe that it could, opens no valve that isn't needed, and chooses
   by rank.
 - Parsing the files, which includes refusing a comment after a statement.

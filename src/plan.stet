@@ -52,7 +52,7 @@ pub fn make(map: PipeMap, now: Situation) -> Plan {
   claim every link: Size {
     if is_worth_a_visit(now, link) {
       result.ready.has(link) or any job in now.jobs {
-        reopen.could_be_wetted(now.works, result.waiting, job.pipe.place)
+        reopen.may_keep_back(now.works, result.waiting, job.pipe.place, link)
       }
     } else {
       result.ready.has(link) == is_free(now, result.waiting, link)

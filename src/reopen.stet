@@ -86,7 +86,7 @@ pub fn advise(works: Waterworks, jobs: [Size], waiting: [Size], reserved: Set<Si
 
   claim every link: Size {
     if is_unconfirmed(works, link) and not reserved.has(link) {
-      result.ready.has(link) or any pipe in jobs { could_be_wetted(works, waiting, pipe) }
+      result.ready.has(link) or any pipe in jobs { may_keep_back(works, waiting, pipe, link) }
     } else {
       result.ready.has(link)
         == (works.is_reliably(link, :shut)
@@ -98,6 +98,9 @@ pub fn advise(works: Waterworks, jobs: [Size], waiting: [Size], reserved: Set<Si
 
   // Whichever of them are opened, no job that would have been dry gets water.
   claim every pipe in jobs { keeps_dry(works, waiting, result.ready, pipe) }
+  claim every pipe in jobs {
+    every link in result.ready { not leads_to_unstoppable(works, pipe, link) }
+  }
 
   fed = works.network.fed(works.passes(:reliably, waiting))
   held = jobs.map(pipe => valves_held_by(works, waiting, fed, pipe))
@@ -133,13 +136,24 @@ fn is_unconfirmed(works: Waterworks, link: Size) -> Bool {
       == Valve { is_normally_open: true, position: :unconfirmed, is_stuck: false }
 }
 
-// Whether the pipe may be dry at some moment, and yet has a possible way to get water.
-pub spec fn could_be_wetted(works: Waterworks, waiting: [Size], pipe: Size) -> Bool {
-  not stays_fed(works, waiting, pipe) and works.network.feeds(works.passing(:at_worst, []), pipe)
+// Whether the pipe can't be isolated, and the link may lead to it.
+spec fn leads_to_unstoppable(works: Waterworks, pipe: Size, link: Size) -> Bool {
+  works.network.feeds(works.passing(:all_shut, []), pipe) and may_lead_to(works, pipe, link)
+}
+
+// Whether a job on the pipe could be a reason to leave this unconfirmed valve alone. One that can
+// be isolated only is if it may be dry at some moment, and yet has a possible way to get water.
+pub spec fn may_keep_back(works: Waterworks, waiting: [Size], pipe: Size, link: Size) -> Bool {
+  if works.network.feeds(works.passing(:all_shut, []), pipe) {
+    may_lead_to(works, pipe, link)
+  } else {
+    not stays_fed(works, waiting, pipe) and works.network.feeds(works.passing(:at_worst, []), pipe)
+  }
 }
 
 // An unconfirmed valve may really be shut, so it isn't ready if it could be what keeps a job dry.
-// Touching a job's area isn't enough, since that already takes the valve to be open.
+// Touching a job's area isn't enough, since that already takes the valve to be open. But it is for
+// a job that can't be isolated, where any more water would do harm.
 fn ready_unconfirmed(
   works: Waterworks,
   jobs: [Size],
@@ -149,11 +163,14 @@ fn ready_unconfirmed(
   claim every link in result { is_unconfirmed(works, link) and not reserved.has(link) }
   claim every link: Size {
     if is_unconfirmed(works, link) and not reserved.has(link) {
-      result.has(link) or any pipe in jobs { could_be_wetted(works, waiting, pipe) }
+      result.has(link) or any pipe in jobs { may_keep_back(works, waiting, pipe, link) }
     }
   }
 
   claim every pipe in jobs { keeps_dry(works, waiting, result, pipe) }
+  claim every pipe in jobs {
+    every link in result { not leads_to_unstoppable(works, pipe, link) }
+  }
 
   found = works.links_where(link => is_unconfirmed(works, link) and not reserved.has(link))
   if found.is_empty() { return found }
@@ -162,12 +179,15 @@ fn ready_unconfirmed(
   worst = works.passes(:at_worst, [])
   fed = works.network.fed(least)
   wet = works.network.fed(worst)
-  exposed = jobs.filter(pipe => wet[pipe] and not fed[pipe])
+  unstoppable = works.network.fed(works.passes(:all_shut, []))
+  around = works.network.flood(worst, jobs.filter(pipe => unstoppable[pipe]))
+  apart = found.filter(link => not around[works.network.links[link].pipe])
+  exposed = jobs.filter(pipe => wet[pipe] and not fed[pipe] and not unstoppable[pipe])
   ready = if exposed.is_empty() {
-    found
+    apart
   } else {
     deciding = works.network.deciding_links(least, worst, exposed)
-    found.filter(link => not deciding[link])
+    apart.filter(link => not deciding[link])
   }
 
   prove every pipe in jobs {
@@ -182,6 +202,9 @@ fn ready_unconfirmed(
     prove network.is_within(least, now) and network.is_within(later, worst)
     network.feeds_with_more(works.network, least, now, pipe)
     network.feeds_with_more(works.network, later, worst, pipe)
+    if unstoppable[pipe] {
+      network.feeds_by_area(works.network, around, now, later, pipe)
+    }
   }
 
   ready

@@ -77,13 +77,22 @@ test "of the unconfirmed valves around a job, those that can't bring it water ar
     (1, :unconfirmed, 4),
     (4, :unconfirmed, 1),
   ])
-  expect advice_for(works, [2]).ready == [2, 3, 4]
+
+  // Behind a stuck valve the job can't be isolated, so it keeps them all back.
+  expect advice_for(works, [2]).ready == if first == :open { [2, 3, 4] } else { [] }
 }
 
 test "an unconfirmed valve is ready if water gets past it anyway" {
   expect advice_for(works_of([(0, :open, 1), (1, :unconfirmed, 2), (1, :bare, 2)]), [2]).ready
     == [1]
-  expect advice_for(works_of([(0, :bare, 1), (1, :unconfirmed, 0)]), [1]).ready == [1]
+}
+
+test "a job that can't be isolated keeps back each unconfirmed valve that may lead to it" {
+  expect advice_for(works_of([(0, :bare, 1), (1, :unconfirmed, 0)]), [1]).ready == []
+
+  between: Fitting = each(Fitting.all)
+  works = works_of([(0, :bare, 1), (0, between, 2), (2, :unconfirmed, 3), (4, :unconfirmed, 5)])
+  expect advice_for(works, [1]).ready == if between == :shut { [2, 3] } else { [3] }
 }
 
 test "two unconfirmed valves that could only flood a job together are both kept back" {
