@@ -843,6 +843,51 @@ test "a job that can't be isolated keeps unconfirmed valves back, as far as a sh
   })
 }
 
+const one_valve = "source R\njunction A\npipe P R A in Mill Road\nvalve V on P at R"
+
+// Runs a test's commands on that map, with a ledger that has these reports in it.
+fn with_ledger_of(reports: Str, scene: fn()) {
+  scenarios.run(main, autostart: false, files: [("map", one_valve.bytes)], () => {
+    write_file("first", reports)
+    expect run_command("map ledger first --create").stderr == ""
+    scene()
+  })
+}
+
+fn warning(line: Str, subject: Str, latest: Str) -> Text {
+  "valves: {line}: check the date: the ledger has a later report about {subject}, at {latest}\n"
+}
+
+test "a valve's report with last year's date is recorded, with a warning" with scenarios {
+  with_ledger_of("2027-01-02T08:00:00Z shut V", () => {
+    late = "2027-01-04T08:00:00Z started J on P\n2026-01-03T08:00:00Z opened V"
+    feed = printed("""
+      Back-feed for J on P in Mill Road:
+        First shut: none
+        Keep shut:
+          V on P at R
+        Then open: none
+        Supplied: none
+        Still cut off:
+          Mill Road: P
+      """)
+    expect back_feed_with("J", late)
+      == CommandResult { ..feed, stderr: warning("log:2", "valve V", "2027-01-02T08:00:00.000Z") }
+    expect back_feed_with("J", late) == feed
+  })
+}
+
+test "a burst that's misdated under a finished job's name gets a warning" with scenarios {
+  done = "2027-01-02T08:00:00Z started J on P\n2027-01-02T18:00:00Z finished J"
+  with_ledger_of(done, () => {
+    write_file("again", "{done}\n2026-01-04T08:00:00Z started J on P")
+    expect run_command("map ledger again") == CommandResult {
+      ..all_normal(),
+      stderr: warning("again:3", "job J", "2027-01-02T18:00:00.000Z"),
+    }
+  })
+}
+
 test "a run that's refused records nothing" with scenarios {
   with_town(() => {
     before = read_file("ledger")
