@@ -1001,7 +1001,9 @@ test "the command matches a plain model" (story: Story) with scenarios {
     expect run_command("interim ledger removals").stderr == ""
     result = run_command("map ledger late")
     outcome.town.check(result.stdout, result.exit_code)
-    expect run_command("map ledger prompt removals") == result
+    expect result.stderr
+      == outcome.backdated().map(((line, name, at)) => warning("late:{line}", name, at)).join("")
+    expect run_command("map ledger prompt removals") == CommandResult { ..result, stderr: "" }
     feed = run_command("map ledger --back-feed J{story.last_break}")
     outcome.town.check_back_feed("J{story.last_break}", feed.stdout, feed.exit_code)
 

@@ -163,6 +163,22 @@ pub fn Story.play(self) -> Outcome {
   Outcome { town, prompt, removals, removed, late }
 }
 
+// The line, the valve or job, and the latest known time, for each late report that needs a warning.
+pub fn Outcome.backdated(self) -> List<(Int, Text, Text)> {
+  known = @prompt.lines() + @removals.lines()
+  var found = List<(Int, Text, Text)>()
+  for index, line in @late.lines() {
+    words = line.words().list()
+    times = known.map(it => it.words().list()).filter(it => it[2] == words[2]).map(it => it[0])
+    if not known.has(line) and times.max() is some(latest) and words[0] < latest {
+      kind = if words[2].starts_with("V") { "valve" } else { "job" }
+      found.push((index + 1, "{kind} {words[2]}", latest))
+    }
+  }
+
+  found
+}
+
 type Position = open | shut | unknown
 
 // A report about a valve, in a crew's words.
