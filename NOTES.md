@@ -27,6 +27,8 @@ None.
     relies on it, until I report it opened or shut.
 13. A stuck valve is never ready to reopen.
 14. While a job can't be isolated, no valve with a possible path to it is ready to reopen.
+15. A run that records a new report warns me if the ledger already had a later one about the same
+    valve or job. A refused run gives no warning.
 
 ## Other rules
 - A normally open valve that's unconfirmed, for whatever cause, is ready to reopen unless it's
@@ -71,6 +73,9 @@ None.
 - Reports with the same time that disagree leave a valve unconfirmed or stuck, and a job active.
 - A valve that's repaired and shut, or opened, at the very same time is confirmed, whichever line
   comes first. The position is taken to have been seen after the repair.
+- For the warning about dates, `shut V for J` is about V alone, and every kind of report counts, even
+  one that overrules nothing. A new report that's on two lines gets a warning for each. Warnings
+  come in the order of the files and lines, before the output.
 - A job has one pipe for good. It can be started again after it has finished.
 - The map may change between runs. If an active job's pipe leaves it, runs are refused until one
   finishes that job. That refusal names any valves that have left the map too.

@@ -171,6 +171,15 @@ TIME is like `2027-01-08T06:40:00Z` or `2027-01-08T07:40:00+01:00`, and any line
 correct one, add a later one. If a report is dated in the future, or names an unknown valve, pipe or
 job, the run is refused and records nothing.
 
+A new report that's earlier than one which the ledger already had about the same valve or job is
+recorded as usual, but may have been overruled. So the run warns on standard error, with the latest
+time that the ledger had. Its output and exit code are the same, and a refused run gives no warning.
+
+    valves: late.log:2: check the date: the ledger has a later report about valve V, at 2027-01-02T08:00:00.000Z
+
+If the date is wrong, report it again with the right one. The warning has two limits: **a run's own
+reports aren't compared with each other, and later runs don't repeat it.**
+
 A new `removed` has to name a valve that has reports and is no longer on the map. If that name is
 ever on the map again, `removed` acts as an `unconfirmed` at that time would. So the valve isn't
 relied on until it's later opened or shut, and if it was stuck it stays stuck until it's repaired.
@@ -200,6 +209,9 @@ From the reports to the plan:
 - Adding reports to a ledger loses none and makes none up. No new one is dated in the future. A new
   `removed` names a valve that has reports and isn't on the map, and no other new report names a
   valve or a pipe that isn't on it.
+- The reports that are picked for a warning are just the new ones that are earlier than one in the
+  ledger about the same valve or job, each with the latest such time. Warnings are only worded once
+  the ledger has been saved.
 - A run only plans once it has saved the ledger, and it plans from that ledger and the map it read.
 - No plan is made, and no ledger is handed over to be saved, while a valve that has reports is
   missing from the map without a later `removed`. That refusal has just those valves. A run whose
@@ -278,6 +290,7 @@ Of shutting again:
   by rank.
 - Parsing the files, which includes refusing a comment after a statement.
 - That a run starts from the ledger that was saved before, and adds every file's reports to it.
+- That a run compares its reports with that ledger's dates, and prints each warning.
 - Refusing a report that names an unknown job or moves a job to another pipe, and accepting the
   reports that are right.
 - That a refused run leaves the ledger's file as it was, and says how each missing valve stands by

@@ -2,6 +2,7 @@
 import printf
 import time
 import ./back_feed
+import ./ledger { Backdated }
 import ./pipe_map { PipeMap, ValveSite }
 import ./plan { JobPlan, Outage }
 import ./reports { ValveReport }
@@ -101,6 +102,19 @@ pub fn refusal(losses: Losses) -> Text {
   }
 
   safe_text(lines)
+}
+
+// Has a line for each report that may have the wrong date.
+pub fn warnings(backdated: [Backdated]) -> Text {
+  safe_text(backdated.map(found => {
+    subject = match found.entry.report {
+      :valve(name, _) => "valve {name}"
+      :job(name, _) => "job {name}"
+    }
+
+    "valves: {found.entry.file}:{found.entry.line_number}: check the date: "
+      + "the ledger has a later report about {subject}, at {found.latest}"
+  }))
 }
 
 // Names and notes are other people's text, which mustn't be able to redraw a terminal.

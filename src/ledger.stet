@@ -1,7 +1,7 @@
 // Every report that has been accepted. This is all that's kept between runs.
 import json { Json }
 import ./pipe_map { PipeMap }
-import ./reports { Entry, JobReport, Report, ValveReport }
+import ./reports { Entry, JobReport, Report, Subject, ValveReport }
 
 // Reports are kept in sets, so reading one again changes nothing.
 pub type Ledger {
@@ -82,6 +82,54 @@ pub fn Ledger.with_entries(self, entries: [Entry], map: PipeMap, now: Moment) ->
   updated
 }
 
+// A new report, and the later time that the ledger had for the same valve or job.
+pub data Backdated { entry: Entry, latest: Moment }
+
+// Finds the reports that may have the wrong date. They aren't compared with each other.
+pub fn Ledger.backdated(self, entries: [Entry]) -> List<Backdated> {
+  claim every found in result {
+    entries.has(found.entry)
+      and not @has(found.entry.report)
+      and found.entry.report.time() < found.latest
+      and @is_latest(found.entry.report.subject(), found.latest)
+  }
+
+  claim every entry in entries {
+    if not @has(entry.report)
+        and @times_of(entry.report.subject()).any(time => entry.report.time() < time) {
+      any found in result { found.entry == entry }
+    }
+  }
+
+  new = entries.filter(entry => not @has(entry.report))
+  subjects = Set.of(new.map(entry => entry.report.subject()))
+  times = Map.of(subjects.keys(), subject => (subject, @latest_about(subject)))
+  new.filter_map(entry => {
+    latest = try times[entry.report.subject()]
+    if entry.report.time() < latest { Backdated { entry, latest } } else { none }
+  })
+}
+
+spec fn Ledger.times_of(self, subject: Subject) -> [Moment] {
+  match subject {
+    :valve(name) => @of_valve(name).map(report => report.time)
+    :job(name) => @of_job(name).map(report => report.time)
+  }
+}
+
+spec fn Ledger.is_latest(self, subject: Subject, latest: Moment) -> Bool {
+  @times_of(subject).has(latest) and every time in @times_of(subject) { time <= latest }
+}
+
+fn Ledger.latest_about(self, subject: Subject) -> Moment? {
+  claim if result is some(time) { @is_latest(subject, time) } else { @times_of(subject).size == 0 }
+
+  match subject {
+    :valve(name) => (try @valves.get(name)).map(report => report.time).max()
+    :job(name) => (try @jobs.get(name)).map(report => report.time).max()
+  }
+}
+
 // The pipe that the job was first started on, or none if it never was.
 pub fn Ledger.pipe_of(self, job: Str) -> Text? {
   for report in try @jobs.get(job) {
@@ -94,12 +142,7 @@ pub fn Ledger.pipe_of(self, job: Str) -> Text? {
 // Why the report can't be added. `updated` is this ledger with all of the run's reports in it.
 fn Ledger.objection(self, report: Report, updated: Ledger, map: PipeMap, now: Moment) -> Text? {
   // A mistyped year would otherwise outrank every true report that came after it.
-  time = match report {
-    :valve(_, about) => about.time
-    :job(_, about) => about.time
-  }
-
-  if time > now { return "{time} is in the future" }
+  if report.time() > now { return "{report.time()} is in the future" }
 
   match report {
     :valve(name, about) if about.action == :removed => {

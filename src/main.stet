@@ -9,7 +9,7 @@ import ./back_feed
 import ./briefing { Briefing }
 import ./history
 import ./input { BadLine }
-import ./ledger { BadReport, Ledger }
+import ./ledger { Backdated, BadReport, Ledger }
 import ./pipe_map { NoSource, PipeMap }
 import ./plan
 import ./reports { Entry }
@@ -53,6 +53,9 @@ claim before plan.make(map, _) {
 claim before plan.make(_, _) { io.update returned _ }
 claim never uses files except [files.read, io.update]
 
+// A run only warns of a report's date once it has saved that report.
+claim before briefing.warnings(_) { io.update returned _ }
+
 // Why a run stopped, in words for the user.
 data Stop { message: Text }
 
@@ -91,12 +94,13 @@ fn decode_ledger(saved: [u8]?, options: Options) -> Ledger {
   Ledger.new()
 }
 
-// Adds the reports, all or none, while other runs wait. Returns how the network then stands.
+// Adds the reports, all or none, while other runs wait, and warns of any that may be misdated.
+// Returns how the network then stands.
 fn record(options: Options, map: PipeMap) -> Situation {
   var entries = List<Entry>()
   for file in options.reports { entries.append(read_reports(file)) }
 
-  var standing: Situation? = none
+  var standing: Situation? = none, backdated = List<Backdated>()
   now = Clock.now()
   io.update(options.ledger.path(), saved => {
     // What's saved is the ledger that the plan is made from, and the map accounts for its valves.
@@ -119,9 +123,11 @@ fn record(options: Options, map: PipeMap) -> Situation {
     }
 
     standing = found
+    backdated = earlier.backdated(entries)
     json.encode(book).into_bytes()
   })
 
+  if not backdated.is_empty() { io.print_error(briefing.warnings(backdated)) }
   standing else panic("an update that succeeds has run its function")
 }
 

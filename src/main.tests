@@ -888,6 +888,41 @@ test "a burst that's misdated under a finished job's name gets a warning" with s
   })
 }
 
+test "a report is only compared with the saved ones about its own valve or job" with scenarios {
+  with_ledger_of("2027-01-02T08:00:00Z started V on P\n2027-01-01T08:00:00Z shut V", () => {
+    write_file(
+      "log",
+      """
+        2027-01-09T08:00:00Z opened V
+        2027-01-01T09:00:00Z shut V for V
+        2027-01-01T09:00:00+01:00 stuck V
+        2026-01-01T08:00:00Z started K on P
+        """,
+    )
+    expect run_command("map ledger log").stderr == ""
+  })
+}
+
+test "each line gets a warning, and no name can break it or redraw the terminal" with scenarios {
+  with_ledger_of("2027-01-02T08:00:00Z started J\u{1b}[31m on P", () => {
+    write_file("log", "2026-01-02T08:00:00Z finished J\u{1b}[31m\n".repeat(2))
+    lines = [1, 2].map(n => warning("log:{n}", "job J\u{fffd}[31m", "2027-01-02T08:00:00.000Z"))
+    expect run_command("map ledger log").stderr == lines.join("")
+  })
+}
+
+test "a run that's refused gives no warning, and the next that records it does" with scenarios {
+  with_ledger_of("2027-01-02T08:00:00Z shut V", () => {
+    write_file("log", "2026-01-03T08:00:00Z opened V")
+    write_file("wrong", "2027-01-03T08:00:00Z shut V9")
+    expect run_command("map ledger log wrong") == refused("wrong:1: the map has no valve V9")
+    expect run_command("map ledger log --back-feed J")
+      == refused("job J isn't active, so it has no back-feed")
+    expect run_command("map ledger log").stderr
+      == warning("log:1", "valve V", "2027-01-02T08:00:00.000Z")
+  })
+}
+
 test "a run that's refused records nothing" with scenarios {
   with_town(() => {
     before = read_file("ledger")

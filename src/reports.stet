@@ -13,6 +13,23 @@ pub JobReport is Json
 
 pub type Report = valve(name: Text, report: ValveReport) | job(name: Text, report: JobReport)
 
+// What a report is about. A valve and a job may have the same name.
+pub type Subject = valve(name: Text) | job(name: Text)
+
+pub fn Report.subject(self) -> Subject {
+  match self {
+    :valve(name, _) => :valve(name)
+    :job(name, _) => :job(name)
+  }
+}
+
+pub fn Report.time(self) -> Moment {
+  match self {
+    :valve(_, about) => about.time
+    :job(_, about) => about.time
+  }
+}
+
 // A report, and where it was read.
 pub data Entry { file: Text, line_number: Int, report: Report }
 

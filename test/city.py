@@ -13,12 +13,12 @@ def write(name, lines):
         file.writelines(line + "\n" for line in lines)
 
 
-def run(*arguments):
+def run(*arguments, stderr=None):
     started = time.monotonic()
     command = [os.environ["PROGRAM"], "map", "ledger", *arguments]
-    output = subprocess.run(command, check=True, stdout=subprocess.PIPE, text=True).stdout
+    ended = subprocess.run(command, check=True, stdout=subprocess.PIPE, stderr=stderr, text=True)
     print(f"{' '.join(arguments)}: {time.monotonic() - started:.1f} s")
-    return output
+    return ended.stdout
 
 
 # Each pipe is a street of its own. Its valve at the west or north end has its name.
@@ -116,3 +116,19 @@ write("middle", ["2020-03-02T08:00:00Z started K on E150_150"])
 assert run("middle").endswith("Ready to reopen: none\n")
 write("main", ["2020-03-02T09:00:00Z shut In for J"])
 assert run("main").split("Ready to reopen:\n")[1].splitlines() == every_valve
+
+# One valve has a long history, and as many reports again come in with the wrong year.
+os.remove("ledger")
+write("long", [f"2020-01-01T08:00:00Z shut In -- visit {n}" for n in range(100_000)])
+run("long", "--create")
+write("misdated", [f"2019-01-01T08:00:00Z opened In -- visit {n}" for n in range(100_000)])
+with open("warnings", "w") as file:
+    assert run("misdated", stderr=file).endswith("Ready to reopen:\n  In on Main at R\n")
+with open("warnings") as file:
+    assert [line.split()[1] for line in file] == [f"misdated:{n + 1}:" for n in range(100_000)]
+
+# The run goes on if nobody is reading its warnings.
+reader, writer = os.pipe()
+os.close(reader)
+write("misdated", ["2019-01-02T08:00:00Z opened In"])
+assert run("misdated", stderr=writer).endswith("Ready to reopen:\n  In on Main at R\n")

@@ -46,6 +46,11 @@ if [ -c /dev/full ]; then
   expect_text err 'the reports are recorded'
   expect_exit 0 "$PROGRAM" map data/ledger
   expect_text out 'V1 on P1 at R: stuck shut'
+
+  # A warning that's lost changes nothing else.
+  echo '2019-01-02T08:00:00Z opened V1' > log
+  expect_exit 0 sh -c '"$PROGRAM" map data/ledger log 2> /dev/full'
+  expect_text out 'V1 on P1 at R: stuck shut'
 fi
 
 expect_exit 2 "$PROGRAM" map
