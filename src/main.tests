@@ -466,6 +466,40 @@ test "a back-feed opens boundary valves, and goes round doubtful ones" with scen
   })
 }
 
+// Plans the back-feed for a job J on P1 of this map, after these reports, which have the same time.
+fn back_feed_on(map: Str, lines: [Str]) -> CommandResult {
+  write_file("map", map)
+  reports = lines.map(line => "2026-06-01T08:00:00Z {line}\n").join("")
+  back_feed_with("J", "{reports}2026-06-01T08:00:00Z started J on P1")
+}
+
+test "a back-feed lists a street that it dries beyond a stuck boundary valve" with scenarios {
+  twin = """
+    source R
+    junction A C
+    pipe P1 R A in Mill Road
+    pipe P2 R C in Park Road
+    pipe L A C
+    valve V1 on P1 at R
+    valve V2 on P2 at R
+    valve B on L at A normally shut
+    """
+  scenarios.run(main, autostart: false, () => {
+    expect back_feed_on(twin, ["stuck B"]) == printed("""
+      Back-feed for J on P1 in Mill Road:
+        First shut:
+          V1 on P1 at R
+          V2 on P2 at R
+        Keep shut: none
+        Then open: none
+        Supplied: none
+        Still cut off:
+          Mill Road: P1
+          Park Road: P2
+      """)
+  })
+}
+
 test "a back-feed lists streets and pipes by name, and no name can redraw the terminal"
     with scenarios {
   scenarios.run(main, autostart: false, () => {
