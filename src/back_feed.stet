@@ -39,6 +39,8 @@ pub fn make(map: PipeMap, now: Situation, job: Size) -> BackFeed? {
     is_shutoff_of(feed, changed, now.jobs[job].pipe.place)
   }
 
+  claim if result is some(feed) { lists_every_loss(feed, now.works, map.streets) }
+
   // No stuck or unconfirmed valve is on any of its lists, even one that's ready to reopen.
   claim if result is some(feed) {
     every link in feed.shut + feed.kept + feed.opened { not now.works.is_doubtful(link) }
@@ -323,6 +325,27 @@ spec fn has_water(feed: BackFeed, works: Waterworks) -> Bool {
   every flow: List<Bool> {
     every place in feed.supplied {
       if is_made(feed, works, flow) { works.network.feeds(flow, place) }
+    }
+  }
+}
+
+// What the links pass once the back-feed is made, if they were as in `before`.
+spec fn links_after(feed: BackFeed, before: [Bool]) -> [Bool] {
+  range_list(0, before.size)
+    .map(link => feed.opened.has(link) or (before[link] and not feed.shut.has(link)))
+}
+
+spec fn loses_water(feed: BackFeed, works: Waterworks, before: [Bool], place: Size) -> Bool {
+  works.network.feeds(before, place) and not works.network.feeds(links_after(feed, before), place)
+}
+
+// Whether each street's pipe that would lose its last path to a source is listed as still cut off.
+spec fn lists_every_loss(feed: BackFeed, works: Waterworks, streets: [Street]) -> Bool {
+  every street in streets {
+    every place in street.pipes {
+      if loses_water(feed, works, works.passing(:possibly, []), place) {
+        feed.still_cut_off.has(place)
+      }
     }
   }
 }

@@ -707,6 +707,7 @@ pub fn Town.check_back_feed(self, name: Str, output: Str, exit_code: Int) {
   area = changed.area_around(pipe, shut)
   kept = changed.valves_where((end, valve) => valve.position == :shut and @sides_in(end, area) == 1)
 
+  @check_losses_are_listed(output)
   expect exit_code == 0
   expect output
     == "{heading}\n"
@@ -721,6 +722,16 @@ pub fn Town.check_back_feed(self, name: Str, output: Str, exit_code: Int) {
       + titled("Supplied", @street_lines(supplied))
       + titled("Still cut off", @street_lines(cut_off.filter(n => not supplied.has(n))))
   @check_back_feed_is_harmless(pipe, shut, opened, supplied, shutoffs.values().flat_map(it => it))
+}
+
+// Follows the back-feed as it's printed. No street's pipe goes dry without being named.
+fn Town.check_losses_are_listed(self, output: Str) {
+  shut = @valves_under(output, "  First shut:")
+  opened = @valves_under(output.replace(" (normally shut)", ""), "  Then open:")
+  named = lines_under(output, "  Still cut off:").join(", ") + ","
+  before = @wet_places((_, it) => it.position != :shut)
+  after = @wet_places((end, it) => opened.has(end) or (it.position != :shut and not shut.has(end)))
+  expect @streets_where(n => before[n] and not after[n] and not named.contains(" P{n},")).is_empty()
 }
 
 fn Town.cut_off(self, pipe: Int, shut: [Int]) -> List<Int> {
