@@ -63,8 +63,8 @@ None.
 - A valve whose reasons name no job is ready as soon as no job needs it, whatever its note says.
 - A back-feed judges a boundary valve's reasons as if it were normally open. So one that was
   reported `shut B for J` isn't opened while J is active, even for J's own back-feed.
-- In finding the pipes that are cut off, a boundary valve counts as shut if it's recorded as shut
-  now, stuck or not. One that's only on the job's "Shut" list doesn't.
+- In finding the pipes that are cut off, a boundary valve only stops the way if it's reliably shut
+  now. One that's stuck, or is only on the job's "Shut" list, doesn't.
 - A stuck valve keeps its recorded position when supply is judged, so a back-feed may run through
   one that's stuck open. But no place is safe on account of a boundary valve that's stuck open.
 - A pipe can be at risk even if it's in no street, or is dry now. A valve that's waiting to be shut

@@ -122,7 +122,7 @@ If a run has valves both to reopen and to shut again, reopen first, and run it a
 ### How a back-feed is chosen
 - A place is dry if it would have no path to a source once the job's ordinary shutoff is made. An
   unconfirmed valve counts as a path. A pipe is cut off if it's in a street, is dry, and can be
-  reached from the job's pipe through dry places, without passing a shut boundary valve.
+  reached from the job's pipe through dry places, without passing a reliably shut boundary valve.
 - A valve may be opened if it's reliably shut and would be ready to reopen, except that it may touch
   this job's area, and a boundary valve is judged as if it were normally open. It can't be one of
   the job's nearest reliable valves.
@@ -269,8 +269,9 @@ Of a back-feed:
 - Once it's made, every pipe under "Supplied" has water, however the unconfirmed valves stand, so
   long as no other valve has been shut.
 - The two lists of streets have just the pipes that are cut off, as defined above, and "Supplied"
-  has just those that the chosen valves supply. **They aren't an outage list.** A street beyond a
-  boundary valve that's stuck shut can lose its water and be on neither. An ordinary run lists it.
+  has just those that the chosen valves supply.
+- Every street's pipe that has a path to a source, and would have none once it's made, is under
+  "Still cut off", where an unconfirmed valve counts as a path.
 - "First shut" and "Keep shut" are the ordinary lists, as they'd be with the chosen valves open.
 - Each valve under "Then open" is one that may be opened. None was shut for an active job and not
   opened since, even if it's a boundary valve. Which of them are chosen is only tested.

@@ -56,6 +56,7 @@ pub fn make(map: PipeMap, now: Situation, job: Size) -> BackFeed? {
   opened = works.network.links_to_open(works.passes(:surely, nearest), candidates, cut_off)
   feed = with_opened(works, pipe, opened, nearest, cut_off)
   proof other_jobs_stay_dry(now, ordinary.waiting, job, usual.shut, feed)
+  proof losses_are_cut_off(feed, works, pipe, usual.shut, works.passing(:possibly, []))
   feed
 }
 
@@ -119,10 +120,11 @@ fn with_opened(
   feed
 }
 
-// The links that have no shut boundary valve, and are dry at both ends once `shut` is shut.
+// The links that have no reliably shut boundary valve, and are dry at both ends once `shut` is
+// shut.
 spec fn dry_links(works: Waterworks, shut: [Size]) -> [Bool] {
   range_list(0, works.valves.size).map(
-    at => not (works.is_boundary(at) and works.valves[at]?.position == :shut)
+    at => not (works.is_boundary(at) and works.is_reliably(at, :shut))
       and not works.network.feeds(works.passing(:possibly, shut), works.network.links[at].pipe)
       and not works.network.feeds(works.passing(:possibly, shut), works.network.links[at].junction)
   )
@@ -148,7 +150,7 @@ fn cut_off_pipes(works: Waterworks, streets: [Street], pipe: Size, shut: [Size])
   wet = works.network.fed(works.passes(:possibly, shut))
   within_zone = List.filled_by(
     works.valves.size,
-    at => not (works.is_boundary(at) and works.valves[at]?.position == :shut),
+    at => not (works.is_boundary(at) and works.is_reliably(at, :shut)),
   )
   through = works.network.avoiding(within_zone, wet)
   prove through == dry_links(works, shut)
@@ -347,6 +349,79 @@ spec fn lists_every_loss(feed: BackFeed, works: Waterworks, streets: [Street]) -
         feed.still_cut_off.has(place)
       }
     }
+  }
+}
+
+// A place can only lose its water if the job's pipe leads to it through dry links, and the
+// back-feed doesn't supply it.
+proof fn losses_are_cut_off(
+  feed: BackFeed,
+  works: Waterworks,
+  pipe: Size,
+  usual: [Size],
+  before: [Bool],
+) {
+  require pipe < works.network.place_count
+  require isolates(feed, works, pipe), shutoff.isolates(works, usual, pipe)
+  require is_within(works.passing(:possibly, []), before)
+  require is_within(before, works.passing(:possibly, []))
+  claim every place in 0..works.network.place_count {
+    if loses_water(feed, works, before, place) {
+      works.network.connects(dry_links(works, usual), pipe, place)
+        and not is_supplied(works, pipe, feed.opened, place)
+    }
+  }
+
+  net = works.network
+  tightest = works.passing(:all_shut, [])
+  sealed = works.passing(:at_worst, usual)
+  least = works.passing(:possibly, usual)
+  after = links_after(feed, before)
+  through = dry_links(works, usual)
+
+  // What keeps its water through the ordinary shutoff keeps it through the back-feed.
+  prove every link in feed.shut {
+    not least[link] or not net.feeds(least, net.links[link].pipe)
+  } by {
+    network.dry_at_border(net, tightest, least, sealed, pipe, link)
+  }
+
+  prove every place in 0..net.place_count {
+    if net.feeds(least, place) { net.feeds(after, place) }
+  } by {
+    network.feeds_without_dry_links(net, least, after, place)
+  }
+
+  // Dry links lead from the job's pipe to one side of each valve that's shut.
+  prove every place in 0..net.place_count {
+    if net.connects(tightest, pipe, place) { not net.feeds(least, place) }
+  } by {
+    network.connects_with_more(net, tightest, sealed, pipe, place)
+    network.feeds_alike(net, sealed, pipe, place)
+    network.feeds_with_more(net, least, sealed, place)
+  }
+
+  network.connects_by_same_links(net, tightest, through, pipe)
+
+  // So those places and the ones that stay fed have the sources, and no link leads out of them.
+  kept = range_list(0, net.place_count)
+    .map(place => net.connects(through, pipe, place) or net.feeds(after, place))
+  prove every at, link in net.links {
+    if before[at] { kept[link.pipe] == kept[link.junction] }
+  } by {
+    if after[at] { network.feeds_across(net, after, at) }
+    if through[at] { network.connects_across(net, through, pipe, at) }
+  }
+
+  prove every source in net.sources { kept[source] } by {
+    network.connects_to_itself(net, after, source)
+  }
+
+  network.stays_inside(net, before, kept)
+  prove every place in 0..net.place_count {
+    if is_supplied(works, pipe, feed.opened, place) { net.feeds(after, place) }
+  } by {
+    network.feeds_with_more(net, supply_links(works, pipe, feed.opened), after, place)
   }
 }
 

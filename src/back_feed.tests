@@ -53,3 +53,10 @@ test "a street that has a path through an unconfirmed valve isn't cut off" {
 test "nothing is opened into a street that can't be parted from the job" {
   expect opened_after([each("stuck V2", "unconfirmed V2")]) == []
 }
+
+test "a street beyond a boundary valve that's stuck shut is supplied like any other" {
+  beyond = town.replace("valve V2 on P1 at A", "valve V2 on P1 at A normally shut")
+    + "\npipe P4 R A\nvalve V4 on P4 at R\nvalve V5 on P2 at A"
+  expect opened_after([], beyond) == []
+  expect opened_after(["stuck V2"], beyond) == ["B1"]
+}

@@ -737,7 +737,10 @@ fn Town.check_losses_are_listed(self, output: Str) {
 fn Town.cut_off(self, pipe: Int, shut: [Int]) -> List<Int> {
   wet = @wet_places((end, valve) => valve.position != :shut and not shut.has(end))
   reached = @spread([pipe], end => {
-    is_border = @valves.get(end) is some(valve) and valve.is_boundary and valve.position == :shut
+    is_border = @valves.get(end) is some(valve)
+      and valve.is_boundary
+      and valve.position == :shut
+      and valve.is_trusted()
     @sides_in(end, wet) == 0 and not is_border
   })
 
