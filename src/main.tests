@@ -457,6 +457,9 @@ test "a back-feed opens boundary valves, and goes round doubtful ones" with scen
           Park Road: P3, P4
         Still cut off:
           Hill Road: P2
+        May be cut off, if an unconfirmed valve is shut:
+          North Road: P5
+          Well Lane: P6
       """)
 
     // Only the job that's asked about decides the exit code.
@@ -496,6 +499,80 @@ test "a back-feed lists a street that it dries beyond a stuck boundary valve" wi
         Still cut off:
           Mill Road: P1
           Park Road: P2
+      """)
+  })
+}
+
+test "a back-feed warns of a street that depends on an unconfirmed valve" with scenarios {
+  ring = """
+    source R
+    junction A B
+    pipe P1 R A
+    pipe P2 A B in Park Road
+    pipe L R B
+    valve V1 on P1 at R
+    valve V2 on P1 at A
+    valve X on L at B normally shut
+    """
+  scenarios.run(main, autostart: false, () => {
+    expect back_feed_on(ring, ["repaired X"]) == printed("""
+      Back-feed for J on P1:
+        First shut:
+          V1 on P1 at R
+          V2 on P1 at A
+        Keep shut: none
+        Then open: none
+        Supplied: none
+        Still cut off: none
+        May be cut off, if an unconfirmed valve is shut:
+          Park Road: P2
+      """)
+
+    // It still does once the job is isolated.
+    expect back_feed_on(ring, ["shut V1 for J", "shut V2 for J"]).stdout
+      .ends_with("is shut:\n    Park Road: P2\n")
+  })
+}
+
+test "streets beyond a stuck boundary valve are supplied, cut off or in doubt" with scenarios {
+  beyond = """
+    source R
+    junction A C D E F
+    pipe P1 R A in Mill Road
+    pipe P2 R C in Park Road
+    pipe P3 C D in Elm Close
+    pipe P4 C E in Fir Walk
+    pipe L A C
+    pipe L2 R D
+    pipe L3 R E
+    pipe P5 E F in Fir Walk
+    valve V1 on P1 at R
+    valve V2 on P2 at R
+    valve V3 on P3 at C
+    valve V4 on P4 at C
+    valve B on L at A normally shut
+    valve B2 on L2 at D normally shut
+    valve B3 on L3 at E normally shut
+    """
+  scenarios.run(main, autostart: false, () => {
+    lines = ["stuck B", "unconfirmed B3", "shut V1 for J", "shut V2 for J", "shut V4 for J"]
+    expect back_feed_on(beyond, lines) == printed("""
+      Back-feed for J on P1 in Mill Road:
+        First shut:
+          V3 on P3 at C
+        Keep shut:
+          V1 on P1 at R
+          V2 on P2 at R
+          V4 on P4 at C
+        Then open:
+          B2 on L2 at D (normally shut)
+        Supplied:
+          Elm Close: P3
+        Still cut off:
+          Mill Road: P1
+          Park Road: P2
+        May be cut off, if an unconfirmed valve is shut:
+          Fir Walk: P4, P5
       """)
   })
 }
