@@ -17,6 +17,7 @@ pub data BackFeed {
   opened: List<Size>,
   supplied: List<Size>,
   still_cut_off: List<Size>,
+  in_doubt: List<Size>,  // These may be cut off, if an unconfirmed valve is shut.
 }
 
 // Plans for the job at this position in `now.jobs`. Returns none if it can't be isolated.
@@ -39,7 +40,10 @@ pub fn make(map: PipeMap, now: Situation, job: Size) -> BackFeed? {
     is_shutoff_of(feed, changed, now.jobs[job].pipe.place)
   }
 
-  claim if result is some(feed) { lists_every_loss(feed, now.works, map.streets) }
+  claim if result is some(feed) {
+    lists_every_loss(feed, now.works, map.streets)
+      and warns_of_every_loss(feed, now.works, map.streets)
+  }
 
   // No stuck or unconfirmed valve is on any of its lists, even one that's ready to reopen.
   claim if result is some(feed) {
@@ -96,6 +100,7 @@ fn with_opened(
     opened,
     supplied: cut_off.filter(place => wet[place]),
     still_cut_off: cut_off.filter(place => not wet[place]),
+    in_doubt: [],
   }
 
   // Opening reliable valves doesn't change which ones are nearest.
@@ -347,6 +352,22 @@ spec fn lists_every_loss(feed: BackFeed, works: Waterworks, streets: [Street]) -
     every place in street.pipes {
       if loses_water(feed, works, works.passing(:possibly, []), place) {
         feed.still_cut_off.has(place)
+      }
+    }
+  }
+}
+
+// Whether each one that would lose its water is on a list, however the unconfirmed valves stand.
+spec fn warns_of_every_loss(feed: BackFeed, works: Waterworks, streets: [Street]) -> Bool {
+  every before: List<Bool> {
+    if is_within(works.passing(:surely, []), before)
+        and is_within(before, works.passing(:possibly, [])) {
+      every street in streets {
+        every place in street.pipes {
+          if loses_water(feed, works, before, place) {
+            feed.still_cut_off.has(place) or feed.in_doubt.has(place)
+          }
+        }
       }
     }
   }

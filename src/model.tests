@@ -697,9 +697,11 @@ pub fn Town.check_back_feed(self, name: Str, output: Str, exit_code: Int) {
   }
 
   shutoffs = Map.of(@active_jobs.keys(), n => (n, @shutoff(n % 8)))
-  cut_off = @cut_off(pipe, shutoffs[job])
+  cut_off = @cut_off(pipe, shutoffs[job], [:open, :unknown])
   opened = @valves_to_open(job, cut_off, shutoffs)
   supplied = @supplied(pipe, cut_off, opened)
+  in_doubt = @cut_off(pipe, shutoffs[job], [:open])
+    .filter(n => not cut_off.has(n) and @supplied(pipe, [n], opened).is_empty())
 
   var changed = copy self
   for end in opened { changed.valves[end].position = :open }
@@ -721,21 +723,33 @@ pub fn Town.check_back_feed(self, name: Str, output: Str, exit_code: Int) {
       )
       + titled("Supplied", @street_lines(supplied))
       + titled("Still cut off", @street_lines(cut_off.filter(n => not supplied.has(n))))
+      + if in_doubt.is_empty() { "" } else { titled(doubt_title, @street_lines(in_doubt)) }
   @check_back_feed_is_harmless(pipe, shut, opened, supplied, shutoffs.values().flat_map(it => it))
 }
 
-// Follows the back-feed as it's printed. No street's pipe goes dry without being named.
+const doubt_title = "May be cut off, if an unconfirmed valve is shut"
+
+// Follows the back-feed as it's printed. No street's pipe goes dry without being named, with the
+// unconfirmed valves all open, all shut, or all shut but one.
 fn Town.check_losses_are_listed(self, output: Str) {
   shut = @valves_under(output, "  First shut:")
   opened = @valves_under(output.replace(" (normally shut)", ""), "  Then open:")
-  named = lines_under(output, "  Still cut off:").join(", ") + ","
-  before = @wet_places((_, it) => it.position != :shut)
-  after = @wet_places((end, it) => opened.has(end) or (it.position != :shut and not shut.has(end)))
-  expect @streets_where(n => before[n] and not after[n] and not named.contains(" P{n},")).is_empty()
+  unknown = @valves_where((_, it) => it.position == :unknown)
+  for passing in [unknown, List<Int>()] + unknown.map(end => List.filled(1, end)) {
+    var lines = lines_under(output, "  Still cut off:")
+    if passing != unknown { lines += lines_under(output, "  {doubt_title}:") }
+    named = lines.join(", ") + ","
+    open = passing + @valves_where((_, it) => it.position == :open)
+    before = @wet_places((end, _) => open.has(end))
+    after = @wet_places((end, _) => opened.has(end) or (open.has(end) and not shut.has(end)))
+    expect @streets_where(n => before[n] and not after[n] and not named.contains(" P{n},"))
+      .is_empty()
+  }
 }
 
-fn Town.cut_off(self, pipe: Int, shut: [Int]) -> List<Int> {
-  wet = @wet_places((end, valve) => valve.position != :shut and not shut.has(end))
+// `paths` has the positions in which a valve counts as a path to a source.
+fn Town.cut_off(self, pipe: Int, shut: [Int], paths: [Position]) -> List<Int> {
+  wet = @wet_places((end, valve) => paths.has(valve.position) and not shut.has(end))
   reached = @spread([pipe], end => {
     is_border = @valves.get(end) is some(valve)
       and valve.is_boundary
