@@ -29,6 +29,8 @@ None.
 14. While a job can't be isolated, no valve with a possible path to it is ready to reopen.
 15. A run that records a new report warns me if the ledger already had a later one about the same
     valve or job. A refused run gives no warning.
+16. However the unconfirmed valves stand, every street pipe that loses water by a back-feed is under
+    "Still cut off" or "May be cut off".
 
 ## Other rules
 - A normally open valve that's unconfirmed, for whatever cause, is ready to reopen unless it's
@@ -63,8 +65,10 @@ None.
 - A valve whose reasons name no job is ready as soon as no job needs it, whatever its note says.
 - A back-feed judges a boundary valve's reasons as if it were normally open. So one that was
   reported `shut B for J` isn't opened while J is active, even for J's own back-feed.
-- In finding the pipes that are cut off, a boundary valve only stops the way if it's reliably shut
-  now. One that's stuck, or is only on the job's "Shut" list, doesn't.
+- In finding the pipes that are cut off, or may be, a boundary valve only stops the way if it's
+  reliably shut now. One that's stuck, or is only on the job's "Shut" list, doesn't.
+- A pipe that only may be cut off, and that the chosen valves supply, is on none of a back-feed's
+  lists. Rule 16 is about a back-feed once it's made, with no other job's shutoff made meanwhile.
 - A stuck valve keeps its recorded position when supply is judged, so a back-feed may run through
   one that's stuck open. But no place is safe on account of a boundary valve that's stuck open.
 - A pipe can be at risk even if it's in no street, or is dry now. A valve that's waiting to be shut

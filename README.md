@@ -133,6 +133,12 @@ If a run has valves both to reopen and to shut again, reopen first, and run it a
   ranked before boundary valves, and then by name. The last is left out if the rest supply as much,
   then the next to last, and so on. Above, B3 alone would have done, but B1 and B2 come first.
 - "First shut" and "Keep shut" are the job's ordinary lists, as they'd be with those valves open.
+- A pipe may be cut off if it isn't, but would be if an unconfirmed valve didn't count as a path. No
+  valve is opened for it. Unless the chosen valves supply it anyway, it's on a last list, even if
+  the job is isolated already. That list is left out when it's empty:
+
+      May be cut off, if an unconfirmed valve is shut:
+        North Road: P5
 
 It exits with 0, even with nothing to open, or with 1 if that job can't be isolated. If the job
 isn't active once the reports are read, the run is refused and records nothing.
@@ -268,10 +274,13 @@ Of a back-feed:
   really do, and however far the other crews have got with their shutoffs.
 - Once it's made, every pipe under "Supplied" has water, however the unconfirmed valves stand, so
   long as no other valve has been shut.
-- The two lists of streets have just the pipes that are cut off, as defined above, and "Supplied"
-  has just those that the chosen valves supply.
-- Every street's pipe that has a path to a source, and would have none once it's made, is under
-  "Still cut off", where an unconfirmed valve counts as a path.
+- "Supplied" and "Still cut off" have just the pipes that are cut off, as defined above, and the
+  first has just those that the chosen valves supply. "May be cut off" has just the pipes that may
+  be, and that those valves don't supply.
+- However the unconfirmed valves stand, every street's pipe that has water now, and would have none
+  once it's made, is under "Still cut off" or "May be cut off". If that's so with all of them open,
+  it's under "Still cut off". This doesn't cover the time between shutting and opening, or what other
+  jobs' shutoffs add.
 - "First shut" and "Keep shut" are the ordinary lists, as they'd be with the chosen valves open.
 - Each valve under "Then open" is one that may be opened. None was shut for an active job and not
   opened since, even if it's a boundary valve. Which of them are chosen is only tested.

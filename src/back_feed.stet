@@ -8,7 +8,7 @@ import ./reopen
 import ./reports { ValveReport }
 import ./shutoff
 import ./situation { Situation }
-import ./waterworks { Waterworks }
+import ./waterworks { View, Waterworks }
 
 // Valves are given by their links, and pipes by their places.
 pub data BackFeed {
@@ -54,23 +54,25 @@ pub fn make(map: PipeMap, now: Situation, job: Size) -> BackFeed? {
   pipe = now.jobs[job].pipe.place
   ordinary = plan.make(map, now)
   usual = try ordinary.jobs[job].shutoff
-  cut_off = cut_off_pipes(works, map.streets, pipe, usual.shut)
+  cut_off = cut_off_pipes(works, :possibly, map.streets, pipe, usual.shut)
+  unsure = except(cut_off_pipes(works, :surely, map.streets, pipe, usual.shut), cut_off)
   nearest = shutoff.nearest_valves(works, pipe)
   candidates = ranked(map, openable(now, ordinary, job, nearest))
   opened = works.network.links_to_open(works.passes(:surely, nearest), candidates, cut_off)
-  feed = with_opened(works, pipe, opened, nearest, cut_off)
+  feed = with_opened(works, pipe, opened, nearest, cut_off, unsure)
   proof other_jobs_stay_dry(now, ordinary.waiting, job, usual.shut, feed)
-  proof losses_are_cut_off(feed, works, pipe, usual.shut, works.passing(:possibly, []))
+  proof losses_are_listed(feed, works, map.streets, pipe, usual.shut)
   feed
 }
 
-// Works out the other four lists, once the valves to open have been chosen.
+// Works out the other five lists, once the valves to open have been chosen.
 fn with_opened(
   works: Waterworks,
   pipe: Size,
   opened: [Size],
   nearest: [Size],
   cut_off: [Size],
+  unsure: [Size],
 ) -> BackFeed {
   proved require pipe < works.network.place_count
   proved require every link: Size {
@@ -84,6 +86,8 @@ fn with_opened(
     result.supplied.has(place) == (cut_off.has(place) and is_supplied(works, pipe, opened, place))
       and result.still_cut_off.has(place)
         == (cut_off.has(place) and not is_supplied(works, pipe, opened, place))
+      and result.in_doubt.has(place)
+        == (unsure.has(place) and not is_supplied(works, pipe, opened, place))
   }
 
   claim if works.with_open(opened) returns changed { is_shutoff_of(result, changed, pipe) }
@@ -100,7 +104,7 @@ fn with_opened(
     opened,
     supplied: cut_off.filter(place => wet[place]),
     still_cut_off: cut_off.filter(place => not wet[place]),
-    in_doubt: [],
+    in_doubt: unsure.filter(place => not wet[place]),
   }
 
   // Opening reliable valves doesn't change which ones are nearest.
@@ -126,41 +130,58 @@ fn with_opened(
 }
 
 // The links that have no reliably shut boundary valve, and are dry at both ends once `shut` is
-// shut.
-spec fn dry_links(works: Waterworks, shut: [Size]) -> [Bool] {
+// shut. The view says whether an unconfirmed valve counts as a path to a source.
+spec fn dry_links(works: Waterworks, view: View, shut: [Size]) -> [Bool] {
   range_list(0, works.valves.size).map(
     at => not (works.is_boundary(at) and works.is_reliably(at, :shut))
-      and not works.network.feeds(works.passing(:possibly, shut), works.network.links[at].pipe)
-      and not works.network.feeds(works.passing(:possibly, shut), works.network.links[at].junction)
+      and not works.network.feeds(works.passing(view, shut), works.network.links[at].pipe)
+      and not works.network.feeds(works.passing(view, shut), works.network.links[at].junction)
   )
 }
 
 // Whether the place is a street's pipe, and the job's pipe leads to it through those links.
 spec fn is_cut_off(
   works: Waterworks,
+  view: View,
   streets: [Street],
   pipe: Size,
   shut: [Size],
   place: Size,
 ) -> Bool {
   (any street in streets { street.pipes.has(place) })
-    and works.network.connects(dry_links(works, shut), pipe, place)
+    and works.network.connects(dry_links(works, view, shut), pipe, place)
 }
 
-fn cut_off_pipes(works: Waterworks, streets: [Street], pipe: Size, shut: [Size]) -> List<Size> {
+fn cut_off_pipes(
+  works: Waterworks,
+  view: View,
+  streets: [Street],
+  pipe: Size,
+  shut: [Size],
+) -> List<Size> {
+  require streets.all(street => street.pipes.all(place => place < works.network.place_count))
   claim every place: Size {
-    result.has(place) == is_cut_off(works, streets, pipe, shut, place)
+    result.has(place) == is_cut_off(works, view, streets, pipe, shut, place)
   }
 
-  wet = works.network.fed(works.passes(:possibly, shut))
+  wet = works.network.fed(works.passes(view, shut))
   within_zone = List.filled_by(
     works.valves.size,
     at => not (works.is_boundary(at) and works.is_reliably(at, :shut)),
   )
   through = works.network.avoiding(within_zone, wet)
-  prove through == dry_links(works, shut)
+  prove through == dry_links(works, view, shut)
   area = works.network.area_around(through, pipe)
   streets.flat_map(street => street.pipes).filter(place => area[place])
+}
+
+fn except(places: [Size], others: [Size]) -> List<Size> {
+  claim every place: Size {
+    result.has(place) == (places.has(place) and not others.has(place))
+  }
+
+  unwanted = Set.of(others)
+  places.filter(place => not unwanted.has(place))
 }
 
 // Whether the valve is reliably shut, and its reasons would name no active job if it were normally
@@ -242,7 +263,7 @@ spec fn is_supplied(works: Waterworks, pipe: Size, opened: [Size], place: Size) 
   works.network.feeds(supply_links(works, pipe, opened), place)
 }
 
-// Whether the two lists of pipes have just those that `shut` cuts off, each on the right one.
+// Whether the lists of pipes have just those that `shut` cuts off or may, each on the right one.
 spec fn are_cut_off(
   feed: BackFeed,
   works: Waterworks,
@@ -252,10 +273,14 @@ spec fn are_cut_off(
 ) -> Bool {
   every place: Size {
     feed.supplied.has(place)
-        == (is_cut_off(works, streets, pipe, shut, place)
+        == (is_cut_off(works, :possibly, streets, pipe, shut, place)
           and is_supplied(works, pipe, feed.opened, place))
       and feed.still_cut_off.has(place)
-        == (is_cut_off(works, streets, pipe, shut, place)
+        == (is_cut_off(works, :possibly, streets, pipe, shut, place)
+          and not is_supplied(works, pipe, feed.opened, place))
+      and feed.in_doubt.has(place)
+        == (is_cut_off(works, :surely, streets, pipe, shut, place)
+          and not is_cut_off(works, :possibly, streets, pipe, shut, place)
           and not is_supplied(works, pipe, feed.opened, place))
   }
 }
@@ -357,11 +382,15 @@ spec fn lists_every_loss(feed: BackFeed, works: Waterworks, streets: [Street]) -
   }
 }
 
+// Whether `flow` passes all that the view does, and nothing that's recorded as shut.
+spec fn could_stand(works: Waterworks, view: View, flow: [Bool]) -> Bool {
+  is_within(works.passing(view, []), flow) and is_within(flow, works.passing(:possibly, []))
+}
+
 // Whether each one that would lose its water is on a list, however the unconfirmed valves stand.
 spec fn warns_of_every_loss(feed: BackFeed, works: Waterworks, streets: [Street]) -> Bool {
   every before: List<Bool> {
-    if is_within(works.passing(:surely, []), before)
-        and is_within(before, works.passing(:possibly, [])) {
+    if could_stand(works, :surely, before) {
       every street in streets {
         every place in street.pipes {
           if loses_water(feed, works, before, place) {
@@ -373,32 +402,43 @@ spec fn warns_of_every_loss(feed: BackFeed, works: Waterworks, streets: [Street]
   }
 }
 
-// A place can only lose its water if the job's pipe leads to it through dry links, and the
+// Whether a place only loses its water if the job's pipe leads to it through dry links, and the
 // back-feed doesn't supply it.
+spec fn only_dries_cut_off(
+  feed: BackFeed,
+  works: Waterworks,
+  view: View,
+  pipe: Size,
+  usual: [Size],
+  before: [Bool],
+) -> Bool {
+  every place in 0..works.network.place_count {
+    if loses_water(feed, works, before, place) {
+      works.network.connects(dry_links(works, view, usual), pipe, place)
+        and not is_supplied(works, pipe, feed.opened, place)
+    }
+  }
+}
+
 proof fn losses_are_cut_off(
   feed: BackFeed,
   works: Waterworks,
+  view: View,
   pipe: Size,
   usual: [Size],
   before: [Bool],
 ) {
   require pipe < works.network.place_count
   require isolates(feed, works, pipe), shutoff.isolates(works, usual, pipe)
-  require is_within(works.passing(:possibly, []), before)
-  require is_within(before, works.passing(:possibly, []))
-  claim every place in 0..works.network.place_count {
-    if loses_water(feed, works, before, place) {
-      works.network.connects(dry_links(works, usual), pipe, place)
-        and not is_supplied(works, pipe, feed.opened, place)
-    }
-  }
+  require view is :surely | :possibly, could_stand(works, view, before)
+  claim only_dries_cut_off(feed, works, view, pipe, usual, before)
 
   net = works.network
   tightest = works.passing(:all_shut, [])
   sealed = works.passing(:at_worst, usual)
-  least = works.passing(:possibly, usual)
+  least = works.passing(view, usual)
   after = links_after(feed, before)
-  through = dry_links(works, usual)
+  through = dry_links(works, view, usual)
 
   // What keeps its water through the ordinary shutoff keeps it through the back-feed.
   prove every link in feed.shut {
@@ -443,6 +483,32 @@ proof fn losses_are_cut_off(
     if is_supplied(works, pipe, feed.opened, place) { net.feeds(after, place) }
   } by {
     network.feeds_with_more(net, supply_links(works, pipe, feed.opened), after, place)
+  }
+}
+
+proof fn losses_are_listed(
+  feed: BackFeed,
+  works: Waterworks,
+  streets: [Street],
+  pipe: Size,
+  usual: [Size],
+) {
+  require pipe < works.network.place_count
+  require every street in streets {
+    every place in street.pipes { place < works.network.place_count }
+  }
+
+  require isolates(feed, works, pipe), shutoff.isolates(works, usual, pipe)
+  require are_cut_off(feed, works, streets, pipe, usual)
+  claim lists_every_loss(feed, works, streets) and warns_of_every_loss(feed, works, streets)
+
+  losses_are_cut_off(feed, works, :possibly, pipe, usual, works.passing(:possibly, []))
+  prove every before: List<Bool> {
+    if could_stand(works, :surely, before) {
+      only_dries_cut_off(feed, works, :surely, pipe, usual, before)
+    }
+  } by {
+    losses_are_cut_off(feed, works, :surely, pipe, usual, before)
   }
 }
 

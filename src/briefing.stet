@@ -65,6 +65,10 @@ pub fn write_back_feed(map: PipeMap, now: Situation, job: Size) -> Briefing {
     )
     + list("Supplied", pipes_by_street(map, feed.supplied))
     + list("Still cut off", pipes_by_street(map, feed.still_cut_off))
+    + list_if_any(
+      "May be cut off, if an unconfirmed valve is shut",
+      pipes_by_street(map, feed.in_doubt),
+    )
   Briefing { text: "{safe_text([heading] + indent(lists))}\n", can_isolate_all: true }
 }
 

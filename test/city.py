@@ -2,6 +2,7 @@
 # Runs the built program on a large city: a grid of 180,000 pipes with a valve on each, 200,000 past
 # reports and 40 open breaks. The answers for a grid are known without searching it.
 import os
+import shutil
 import subprocess
 import time
 
@@ -110,6 +111,14 @@ assert [line.split()[0] for line in opened.splitlines()] == ["Boundary"] + expec
 write("doubts", [f"2020-03-01T08:00:00Z unconfirmed {name}" for name, _, _ in pipes])
 every_valve = [f"  {name} on {name} at {start} (unconfirmed)" for name, start, _ in sorted(pipes)]
 assert run("doubts").split("Ready to reopen:\n")[1].splitlines() == every_valve
+
+# If the link may be open too, the whole grid is in doubt, and no valve is opened for it.
+shutil.copy("ledger", "before")
+write("link", ["2020-03-01T08:00:00Z repaired Boundary"])
+head, doubted = run("link", "--back-feed", "J").split("if an unconfirmed valve is shut:\n")
+assert "  Then open: none\n  Supplied: none\n  Still cut off:\n    Main Street: Main\n  May" in head
+assert doubted.splitlines() == [f"    {name} Street: {name}" for name, _, _ in sorted(pipes)]
+os.replace("before", "ledger")
 
 # Any of them could be keeping a break in the middle dry, until the main has been shut off.
 write("middle", ["2020-03-02T08:00:00Z started K on E150_150"])
