@@ -1059,6 +1059,34 @@ test "a comment after a street's name doesn't put that street on the outage list
   })
 }
 
+test "a line break at the end of a line doesn't split a street" with scenarios {
+  scenarios.run(main, autostart: false, () => {
+    write_file(
+      "map",
+      """
+        source R
+        junction A B
+        pipe P1 R A in Mill Road
+        pipe P2 A B in Mill Road{each("\u{2028}", "\u{2029}", "\u{85}", "\u{b}")}
+        valve V on P2 at A
+        """,
+    )
+    expect run_after(["08:00 started J on P2"]) == printed("""
+      Job J on P2 in Mill Road: NOT ISOLATED YET
+        started on 2027-02-28 at 08:00 UTC, 1 day ago
+        Shut:
+          V on P2 at A
+        Streets that would lose water: none
+        Streets that would lose water in part:
+          Mill Road
+
+      Valves out of position, stuck or unconfirmed: none
+
+      Ready to reopen: none
+      """)
+  })
+}
+
 test "a comment after a source doesn't declare more sources" with scenarios {
   with_town(() => {
     write_file("map", town_with("source Reservoir", "source Reservoir # north works"))
