@@ -90,5 +90,8 @@ None.
   refused, even if it's dated before the removal.
 - Names are matched exactly, including their case, and so are streets. Times are printed in UTC.
 - A no-break space doesn't separate words, so a `#` after one counts as later in a word.
-- Lines end with LF or CR LF. A map or a report file with any other line break inside a line is
-  refused: a lone CR, a vertical tab, a form feed, U+0085, U+2028 or U+2029.
+- Lines end with LF or CR LF. In a map or a report file, any other line break is ignored before a
+  line's first word and after its last, and refused anywhere else: a lone CR, a vertical tab, a form
+  feed, U+0085, U+2028 or U+2029. A no-break space counts as a word here.
+- A note in the ledger that ends with such a break keeps it. Reading its line again gives the note
+  without the break, which counts as a new report.

@@ -65,3 +65,9 @@ test "a report after a Unicode line separator isn't swallowed by a note" {
     reason: "lines have to end with LF or CR LF, not U+2028",
   }
 }
+
+test "a line break at either end of a report is no part of it" {
+  line = "2027-01-09T08:00:00Z shut V1{each("", " for J1", " -- stiff")}"
+  stray = each("\u{b}", "\u{85}", "\u{2028}", "\u{2029}")
+  expect parse("log", "{stray}{line}{stray}\r\n") == parse("log", line)
+}
