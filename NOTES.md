@@ -77,9 +77,9 @@ None.
 - Reports with the same time that disagree leave a valve unconfirmed or stuck, and a job active.
 - A valve that's repaired and shut, or opened, at the very same time is confirmed, whichever line
   comes first. The position is taken to have been seen after the repair.
-- For the warning about dates, `shut V for J` is about V alone, and every kind of report counts, even
-  one that overrules nothing. A new report that's on two lines gets a warning for each. Warnings
-  come in the order of the files and lines, before the output.
+- For the warning about dates, `shut V for J` is about V alone, and every kind of report counts,
+  even one that overrules nothing. A new report that's on two lines gets a warning for each.
+  Warnings come in the order of the files and lines, before the output.
 - A job has one pipe for good. It can be started again after it has finished.
 - The map may change between runs. If an active job's pipe leaves it, runs are refused until one
   finishes that job. That refusal names any valves that have left the map too.

@@ -257,7 +257,8 @@ Of reopening:
   ready, it rests on a search whose answer is checked on every call, with a panic if it's wrong.
   It doesn't cover more water getting into a job that's wet already, or turning any other valve
   first, even one that's ready to shut again.
-- While a job can't be isolated, no valve is ready that has a path to it past no reliably shut valve.
+- While a job can't be isolated, no valve is ready that has a path to it past no reliably shut
+  valve.
 - A stuck valve is never ready, and nor is one that's normally shut.
 - A valve that was shut for an active job and not opened since is never ready, and nor is one under
   "Keep shut".
@@ -279,8 +280,8 @@ Of a back-feed:
   be, and that those valves don't supply.
 - However the unconfirmed valves stand, every street's pipe that has water now, and would have none
   once it's made, is under "Still cut off" or "May be cut off". If that's so with all of them open,
-  it's under "Still cut off". This doesn't cover the time between shutting and opening, or what other
-  jobs' shutoffs add.
+  it's under "Still cut off". This doesn't cover the time between shutting and opening, or what
+  other jobs' shutoffs add.
 - "First shut" and "Keep shut" are the ordinary lists, as they'd be with the chosen valves open.
 - Each valve under "Then open" is one that may be opened. None was shut for an active job and not
   opened since, even if it's a boundary valve. Which of them are chosen is only tested.
@@ -300,7 +301,8 @@ Of shutting again:
   by rank.
 - Parsing the files, which includes refusing a comment after a statement.
 - That a run starts from the ledger that was saved before, and adds every file's reports to it.
-- That a run compares its reports with that ledger's dates, and prints each warning.
+- That a run checks each report's date against that ledger, under the right valve or job, and prints
+  each warning.
 - Refusing a report that names an unknown job or moves a job to another pipe, and accepting the
   reports that are right.
 - That a refused run leaves the ledger's file as it was, and says how each missing valve stands by

@@ -175,6 +175,7 @@ fn cut_off_pipes(
   streets.flat_map(street => street.pipes).filter(place => area[place])
 }
 
+// The places that aren't among the others.
 fn except(places: [Size], others: [Size]) -> List<Size> {
   claim every place: Size {
     result.has(place) == (places.has(place) and not others.has(place))
@@ -387,7 +388,8 @@ spec fn could_stand(works: Waterworks, view: View, flow: [Bool]) -> Bool {
   is_within(works.passing(view, []), flow) and is_within(flow, works.passing(:possibly, []))
 }
 
-// Whether each one that would lose its water is on a list, however the unconfirmed valves stand.
+// Whether each street's pipe that would lose its water is on a list, however the unconfirmed valves
+// stand.
 spec fn warns_of_every_loss(feed: BackFeed, works: Waterworks, streets: [Street]) -> Bool {
   every before: List<Bool> {
     if could_stand(works, :surely, before) {
@@ -561,8 +563,9 @@ proof fn other_jobs_stay_dry(
       }
     }
   } by {
-    // What should stay fed still is, and that's all that another job's area relies on.
     prove is_within(fewer, before)
+
+    // What should stay fed still is, and that's all that another job's area relies on.
     prove every place in 0..works.network.place_count {
       if works.network.feeds(least, place) { works.network.feeds(before, place) }
     } by {
