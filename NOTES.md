@@ -6,38 +6,32 @@ None.
 ## Rules that must always hold
 1. No valve that's ready to reopen lets water into an active job, whichever of them I open and in
    whatever order, and however far the crews have got with the shutoffs that were printed with it.
+   A stuck valve is never ready, and nor is one with a possible path to a job that can't be isolated.
 2. Once I've shut the valves on a job's list, no water reaches it, whatever the stuck and the
-   unconfirmed valves really do.
-3. I'm never sent to shut a valve that the job doesn't need, or told that a job can't be isolated
-   when it can.
-4. The outage list has exactly the streets that have a path to a source now and would have none.
-5. A valve stands as its latest report says, however late or often the reports are read.
-6. No report is forgotten: a run records all of its reports or none, even if it crashes or another
-   run is going on. A refused run records nothing.
-7. No plan is printed while a valve that has reports is missing from the map, unless I've since
-   reported it removed.
-8. A removed valve that comes back is never relied on until it's been seen again.
-9. Once I've shut a back-feed's "First shut" valves, opening any under "Then open" lets no water
+   unconfirmed valves really do. I'm never sent to shut a valve that the job doesn't need, or told
+   that a job can't be isolated when it can.
+3. The outage list has exactly the streets that have a path to a source now and would have none.
+4. Once I've shut a back-feed's "First shut" valves, opening any under "Then open" lets no water
    into its job, or into another that would have been dry, whatever the stuck and the unconfirmed
-   valves really do.
-10. Once a back-feed is made, every pipe under "Supplied" has water, however the unconfirmed valves
-    stand.
-11. Shutting any valves that are ready to shut again takes water from no pipe that normally has it.
-12. An unconfirmed valve that's ready to reopen stays unconfirmed, and no shutoff or back-feed
-    relies on it, until I report it opened or shut.
-13. A stuck valve is never ready to reopen.
-14. While a job can't be isolated, no valve with a possible path to it is ready to reopen.
-15. A run that records a new report warns me if the ledger already had a later one about the same
-    valve or job. A refused run gives no warning.
-16. However the unconfirmed valves stand, every street pipe that loses water by a back-feed is under
-    "Still cut off" or "May be cut off".
+   valves really do. Once it's made, however the unconfirmed valves stand, every pipe under
+   "Supplied" has water, and every street's pipe that has lost water by it is under "Still cut off"
+   or "May be cut off".
+5. Shutting any valves that are ready to shut again takes water from no pipe that normally has it.
+6. A valve stands as its latest report says, however late or often the reports are read. A run that
+   records a new report warns me if the ledger already had a later one about the same valve or job.
+7. An unconfirmed valve stays so, and no shutoff or back-feed relies on it, until I report it opened
+   or shut. That includes one that's ready to reopen, and a removed one that comes back.
+8. No report is forgotten: a run records all of its reports or none, even if it crashes or another
+   run is going on. A refused run records nothing, and gives no warning.
+9. No plan is printed while a valve that has reports is missing from the map, unless I've since
+   reported it removed.
 
 ## Other rules
 - A normally open valve that's unconfirmed, for whatever cause, is ready to reopen unless it's
-  stuck, its reasons name an active job, or rule 1 or 14 keeps it back. Rule 1 does if an active job
+  stuck, its reasons name an active job, or rule 1 keeps it back. A job that can be isolated does if it
   might be dry with it shut and wet with it open, for some way that the stuck, the unconfirmed and
   the waiting valves could stand. Being in a job's area isn't enough for that, and an isolated job
-  keeps none back. One that's only kept back by those rules isn't marked "held for".
+  keeps none back. One that's only kept back by that rule isn't marked "held for".
 - A possible path to a job is one that passes no reliably shut valve. It may run through a source.
 - An unconfirmed valve that's normally shut is on neither ready list.
 - Rule 1 doesn't cover valves that are shut again before the ready ones are reopened. If a run has
@@ -68,7 +62,7 @@ None.
 - In finding the pipes that are cut off, or may be, a boundary valve only stops the way if it's
   reliably shut now. One that's stuck, or is only on the job's "Shut" list, doesn't.
 - A pipe that only may be cut off, and that the chosen valves supply, is on none of a back-feed's
-  lists. Rule 16 is about a back-feed once it's made, with no other job's shutoff made meanwhile.
+  lists. Rule 4 is about a back-feed once it's made, with no other job's shutoff made meanwhile.
 - A stuck valve keeps its recorded position when supply is judged, so a back-feed may run through
   one that's stuck open. But no place is safe on account of a boundary valve that's stuck open.
 - A pipe can be at risk even if it's in no street, or is dry now. A valve that's waiting to be shut
