@@ -22,12 +22,10 @@ fn with_town(scene: fn()) {
 // The example's map, with one piece of text in place of another.
 fn town_with(before: Str, after: Str) -> Text { town.utf8_lossy().replace(before, after) }
 
-// Runs the command with these reports, a minute apart from 08:00 today.
-fn run_with(lines: [Str]) -> CommandResult {
-  var text = ""
-  for minute, line in lines { text.add("2027-03-01T08:{minute.zero_pad(2)}:00Z {line}\n") }
-  write_file("log", text)
-  run_command("map ledger log")
+// Runs the command with a file called log, which has these reports just as a crew would write them.
+fn run_with(reports: Str, options: Str = "") -> CommandResult {
+  write_file("log", reports)
+  run_command("map ledger log {options}")
 }
 
 fn printed(text: Str) -> CommandResult { CommandResult { stdout: "{text}\n" } }
@@ -63,7 +61,7 @@ test "a later run remembers a forgotten valve, and why it was shut" with scenari
 
 test "an old file that's read again doesn't undo what came after it" with scenarios {
   with_town(() => {
-    expect run_with(["opened V5"]) == all_normal()
+    expect run_with("2027-03-01T08:00:00Z opened V5") == all_normal()
     expect run_command("map ledger june") == all_normal()
   })
 }
@@ -71,7 +69,12 @@ test "an old file that's read again doesn't undo what came after it" with scenar
 test "a removed valve isn't mentioned, and a note can't redraw the terminal" with scenarios {
   with_town(() => {
     write_file("map", "source R\njunction A\npipe P R A\nvalve V1 on P at A normally shut")
-    expect run_with(["opened V1 -- \u{1b}[2J", "removed V5", "removed V6"]) == printed("""
+    reports = """
+      2027-03-01T08:00:00Z opened V1 -- \u{1b}[2J
+      2027-03-01T08:01:00Z removed V5
+      2027-03-01T08:02:00Z removed V6
+      """
+    expect run_with(reports) == printed("""
       Active jobs: none
 
       Valves out of position, stuck or unconfirmed:
@@ -89,20 +92,20 @@ test "a removed valve isn't mentioned, and a note can't redraw the terminal" wit
 test "every valve that has left the map is named, and nothing is recorded" with scenarios {
   with_town(() => {
     write_file("map", town_with("V7", "V7\u{1b}[31m"))
-    expect run_with([
-      "stuck V7\u{1b}[31m",
-      "stuck V5",
-      "unconfirmed V3",
-      "stuck V2",
-      "unconfirmed V2",
-      "shut V1",
-      "shut V4",
-    ]).exit_code == 0
+    reports = """
+      2027-03-01T08:00:00Z stuck V7\u{1b}[31m
+      2027-03-01T08:01:00Z stuck V5
+      2027-03-01T08:02:00Z unconfirmed V3
+      2027-03-01T08:03:00Z stuck V2
+      2027-03-01T08:04:00Z unconfirmed V2
+      2027-03-01T08:05:00Z shut V1
+      2027-03-01T08:06:00Z shut V4
+      """
+    expect run_with(reports).exit_code == 0
 
     before = read_file("ledger")
     write_file("map", "source R")
-    write_file("log", "2027-03-01T08:30:00Z removed V4")
-    expect run_command("map ledger log") == refused("""
+    expect run_with("2027-03-01T08:30:00Z removed V4") == refused("""
       these valves have reports, but aren't on the map:
         V1: shut, last reported 2027-03-01T08:05:00.000Z
         V2: stuck and unconfirmed, last reported 2027-03-01T08:04:00.000Z
@@ -120,8 +123,7 @@ test "every valve that has left the map is named, and nothing is recorded" with 
 
 test "no crew is sent to shut a stuck valve under its new name" with scenarios {
   with_town(() => {
-    write_file("january", january)
-    expect run_command("map ledger january").exit_code == 0
+    expect run_with(january.utf8_lossy()).exit_code == 0
 
     write_file("map", town_with("V2", "V2A"))
     expect_lost(run_command("map ledger"), "V2: stuck")
@@ -153,13 +155,15 @@ fn with_renamed_boundary(scene: fn()) {
 }
 
 test "no job is called isolated behind an open valve under its new name" with scenarios {
-  with_renamed_boundary(() => expect_lost(run_with(["started J1 on P2"]), "B1: open"))
+  with_renamed_boundary(
+    () => expect_lost(run_with("2027-03-01T08:00:00Z started J1 on P2"), "B1: open")
+  )
 }
 
 test "a removal only counts if it's later than every other report about its valve" with scenarios {
   with_renamed_boundary(() => {
-    write_file("log", "{each("2026-06-01T09:00:00+01:00", "2026-05-01T08:00:00Z")} removed B1")
-    expect_lost(run_command("map ledger log"), "B1: open")
+    too_early = each("2026-06-01T09:00:00+01:00", "2026-05-01T08:00:00Z")
+    expect_lost(run_with("{too_early} removed B1"), "B1: open")
 
     write_file(
       "rename",
@@ -181,8 +185,8 @@ test "a removal only counts if it's later than every other report about its valv
 test "a first run that removes a valve that's on the map starts no ledger" with scenarios {
   scenarios.run(main, autostart: false, () => {
     write_file("map", boundary_map("B1"))
-    write_file("log", "2026-06-01T08:00:00Z opened #12\n2026-06-02T08:00:00Z removed #12")
-    expect run_command("map ledger log --create") == refused("log:2: valve #12 is still on the map")
+    reports = "2026-06-01T08:00:00Z opened #12\n2026-06-02T08:00:00Z removed #12"
+    expect run_with(reports, "--create") == refused("log:2: valve #12 is still on the map")
     expect read_file("ledger") is none
   })
 }
@@ -197,7 +201,11 @@ test "a ledger from before there were removals is held to the same rules" with s
     write_file("map", town_with("V2", "V2A"))
     expect_lost(run_command("map ledger"), "V2: stuck")
 
-    output = run_with(["removed V2 -- now V2A", "stuck V2A"]).stdout
+    reports = """
+      2027-03-01T08:00:00Z removed V2 -- now V2A
+      2027-03-01T08:01:00Z stuck V2A
+      """
+    output = run_with(reports).stdout
     expect output.contains("  Not relied on:\n    V2A on P3 at B: stuck open\n")
     expect output.count("V2") == output.count("V2A")
   })
@@ -206,21 +214,22 @@ test "a ledger from before there were removals is held to the same rules" with s
 test "a removed valve that's back on the map isn't relied on until it's seen again" with scenarios {
   with_town(() => {
     write_file("map", town_with("valve V5 on P5 at D\n", ""))
-    expect run_with(["removed V5 -- dug up"]).exit_code == 0
+    removal = "2027-03-01T08:00:00Z removed V5 -- dug up"
+    expect run_with(removal).exit_code == 0
 
+    // The removal is read again, which mustn't be refused now that its valve is back.
     write_file("map", town)
-    back = ["removed V5 -- dug up", "started J2 on P4"]
-    output = run_with(back).stdout
+    output = run_with("{removal}\n2027-03-01T08:01:00Z started J2 on P4").stdout
     expect output.contains("    V6 on P5 at A\n  Not relied on:\n    V5 on P5 at D: unconfirmed\n")
     expect output.contains("\n    removed on 2027-03-01 at 08:00 UTC -- dug up\n")
-    expect run_with(back + ["shut V5"]).stdout.contains("  Keep shut:\n    V5 on P5 at D\n")
+    expect run_with("2027-03-01T08:02:00Z shut V5").stdout
+      .contains("  Keep shut:\n    V5 on P5 at D\n")
   })
 }
 
 test "a new break is planned around the forgotten valve and a stuck one" with scenarios {
   with_town(() => {
-    write_file("january", january)
-    expect run_command("map ledger january") == printed("""
+    expect run_with(january.utf8_lossy()) == printed("""
       Job J2 on P3 in Mill Road: NOT ISOLATED YET
         started on 2027-01-08 at 06:40 UTC, 52 days ago -- burst main
         Shut:
@@ -249,12 +258,17 @@ test "a new break is planned around the forgotten valve and a stuck one" with sc
 test "a valve that a second job has come to need is only ready when that one finishes"
     with scenarios {
   with_town(() => {
-    both = ["started J2 on P3", "shut V2 for J2", "started J3 on P4", "finished J2"]
-    during = run_with(both).stdout
+    reports = """
+      2027-03-01T08:00:00Z started J2 on P3
+      2027-03-01T08:01:00Z shut V2 for J2
+      2027-03-01T08:02:00Z started J3 on P4
+      2027-03-01T08:03:00Z finished J2
+      """
+    during = run_with(reports).stdout
     expect during.starts_with("Job J3 on P4 in Church Lane: isolated\n")
     expect during.contains("V2 on P3 at B: shut, held for J3\n")
       and during.ends_with("Ready to reopen: none\n")
-    expect run_with(both + ["finished J3"]).stdout
+    expect run_with("2027-03-01T08:04:00Z finished J3").stdout
       .ends_with("Ready to reopen:\n  V2 on P3 at B\n  V5 on P5 at D\n")
   })
 }
@@ -278,20 +292,35 @@ test "a valve isn't ready if it would flood a job that another crew's shutoff dr
         valve V5 on P5 at R
         """,
     )
-    output = run_with(["started J2 on P2", "started J3 on P6", "removed V6"]).stdout
+    reports = """
+      2027-03-01T08:00:00Z started J2 on P2
+      2027-03-01T08:01:00Z started J3 on P6
+      2027-03-01T08:02:00Z removed V6
+      """
+    output = run_with(reports).stdout
     expect output.ends_with("Ready to reopen: none\n")
     expect output.contains("V5 on P5 at R: shut, held for J2, J3\n")
 
     // It's only held until the shutoffs are reported.
-    expect run_with(["shut V1", "shut V2", "shut V7", "shut V8"]).stdout
-      .ends_with("Ready to reopen:\n  V5 on P5 at R\n")
+    shutoffs = """
+      2027-03-01T08:03:00Z shut V1
+      2027-03-01T08:04:00Z shut V2
+      2027-03-01T08:05:00Z shut V7
+      2027-03-01T08:06:00Z shut V8
+      """
+    expect run_with(shutoffs).stdout.ends_with("Ready to reopen:\n  V5 on P5 at R\n")
   })
 }
 
 test "a valve that was shut for an active job is held, even if the map sees no need"
     with scenarios {
   with_town(() => {
-    output = run_with(["started J2 on P6", "shut V7 for J2", "shut V6 for J2"]).stdout
+    reports = """
+      2027-03-01T08:00:00Z started J2 on P6
+      2027-03-01T08:01:00Z shut V7 for J2
+      2027-03-01T08:02:00Z shut V6 for J2
+      """
+    output = run_with(reports).stdout
     expect output.contains("V6 on P5 at A: shut, held for J2\n")
     expect output.ends_with("Ready to reopen:\n  V5 on P5 at D\n")
   })
@@ -299,7 +328,12 @@ test "a valve that was shut for an active job is held, even if the map sees no n
 
 test "two shutoffs together dry out streets that neither would alone" with scenarios {
   with_town(() => {
-    output = run_with(["opened V5", "started J2 on P3", "started J3 on P5"]).stdout
+    reports = """
+      2027-03-01T08:00:00Z opened V5
+      2027-03-01T08:01:00Z started J2 on P3
+      2027-03-01T08:02:00Z started J3 on P5
+      """
+    output = run_with(reports).stdout
     expect output.count("Church Lane") == 1
     expect output.contains("""
       With all 2 shutoffs made:
@@ -314,7 +348,11 @@ test "two shutoffs together dry out streets that neither would alone" with scena
 
 test "a job that can't be isolated is recorded, and the exit code is 1" with scenarios {
   with_town(() => {
-    result = run_with(["started J2 on P2", "unconfirmed V1"])
+    reports = """
+      2027-03-01T08:00:00Z started J2 on P2
+      2027-03-01T08:01:00Z unconfirmed V1
+      """
+    result = run_with(reports)
     expect result.exit_code == 1 and run_command("map ledger") == result
     expect result.stdout.starts_with("""
       Job J2 on P2 in High Street: CAN'T BE ISOLATED
@@ -330,23 +368,18 @@ test "a job that can't be isolated is recorded, and the exit code is 1" with sce
     expect both.exit_code == 2 and both.stderr.starts_with("valves: {lost_pipe}\n")
     expect both.stderr.contains("\n  V1: unconfirmed, ")
 
-    write_file(
-      "log",
-      ["V1", "V5", "V6"].map(name => "2027-03-01T08:30:00Z removed {name}\n").join(""),
-    )
-    expect run_command("map ledger log") == refused(lost_pipe)
+    removals = """
+      2027-03-01T08:30:00Z removed V1
+      2027-03-01T08:30:00Z removed V5
+      2027-03-01T08:30:00Z removed V6
+      """
+    expect run_with(removals) == refused(lost_pipe)
   })
-}
-
-// Plans the job's back-feed, after reading these reports.
-fn back_feed_with(job: Str, reports: Str) -> CommandResult {
-  write_file("log", reports)
-  run_command("map ledger log --create --back-feed {job}")
 }
 
 test "a back-feed shuts one more valve, so that the forgotten one can be opened" with scenarios {
   with_town(() => {
-    expect back_feed_with("J2", january.utf8_lossy()) == printed("""
+    expect run_with(january.utf8_lossy(), "--back-feed J2") == printed("""
       Back-feed for J2 on P3 in Mill Road:
         First shut:
           V1 on P2 at A
@@ -367,11 +400,11 @@ test "a back-feed shuts one more valve, so that the forgotten one can be opened"
 
 test "a back-feed for a job that isn't active is refused, and records nothing" with scenarios {
   with_town(() => {
-    expect back_feed_with("J2", january.utf8_lossy()).exit_code == 0
+    expect run_with(january.utf8_lossy(), "--back-feed J2").exit_code == 0
 
     before = read_file("ledger")
     job = each("J2", "J1", "J9")
-    expect back_feed_with(job, "2027-01-08T07:30:00Z finished J2")
+    expect run_with("2027-01-08T07:30:00Z finished J2", "--back-feed {job}")
       == refused("job {job} isn't active, so it has no back-feed")
     expect read_file("ledger") == before
     expect run_command("map fresh june --create --back-feed {job}").exit_code == 2
@@ -381,10 +414,10 @@ test "a back-feed for a job that isn't active is refused, and records nothing" w
 
 test "a back-feed waits until a second job that it would flood has been shut off" with scenarios {
   with_town(() => {
-    expect back_feed_with("J2", january.utf8_lossy()).exit_code == 0
+    expect run_with(january.utf8_lossy(), "--back-feed J2").exit_code == 0
 
     second = "2027-01-08T08:00:00Z shut V1 for J2\n2027-01-08T09:00:00Z started J3 on P6"
-    expect back_feed_with("J2", second) == printed("""
+    expect run_with(second, "--back-feed J2") == printed("""
       Back-feed for J2 on P3 in Mill Road:
         First shut: none
         Keep shut:
@@ -398,7 +431,7 @@ test "a back-feed waits until a second job that it would flood has been shut off
           Mill Road: P3
           Orchard Close: P6
       """)
-    expect back_feed_with("J2", "2027-01-08T09:30:00Z shut V7 for J3") == printed("""
+    expect run_with("2027-01-08T09:30:00Z shut V7 for J3", "--back-feed J2") == printed("""
       Back-feed for J2 on P3 in Mill Road:
         First shut:
           V3 on P3 at C
@@ -419,7 +452,7 @@ test "a back-feed waits until a second job that it would flood has been shut off
 test "a back-feed opens boundary valves, and goes round doubtful ones" with scenarios {
   scenarios.run(main, autostart: false, files: [("map", hill)], () => {
     start = "2026-03-01T08:00:00Z shut V8\n2026-07-01T06:00:00Z started J1 on P2"
-    expect back_feed_with("J1", start) == printed("""
+    expect run_with(start, "--create --back-feed J1") == printed("""
       Back-feed for J1 on P2 in Hill Road:
         First shut:
           V2 on P2 at A
@@ -440,7 +473,7 @@ test "a back-feed opens boundary valves, and goes round doubtful ones" with scen
       """)
 
     doubts = "2026-07-01T07:00:00Z unconfirmed V5\n2026-07-01T07:10:00Z stuck V8"
-    expect back_feed_with("J1", doubts) == printed("""
+    expect run_with(doubts, "--back-feed J1") == printed("""
       Back-feed for J1 on P2 in Hill Road:
         First shut:
           V2 on P2 at A
@@ -463,17 +496,11 @@ test "a back-feed opens boundary valves, and goes round doubtful ones" with scen
       """)
 
     // Only the job that's asked about decides the exit code.
-    expect back_feed_with("J2", "2026-07-01T08:00:00Z started J2 on P1")
+    expect run_with("2026-07-01T08:00:00Z started J2 on P1", "--back-feed J2")
       == CommandResult { exit_code: 1, stdout: "Back-feed for J2 on P1: CAN'T BE ISOLATED\n" }
-    expect back_feed_with("J1", "").exit_code == 0 and run_command("map ledger").exit_code == 1
+    expect run_command("map ledger --back-feed J1").exit_code == 0
+      and run_command("map ledger").exit_code == 1
   })
-}
-
-// Plans the back-feed for a job J on P1 of this map, after these reports, which have the same time.
-fn back_feed_on(map: Str, lines: [Str]) -> CommandResult {
-  write_file("map", map)
-  reports = lines.map(line => "2026-06-01T08:00:00Z {line}\n").join("")
-  back_feed_with("J", "{reports}2026-06-01T08:00:00Z started J on P1")
 }
 
 test "a back-feed lists a street that it dries beyond a stuck boundary valve" with scenarios {
@@ -488,7 +515,12 @@ test "a back-feed lists a street that it dries beyond a stuck boundary valve" wi
     valve B on L at A normally shut
     """
   scenarios.run(main, autostart: false, () => {
-    expect back_feed_on(twin, ["stuck B"]) == printed("""
+    write_file("map", twin)
+    reports = """
+      2026-06-01T08:00:00Z stuck B
+      2026-06-01T08:00:00Z started J on P1
+      """
+    expect run_with(reports, "--create --back-feed J") == printed("""
       Back-feed for J on P1 in Mill Road:
         First shut:
           V1 on P1 at R
@@ -515,7 +547,12 @@ test "a back-feed warns of a street that depends on an unconfirmed valve" with s
     valve X on L at B normally shut
     """
   scenarios.run(main, autostart: false, () => {
-    expect back_feed_on(ring, ["repaired X"]) == printed("""
+    write_file("map", ring)
+    reports = """
+      2026-06-01T08:00:00Z repaired X
+      2026-06-01T08:00:00Z started J on P1
+      """
+    expect run_with(reports, "--create --back-feed J") == printed("""
       Back-feed for J on P1:
         First shut:
           V1 on P1 at R
@@ -529,8 +566,11 @@ test "a back-feed warns of a street that depends on an unconfirmed valve" with s
       """)
 
     // It still does once the job is isolated.
-    expect back_feed_on(ring, ["shut V1 for J", "shut V2 for J"]).stdout
-      .ends_with("is shut:\n    Park Road: P2\n")
+    shutoff = """
+      2026-06-01T08:00:00Z shut V1 for J
+      2026-06-01T08:00:00Z shut V2 for J
+      """
+    expect run_with(shutoff, "--back-feed J").stdout.ends_with("is shut:\n    Park Road: P2\n")
   })
 }
 
@@ -555,8 +595,16 @@ test "streets beyond a stuck boundary valve are supplied, cut off or in doubt" w
     valve B3 on L3 at E normally shut
     """
   scenarios.run(main, autostart: false, () => {
-    lines = ["stuck B", "unconfirmed B3", "shut V1 for J", "shut V2 for J", "shut V4 for J"]
-    expect back_feed_on(beyond, lines) == printed("""
+    write_file("map", beyond)
+    reports = """
+      2026-06-01T08:00:00Z stuck B
+      2026-06-01T08:00:00Z unconfirmed B3
+      2026-06-01T08:00:00Z shut V1 for J
+      2026-06-01T08:00:00Z shut V2 for J
+      2026-06-01T08:00:00Z shut V4 for J
+      2026-06-01T08:00:00Z started J on P1
+      """
+    expect run_with(reports, "--create --back-feed J") == printed("""
       Back-feed for J on P1 in Mill Road:
         First shut:
           V3 on P3 at C
@@ -593,14 +641,14 @@ test "a back-feed lists streets and pipes by name, and no name can redraw the te
         valve V3 on P\u{1b} at R
         """,
     )
-    expect back_feed_with("J1", "2027-01-08T08:00:00Z started J1 on P9").stdout
+    expect run_with("2027-01-08T08:00:00Z started J1 on P9", "--create --back-feed J1").stdout
       .ends_with("Still cut off:\n    Park: P\u{fffd}\n    Park Road: P10, P9\n")
   })
 }
 
 test "the README's back-feed is made, held while its job lasts, and put back" with scenarios {
   scenarios.run(main, autostart: false, files: [("map", hill)], () => {
-    expect back_feed_with("J1", hill_break.utf8_lossy()) == printed("""
+    expect run_with(hill_break.utf8_lossy(), "--create --back-feed J1") == printed("""
       Back-feed for J1 on P2 in Hill Road:
         First shut:
           V2 on P2 at A
@@ -618,43 +666,51 @@ test "the README's back-feed is made, held while its job lasts, and put back" wi
           Hill Road: P2
       """)
 
-    first = ["V2", "V3", "V6", "V7"]
-    var turns = first.map(name => "shut {name} for J1") + ["opened B1 for J1", "opened B2 for J1"]
-    made = run_with(turns.map(turn => turn[..])).stdout
+    turns = """
+      2026-07-01T07:00:00Z shut V2 for J1
+      2026-07-01T07:05:00Z shut V3 for J1
+      2026-07-01T07:10:00Z shut V6 for J1
+      2026-07-01T07:15:00Z shut V7 for J1
+      2026-07-01T07:30:00Z opened B1 for J1
+      2026-07-01T07:35:00Z opened B2 for J1
+      """
+    made = run_with(turns).stdout
     expect made.starts_with("Job J1 on P2 in Hill Road: isolated\n")
     expect made.count("held for J1") == 6 and made.ends_with("Ready to reopen: none\n")
-    expect back_feed_with("J1", "").stdout
+    expect run_command("map ledger --back-feed J1").stdout
       .ends_with("Then open: none\n  Supplied: none\n  Still cut off:\n    Hill Road: P2\n")
 
-    turns.push("finished J1")
-    expect run_with(turns.map(turn => turn[..])).stdout
+    expect run_with("2026-07-02T15:00:00Z finished J1").stdout
       .ends_with("reopen:\n  V2 on P2 at A\n  V3 on P3 at B\n  V6 on P6 at B\n  V7 on P7 at B\n")
 
-    turns += first.map(name => "opened {name} for J1")
-    expect run_with(turns.map(turn => turn[..])).stdout
+    reopened = """
+      2026-07-02T15:10:00Z opened V2 for J1
+      2026-07-02T15:15:00Z opened V3 for J1
+      2026-07-02T15:20:00Z opened V6 for J1
+      2026-07-02T15:25:00Z opened V7 for J1
+      """
+    expect run_with(reopened).stdout
       .ends_with("reopen: none\n\nReady to shut again:\n  B1 on L1 at N\n  B2 on L1 at C\n")
 
-    turns += ["shut B1 for J1", "shut B2 for J1"]
-    expect run_with(turns.map(turn => turn[..])) == all_normal()
+    shut_again = """
+      2026-07-02T16:00:00Z shut B1 for J1
+      2026-07-02T16:05:00Z shut B2 for J1
+      """
+    expect run_with(shut_again) == all_normal()
   })
 }
 
 test "boundary valves are ready to shut again, but for one that streets still depend on"
     with scenarios {
-  opened = `[{"time":"2099-01-01T08:00:00.000Z","action":"opened"}]`
-  shut = opened.replace("opened", "shut")
   scenarios.run(main, autostart: false, files: [("map", hill)], () => {
+    // A clock that was wrong can leave a ledger dated in the future. It still has to open, and its
+    // reports aren't said to be any days ago. No run would accept them, so it's written by hand.
     write_file(
       "ledger",
-      `{"valves":{"V3":`
-        + shut
-        + `,"B3":`
-        + opened
-        + `,"B5":`
-        + opened
-        + `,"B6":`
-        + opened
-        + `},"jobs":{}}`,
+      `{"valves":{"V3":[{"time":"2099-01-01T08:00:00.000Z","action":"shut"}],`
+        + `"B3":[{"time":"2099-01-01T08:00:00.000Z","action":"opened"}],`
+        + `"B5":[{"time":"2099-01-01T08:00:00.000Z","action":"opened"}],`
+        + `"B6":[{"time":"2099-01-01T08:00:00.000Z","action":"opened"}]},"jobs":{}}`,
     )
     expect run_command("map ledger") == printed("""
       Active jobs: none
@@ -679,59 +735,54 @@ test "boundary valves are ready to shut again, but for one that streets still de
   })
 }
 
-// Runs the command with these reports from yesterday, each of which starts with its time of day.
-fn run_after(lines: [Str]) -> CommandResult {
-  write_file("log", lines.map(line => "2027-02-28T{line[..5]}:00Z{line[5..]}\n").join(""))
-  run_command("map ledger log --create")
-}
-
 test "a crew is sent back to a repaired valve, and then the back-feed can be put back"
     with scenarios {
   scenarios.run(main, autostart: false, files: [("map", hill)], () => {
-    expect run_after([
-      "06:00 started J1 on P2",
-      "07:05 shut V3 for J1",
-      "07:30 opened B1 for J1",
-      "07:35 opened B2 for J1",
-      "15:00 finished J1",
-      "15:15 stuck V3",
-      "16:00 repaired V3",
-    ])
-      == printed("""
-        Active jobs: none
+    reports = """
+      2027-02-28T06:00:00Z started J1 on P2
+      2027-02-28T07:05:00Z shut V3 for J1
+      2027-02-28T07:30:00Z opened B1 for J1
+      2027-02-28T07:35:00Z opened B2 for J1
+      2027-02-28T15:00:00Z finished J1
+      2027-02-28T15:15:00Z stuck V3
+      2027-02-28T16:00:00Z repaired V3
+      """
+    expect run_with(reports, "--create") == printed("""
+      Active jobs: none
 
-        Valves out of position, stuck or unconfirmed:
-          B1 on L1 at N: open (normally shut)
-            opened for J1 (finished) on 2027-02-28 at 07:30 UTC, 1 day ago
-          B2 on L1 at C: open (normally shut)
-            opened for J1 (finished) on 2027-02-28 at 07:35 UTC, 1 day ago
-          V3 on P3 at B: unconfirmed
-            shut for J1 (finished) on 2027-02-28 at 07:05 UTC, 1 day ago
-            repaired on 2027-02-28 at 16:00 UTC, 1 day ago
+      Valves out of position, stuck or unconfirmed:
+        B1 on L1 at N: open (normally shut)
+          opened for J1 (finished) on 2027-02-28 at 07:30 UTC, 1 day ago
+        B2 on L1 at C: open (normally shut)
+          opened for J1 (finished) on 2027-02-28 at 07:35 UTC, 1 day ago
+        V3 on P3 at B: unconfirmed
+          shut for J1 (finished) on 2027-02-28 at 07:05 UTC, 1 day ago
+          repaired on 2027-02-28 at 16:00 UTC, 1 day ago
 
-        Ready to reopen:
-          V3 on P3 at B (unconfirmed)
-        """)
-    expect run_after(["17:00 opened V3"]).stdout
+      Ready to reopen:
+        V3 on P3 at B (unconfirmed)
+      """)
+    expect run_with("2027-02-28T17:00:00Z opened V3").stdout
       .ends_with("reopen: none\n\nReady to shut again:\n  B1 on L1 at N\n  B2 on L1 at C\n")
   })
 }
 
 test "an unconfirmed valve is ready however it came to be so, unless it's stuck" with scenarios {
   scenarios.run(main, autostart: false, files: [("map", town)], () => {
-    expect run_after([
-      "08:00 unconfirmed V1",
-      "08:00 shut V2",
-      "08:00 opened V3",
-      "08:00 shut V3",
-      "08:00 shut V4",
-      "08:00 unconfirmed V5",
-      "08:00 shut V7",
-      "09:00 stuck V5",
-    ]).exit_code == 0
+    reports = """
+      2027-02-28T08:00:00Z unconfirmed V1
+      2027-02-28T08:00:00Z shut V2
+      2027-02-28T08:00:00Z opened V3
+      2027-02-28T08:00:00Z shut V3
+      2027-02-28T08:00:00Z shut V4
+      2027-02-28T08:00:00Z unconfirmed V5
+      2027-02-28T08:00:00Z shut V7
+      2027-02-28T09:00:00Z stuck V5
+      """
+    expect run_with(reports, "--create").exit_code == 0
 
     write_file("map", town_with("valve V4 on P4 at C\n", ""))
-    expect run_after(["09:00 removed V4"]).exit_code == 0
+    expect run_with("2027-02-28T09:00:00Z removed V4").exit_code == 0
 
     write_file("map", town)
     expect run_command("map ledger") == printed("""
@@ -779,7 +830,11 @@ const spur = """
 
 test "an unconfirmed valve that's normally shut is on neither ready list" with scenarios {
   scenarios.run(main, autostart: false, files: [("map", spur.bytes)], () => {
-    expect run_after(["08:00 unconfirmed B1", "08:00 stuck V1"]) == printed("""
+    reports = """
+      2027-02-28T08:00:00Z unconfirmed B1
+      2027-02-28T08:00:00Z stuck V1
+      """
+    expect run_with(reports, "--create") == printed("""
       Active jobs: none
 
       Valves out of position, stuck or unconfirmed:
@@ -795,35 +850,39 @@ test "an unconfirmed valve that's normally shut is on neither ready list" with s
 
 test "an unconfirmed valve isn't ready if its reasons name an active job" with scenarios {
   scenarios.run(main, autostart: false, files: [("map", town)], () => {
-    expect run_after([
-      "06:00 started J1 on P6",
-      "07:00 shut V7 for J1",
-      "08:00 unconfirmed V2 for J1",
-      "08:00 unconfirmed V6",
-    ])
-      == printed("""
-        Job J1 on P6 in Orchard Close: isolated
-          started on 2027-02-28 at 06:00 UTC, 1 day ago
-          Keep shut:
-            V7 on P6 at C
+    reports = """
+      2027-02-28T06:00:00Z started J1 on P6
+      2027-02-28T07:00:00Z shut V7 for J1
+      2027-02-28T08:00:00Z unconfirmed V2 for J1
+      2027-02-28T08:00:00Z unconfirmed V6
+      """
+    expect run_with(reports, "--create") == printed("""
+      Job J1 on P6 in Orchard Close: isolated
+        started on 2027-02-28 at 06:00 UTC, 1 day ago
+        Keep shut:
+          V7 on P6 at C
 
-        Valves out of position, stuck or unconfirmed:
-          V2 on P3 at B: unconfirmed, held for J1
-            unconfirmed for J1 on 2027-02-28 at 08:00 UTC, 1 day ago
-          V6 on P5 at A: unconfirmed
-            unconfirmed on 2027-02-28 at 08:00 UTC, 1 day ago
-          V7 on P6 at C: shut, held for J1
-            shut for J1 on 2027-02-28 at 07:00 UTC, 1 day ago
+      Valves out of position, stuck or unconfirmed:
+        V2 on P3 at B: unconfirmed, held for J1
+          unconfirmed for J1 on 2027-02-28 at 08:00 UTC, 1 day ago
+        V6 on P5 at A: unconfirmed
+          unconfirmed on 2027-02-28 at 08:00 UTC, 1 day ago
+        V7 on P6 at C: shut, held for J1
+          shut for J1 on 2027-02-28 at 07:00 UTC, 1 day ago
 
-        Ready to reopen:
-          V6 on P5 at A (unconfirmed)
-        """)
+      Ready to reopen:
+        V6 on P5 at A (unconfirmed)
+      """)
   })
 }
 
 test "no back-feed relies on an unconfirmed valve that's ready, until it's opened" with scenarios {
   scenarios.run(main, autostart: false, files: [("map", spur.bytes)], () => {
-    expect run_after(["05:00 unconfirmed V4", "06:00 started J1 on P2"]) == printed("""
+    reports = """
+      2027-02-28T05:00:00Z unconfirmed V4
+      2027-02-28T06:00:00Z started J1 on P2
+      """
+    expect run_with(reports, "--create") == printed("""
       Job J1 on P2 in Hill Road: NOT ISOLATED YET
         started on 2027-02-28 at 06:00 UTC, 1 day ago
         Shut:
@@ -841,7 +900,7 @@ test "no back-feed relies on an unconfirmed valve that's ready, until it's opene
       Ready to reopen:
         V4 on P4 at R (unconfirmed)
       """)
-    expect back_feed_with("J1", "") == printed("""
+    expect run_command("map ledger --back-feed J1") == printed("""
       Back-feed for J1 on P2 in Hill Road:
         First shut:
           V1 on P2 at A
@@ -853,39 +912,50 @@ test "no back-feed relies on an unconfirmed valve that's ready, until it's opene
           Hill Road: P2
           Park Road: P3
       """)
-    expect back_feed_with("J1", "2027-02-28T07:00:00Z opened V4").stdout
+    expect run_with("2027-02-28T07:00:00Z opened V4", "--back-feed J1").stdout
       .contains("Supplied:\n    Park Road: P3\n")
   })
 }
 
 test "an unconfirmed valve is done with once it's reported opened" with scenarios {
   scenarios.run(main, autostart: false, files: [("map", town)], () => {
-    expect run_after([
-      "08:00 unconfirmed V1",
-      "08:00 repaired V2",
-      "09:00 opened V1",
-      "09:00 opened V2",
-    ]) == all_normal()
+    reports = """
+      2027-02-28T08:00:00Z unconfirmed V1
+      2027-02-28T08:00:00Z repaired V2
+      2027-02-28T09:00:00Z opened V1
+      2027-02-28T09:00:00Z opened V2
+      """
+    expect run_with(reports, "--create") == all_normal()
   })
 }
 
 test "no crew is sent to open an unconfirmed valve that may be keeping a job dry" with scenarios {
   scenarios.run(main, autostart: false, files: [("map", spur.bytes)], () => {
     // V2 may be all that keeps the water out of P3, but V4 can't let any in.
-    waiting = run_after(["05:00 unconfirmed V2", "05:00 unconfirmed V4", "06:00 started J1 on P3"])
+    reports = """
+      2027-02-28T05:00:00Z unconfirmed V2
+      2027-02-28T05:00:00Z unconfirmed V4
+      2027-02-28T06:00:00Z started J1 on P3
+      """
+    waiting = run_with(reports, "--create")
     expect waiting.stdout.starts_with("Job J1 on P3 in Park Road: NOT ISOLATED YET\n")
     expect waiting.stdout.contains("\n  V2 on P2 at B: unconfirmed\n")
     expect waiting.stdout.ends_with("Ready to reopen:\n  V4 on P4 at R (unconfirmed)\n")
 
     both = "Ready to reopen:\n  V2 on P2 at B (unconfirmed)\n  V4 on P4 at R (unconfirmed)\n"
-    expect run_after([each("07:00 shut V1 for J1", "07:00 finished J1")]).stdout.ends_with(both)
+    expect run_with("2027-02-28T07:00:00Z {each("shut V1 for J1", "finished J1")}").stdout
+      .ends_with(both)
   })
 }
 
 test "no crew is sent to open an unconfirmed valve on a burst pipe" with scenarios {
   trunk = "source R S\npipe P R S\nvalve V1 on P at R\nvalve V2 on P at S"
   scenarios.run(main, autostart: false, files: [("map", trunk.bytes)], () => {
-    expect run_after(["08:00 unconfirmed V2", "08:00 started J on P"]) == CommandResult {
+    reports = """
+      2027-02-28T08:00:00Z unconfirmed V2
+      2027-02-28T08:00:00Z started J on P
+      """
+    expect run_with(reports, "--create") == CommandResult {
       exit_code: 1,
       stdout: """
         Job J on P: CAN'T BE ISOLATED
@@ -923,34 +993,34 @@ test "a job that can't be isolated keeps unconfirmed valves back, as far as a sh
         valve V4 on P4 at C
         """,
     )
-    expect run_after([
-      "08:00 unconfirmed V2",
-      "08:00 shut V3",
-      "08:00 unconfirmed V4",
-      "08:00 started J on P1",
-    ])
-      == CommandResult {
-        exit_code: 1,
-        stdout: """
-          Job J on P1 in Mill Road: CAN'T BE ISOLATED
-            started on 2027-02-28 at 08:00 UTC, 1 day ago
-            A path from a source has no valve that can be relied on.
+    reports = """
+      2027-02-28T08:00:00Z unconfirmed V2
+      2027-02-28T08:00:00Z shut V3
+      2027-02-28T08:00:00Z unconfirmed V4
+      2027-02-28T08:00:00Z started J on P1
+      """
+    expect run_with(reports, "--create") == CommandResult {
+      exit_code: 1,
+      stdout: """
+        Job J on P1 in Mill Road: CAN'T BE ISOLATED
+          started on 2027-02-28 at 08:00 UTC, 1 day ago
+          A path from a source has no valve that can be relied on.
 
-          Valves out of position, stuck or unconfirmed:
-            V2 on P2 at B: unconfirmed
-              unconfirmed on 2027-02-28 at 08:00 UTC, 1 day ago
-            V3 on P3 at C: shut, held for J
-              shut on 2027-02-28 at 08:00 UTC, 1 day ago
-            V4 on P4 at C: unconfirmed
-              unconfirmed on 2027-02-28 at 08:00 UTC, 1 day ago
+        Valves out of position, stuck or unconfirmed:
+          V2 on P2 at B: unconfirmed
+            unconfirmed on 2027-02-28 at 08:00 UTC, 1 day ago
+          V3 on P3 at C: shut, held for J
+            shut on 2027-02-28 at 08:00 UTC, 1 day ago
+          V4 on P4 at C: unconfirmed
+            unconfirmed on 2027-02-28 at 08:00 UTC, 1 day ago
 
-          Ready to reopen:
-            V4 on P4 at C (unconfirmed)
+        Ready to reopen:
+          V4 on P4 at C (unconfirmed)
 
-          """,
-      }
+        """,
+    }
 
-    expect run_after(["09:00 stuck V3"]).stdout.ends_with("Ready to reopen: none\n")
+    expect run_with("2027-02-28T09:00:00Z stuck V3").stdout.ends_with("Ready to reopen: none\n")
   })
 }
 
@@ -982,43 +1052,40 @@ test "a valve's report with last year's date is recorded, with a warning" with s
         Still cut off:
           Mill Road: P
       """)
-    expect back_feed_with("J", late)
+    expect run_with(late, "--back-feed J")
       == CommandResult { ..feed, stderr: warning("log:2", "valve V", "2027-01-02T08:00:00.000Z") }
-    expect back_feed_with("J", late) == feed
+    expect run_with(late, "--back-feed J") == feed
   })
 }
 
 test "a burst that's misdated under a finished job's name gets a warning" with scenarios {
   done = "2027-01-02T08:00:00Z started J on P\n2027-01-02T18:00:00Z finished J"
   with_ledger_of(done, () => {
-    write_file("again", "{done}\n2026-01-04T08:00:00Z started J on P")
-    expect run_command("map ledger again") == CommandResult {
+    // The old lines are read again, and get no warning.
+    expect run_with("{done}\n2026-01-04T08:00:00Z started J on P") == CommandResult {
       ..all_normal(),
-      stderr: warning("again:3", "job J", "2027-01-02T18:00:00.000Z"),
+      stderr: warning("log:3", "job J", "2027-01-02T18:00:00.000Z"),
     }
   })
 }
 
 test "a report is only compared with the saved ones about its own valve or job" with scenarios {
   with_ledger_of("2027-01-02T08:00:00Z started V on P\n2027-01-01T08:00:00Z shut V", () => {
-    write_file(
-      "log",
+    reports = """
+      2027-01-09T08:00:00Z opened V
+      2027-01-01T09:00:00Z shut V for V
+      2027-01-01T09:00:00+01:00 stuck V
+      2026-01-01T08:00:00Z started K on P
       """
-        2027-01-09T08:00:00Z opened V
-        2027-01-01T09:00:00Z shut V for V
-        2027-01-01T09:00:00+01:00 stuck V
-        2026-01-01T08:00:00Z started K on P
-        """,
-    )
-    expect run_command("map ledger log").stderr == ""
+    expect run_with(reports).stderr == ""
   })
 }
 
 test "each line gets a warning, and no name can break it or redraw the terminal" with scenarios {
   with_ledger_of("2027-01-02T08:00:00Z started J\u{1b}[31m on P", () => {
-    write_file("log", "2026-01-02T08:00:00Z finished J\u{1b}[31m\n".repeat(2))
+    twice = "2026-01-02T08:00:00Z finished J\u{1b}[31m\n".repeat(2)
     lines = [1, 2].map(n => warning("log:{n}", "job J\u{fffd}[31m", "2027-01-02T08:00:00.000Z"))
-    expect run_command("map ledger log").stderr == lines.join("")
+    expect run_with(twice).stderr == lines.join("")
   })
 }
 
@@ -1037,8 +1104,10 @@ test "a run that's refused gives no warning, and the next that records it does" 
 test "a run that's refused records nothing" with scenarios {
   with_town(() => {
     before = read_file("ledger")
-    expect run_with(["opened V5", "shut V99"]) == refused("log:2: the map has no valve V99")
-    expect run_with(["opened V5", "shut"])
+    good_line = "2027-03-01T08:00:00Z opened V5"
+    expect run_with("{good_line}\n2027-03-01T08:01:00Z shut V99")
+      == refused("log:2: the map has no valve V99")
+    expect run_with("{good_line}\n2027-03-01T08:01:00Z shut")
       == refused("log:2: expected a time, what happened and a name")
     expect run_command("map ledger gone") == refused("gone: no such file or folder")
     expect run_command("gone ledger") == refused("gone: no such file or folder")
@@ -1054,7 +1123,11 @@ test "a comment after a street's name doesn't put that street on the outage list
   with_town(() => {
     comment = each("# relined", "#relined", "-- relined")
     write_file("map", town_with("Station Road", "High Street {comment}"))
-    expect run_with(["opened V5", "started J2 on P2"])
+    reports = """
+      2027-03-01T08:00:00Z opened V5
+      2027-03-01T08:01:00Z started J2 on P2
+      """
+    expect run_with(reports)
       == refused("map:13: a comment needs a line of its own, which starts with #")
   })
 }
@@ -1071,7 +1144,7 @@ test "a line break at the end of a line doesn't split a street" with scenarios {
         valve V on P2 at A
         """,
     )
-    expect run_after(["08:00 started J on P2"]) == printed("""
+    expect run_with("2027-02-28T08:00:00Z started J on P2", "--create") == printed("""
       Job J on P2 in Mill Road: NOT ISOLATED YET
         started on 2027-02-28 at 08:00 UTC, 1 day ago
         Shut:
