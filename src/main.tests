@@ -4,45 +4,11 @@ import server/scenarios {
   write_file,
 }
 import ./model { Story }
-
-const town: [u8] = embed "../example/town.map"
-const hill: [u8] = embed "../example/hill.map"
-const hill_break: [u8] = embed "../example/break.log"
-const june: [u8] = embed "../example/june.log"
-const january: [u8] = embed "../example/january.log"
-
-// Runs a test's commands on a machine that has the example's map, and a ledger with June in it.
-fn with_town(scene: fn()) {
-  scenarios.run(main, autostart: false, files: [("map", town), ("june", june)], () => {
-    expect run_command("map ledger june --create").exit_code == 0
-    scene()
-  })
+import ./scenes/helpers {
+  all_normal, expect_lost, hill_break, january, printed, refused, run_with, warning, with_map,
+  with_town,
 }
-
-// The example's map, with one piece of text in place of another.
-fn town_with(before: Str, after: Str) -> Text { town.utf8_lossy().replace(before, after) }
-
-// Runs the command with a file called log, which has these reports just as a crew would write them.
-fn run_with(reports: Str, options: Str = "") -> CommandResult {
-  write_file("log", reports)
-  run_command("map ledger log {options}")
-}
-
-fn printed(text: Str) -> CommandResult { CommandResult { stdout: "{text}\n" } }
-
-fn refused(message: Str) -> CommandResult {
-  CommandResult { exit_code: 2, stderr: "valves: {message}\n" }
-}
-
-fn all_normal() -> CommandResult {
-  printed(
-    "Active jobs: none\n\nValves out of position, stuck or unconfirmed: none\n\nReady to reopen: none"
-  )
-}
-
-fn expect_lost(result: CommandResult, valve: Str) {
-  expect result.exit_code == 2 and result.stdout == "" and result.stderr.contains("\n  {valve}, ")
-}
+import ./scenes/maps
 
 test "a later run remembers a forgotten valve, and why it was shut" with scenarios {
   with_town(() => {
@@ -91,7 +57,7 @@ test "a removed valve isn't mentioned, and a note can't redraw the terminal" wit
 
 test "every valve that has left the map is named, and nothing is recorded" with scenarios {
   with_town(() => {
-    write_file("map", town_with("V7", "V7\u{1b}[31m"))
+    write_file("map", maps.town_with("V7", "V7\u{1b}[31m"))
     reports = """
       2027-03-01T08:00:00Z stuck V7\u{1b}[31m
       2027-03-01T08:01:00Z stuck V5
@@ -123,33 +89,20 @@ test "every valve that has left the map is named, and nothing is recorded" with 
 
 test "no crew is sent to shut a stuck valve under its new name" with scenarios {
   with_town(() => {
-    expect run_with(january.utf8_lossy()).exit_code == 0
+    expect run_with(january).exit_code == 0
 
-    write_file("map", town_with("V2", "V2A"))
+    write_file("map", maps.town_with("V2", "V2A"))
     expect_lost(run_command("map ledger"), "V2: stuck")
   })
 }
 
-// A map with a valve that's normally shut, under this name.
-fn boundary_map(name: Str) -> Text {
-  """
-    source R
-    junction A B
-    pipe P1 R A in Route No#9
-    pipe P2 A B in Mill Road
-    valve #12 on P1 at R
-    valve {name} on P2 at A normally shut
-    """
-}
-
 // Runs a test's commands after B1 was reported opened, and then renamed B1A in the map.
 fn with_renamed_boundary(scene: fn()) {
-  scenarios.run(main, autostart: false, () => {
-    write_file("map", boundary_map("B1"))
+  with_map(maps.with_boundary("B1"), () => {
     write_file("june", "2026-06-01T08:00:00Z opened B1")
     expect run_command("map ledger june --create").exit_code == 0
 
-    write_file("map", boundary_map("B1A"))
+    write_file("map", maps.with_boundary("B1A"))
     scene()
   })
 }
@@ -175,7 +128,7 @@ test "a removal only counts if it's later than every other report about its valv
     expect run_command("map ledger june rename") == all_normal()
     expect run_command("map ledger") == all_normal()
 
-    write_file("back_map", "{boundary_map("B1A")}\nvalve B1 on P2 at B normally shut")
+    write_file("back_map", "{maps.with_boundary("B1A")}\nvalve B1 on P2 at B normally shut")
     write_file("back", "2026-08-01T09:00:00Z shut B1")
     expect run_command("back_map ledger rename back") == all_normal()
     expect_lost(run_command("map ledger"), "B1: shut")
@@ -183,8 +136,7 @@ test "a removal only counts if it's later than every other report about its valv
 }
 
 test "a first run that removes a valve that's on the map starts no ledger" with scenarios {
-  scenarios.run(main, autostart: false, () => {
-    write_file("map", boundary_map("B1"))
+  with_map(maps.with_boundary("B1"), () => {
     reports = "2026-06-01T08:00:00Z opened #12\n2026-06-02T08:00:00Z removed #12"
     expect run_with(reports, "--create") == refused("log:2: valve #12 is still on the map")
     expect read_file("ledger") is none
@@ -198,7 +150,7 @@ test "a ledger from before there were removals is held to the same rules" with s
       `{"valves":{"V2":[{"time":"2027-01-08T07:05:00.000Z","action":"stuck","note":"spindle sheared"}]},`
         + `"jobs":{"J2":[{"time":"2027-01-08T06:40:00.000Z","action":{"started":"P3"},"note":"burst main"}]}}`,
     )
-    write_file("map", town_with("V2", "V2A"))
+    write_file("map", maps.town_with("V2", "V2A"))
     expect_lost(run_command("map ledger"), "V2: stuck")
 
     reports = """
@@ -213,12 +165,12 @@ test "a ledger from before there were removals is held to the same rules" with s
 
 test "a removed valve that's back on the map isn't relied on until it's seen again" with scenarios {
   with_town(() => {
-    write_file("map", town_with("valve V5 on P5 at D\n", ""))
+    write_file("map", maps.town_with("valve V5 on P5 at D\n", ""))
     removal = "2027-03-01T08:00:00Z removed V5 -- dug up"
     expect run_with(removal).exit_code == 0
 
     // The removal is read again, which mustn't be refused now that its valve is back.
-    write_file("map", town)
+    write_file("map", maps.town)
     output = run_with("{removal}\n2027-03-01T08:01:00Z started J2 on P4").stdout
     expect output.contains("    V6 on P5 at A\n  Not relied on:\n    V5 on P5 at D: unconfirmed\n")
     expect output.contains("\n    removed on 2027-03-01 at 08:00 UTC -- dug up\n")
@@ -229,7 +181,7 @@ test "a removed valve that's back on the map isn't relied on until it's seen aga
 
 test "a new break is planned around the forgotten valve and a stuck one" with scenarios {
   with_town(() => {
-    expect run_with(january.utf8_lossy()) == printed("""
+    expect run_with(january) == printed("""
       Job J2 on P3 in Mill Road: NOT ISOLATED YET
         started on 2027-01-08 at 06:40 UTC, 52 days ago -- burst main
         Shut:
@@ -277,21 +229,7 @@ test "a valve isn't ready if it would flood a job that another crew's shutoff dr
     with scenarios {
   with_town(() => {
     // Neither shutoff rests on V5, but both jobs are dry as soon as V1 and V8 are shut.
-    write_file(
-      "map",
-      """
-        source R S
-        junction A
-        pipe P2 R A
-        pipe P6 A S
-        pipe P5 A R
-        valve V1 on P2 at R
-        valve V2 on P2 at A
-        valve V7 on P6 at A
-        valve V8 on P6 at S
-        valve V5 on P5 at R
-        """,
-    )
+    write_file("map", maps.two_sources)
     reports = """
       2027-03-01T08:00:00Z started J2 on P2
       2027-03-01T08:01:00Z started J3 on P6
@@ -379,7 +317,7 @@ test "a job that can't be isolated is recorded, and the exit code is 1" with sce
 
 test "a back-feed shuts one more valve, so that the forgotten one can be opened" with scenarios {
   with_town(() => {
-    expect run_with(january.utf8_lossy(), "--back-feed J2") == printed("""
+    expect run_with(january, "--back-feed J2") == printed("""
       Back-feed for J2 on P3 in Mill Road:
         First shut:
           V1 on P2 at A
@@ -400,7 +338,7 @@ test "a back-feed shuts one more valve, so that the forgotten one can be opened"
 
 test "a back-feed for a job that isn't active is refused, and records nothing" with scenarios {
   with_town(() => {
-    expect run_with(january.utf8_lossy(), "--back-feed J2").exit_code == 0
+    expect run_with(january, "--back-feed J2").exit_code == 0
 
     before = read_file("ledger")
     job = each("J2", "J1", "J9")
@@ -414,7 +352,7 @@ test "a back-feed for a job that isn't active is refused, and records nothing" w
 
 test "a back-feed waits until a second job that it would flood has been shut off" with scenarios {
   with_town(() => {
-    expect run_with(january.utf8_lossy(), "--back-feed J2").exit_code == 0
+    expect run_with(january, "--back-feed J2").exit_code == 0
 
     second = "2027-01-08T08:00:00Z shut V1 for J2\n2027-01-08T09:00:00Z started J3 on P6"
     expect run_with(second, "--back-feed J2") == printed("""
@@ -450,7 +388,7 @@ test "a back-feed waits until a second job that it would flood has been shut off
 }
 
 test "a back-feed opens boundary valves, and goes round doubtful ones" with scenarios {
-  scenarios.run(main, autostart: false, files: [("map", hill)], () => {
+  with_map(maps.hill, () => {
     start = "2026-03-01T08:00:00Z shut V8\n2026-07-01T06:00:00Z started J1 on P2"
     expect run_with(start, "--create --back-feed J1") == printed("""
       Back-feed for J1 on P2 in Hill Road:
@@ -504,18 +442,7 @@ test "a back-feed opens boundary valves, and goes round doubtful ones" with scen
 }
 
 test "a back-feed lists a street that it dries beyond a stuck boundary valve" with scenarios {
-  twin = """
-    source R
-    junction A C
-    pipe P1 R A in Mill Road
-    pipe P2 R C in Park Road
-    pipe L A C
-    valve V1 on P1 at R
-    valve V2 on P2 at R
-    valve B on L at A normally shut
-    """
-  scenarios.run(main, autostart: false, () => {
-    write_file("map", twin)
+  with_map(maps.twin, () => {
     reports = """
       2026-06-01T08:00:00Z stuck B
       2026-06-01T08:00:00Z started J on P1
@@ -536,18 +463,7 @@ test "a back-feed lists a street that it dries beyond a stuck boundary valve" wi
 }
 
 test "a back-feed warns of a street that depends on an unconfirmed valve" with scenarios {
-  ring = """
-    source R
-    junction A B
-    pipe P1 R A
-    pipe P2 A B in Park Road
-    pipe L R B
-    valve V1 on P1 at R
-    valve V2 on P1 at A
-    valve X on L at B normally shut
-    """
-  scenarios.run(main, autostart: false, () => {
-    write_file("map", ring)
+  with_map(maps.ring, () => {
     reports = """
       2026-06-01T08:00:00Z repaired X
       2026-06-01T08:00:00Z started J on P1
@@ -575,27 +491,7 @@ test "a back-feed warns of a street that depends on an unconfirmed valve" with s
 }
 
 test "streets beyond a stuck boundary valve are supplied, cut off or in doubt" with scenarios {
-  beyond = """
-    source R
-    junction A C D E F
-    pipe P1 R A in Mill Road
-    pipe P2 R C in Park Road
-    pipe P3 C D in Elm Close
-    pipe P4 C E in Fir Walk
-    pipe L A C
-    pipe L2 R D
-    pipe L3 R E
-    pipe P5 E F in Fir Walk
-    valve V1 on P1 at R
-    valve V2 on P2 at R
-    valve V3 on P3 at C
-    valve V4 on P4 at C
-    valve B on L at A normally shut
-    valve B2 on L2 at D normally shut
-    valve B3 on L3 at E normally shut
-    """
-  scenarios.run(main, autostart: false, () => {
-    write_file("map", beyond)
+  with_map(maps.beyond, () => {
     reports = """
       2026-06-01T08:00:00Z stuck B
       2026-06-01T08:00:00Z unconfirmed B3
@@ -627,28 +523,25 @@ test "streets beyond a stuck boundary valve are supplied, cut off or in doubt" w
 
 test "a back-feed lists streets and pipes by name, and no name can redraw the terminal"
     with scenarios {
-  scenarios.run(main, autostart: false, () => {
-    write_file(
-      "map",
-      """
-        source R
-        junction A
-        pipe P9 R A in Park Road
-        pipe P10 R A in Park Road
-        pipe P\u{1b} R A in Park
-        valve V1 on P9 at R
-        valve V2 on P10 at R
-        valve V3 on P\u{1b} at R
-        """,
-    )
+  map = """
+    source R
+    junction A
+    pipe P9 R A in Park Road
+    pipe P10 R A in Park Road
+    pipe P\u{1b} R A in Park
+    valve V1 on P9 at R
+    valve V2 on P10 at R
+    valve V3 on P\u{1b} at R
+    """
+  with_map(map, () => {
     expect run_with("2027-01-08T08:00:00Z started J1 on P9", "--create --back-feed J1").stdout
       .ends_with("Still cut off:\n    Park: P\u{fffd}\n    Park Road: P10, P9\n")
   })
 }
 
 test "the README's back-feed is made, held while its job lasts, and put back" with scenarios {
-  scenarios.run(main, autostart: false, files: [("map", hill)], () => {
-    expect run_with(hill_break.utf8_lossy(), "--create --back-feed J1") == printed("""
+  with_map(maps.hill, () => {
+    expect run_with(hill_break, "--create --back-feed J1") == printed("""
       Back-feed for J1 on P2 in Hill Road:
         First shut:
           V2 on P2 at A
@@ -702,7 +595,7 @@ test "the README's back-feed is made, held while its job lasts, and put back" wi
 
 test "boundary valves are ready to shut again, but for one that streets still depend on"
     with scenarios {
-  scenarios.run(main, autostart: false, files: [("map", hill)], () => {
+  with_map(maps.hill, () => {
     // A clock that was wrong can leave a ledger dated in the future. It still has to open, and its
     // reports aren't said to be any days ago. No run would accept them, so it's written by hand.
     write_file(
@@ -737,7 +630,7 @@ test "boundary valves are ready to shut again, but for one that streets still de
 
 test "a crew is sent back to a repaired valve, and then the back-feed can be put back"
     with scenarios {
-  scenarios.run(main, autostart: false, files: [("map", hill)], () => {
+  with_map(maps.hill, () => {
     reports = """
       2027-02-28T06:00:00Z started J1 on P2
       2027-02-28T07:05:00Z shut V3 for J1
@@ -768,7 +661,7 @@ test "a crew is sent back to a repaired valve, and then the back-feed can be put
 }
 
 test "an unconfirmed valve is ready however it came to be so, unless it's stuck" with scenarios {
-  scenarios.run(main, autostart: false, files: [("map", town)], () => {
+  with_map(maps.town, () => {
     reports = """
       2027-02-28T08:00:00Z unconfirmed V1
       2027-02-28T08:00:00Z shut V2
@@ -781,10 +674,10 @@ test "an unconfirmed valve is ready however it came to be so, unless it's stuck"
       """
     expect run_with(reports, "--create").exit_code == 0
 
-    write_file("map", town_with("valve V4 on P4 at C\n", ""))
+    write_file("map", maps.town_with("valve V4 on P4 at C\n", ""))
     expect run_with("2027-02-28T09:00:00Z removed V4").exit_code == 0
 
-    write_file("map", town)
+    write_file("map", maps.town)
     expect run_command("map ledger") == printed("""
       Active jobs: none
 
@@ -814,22 +707,8 @@ test "an unconfirmed valve is ready however it came to be so, unless it's stuck"
   })
 }
 
-const spur = """
-  source R
-  junction A B C N
-  pipe P1 R A
-  pipe P2 A B in Hill Road
-  pipe P3 B C in Park Road
-  pipe P4 R N in North Road
-  pipe L1 N C
-  valve V1 on P2 at A
-  valve V2 on P2 at B
-  valve V4 on P4 at R
-  valve B1 on L1 at N normally shut
-  """
-
 test "an unconfirmed valve that's normally shut is on neither ready list" with scenarios {
-  scenarios.run(main, autostart: false, files: [("map", spur.bytes)], () => {
+  with_map(maps.spur, () => {
     reports = """
       2027-02-28T08:00:00Z unconfirmed B1
       2027-02-28T08:00:00Z stuck V1
@@ -849,7 +728,7 @@ test "an unconfirmed valve that's normally shut is on neither ready list" with s
 }
 
 test "an unconfirmed valve isn't ready if its reasons name an active job" with scenarios {
-  scenarios.run(main, autostart: false, files: [("map", town)], () => {
+  with_map(maps.town, () => {
     reports = """
       2027-02-28T06:00:00Z started J1 on P6
       2027-02-28T07:00:00Z shut V7 for J1
@@ -877,7 +756,7 @@ test "an unconfirmed valve isn't ready if its reasons name an active job" with s
 }
 
 test "no back-feed relies on an unconfirmed valve that's ready, until it's opened" with scenarios {
-  scenarios.run(main, autostart: false, files: [("map", spur.bytes)], () => {
+  with_map(maps.spur, () => {
     reports = """
       2027-02-28T05:00:00Z unconfirmed V4
       2027-02-28T06:00:00Z started J1 on P2
@@ -918,7 +797,7 @@ test "no back-feed relies on an unconfirmed valve that's ready, until it's opene
 }
 
 test "an unconfirmed valve is done with once it's reported opened" with scenarios {
-  scenarios.run(main, autostart: false, files: [("map", town)], () => {
+  with_map(maps.town, () => {
     reports = """
       2027-02-28T08:00:00Z unconfirmed V1
       2027-02-28T08:00:00Z repaired V2
@@ -930,7 +809,7 @@ test "an unconfirmed valve is done with once it's reported opened" with scenario
 }
 
 test "no crew is sent to open an unconfirmed valve that may be keeping a job dry" with scenarios {
-  scenarios.run(main, autostart: false, files: [("map", spur.bytes)], () => {
+  with_map(maps.spur, () => {
     // V2 may be all that keeps the water out of P3, but V4 can't let any in.
     reports = """
       2027-02-28T05:00:00Z unconfirmed V2
@@ -949,8 +828,7 @@ test "no crew is sent to open an unconfirmed valve that may be keeping a job dry
 }
 
 test "no crew is sent to open an unconfirmed valve on a burst pipe" with scenarios {
-  trunk = "source R S\npipe P R S\nvalve V1 on P at R\nvalve V2 on P at S"
-  scenarios.run(main, autostart: false, files: [("map", trunk.bytes)], () => {
+  with_map(maps.trunk, () => {
     reports = """
       2027-02-28T08:00:00Z unconfirmed V2
       2027-02-28T08:00:00Z started J on P
@@ -977,22 +855,7 @@ test "no crew is sent to open an unconfirmed valve on a burst pipe" with scenari
 
 test "a job that can't be isolated keeps unconfirmed valves back, as far as a shut one"
     with scenarios {
-  scenarios.run(main, autostart: false, () => {
-    write_file(
-      "map",
-      """
-        source R
-        junction A B C D
-        pipe P1 R A in Mill Road
-        pipe P2 A B in Hill Road
-        pipe P3 B C
-        pipe P4 C D in Park Road
-        valve V1 on P2 at A
-        valve V2 on P2 at B
-        valve V3 on P3 at C
-        valve V4 on P4 at C
-        """,
-    )
+  with_map(maps.chain, () => {
     reports = """
       2027-02-28T08:00:00Z unconfirmed V2
       2027-02-28T08:00:00Z shut V3
@@ -1024,19 +887,13 @@ test "a job that can't be isolated keeps unconfirmed valves back, as far as a sh
   })
 }
 
-const one_valve = "source R\njunction A\npipe P R A in Mill Road\nvalve V on P at R"
-
 // Runs a test's commands on that map, with a ledger that has these reports in it.
 fn with_ledger_of(reports: Str, scene: fn()) {
-  scenarios.run(main, autostart: false, files: [("map", one_valve.bytes)], () => {
+  with_map(maps.one_valve, () => {
     write_file("first", reports)
     expect run_command("map ledger first --create").stderr == ""
     scene()
   })
-}
-
-fn warning(line: Str, subject: Str, latest: Str) -> Text {
-  "valves: {line}: check the date: the ledger has a later report about {subject}, at {latest}\n"
 }
 
 test "a valve's report with last year's date is recorded, with a warning" with scenarios {
@@ -1122,7 +979,7 @@ test "a run that's refused records nothing" with scenarios {
 test "a comment after a street's name doesn't put that street on the outage list" with scenarios {
   with_town(() => {
     comment = each("# relined", "#relined", "-- relined")
-    write_file("map", town_with("Station Road", "High Street {comment}"))
+    write_file("map", maps.town_with("Station Road", "High Street {comment}"))
     reports = """
       2027-03-01T08:00:00Z opened V5
       2027-03-01T08:01:00Z started J2 on P2
@@ -1133,17 +990,14 @@ test "a comment after a street's name doesn't put that street on the outage list
 }
 
 test "a line break at the end of a line doesn't split a street" with scenarios {
-  scenarios.run(main, autostart: false, () => {
-    write_file(
-      "map",
-      """
-        source R
-        junction A B
-        pipe P1 R A in Mill Road
-        pipe P2 A B in Mill Road{each("\u{2028}", "\u{2029}", "\u{85}", "\u{b}")}
-        valve V on P2 at A
-        """,
-    )
+  map = """
+    source R
+    junction A B
+    pipe P1 R A in Mill Road
+    pipe P2 A B in Mill Road{each("\u{2028}", "\u{2029}", "\u{85}", "\u{b}")}
+    valve V on P2 at A
+    """
+  with_map(map, () => {
     expect run_with("2027-02-28T08:00:00Z started J on P2", "--create") == printed("""
       Job J on P2 in Mill Road: NOT ISOLATED YET
         started on 2027-02-28 at 08:00 UTC, 1 day ago
@@ -1162,7 +1016,7 @@ test "a line break at the end of a line doesn't split a street" with scenarios {
 
 test "a comment after a source doesn't declare more sources" with scenarios {
   with_town(() => {
-    write_file("map", town_with("source Reservoir", "source Reservoir # north works"))
+    write_file("map", maps.town_with("source Reservoir", "source Reservoir # north works"))
     expect run_command("map ledger")
       == refused("map:6: a comment needs a line of its own, which starts with #")
   })
@@ -1205,7 +1059,7 @@ test "every file's reports are added to what's there, even with --create" with s
 }
 
 test "two runs that both start a ledger keep each other's reports" with scenarios {
-  scenarios.run(main, autostart: false, files: [("map", town)], () => {
+  with_map(maps.town, () => {
     write_crews_logs()
     check_concurrent("map ledger first --create", "map ledger second --create", reads: [
       "map ledger --create",
@@ -1238,8 +1092,7 @@ test "a reader that goes away ends the tool with 141" with scenarios {
 
 test "the command matches a plain model" (story: Story) with scenarios {
   outcome = story.play()
-  scenarios.run(main, autostart: false, () => {
-    write_file("map", outcome.town.map())
+  with_map(outcome.town.map(), () => {
     write_file("prompt", outcome.prompt)
     write_file("interim", outcome.town.without(outcome.removed).map())
     write_file("removals", outcome.removals)
