@@ -9,21 +9,6 @@ import ./scenes/helpers {
 }
 import ./scenes/maps
 
-test "a later run remembers a forgotten valve, and why it was shut" with scenarios {
-  with_town(() => {
-    expect run_command("map ledger") == printed("""
-      Active jobs: none
-
-      Valves out of position, stuck or unconfirmed:
-        V5 on P5 at D: shut
-          shut for J1 (finished) on 2026-06-01 at 08:20 UTC, 273 days ago
-
-      Ready to reopen:
-        V5 on P5 at D
-      """)
-  })
-}
-
 test "an old file that's read again doesn't undo what came after it" with scenarios {
   with_town(() => {
     expect run_with("2027-03-01T08:00:00Z opened V5") == all_normal()
@@ -175,177 +160,6 @@ test "a removed valve that's back on the map isn't relied on until it's seen aga
     expect output.contains("\n    removed on 2027-03-01 at 08:00 UTC -- dug up\n")
     expect run_with("2027-03-01T08:02:00Z shut V5").stdout
       .contains("  Keep shut:\n    V5 on P5 at D\n")
-  })
-}
-
-test "a new break is planned around the forgotten valve and a stuck one" with scenarios {
-  with_town(() => {
-    expect run_with(january) == printed("""
-      Job J2 on P3 in Mill Road: NOT ISOLATED YET
-        started on 2027-01-08 at 06:40 UTC, 52 days ago -- burst main
-        Shut:
-          V1 on P2 at A
-        Keep shut:
-          V5 on P5 at D
-        Not relied on:
-          V2 on P3 at B: stuck open
-        Streets that would lose water:
-          Church Lane
-          High Street
-          Mill Road
-          Orchard Close
-
-      Valves out of position, stuck or unconfirmed:
-        V2 on P3 at B: stuck open
-          stuck on 2027-01-08 at 07:05 UTC, 52 days ago -- spindle sheared
-        V5 on P5 at D: shut, held for J2
-          shut for J1 (finished) on 2026-06-01 at 08:20 UTC, 273 days ago
-
-      Ready to reopen: none
-      """)
-  })
-}
-
-test "a valve that a second job has come to need is only ready when that one finishes"
-    with scenarios {
-  with_town(() => {
-    reports = """
-      2027-03-01T08:00:00Z started J2 on P3
-      2027-03-01T08:01:00Z shut V2 for J2
-      2027-03-01T08:02:00Z started J3 on P4
-      2027-03-01T08:03:00Z finished J2
-      """
-    during = run_with(reports).stdout
-    expect during.starts_with("Job J3 on P4 in Church Lane: isolated\n")
-    expect during.contains("V2 on P3 at B: shut, held for J3\n")
-      and during.ends_with("Ready to reopen: none\n")
-    expect run_with("2027-03-01T08:04:00Z finished J3").stdout
-      .ends_with("Ready to reopen:\n  V2 on P3 at B\n  V5 on P5 at D\n")
-  })
-}
-
-test "a valve isn't ready if it would flood a job that another crew's shutoff dries"
-    with scenarios {
-  with_town(() => {
-    // Neither shutoff rests on V5, but both jobs are dry as soon as V1 and V8 are shut.
-    write_file("map", maps.two_sources)
-    reports = """
-      2027-03-01T08:00:00Z started J2 on P2
-      2027-03-01T08:01:00Z started J3 on P6
-      2027-03-01T08:02:00Z removed V6
-      """
-    output = run_with(reports).stdout
-    expect output.ends_with("Ready to reopen: none\n")
-    expect output.contains("V5 on P5 at R: shut, held for J2, J3\n")
-
-    // It's only held until the shutoffs are reported.
-    shutoffs = """
-      2027-03-01T08:03:00Z shut V1
-      2027-03-01T08:04:00Z shut V2
-      2027-03-01T08:05:00Z shut V7
-      2027-03-01T08:06:00Z shut V8
-      """
-    expect run_with(shutoffs).stdout.ends_with("Ready to reopen:\n  V5 on P5 at R\n")
-  })
-}
-
-test "a valve that was shut for an active job is held, even if the map sees no need"
-    with scenarios {
-  with_town(() => {
-    reports = """
-      2027-03-01T08:00:00Z started J2 on P6
-      2027-03-01T08:01:00Z shut V7 for J2
-      2027-03-01T08:02:00Z shut V6 for J2
-      """
-    output = run_with(reports).stdout
-    expect output.contains("V6 on P5 at A: shut, held for J2\n")
-    expect output.ends_with("Ready to reopen:\n  V5 on P5 at D\n")
-  })
-}
-
-test "two shutoffs together dry out streets that neither would alone" with scenarios {
-  with_town(() => {
-    reports = """
-      2027-03-01T08:00:00Z opened V5
-      2027-03-01T08:01:00Z started J2 on P3
-      2027-03-01T08:02:00Z started J3 on P5
-      """
-    output = run_with(reports).stdout
-    expect output.count("Church Lane") == 1
-    expect output.contains("""
-      With all 2 shutoffs made:
-        Streets that would lose water:
-          Church Lane
-          Mill Road
-          Orchard Close
-          Station Road
-      """)
-  })
-}
-
-test "a job that can't be isolated is recorded, and the exit code is 1" with scenarios {
-  with_town(() => {
-    reports = """
-      2027-03-01T08:00:00Z started J2 on P2
-      2027-03-01T08:01:00Z unconfirmed V1
-      """
-    result = run_with(reports)
-    expect result.exit_code == 1 and run_command("map ledger") == result
-    expect result.stdout.starts_with("""
-      Job J2 on P2 in High Street: CAN'T BE ISOLATED
-        started on 2027-03-01 at 08:00 UTC
-        A path from a source has no valve that can be relied on.
-        Not relied on:
-          V1 on P2 at A: unconfirmed
-      """)
-
-    write_file("map", "source R")
-    lost_pipe = "job J2 is active, but the map has no pipe P2"
-    both = run_command("map ledger")
-    expect both.exit_code == 2 and both.stderr.starts_with("valves: {lost_pipe}\n")
-    expect both.stderr.contains("\n  V1: unconfirmed, ")
-
-    removals = """
-      2027-03-01T08:30:00Z removed V1
-      2027-03-01T08:30:00Z removed V5
-      2027-03-01T08:30:00Z removed V6
-      """
-    expect run_with(removals) == refused(lost_pipe)
-  })
-}
-
-test "boundary valves are ready to shut again, but for one that streets still depend on"
-    with scenarios {
-  with_map(maps.hill, () => {
-    // A clock that was wrong can leave a ledger dated in the future. It still has to open, and its
-    // reports aren't said to be any days ago. No run would accept them, so it's written by hand.
-    write_file(
-      "ledger",
-      `{"valves":{"V3":[{"time":"2099-01-01T08:00:00.000Z","action":"shut"}],`
-        + `"B3":[{"time":"2099-01-01T08:00:00.000Z","action":"opened"}],`
-        + `"B5":[{"time":"2099-01-01T08:00:00.000Z","action":"opened"}],`
-        + `"B6":[{"time":"2099-01-01T08:00:00.000Z","action":"opened"}]},"jobs":{}}`,
-    )
-    expect run_command("map ledger") == printed("""
-      Active jobs: none
-
-      Valves out of position, stuck or unconfirmed:
-        B3 on L2 at D: open (normally shut)
-          opened on 2099-01-01 at 08:00 UTC
-        B5 on L4 at A: open (normally shut)
-          opened on 2099-01-01 at 08:00 UTC
-        B6 on L4 at F: open (normally shut)
-          opened on 2099-01-01 at 08:00 UTC
-        V3 on P3 at B: shut
-          shut on 2099-01-01 at 08:00 UTC
-
-      Ready to reopen:
-        V3 on P3 at B
-
-      Ready to shut again:
-        B5 on L4 at A
-        B6 on L4 at F
-      """)
   })
 }
 

@@ -1,0 +1,82 @@
+// What a run says to shut for a job, and which streets would lose water.
+import server/scenarios { run_command, write_file }
+import ./helpers { january, printed, refused, run_with, with_town }
+
+test "a new break is planned around the forgotten valve and a stuck one" with scenarios {
+  with_town(() => {
+    expect run_with(january) == printed("""
+      Job J2 on P3 in Mill Road: NOT ISOLATED YET
+        started on 2027-01-08 at 06:40 UTC, 52 days ago -- burst main
+        Shut:
+          V1 on P2 at A
+        Keep shut:
+          V5 on P5 at D
+        Not relied on:
+          V2 on P3 at B: stuck open
+        Streets that would lose water:
+          Church Lane
+          High Street
+          Mill Road
+          Orchard Close
+
+      Valves out of position, stuck or unconfirmed:
+        V2 on P3 at B: stuck open
+          stuck on 2027-01-08 at 07:05 UTC, 52 days ago -- spindle sheared
+        V5 on P5 at D: shut, held for J2
+          shut for J1 (finished) on 2026-06-01 at 08:20 UTC, 273 days ago
+
+      Ready to reopen: none
+      """)
+  })
+}
+
+test "two shutoffs together dry out streets that neither would alone" with scenarios {
+  with_town(() => {
+    reports = """
+      2027-03-01T08:00:00Z opened V5
+      2027-03-01T08:01:00Z started J2 on P3
+      2027-03-01T08:02:00Z started J3 on P5
+      """
+    output = run_with(reports).stdout
+    expect output.count("Church Lane") == 1
+    expect output.contains("""
+      With all 2 shutoffs made:
+        Streets that would lose water:
+          Church Lane
+          Mill Road
+          Orchard Close
+          Station Road
+      """)
+  })
+}
+
+test "a job that can't be isolated is recorded, and the exit code is 1" with scenarios {
+  with_town(() => {
+    reports = """
+      2027-03-01T08:00:00Z started J2 on P2
+      2027-03-01T08:01:00Z unconfirmed V1
+      """
+    result = run_with(reports)
+    expect result.exit_code == 1 and run_command("map ledger") == result
+    expect result.stdout.starts_with("""
+      Job J2 on P2 in High Street: CAN'T BE ISOLATED
+        started on 2027-03-01 at 08:00 UTC
+        A path from a source has no valve that can be relied on.
+        Not relied on:
+          V1 on P2 at A: unconfirmed
+      """)
+
+    write_file("map", "source R")
+    lost_pipe = "job J2 is active, but the map has no pipe P2"
+    both = run_command("map ledger")
+    expect both.exit_code == 2 and both.stderr.starts_with("valves: {lost_pipe}\n")
+    expect both.stderr.contains("\n  V1: unconfirmed, ")
+
+    removals = """
+      2027-03-01T08:30:00Z removed V1
+      2027-03-01T08:30:00Z removed V5
+      2027-03-01T08:30:00Z removed V6
+      """
+    expect run_with(removals) == refused(lost_pipe)
+  })
+}
