@@ -151,3 +151,47 @@ test "a removed valve that's back on the map isn't relied on until it's seen aga
       .contains("  Keep shut:\n    V5 on P5 at D\n")
   })
 }
+
+test "an active job's pipe is renamed by finishing that job and starting another" with scenarios {
+  with_map(maps.two_links, () => {
+    // B1 is shut for J1, so B2 is opened in its place.
+    reports = """
+      2026-06-01T08:00:00Z started J1 on P1
+      2026-06-01T08:10:00Z shut B1 for J1
+      2026-06-01T08:20:00Z shut V1 for J1
+      """
+    expect run_with(reports, "--create --back-feed J1") == printed("""
+      Back-feed for J1 on P1 in Mill Road:
+        First shut:
+          V2 on P1 at A
+        Keep shut:
+          V1 on P1 at R
+        Then open:
+          B2 on L2 at B (normally shut)
+        Supplied:
+          Park Road: P2
+        Still cut off:
+          Mill Road: P1
+      """)
+
+    write_file("map", maps.two_links.replace("P1", "P1A"))
+    expect run_command("map ledger") == refused("job J1 is active, but the map has no pipe P1")
+    expect run_with("2026-06-02T08:00:00Z started J1 on P1A")
+      == refused("log:1: job J1 is on P1, so P1A needs a job of its own")
+
+    handover = "2026-06-02T08:00:00Z finished J1\n2026-06-02T08:00:00Z started J2 on P1A"
+    expect run_with(handover, "--back-feed J2") == printed("""
+      Back-feed for J2 on P1A in Mill Road:
+        First shut:
+          V2 on P1A at A
+        Keep shut:
+          V1 on P1A at R
+        Then open:
+          B1 on L1 at B (normally shut)
+        Supplied:
+          Park Road: P2
+        Still cut off:
+          Mill Road: P1A
+      """)
+  })
+}

@@ -67,6 +67,20 @@ pub const ring = """
   valve X on L at B normally shut
   """
 
+// Mill Road feeds Park Road, and either B1 or B2 could.
+pub const two_links = """
+  source R
+  junction A B
+  pipe P1 R A in Mill Road
+  pipe P2 A B in Park Road
+  pipe L1 R B
+  pipe L2 R B
+  valve V1 on P1 at R
+  valve V2 on P1 at A
+  valve B1 on L1 at B normally shut
+  valve B2 on L2 at B normally shut
+  """
+
 // Two streets have their own supplies, and the boundary valve B is between them.
 pub const twin = """
   source R

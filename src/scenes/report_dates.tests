@@ -3,7 +3,7 @@ import server/scenarios { CommandResult, run_command, write_file }
 import ./helpers { all_normal, printed, refused, run_with, warning, with_map, with_town }
 import ./maps
 
-// Runs a test's commands on that map, with a ledger that has these reports in it.
+// Runs a test's commands on a map with one valve, and a ledger that has these reports in it.
 fn with_ledger_of(reports: Str, scene: fn()) {
   with_map(maps.one_valve, () => {
     write_file("first", reports)
@@ -78,5 +78,14 @@ test "a run that's refused gives no warning, and the next that records it does" 
       == refused("job J isn't active, so it has no back-feed")
     expect run_command("map ledger log").stderr
       == warning("log:1", "valve V", "2027-01-02T08:00:00.000Z")
+  })
+}
+
+test "a first run with a report from the future is refused, and starts no ledger" with scenarios {
+  with_map(maps.town, () => {
+    expect run_with("2026-06-01T08:00:00Z shut V1\n2099-06-01T08:00:00Z opened V1", "--create")
+      == refused("log:2: 2099-06-01T08:00:00.000Z is in the future")
+    expect run_command("map ledger")
+      == refused("there's no ledger ledger. To start one, add --create")
   })
 }
