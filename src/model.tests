@@ -346,6 +346,8 @@ fn Town.may_be_wet(self, pipe: Int, shut: [Int], opened: [Int]) -> Bool {
   )[pipe]
 }
 
+fn Town.can_isolate(self, pipe: Int) -> Bool { not @may_be_wet(pipe, @valves.keys(), []) }
+
 // The places from which water could get to the pipe, after shutting these valves.
 fn Town.area_around(self, pipe: Int, shut: [Int]) -> List<Bool> {
   @reach(
@@ -434,48 +436,28 @@ pub fn Town.check(self, output: Str, exit_code: Int) {
     shutoffs[job] = @valves_under(section, "  Shut:")
   }
 
+  @check_joint_outage(output, shutoffs)
+  @check_odd_valves(output, shutoffs)
+  @check_ready_to_reopen(ready, shutoffs)
+  @check_shutting_again(output, shutoffs.values().flat_map(shut => shut))
+  expect exit_code == if @active_jobs.all(job => @can_isolate(job % 8)) { 0 } else { 1 }
+}
+
+fn Town.check_joint_outage(self, output: Str, shutoffs: Map<Int, List<Int>>) {
   waiting = shutoffs.values().filter(shut => not shut.is_empty())
+  sections = output.split_text("\n\n").list()
   joint = sections.first_where(it => it.starts_with("With all {waiting.size} shutoffs made:"))
   expect output.contains("With all") == (waiting.size > 1) and (joint is none) == (waiting.size < 2)
   if joint is some(section) { @check_streets(section, waiting.flat_map(shut => shut)) }
-  if not ready.is_empty() { @check_reopening(ready, waiting.flat_map(shut => shut)) }
-  @check_shutting_again(output, waiting.flat_map(shut => shut))
+}
 
-  expect exit_code
-    == if @active_jobs.any(job => @may_be_wet(job % 8, @valves.keys(), [])) { 1 } else { 0 }
+// Each valve that isn't as usual is listed once, with the jobs that it's held for and its reasons.
+fn Town.check_odd_valves(self, output: Str, shutoffs: Map<Int, List<Int>>) {
   odd = lines_under(output, "Valves out of position, stuck or unconfirmed:")
   for end, valve in @valves {
-    is_free = valve.is_trusted()
-      and valve.position == :shut
-      and not valve.is_boundary
-      and @jobs_of(valve).is_empty()
-    is_worth_a_visit = valve.position == :unknown
-      and not valve.is_stuck
-      and not valve.is_boundary
-      and @jobs_of(valve).is_empty()
-    if ready.has(end) { expect is_free or is_worth_a_visit }
-
-    // A free valve that would bring water back is held only for the sake of a job.
-    gives_water = @wet_places((at, it) => at == end or it.position == :open)[..8]
-      != @wet_places((_, it) => it.position == :open)[..8]
-    is_harmless = @active_jobs.all(job => not @may_be_wet(job % 8, [], [end]))
-    if is_free and (@active_jobs.is_empty() or (gives_water and is_harmless)) {
-      expect ready.has(end)
-    }
-
-    holders = @holders(end, valve, shutoffs)
-    expect ready.has(end)
-      == if is_worth_a_visit {
-        not @could_flood(end, ready + waiting.flat_map(shut => shut))
-          and not @active_jobs.any(
-            job => @may_be_wet(job % 8, @valves.keys(), []) and @may_lead_to(end, job % 8)
-          )
-      } else {
-        is_free and holders.is_empty()
-      }
-
     is_usual = not valve.is_stuck
       and valve.position == if valve.is_boundary { :shut } else { :open }
+    holders = @holders(end, valve, shutoffs)
     held = if holders.is_empty() { "" } else { ", held for {holders.join(", ")}" }
     line = "{@locate(end)}: {valve.condition()}{held}"
     expect odd.filter(it => it.starts_with("V{end} ")) == if is_usual { [] } else { [line] }
@@ -505,6 +487,55 @@ pub fn Town.check_without(self, ends: [End], output: Str, error: Str, exit_code:
   expect exit_code == 2 and output == "" and named.sorted() == expected.sorted()
 }
 
+// The list has just the valves that the rules give. Whatever those say, it also wets no job, and
+// leaves nobody without water for no reason.
+fn Town.check_ready_to_reopen(self, ready: [Int], shutoffs: Map<Int, List<Int>>) {
+  waiting = shutoffs.values().flat_map(shut => shut)
+  for end, valve in @valves {
+    expect ready.has(end)
+      == if @is_worth_a_visit(valve) {
+        not @is_kept_back(end, ready + waiting)
+      } else {
+        @is_free(valve) and @jobs_touched(end, valve, shutoffs).is_empty()
+      }
+  }
+
+  if not ready.is_empty() { @check_no_job_is_wetted(ready, waiting) }
+  @check_none_is_held_needlessly(ready)
+}
+
+// Whether it's reliably shut, is normally open, and isn't reserved.
+fn Town.is_free(self, valve: Valve) -> Bool {
+  valve.is_trusted()
+    and valve.position == :shut
+    and not valve.is_boundary
+    and @jobs_of(valve).is_empty()
+}
+
+// Whether it's unconfirmed, is normally open, and is neither stuck nor reserved.
+fn Town.is_worth_a_visit(self, valve: Valve) -> Bool {
+  valve.position == :unknown
+    and not valve.is_stuck
+    and not valve.is_boundary
+    and @jobs_of(valve).is_empty()
+}
+
+// Whether the unconfirmed valve could be keeping a job dry, or leads to one that can't be isolated.
+fn Town.is_kept_back(self, end: Int, listed: [Int]) -> Bool {
+  @could_flood(end, listed)
+    or @active_jobs.any(job => not @can_isolate(job % 8) and @may_lead_to(end, job % 8))
+}
+
+// A free valve that would bring water back is held only for the sake of a job.
+fn Town.check_none_is_held_needlessly(self, ready: [Int]) {
+  for end in @valves_where((_, valve) => @is_free(valve)) {
+    gives_water = @wet_places((at, it) => at == end or it.position == :open)[..8]
+      != @wet_places((_, it) => it.position == :open)[..8]
+    is_harmless = @active_jobs.all(job => not @may_be_wet(job % 8, [], [end]))
+    if @active_jobs.is_empty() or (gives_water and is_harmless) { expect ready.has(end) }
+  }
+}
+
 // Whether opening this valve could wet a dry job, however the listed and the doubtful ones stand.
 fn Town.could_flood(self, end: Int, listed: [Int]) -> Bool {
   unsettled = @valves_where((at, it) => at != end and (listed.has(at) or not it.is_trusted()))
@@ -526,7 +557,7 @@ fn Town.could_wet(self, end: Int, pipe: Int, open: [Int], unsettled: [Int]) -> B
 
 // The ready valves wet no job that's dry when all of the listed and the doubtful valves are shut,
 // or all but one.
-fn Town.check_reopening(self, ready: [Int], listed: [Int]) {
+fn Town.check_no_job_is_wetted(self, ready: [Int], listed: [Int]) {
   unsettled = @valves_where((end, valve) => listed.has(end) or not valve.is_trusted())
   for passing in [List<Int>()] + unsettled.map(end => List.filled(1, end)) {
     open =
@@ -618,8 +649,8 @@ fn Town.check_job(self, pipe: Int, section: Str, ready: [Int]) {
     expect not @wet_places((end, valve) => valve.position == :open or ready.has(end))[pipe]
   }
 
-  is_hopeless = @may_be_wet(pipe, @valves.keys(), [])
-  expect section.contains(": CAN'T BE ISOLATED\n") == is_hopeless
+  can_isolate = @can_isolate(pipe)
+  expect section.contains(": CAN'T BE ISOLATED\n") == not can_isolate
   expect section.contains(": isolated\n") == not @may_be_wet(pipe, [], [])
 
   // No shutoff can leave less dry than this.
@@ -627,7 +658,7 @@ fn Town.check_job(self, pipe: Int, section: Str, ready: [Int]) {
   doubtful = @valves_where((end, valve) => not valve.is_trusted() and @sides_in(end, zone) > 0)
   expect lines_under(section, "  Not relied on:").sorted()
     == doubtful.map(end => "{@locate(end)}: {@valves[end].condition()}").sorted()
-  if is_hopeless {
+  if not can_isolate {
     expect not section.contains("Shut:") and not section.contains("Streets")
     expect ready.all(end => not @may_lead_to(end, pipe))
     return
@@ -685,13 +716,13 @@ fn Town.shutoff(self, pipe: Int) -> List<Int> {
   open.filter(end => @may_be_wet(pipe, open.filter(other => other != end), []))
 }
 
-// Checks what `--back-feed` printed for an active job, and its exit code, against the ticket.
+// Checks what `--back-feed` printed for an active job, and its exit code, against README.md.
 pub fn Town.check_back_feed(self, name: Str, output: Str, exit_code: Int) {
   job = @active_jobs.keys().first_where(n => "J{n}" == name) else panic("{name} isn't active")
   pipe = job % 8
   place = if @pipes[pipe].street is some(street) { " in {street.name}" } else { "" }
   heading = "Back-feed for {name} on P{pipe}{place}:"
-  if @may_be_wet(pipe, @valves.keys(), []) {
+  if not @can_isolate(pipe) {
     expect output == "{heading} CAN'T BE ISOLATED\n" and exit_code == 1
     return
   }
