@@ -1,5 +1,5 @@
 import ./ledger { Ledger }
-import ./model { Outcome, Story }
+import ./model/stories { Outcome, Story }
 import ./pipe_map
 
 fn ledger_of(outcome: Outcome, map: PipeMap) -> Ledger {

@@ -3,7 +3,7 @@
 import server/scenarios {
   CommandResult, check_all_or_nothing, check_concurrent, run_command, start_command, write_file,
 }
-import ./model { Story }
+import ./model/stories { Story }
 import ./scenes/helpers { warning, with_map, with_town }
 import ./scenes/maps
 

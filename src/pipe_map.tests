@@ -1,5 +1,5 @@
 import ./input { BadLine }
-import ./model { Story }
+import ./model/stories { Story }
 
 const start = """
   # A comment, and a blank line.
