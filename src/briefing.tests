@@ -1,4 +1,6 @@
 import ./ledger { Ledger }
+import ./model/back_feed_checks { check_back_feed }
+import ./model/briefing_checks { check_briefing, check_without }
 import ./model/stories { Outcome, Story }
 import ./pipe_map
 
@@ -20,15 +22,21 @@ fn checked_briefing(story: Story) -> Text {
   at = Moment.epoch() + 12h
   book = ledger_of(outcome, map)
   briefing = write(map, situation.of(map, book, book), at)
-  outcome.town.check(briefing.text, if briefing.can_isolate_all { 0 } else { 1 })
+  check_briefing(outcome.town, briefing.text, if briefing.can_isolate_all { 0 } else { 1 })
 
   last_map = pipe_map.parse(outcome.town.without(story.dropped).map())
   last = write(last_map, situation.of(last_map, book, book), at) catch losses {
-    outcome.town.check_without(story.dropped, "", refusal(losses), 2)
+    check_without(outcome.town, story.dropped, "", refusal(losses), 2)
     return briefing.text + refusal(losses)
   }
 
-  outcome.town.check_without(story.dropped, last.text, "", if last.can_isolate_all { 0 } else { 1 })
+  check_without(
+    outcome.town,
+    story.dropped,
+    last.text,
+    "",
+    if last.can_isolate_all { 0 } else { 1 },
+  )
   briefing.text
     + if story.dropped.any(end => outcome.removed.has(end)) { "gone for good" } else { "" }
 }
@@ -89,7 +97,8 @@ fn checked_back_feeds(story: Story) -> List<Text> {
   now = situation.of(map, book, book)
   List.filled_by(now.jobs.size, job => {
     feed = write_back_feed(map, now, job)
-    outcome.town.check_back_feed(
+    check_back_feed(
+      outcome.town,
       now.jobs[job].name,
       feed.text,
       if feed.can_isolate_all { 0 } else { 1 },

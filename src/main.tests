@@ -3,6 +3,8 @@
 import server/scenarios {
   CommandResult, check_all_or_nothing, check_concurrent, run_command, start_command, write_file,
 }
+import ./model/back_feed_checks { check_back_feed }
+import ./model/briefing_checks { check_briefing, check_without }
 import ./model/stories { Story }
 import ./scenes/helpers { warning, with_map, with_town }
 import ./scenes/maps
@@ -70,15 +72,15 @@ test "the command matches a plain model" (story: Story) with scenarios {
     expect run_command("map ledger prompt --create").stderr == ""
     expect run_command("interim ledger removals").stderr == ""
     result = run_command("map ledger late")
-    outcome.town.check(result.stdout, result.exit_code)
+    check_briefing(outcome.town, result.stdout, result.exit_code)
     expect result.stderr
       == outcome.backdated().map(((line, name, at)) => warning("late:{line}", name, at)).join("")
     expect run_command("map ledger prompt removals") == CommandResult { ..result, stderr: "" }
     feed = run_command("map ledger --back-feed J{story.last_break}")
-    outcome.town.check_back_feed("J{story.last_break}", feed.stdout, feed.exit_code)
+    check_back_feed(outcome.town, "J{story.last_break}", feed.stdout, feed.exit_code)
 
     write_file("map", outcome.town.without(story.dropped).map())
     last = run_command("map ledger late")
-    outcome.town.check_without(story.dropped, last.stdout, last.stderr, last.exit_code)
+    check_without(outcome.town, story.dropped, last.stdout, last.stderr, last.exit_code)
   })
 }
