@@ -10,10 +10,10 @@ pub fn Network.deciding_links(self, least: [Bool], most: [Bool], places: [Size])
   require least.size == @links.size, most.size == @links.size
   require places.all(place => place < @place_count)
   claim result.size == @links.size
-  claim every now: List<Bool> {
-    every later: List<Bool> {
-      if is_within(least, now) and is_within(later, most) and opens_none(result, now, later) {
-        every place in places { @feeds(now, place) or not @feeds(later, place) }
+  claim every before: List<Bool> {
+    every after: List<Bool> {
+      if is_within(least, before) and is_within(after, most) and opens_none(result, before, after) {
+        every place in places { @feeds(before, place) or not @feeds(after, place) }
       }
     }
   }
@@ -31,42 +31,44 @@ pub fn Network.deciding_links(self, least: [Bool], most: [Bool], places: [Size])
     links.size,
     at => most[at] and gates[links[at].pipe] != gates[links[at].junction],
   )
-  prove every now: List<Bool> {
-    every later: List<Bool> {
-      if is_within(least, now) and is_within(later, most) and opens_none(deciding, now, later) {
-        every place in places { @feeds(now, place) or not @feeds(later, place) }
+  prove every before: List<Bool> {
+    every after: List<Bool> {
+      if is_within(least, before)
+          and is_within(after, most)
+          and opens_none(deciding, before, after) {
+        every place in places { @feeds(before, place) or not @feeds(after, place) }
       }
     }
   } by {
     // Water can only get to a place if its gate had water already.
     spec reachable = range_list(0, @place_count)
-      .map(place => gates[merged[place]] is some(gate) and (gate == source or @feeds(now, gate)))
+      .map(place => gates[merged[place]] is some(gate) and (gate == source or @feeds(before, gate)))
     prove every place in 0..@place_count {
-      @feeds(now, place) == (merged[place] == source or @feeds(now, merged[place]))
+      @feeds(before, place) == (merged[place] == source or @feeds(before, merged[place]))
     } by {
-      connects_with_more(self, least, now, merged[place], place)
-      feeds_alike(self, now, merged[place], place)
+      connects_with_more(self, least, before, merged[place], place)
+      feeds_alike(self, before, merged[place], place)
     }
 
     prove every at, link in @links {
-      if later[at] { reachable[link.pipe] == reachable[link.junction] }
+      if after[at] { reachable[link.pipe] == reachable[link.junction] }
     } by {
-      if now[at] { feeds_across(self, now, at) }
+      if before[at] { feeds_across(self, before, at) }
     }
 
     prove every start in @sources { reachable[start] } by { connects_to_itself(self, least, start) }
 
-    stays_inside(self, later, reachable)
+    stays_inside(self, after, reachable)
   }
 
   deciding
 }
 
-// Whether none of the marked links is shut in `now` and open in `later`.
-spec fn opens_none(marked: [Bool], now: [Bool], later: [Bool]) -> Bool {
-  now.size == marked.size
-    and later.size == marked.size
-    and every at, is_marked in marked { now[at] or not later[at] or not is_marked }
+// Whether none of the marked links is shut in `before` and open in `after`.
+spec fn opens_none(marked: [Bool], before: [Bool], after: [Bool]) -> Bool {
+  before.size == marked.size
+    and after.size == marked.size
+    and every at, is_marked in marked { before[at] or not after[at] or not is_marked }
 }
 
 // What each place is merged into. Those that are fed become a new place, numbered `place_count`.

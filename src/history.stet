@@ -174,7 +174,7 @@ pub proof fn stays_unconfirmed(earlier: [ValveReport], reports: [ValveReport], w
   require leave(earlier, was), was.position == :unconfirmed
   require every report in earlier { reports.has(report) }
   require every report in reports { earlier.has(report) or report.action is not :opened | :shut }
-  claim every now: Valve {
-    if leave(reports, now) { now.position == :unconfirmed }
+  claim every found: Valve {
+    if leave(reports, found) { found.position == :unconfirmed }
   }
 }

@@ -99,33 +99,33 @@ pub fn effects(works: Waterworks, streets: [Street], shut: [Size]) -> List<Effec
   }
 
   // No street loses water without a warning, however the unconfirmed valves really stand.
-  claim every now: List<Bool> {
-    every later: List<Bool> {
+  claim every before: List<Bool> {
+    every after: List<Bool> {
       every at, street in streets {
-        if could_change(works, shut, now, later) and loses_a_pipe(works, now, later, street) {
+        if could_change(works, shut, before, after) and loses_a_pipe(works, before, after, street) {
           result[at] != :unaffected
         }
       }
     }
   }
 
-  before = works.network.fed(works.passes(:possibly, []))
-  after = works.network.fed(works.passes(:possibly, shut))
+  fed_before = works.network.fed(works.passes(:possibly, []))
+  fed_after = works.network.fed(works.passes(:possibly, shut))
   at_risk = places_at_risk(works, shut)
-  prove every now: List<Bool> {
-    every pipe in 0..before.size {
-      if is_within(now, works.passing(:possibly, [])) and works.network.feeds(now, pipe) {
-        before[pipe]
+  prove every before: List<Bool> {
+    every pipe in 0..fed_before.size {
+      if is_within(before, works.passing(:possibly, [])) and works.network.feeds(before, pipe) {
+        fed_before[pipe]
       }
     }
   } by {
-    network.feeds_with_more(works.network, now, works.passing(:possibly, []), pipe)
+    network.feeds_with_more(works.network, before, works.passing(:possibly, []), pipe)
   }
 
   streets.map(street => {
-    if street.pipes.any(pipe => before[pipe] and not after[pipe]) {
-      if street.pipes.any(pipe => after[pipe]) { Effect.partly_out } else { Effect.out }
-    } else if street.pipes.any(pipe => before[pipe] and at_risk[pipe]) {
+    if street.pipes.any(pipe => fed_before[pipe] and not fed_after[pipe]) {
+      if street.pipes.any(pipe => fed_after[pipe]) { Effect.partly_out } else { Effect.out }
+    } else if street.pipes.any(pipe => fed_before[pipe] and at_risk[pipe]) {
       Effect.in_doubt
     } else {
       Effect.unaffected
@@ -139,11 +139,11 @@ fn places_at_risk(works: Waterworks, shut: [Size]) -> List<Bool> {
   proved require every link in shut { link < works.valves.size }
   claim result.size == works.network.place_count
   claim every place in 0..result.size { result[place] == is_at_risk(works, shut, place) }
-  claim every now: List<Bool> {
-    every later: List<Bool> {
+  claim every before: List<Bool> {
+    every after: List<Bool> {
       every place in 0..result.size {
-        if could_change(works, shut, now, later) and works.network.feeds(now, place) {
-          result[place] or works.network.feeds(later, place)
+        if could_change(works, shut, before, after) and works.network.feeds(before, place) {
+          result[place] or works.network.feeds(after, place)
         }
       }
     }
@@ -184,37 +184,39 @@ fn places_at_risk(works: Waterworks, shut: [Size]) -> List<Bool> {
     if is_at_risk(works, shut, place) { at_risk[place] }
   }
 
-  prove every now: List<Bool> {
-    every later: List<Bool> {
-      if could_change(works, shut, now, later) {
+  prove every before: List<Bool> {
+    every after: List<Bool> {
+      if could_change(works, shut, before, after) {
         every place in 0..at_risk.size {
-          if works.network.feeds(now, place) { at_risk[place] or works.network.feeds(later, place) }
+          if works.network.feeds(before, place) {
+            at_risk[place] or works.network.feeds(after, place)
+          }
         }
       }
     }
   } by {
     // What's at risk and what stays fed have the sources between them, and no link leads out.
     spec kept =
-      range_list(0, at_risk.size).map(other => at_risk[other] or works.network.feeds(later, other))
+      range_list(0, at_risk.size).map(other => at_risk[other] or works.network.feeds(after, other))
     prove every other in 0..at_risk.size {
-      if is_safe[other] { works.network.feeds(later, other) }
+      if is_safe[other] { works.network.feeds(after, other) }
     } by {
-      network.feeds_with_more(works.network, works.passing(:surely, shut), later, other)
+      network.feeds_with_more(works.network, works.passing(:surely, shut), after, other)
     }
 
     prove every at, link in links {
-      if later[at] {
-        works.network.feeds(later, link.pipe) == works.network.feeds(later, link.junction)
+      if after[at] {
+        works.network.feeds(after, link.pipe) == works.network.feeds(after, link.junction)
       }
     } by {
-      network.feeds_across(works.network, later, at)
+      network.feeds_across(works.network, after, at)
     }
 
     prove every source in works.network.sources { kept[source] } by {
-      network.connects_to_itself(works.network, later, source)
+      network.connects_to_itself(works.network, after, source)
     }
 
-    network.stays_inside(works.network, now, kept)
+    network.stays_inside(works.network, before, kept)
   }
 
   at_risk

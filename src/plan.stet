@@ -120,11 +120,11 @@ spec fn is_worth_a_visit(now: Situation, link: Size) -> Bool {
 // Whether opening any of the ready valves brings no water to the pipe if it would have been dry,
 // however far the crews have got with their shutoffs.
 spec fn stays_dry(works: Waterworks, pipe: Size, plan: Plan) -> Bool {
-  pipe < works.network.place_count and every now: List<Bool> {
-    every later: List<Bool> {
-      if reopen.could_become(works, plan.waiting, now)
-          and reopen.opens_some(plan.ready, now, later) {
-        works.network.feeds(now, pipe) or not works.network.feeds(later, pipe)
+  pipe < works.network.place_count and every before: List<Bool> {
+    every after: List<Bool> {
+      if reopen.could_become(works, plan.waiting, before)
+          and reopen.opens_some(plan.ready, before, after) {
+        works.network.feeds(before, pipe) or not works.network.feeds(after, pipe)
       }
     }
   }

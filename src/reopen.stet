@@ -8,10 +8,10 @@ pub data Advice {
   ready: List<Size>,       // Each is reliably shut, or else unconfirmed.
 }
 
-// Whether `later` is `now` with some of these valves opened, and nothing else changed.
-pub spec fn opens_some(valves: [Size], now: [Bool], later: [Bool]) -> Bool {
-  later.size == now.size
-    and every link, passes in now { later[link] == passes or (later[link] and valves.has(link)) }
+// Whether `after` is `before` with some of these valves opened, and nothing else changed.
+pub spec fn opens_some(valves: [Size], before: [Bool], after: [Bool]) -> Bool {
+  after.size == before.size
+    and every link, passes in before { after[link] == passes or (after[link] and valves.has(link)) }
 }
 
 // Whether the links could be as in `flow` at some moment while crews shut the waiting valves, in
@@ -29,10 +29,10 @@ pub spec fn could_become(works: Waterworks, waiting: [Size], flow: [Bool]) -> Bo
 
 // Whether the pipe gets no water if it would have been dry, whichever of these valves are opened.
 spec fn keeps_dry(works: Waterworks, waiting: [Size], valves: [Size], pipe: Size) -> Bool {
-  every now: List<Bool> {
-    every later: List<Bool> {
-      if could_become(works, waiting, now) and opens_some(valves, now, later) {
-        works.network.feeds(now, pipe) or not works.network.feeds(later, pipe)
+  every before: List<Bool> {
+    every after: List<Bool> {
+      if could_become(works, waiting, before) and opens_some(valves, before, after) {
+        works.network.feeds(before, pipe) or not works.network.feeds(after, pipe)
       }
     }
   }
@@ -191,19 +191,19 @@ fn ready_unconfirmed(
   }
 
   prove every pipe in jobs {
-    every now: List<Bool> {
-      every later: List<Bool> {
-        if could_become(works, waiting, now) and opens_some(ready, now, later) {
-          works.network.feeds(now, pipe) or not works.network.feeds(later, pipe)
+    every before: List<Bool> {
+      every after: List<Bool> {
+        if could_become(works, waiting, before) and opens_some(ready, before, after) {
+          works.network.feeds(before, pipe) or not works.network.feeds(after, pipe)
         }
       }
     }
   } by {
-    prove network.is_within(least, now) and network.is_within(later, worst)
-    network.feeds_with_more(works.network, least, now, pipe)
-    network.feeds_with_more(works.network, later, worst, pipe)
+    prove network.is_within(least, before) and network.is_within(after, worst)
+    network.feeds_with_more(works.network, least, before, pipe)
+    network.feeds_with_more(works.network, after, worst, pipe)
     if unstoppable[pipe] {
-      network.feeds_by_area(works.network, around, now, later, pipe)
+      network.feeds_by_area(works.network, around, before, after, pipe)
     }
   }
 
@@ -222,17 +222,17 @@ proof fn both_keep_dry(
   require keeps_dry(works, waiting, shut, pipe), keeps_dry(works, waiting, unconfirmed, pipe)
   claim keeps_dry(works, waiting, shut + unconfirmed, pipe)
 
-  prove every now: List<Bool> {
-    every later: List<Bool> {
-      if could_become(works, waiting, now) and opens_some(shut + unconfirmed, now, later) {
-        works.network.feeds(now, pipe) or not works.network.feeds(later, pipe)
+  prove every before: List<Bool> {
+    every after: List<Bool> {
+      if could_become(works, waiting, before) and opens_some(shut + unconfirmed, before, after) {
+        works.network.feeds(before, pipe) or not works.network.feeds(after, pipe)
       }
     }
   } by {
-    between =
-      range_list(0, now.size).map(link => now[link] or (later[link] and unconfirmed.has(link)))
-    prove opens_some(unconfirmed, now, between)
-    prove could_become(works, waiting, between) and opens_some(shut, between, later)
+    between = range_list(0, before.size)
+      .map(link => before[link] or (after[link] and unconfirmed.has(link)))
+    prove opens_some(unconfirmed, before, between)
+    prove could_become(works, waiting, between) and opens_some(shut, between, after)
   }
 }
 
@@ -242,10 +242,10 @@ fn valves_held_by(works: Waterworks, waiting: [Size], fed: [Bool], pipe: Size) -
   require pipe < works.network.place_count, fed.size == works.network.place_count
   proved require every place in 0..fed.size { fed[place] == stays_fed(works, waiting, place) }
   claim every link: Size { result.has(link) == is_held_by(works, waiting, pipe, link) }
-  claim every now: List<Bool> {
-    every later: List<Bool> {
-      if could_become(works, waiting, now) and spares(works, result, now, later) {
-        works.network.feeds(now, pipe) or not works.network.feeds(later, pipe)
+  claim every before: List<Bool> {
+    every after: List<Bool> {
+      if could_become(works, waiting, before) and spares(works, result, before, after) {
+        works.network.feeds(before, pipe) or not works.network.feeds(after, pipe)
       }
     }
   }
@@ -265,31 +265,31 @@ fn valves_held_by(works: Waterworks, waiting: [Size], fed: [Bool], pipe: Size) -
     at => works.is_reliably(at, :shut) and (area[links[at].pipe] or area[links[at].junction])
   )
 
-  prove every now: List<Bool> {
-    every later: List<Bool> {
-      if could_become(works, waiting, now) and spares(works, held, now, later) {
-        works.network.feeds(now, pipe) or not works.network.feeds(later, pipe)
+  prove every before: List<Bool> {
+    every after: List<Bool> {
+      if could_become(works, waiting, before) and spares(works, held, before, after) {
+        works.network.feeds(before, pipe) or not works.network.feeds(after, pipe)
       }
     }
   } by {
     // Water can only leave the area at a place that stays fed.
     spec least = works.passing(:reliably, waiting)
     prove every place in 0..fed.size {
-      if fed[place] { works.network.feeds(now, place) }
+      if fed[place] { works.network.feeds(before, place) }
     } by {
-      network.feeds_with_more(works.network, least, now, place)
+      network.feeds_with_more(works.network, least, before, place)
     }
 
-    network.feeds_by_area(works.network, area, now, later, pipe)
+    network.feeds_by_area(works.network, area, before, after, pipe)
   }
 
   held
 }
 
-// Whether `later` differs from `now` only at reliably shut valves that aren't among `held`.
-spec fn spares(works: Waterworks, held: [Size], now: [Bool], later: [Bool]) -> Bool {
-  later.size == now.size and every link, passes in now {
-    later[link] == passes or (works.is_reliably(link, :shut) and not held.has(link))
+// Whether `after` differs from `before` only at reliably shut valves that aren't among `held`.
+spec fn spares(works: Waterworks, held: [Size], before: [Bool], after: [Bool]) -> Bool {
+  after.size == before.size and every link, passes in before {
+    after[link] == passes or (works.is_reliably(link, :shut) and not held.has(link))
   }
 }
 
@@ -300,14 +300,14 @@ pub proof fn nothing_is_held_needlessly(
   waiting: [Size],
   pipe: Size,
   link: Size,
-  now: [Bool],
+  before: [Bool],
   place: Size,
 ) {
   require pipe < works.network.place_count, place < works.network.place_count
-  require shutoff.isolates(works, [], pipe), works.could_be(now, [])
+  require shutoff.isolates(works, [], pipe), works.could_be(before, [])
   claim if is_held_by(works, waiting, pipe, link)
-      and works.network.feeds(now.with_item_at(link, true), place)
-      and not works.network.feeds(now, place) {
+      and works.network.feeds(before.with_item_at(link, true), place)
+      and not works.network.feeds(before, place) {
     works.network.feeds(works.passing(:at_worst, []).with_item_at(link, true), pipe)
   }
 
@@ -315,9 +315,9 @@ pub proof fn nothing_is_held_needlessly(
   network.feeds_with_more(works.network, works.passing(:surely, []), worst, pipe)
   if is_held_by(works, waiting, pipe, link)
       and not works.network.feeds(worst.with_item_at(link, true), pipe) {
-    later = now.with_item_at(link, true)
-    network.dry_at_border(works.network, worst, later, worst.with_item_at(link, true), pipe, link)
-    network.feeds_without_dry_links(works.network, later, now, place)
+    after = before.with_item_at(link, true)
+    network.dry_at_border(works.network, worst, after, worst.with_item_at(link, true), pipe, link)
+    network.feeds_without_dry_links(works.network, after, before, place)
   }
 }
 
@@ -355,22 +355,22 @@ pub proof fn unheld_valves_bring_no_water(
   waiting: [Size],
   pipe: Size,
   opened: [Size],
-  now: [Bool],
-  later: [Bool],
+  before: [Bool],
+  after: [Bool],
 ) {
   require pipe < works.network.place_count
-  require network.is_within(now, works.passing(:at_worst, [])), opens_some(opened, now, later)
+  require network.is_within(before, works.passing(:at_worst, [])), opens_some(opened, before, after)
   require every link in opened {
     works.is_reliably(link, :shut) and not is_held_by(works, waiting, pipe, link)
   }
 
   require every place in 0..works.network.place_count {
     if works.network.feeds(works.passing(:reliably, waiting), place) {
-      works.network.feeds(now, place)
+      works.network.feeds(before, place)
     }
   }
 
-  claim works.network.feeds(now, pipe) or not works.network.feeds(later, pipe)
+  claim works.network.feeds(before, pipe) or not works.network.feeds(after, pipe)
 
   through = area_links(works, waiting, pipe)
   area = range_list(0, works.network.place_count)
@@ -381,5 +381,5 @@ pub proof fn unheld_valves_bring_no_water(
     network.connects_across(works.network, through, pipe, at)
   }
 
-  network.feeds_by_area(works.network, area, now, later, pipe)
+  network.feeds_by_area(works.network, area, before, after, pipe)
 }

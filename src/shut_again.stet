@@ -46,13 +46,13 @@ pub spec fn is_spare(works: Waterworks, waiting: [Size], link: Size) -> Bool {
 // Whether shutting any of these valves takes water from no pipe that normally has it, however the
 // unconfirmed valves stand and however far the crews have got with the waiting ones.
 pub spec fn dries_no_pipe(works: Waterworks, waiting: [Size], valves: [Size]) -> Bool {
-  every now: List<Bool> {
-    every later: List<Bool> {
-      if could_shut_some(works, waiting, valves, now, later) {
+  every before: List<Bool> {
+    every after: List<Bool> {
+      if could_shut_some(works, waiting, valves, before, after) {
         every link in works.network.links {
           if works.network.feeds(normal_links(works), link.pipe)
-              and works.network.feeds(now, link.pipe) {
-            works.network.feeds(later, link.pipe)
+              and works.network.feeds(before, link.pipe) {
+            works.network.feeds(after, link.pipe)
           }
         }
       }
@@ -64,13 +64,13 @@ spec fn could_shut_some(
   works: Waterworks,
   waiting: [Size],
   valves: [Size],
-  now: [Bool],
-  later: [Bool],
+  before: [Bool],
+  after: [Bool],
 ) -> Bool {
-  is_within(works.passing(:surely, waiting), now)
-    and is_within(now, works.passing(:possibly, []))
-    and later.size == now.size
-    and every link, passes in now { later[link] == passes or (passes and valves.has(link)) }
+  is_within(works.passing(:surely, waiting), before)
+    and is_within(before, works.passing(:possibly, []))
+    and after.size == before.size
+    and every link, passes in before { after[link] == passes or (passes and valves.has(link)) }
 }
 
 // `waiting` has the valves on all of the jobs' shutoff lists, and `reserved` those that are out of
@@ -115,32 +115,32 @@ pub fn ready_valves(works: Waterworks, waiting: [Size], reserved: Set<Size>) -> 
     leads_to_risk(works, waiting, at) == (needed[links[at].pipe] or needed[links[at].junction])
   }
 
-  prove every now: List<Bool> {
-    every later: List<Bool> {
-      if could_shut_some(works, waiting, ready, now, later) {
+  prove every before: List<Bool> {
+    every after: List<Bool> {
+      if could_shut_some(works, waiting, ready, before, after) {
         every link in links {
-          if normally_fed[link.pipe] and works.network.feeds(now, link.pipe) {
-            works.network.feeds(later, link.pipe)
+          if normally_fed[link.pipe] and works.network.feeds(before, link.pipe) {
+            works.network.feeds(after, link.pipe)
           }
         }
       }
     }
   } by {
     // Water can only enter the needed places from a safe one, and those stay fed.
-    prove is_within(least, later)
+    prove is_within(least, after)
     prove every place in 0..safe.size {
-      if safe[place] { works.network.feeds(later, place) }
+      if safe[place] { works.network.feeds(after, place) }
     } by {
-      network.feeds_with_more(works.network, least, later, place)
+      network.feeds_with_more(works.network, least, after, place)
     }
 
     prove every link in links {
-      if needed[link.pipe] and works.network.feeds(now, link.pipe) {
-        works.network.feeds(later, link.pipe)
+      if needed[link.pipe] and works.network.feeds(before, link.pipe) {
+        works.network.feeds(after, link.pipe)
       }
     } by {
       network.stays_inside(works.network, through, safe)
-      network.feeds_by_area(works.network, needed, later, now, link.pipe)
+      network.feeds_by_area(works.network, needed, after, before, link.pipe)
     }
   }
 

@@ -159,26 +159,26 @@ pub proof fn shutoff_dries_the_least(
   works: Waterworks,
   pipe: Size,
   other: [Size],
-  now: [Bool],
+  before: [Bool],
   place: Size,
 ) {
   require pipe < works.network.place_count, place < works.network.place_count
-  require works.could_be(now, []), isolates(works, other, pipe)
-  require works.network.feeds(network.without(now, other), place)
+  require works.could_be(before, []), isolates(works, other, pipe)
+  require works.network.feeds(network.without(before, other), place)
   claim if valves_to_shut(works, pipe) is some(shut) {
-    works.network.feeds(network.without(now, shut), place)
+    works.network.feeds(network.without(before, shut), place)
   }
 
   tightest = works.passing(:all_shut, [])
   sealed = works.passing(:at_worst, other)
   if valves_to_shut(works, pipe) is some(shut) {
-    theirs = network.without(now, other)
+    theirs = network.without(before, other)
     prove every link in shut {
       not theirs[link] or not works.network.feeds(theirs, works.network.links[link].pipe)
     } by {
       network.dry_at_border(works.network, tightest, theirs, sealed, pipe, link)
     }
 
-    network.feeds_without_dry_links(works.network, theirs, network.without(now, shut), place)
+    network.feeds_without_dry_links(works.network, theirs, network.without(before, shut), place)
   }
 }

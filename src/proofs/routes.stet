@@ -244,33 +244,41 @@ pub proof fn feeds_across(network: Network, passes: [Bool], at: Int) {
 
 // A change that touches no link of an area brings no water into it, if any link that leads out of
 // the area has water already.
-pub proof fn feeds_by_area(network: Network, area: [Bool], now: [Bool], later: [Bool], place: Int) {
-  require now.size == network.links.size, later.size == now.size, area.size == network.place_count
+pub proof fn feeds_by_area(
+  network: Network,
+  area: [Bool],
+  before: [Bool],
+  after: [Bool],
+  place: Int,
+) {
+  require before.size == network.links.size,
+    after.size == before.size,
+    area.size == network.place_count
   require 0 <= place < area.size, area[place]
   require every at, link in network.links {
-    if now[at] and link.leaves(area) {
-      network.feeds(now, link.pipe) or network.feeds(now, link.junction)
+    if before[at] and link.leaves(area) {
+      network.feeds(before, link.pipe) or network.feeds(before, link.junction)
     }
   }
 
   require every at, link in network.links {
-    if area[link.pipe] or area[link.junction] { later[at] == now[at] }
+    if area[link.pipe] or area[link.junction] { after[at] == before[at] }
   }
 
-  claim if network.feeds(later, place) { network.feeds(now, place) }
+  claim if network.feeds(after, place) { network.feeds(before, place) }
 
-  reachable = range_list(0, area.size).map(other => not area[other] or network.feeds(now, other))
+  reachable = range_list(0, area.size).map(other => not area[other] or network.feeds(before, other))
   prove every at, link in network.links {
-    if now[at] {
-      network.feeds(now, link.pipe) == network.feeds(now, link.junction)
+    if before[at] {
+      network.feeds(before, link.pipe) == network.feeds(before, link.junction)
     }
   } by {
-    feeds_across(network, now, at)
+    feeds_across(network, before, at)
   }
 
   prove every source in network.sources { reachable[source] }
 
-  stays_inside(network, later, reachable)
+  stays_inside(network, after, reachable)
 }
 
 // A path from a place only needs the links that pass water around that place.
@@ -323,26 +331,28 @@ pub proof fn dry_at_border(
 }
 
 // Shutting links that carry no water takes no path to a source away.
-pub proof fn feeds_without_dry_links(network: Network, now: [Bool], later: [Bool], place: Int) {
-  require now.size == network.links.size, later.size == now.size, 0 <= place < network.place_count
+pub proof fn feeds_without_dry_links(network: Network, before: [Bool], after: [Bool], place: Int) {
+  require before.size == network.links.size,
+    after.size == before.size,
+    0 <= place < network.place_count
   require every at, link in network.links {
-    if now[at] and not later[at] { not network.feeds(now, link.pipe) }
+    if before[at] and not after[at] { not network.feeds(before, link.pipe) }
   }
 
-  claim if network.feeds(now, place) { network.feeds(later, place) }
+  claim if network.feeds(before, place) { network.feeds(after, place) }
 
-  // The places that are fed both times have the sources, and no link that's open now leads out.
+  // The places that are fed both times have the sources, and no link that's open before leads out.
   kept = range_list(0, network.place_count)
-    .map(other => network.feeds(now, other) and network.feeds(later, other))
+    .map(other => network.feeds(before, other) and network.feeds(after, other))
   prove every at, link in network.links {
-    if now[at] { kept[link.pipe] == kept[link.junction] }
+    if before[at] { kept[link.pipe] == kept[link.junction] }
   } by {
-    // Each link has water at both ends or at neither, now and later.
-    feeds_across(network, now, at)
-    if later[at] { feeds_across(network, later, at) }
+    // Each link has water at both ends or at neither, before and after.
+    feeds_across(network, before, at)
+    if after[at] { feeds_across(network, after, at) }
   }
 
   prove every source in network.sources { kept[source] }
 
-  stays_inside(network, now, kept)
+  stays_inside(network, before, kept)
 }
