@@ -20,47 +20,49 @@ pub data BackFeed {
   in_doubt: List<Size>,  // These may be cut off, if an unconfirmed valve is shut.
 }
 
-// Plans for the job at this position in `now.jobs`. Returns none if it can't be isolated.
-pub fn make(map: PipeMap, now: Situation, job: Size) -> BackFeed? {
-  require job < now.jobs.size
-  claim (result is none)
-    == now.works.network.feeds(now.works.passing(:all_shut, []), now.jobs[job].pipe.place)
-  claim if result is some(feed) and plan.make(map, now) returns ordinary {
+// Plans for the job at this position in `standing.jobs`. Returns none if it can't be isolated.
+pub fn make(map: PipeMap, standing: Situation, job: Size) -> BackFeed? {
+  require job < standing.jobs.size
+  claim (result is none) == standing.works.network.feeds(
+    standing.works.passing(:all_shut, []),
+    standing.jobs[job].pipe.place,
+  )
+  claim if result is some(feed) and plan.make(map, standing) returns ordinary {
     ordinary.jobs[job].shutoff is some(it)
-      and are_cut_off(feed, now.works, map.streets, now.jobs[job].pipe.place, it.shut)
-      and (every link in feed.opened { may_open(now, ordinary.waiting, job, link) })
-      and wets_no_job(feed, now, ordinary.waiting, job)
+      and are_cut_off(feed, standing.works, map.streets, standing.jobs[job].pipe.place, it.shut)
+      and (every link in feed.opened { may_open(standing, ordinary.waiting, job, link) })
+      and wets_no_job(feed, standing, ordinary.waiting, job)
   }
 
   claim if result is some(feed) {
-    has_water(feed, now.works) and every link in feed.opened { is_unreserved(now, link) }
+    has_water(feed, standing.works) and every link in feed.opened { is_unreserved(standing, link) }
   }
 
-  claim if result is some(feed) and now.works.with_open(feed.opened) returns changed {
-    is_shutoff_of(feed, changed, now.jobs[job].pipe.place)
+  claim if result is some(feed) and standing.works.with_open(feed.opened) returns changed {
+    is_shutoff_of(feed, changed, standing.jobs[job].pipe.place)
   }
 
   claim if result is some(feed) {
-    lists_every_loss(feed, now.works, map.streets)
-      and warns_of_every_loss(feed, now.works, map.streets)
+    lists_every_loss(feed, standing.works, map.streets)
+      and warns_of_every_loss(feed, standing.works, map.streets)
   }
 
   // No stuck or unconfirmed valve is on any of its lists, even one that's ready to reopen.
   claim if result is some(feed) {
-    every link in feed.shut + feed.kept + feed.opened { not now.works.is_doubtful(link) }
+    every link in feed.shut + feed.kept + feed.opened { not standing.works.is_doubtful(link) }
   }
 
-  works = now.works
-  pipe = now.jobs[job].pipe.place
-  ordinary = plan.make(map, now)
+  works = standing.works
+  pipe = standing.jobs[job].pipe.place
+  ordinary = plan.make(map, standing)
   usual = try ordinary.jobs[job].shutoff
   cut_off = cut_off_pipes(works, :possibly, map.streets, pipe, usual.shut)
   unsure = except(cut_off_pipes(works, :surely, map.streets, pipe, usual.shut), cut_off)
   nearest = shutoff.nearest_valves(works, pipe)
-  candidates = ranked(map, openable(now, ordinary, job, nearest))
+  candidates = ranked(map, openable(standing, ordinary, job, nearest))
   opened = works.network.links_to_open(works.passes(:surely, nearest), candidates, cut_off)
   feed = with_opened(works, pipe, opened, nearest, cut_off, unsure)
-  proof other_jobs_stay_dry(now, ordinary.waiting, job, usual.shut, feed)
+  proof other_jobs_stay_dry(standing, ordinary.waiting, job, usual.shut, feed)
   proof losses_are_listed(feed, works, map.streets, pipe, usual.shut)
   feed
 }
@@ -187,39 +189,40 @@ fn except(places: [Size], others: [Size]) -> List<Size> {
 
 // Whether the valve is reliably shut, and its reasons would name no active job if it were normally
 // open.
-spec fn is_unreserved(now: Situation, link: Size) -> Bool {
-  now.works.is_reliably(link, :shut)
-    and (every odd in now.odd_valves { odd.site.link != link or odd.active_jobs.size == 0 })
-    and not now.reserved_boundaries.has(link)
+spec fn is_unreserved(standing: Situation, link: Size) -> Bool {
+  standing.works.is_reliably(link, :shut)
+    and (every odd in standing.odd_valves { odd.site.link != link or odd.active_jobs.size == 0 })
+    and not standing.reserved_boundaries.has(link)
 }
 
 // Whether the valve is reliably shut, would be ready to reopen if it were normally open and this
 // job didn't hold it, and isn't one of this job's nearest.
-spec fn may_open(now: Situation, waiting: [Size], job: Size, link: Size) -> Bool {
-  is_unreserved(now, link) and every at, other in now.jobs {
+spec fn may_open(standing: Situation, waiting: [Size], job: Size, link: Size) -> Bool {
+  is_unreserved(standing, link) and every at, other in standing.jobs {
     if at == job {
-      not shutoff.is_nearest(now.works, other.pipe.place, link)
+      not shutoff.is_nearest(standing.works, other.pipe.place, link)
     } else {
-      not reopen.is_held_by(now.works, waiting, other.pipe.place, link)
+      not reopen.is_held_by(standing.works, waiting, other.pipe.place, link)
     }
   }
 }
 
-fn openable(now: Situation, ordinary: Plan, job: Size, nearest: [Size]) -> Set<Size> {
-  proved require job < now.jobs.size and ordinary.jobs.size == now.jobs.size
+fn openable(standing: Situation, ordinary: Plan, job: Size, nearest: [Size]) -> Set<Size> {
+  proved require job < standing.jobs.size and ordinary.jobs.size == standing.jobs.size
   proved require every link: Size {
-    nearest.has(link) == shutoff.is_nearest_reliable(now.works, now.jobs[job].pipe.place, link)
+    nearest.has(link)
+      == shutoff.is_nearest_reliable(standing.works, standing.jobs[job].pipe.place, link)
   }
 
-  proved require every at, other in now.jobs {
+  proved require every at, other in standing.jobs {
     every link: Size {
       ordinary.jobs[at].held.has(link)
-        == reopen.is_held_by(now.works, ordinary.waiting, other.pipe.place, link)
+        == reopen.is_held_by(standing.works, ordinary.waiting, other.pipe.place, link)
     }
   }
 
   claim every link: Size {
-    result.has(link) == may_open(now, ordinary.waiting, job, link)
+    result.has(link) == may_open(standing, ordinary.waiting, job, link)
   }
 
   var held = Set<Size>()
@@ -231,12 +234,12 @@ fn openable(now: Situation, ordinary: Plan, job: Size, nearest: [Size]) -> Set<S
     if other != job { held.extend(planned.held) }
   }
 
-  reserved = now.reserved()
+  reserved = standing.reserved()
   rim = Set.of(nearest)
-  Set.of(now.works.links_where(link => {
-    now.works.is_reliably(link, :shut)
+  Set.of(standing.works.links_where(link => {
+    standing.works.is_reliably(link, :shut)
       and not reserved.has(link)
-      and not now.reserved_boundaries.has(link)
+      and not standing.reserved_boundaries.has(link)
       and not held.has(link)
       and not rim.has(link)
   }))
@@ -331,13 +334,13 @@ spec fn could_open(
 }
 
 // Whether that lets no water into this job, or into another that would have been dry.
-spec fn wets_no_job(feed: BackFeed, now: Situation, waiting: [Size], job: Size) -> Bool {
+spec fn wets_no_job(feed: BackFeed, standing: Situation, waiting: [Size], job: Size) -> Bool {
   every before: List<Bool> {
     every after: List<Bool> {
-      if could_open(feed, now.works, waiting, before, after) {
-        every at, other in now.jobs {
-          if now.works.network.feeds(after, other.pipe.place) {
-            at != job and now.works.network.feeds(before, other.pipe.place)
+      if could_open(feed, standing.works, waiting, before, after) {
+        every at, other in standing.jobs {
+          if standing.works.network.feeds(after, other.pipe.place) {
+            at != job and standing.works.network.feeds(before, other.pipe.place)
           }
         }
       }
@@ -517,20 +520,20 @@ proof fn losses_are_listed(
 // The other jobs' areas were drawn for the ordinary shutoffs. They still hold, since the further
 // valves that a back-feed shuts would have no water behind them.
 proof fn other_jobs_stay_dry(
-  now: Situation,
+  standing: Situation,
   waiting: [Size],
   job: Size,
   usual: [Size],
   feed: BackFeed,
 ) {
-  require job < now.jobs.size, isolates(feed, now.works, now.jobs[job].pipe.place)
-  require shutoff.isolates(now.works, usual, now.jobs[job].pipe.place)
+  require job < standing.jobs.size, isolates(feed, standing.works, standing.jobs[job].pipe.place)
+  require shutoff.isolates(standing.works, usual, standing.jobs[job].pipe.place)
   require every link in usual { waiting.has(link) }
-  require every link in feed.opened { may_open(now, waiting, job, link) }
-  claim wets_no_job(feed, now, waiting, job)
+  require every link in feed.opened { may_open(standing, waiting, job, link) }
+  claim wets_no_job(feed, standing, waiting, job)
 
-  works = now.works
-  pipe = now.jobs[job].pipe.place
+  works = standing.works
+  pipe = standing.jobs[job].pipe.place
   least = works.passing(:reliably, waiting)
   fewer = works.passing(:reliably, waiting + feed.shut)
   prove every link in feed.shut {
@@ -555,7 +558,7 @@ proof fn other_jobs_stay_dry(
   prove every before: List<Bool> {
     every after: List<Bool> {
       if could_open(feed, works, waiting, before, after) {
-        every at, other in now.jobs {
+        every at, other in standing.jobs {
           if works.network.feeds(after, other.pipe.place) {
             at != job and works.network.feeds(before, other.pipe.place)
           }
@@ -572,7 +575,7 @@ proof fn other_jobs_stay_dry(
       network.feeds_with_more(works.network, fewer, before, place)
     }
 
-    prove every at, other in now.jobs {
+    prove every at, other in standing.jobs {
       if at != job {
         works.network.feeds(before, other.pipe.place)
           or not works.network.feeds(after, other.pipe.place)
@@ -590,26 +593,26 @@ proof fn other_jobs_stay_dry(
 pub proof fn shut_for_a_job_is_not_opened(
   map: PipeMap,
   book: Ledger,
-  now: Situation,
+  standing: Situation,
   job: Size,
   name: Text,
   report: ValveReport,
 ) {
-  require now.describes(map, book), job < now.jobs.size
+  require standing.describes(map, book), job < standing.jobs.size
   require book.has(:valve(name, report)), report.action == :shut
   require report.job is some(purpose) and history.is_unfinished(book.of_job(purpose))
   require history.none_since(book.of_valve(name), :opened, report.time)
-  claim if make(map, now, job) returns some(feed) and map.valves.get(name) is some(site) {
+  claim if make(map, standing, job) returns some(feed) and map.valves.get(name) is some(site) {
     not feed.opened.has(site.link)
   }
 
   prove if map.valves.get(name) is some(site) and not site.is_normally_open {
-    now.reserved_boundaries.has(site.link)
+    standing.reserved_boundaries.has(site.link)
   }
 
   prove if map.valves.get(name) is some(site)
       and site.is_normally_open
-      and now.works.is_reliably(site.link, :shut) {
-    any odd in now.odd_valves { odd.site.link == site.link and odd.active_jobs.size > 0 }
+      and standing.works.is_reliably(site.link, :shut) {
+    any odd in standing.odd_valves { odd.site.link == site.link and odd.active_jobs.size > 0 }
   }
 }

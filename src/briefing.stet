@@ -11,21 +11,21 @@ import ./waterworks { Position, Valve }
 
 pub data Briefing { text: Text, can_isolate_all: Bool }
 
-pub fn write(map: PipeMap, now: Situation, at: Moment) -> Briefing {
-  claim result.can_isolate_all == every job in now.jobs {
-    not now.works.network.feeds(now.works.passing(:all_shut, []), job.pipe.place)
+pub fn write(map: PipeMap, standing: Situation, now: Moment) -> Briefing {
+  claim result.can_isolate_all == every job in standing.jobs {
+    not standing.works.network.feeds(standing.works.passing(:all_shut, []), job.pipe.place)
   }
 
   sites = sites_by_link(map)
-  decided = plan.make(map, now)
+  decided = plan.make(map, standing)
 
   var sections = List<List<Text>>()
   if decided.jobs.is_empty() { sections.push(list("Active jobs", [])) }
   for planned in decided.jobs {
     start = planned.job.start
     sections.push(
-      [job_heading(planned), "  started {when(start.time, start.note, at)}"]
-        + indent(job_details(now, sites, planned))
+      [job_heading(planned), "  started {when(start.time, start.note, now)}"]
+        + indent(job_details(standing, sites, planned))
     )
   }
 
@@ -33,8 +33,8 @@ pub fn write(map: PipeMap, now: Situation, at: Moment) -> Briefing {
     sections.push(list("With all {joint.count} shutoffs made", street_lists(joint.outage)))
   }
 
-  sections.push(odd_valve_section(now, decided.jobs, at))
-  sections.push(list("Ready to reopen", reopening_lines(now, sites, decided.ready)))
+  sections.push(odd_valve_section(standing, decided.jobs, now))
+  sections.push(list("Ready to reopen", reopening_lines(standing, sites, decided.ready)))
   if not decided.ready_to_shut.is_empty() {
     sections.push(list("Ready to shut again", locate_all(sites, decided.ready_to_shut)))
   }
@@ -43,14 +43,17 @@ pub fn write(map: PipeMap, now: Situation, at: Moment) -> Briefing {
   Briefing { text, can_isolate_all: decided.jobs.all(planned => planned.shutoff is not none) }
 }
 
-// Words the back-feed for the job at this position in `now.jobs`, and says nothing of the others.
-pub fn write_back_feed(map: PipeMap, now: Situation, job: Size) -> Briefing {
-  require job < now.jobs.size
-  claim result.can_isolate_all
-    == not now.works.network.feeds(now.works.passing(:all_shut, []), now.jobs[job].pipe.place)
+// Words the back-feed for the job at this position in `standing.jobs`, and says nothing of the
+// others.
+pub fn write_back_feed(map: PipeMap, standing: Situation, job: Size) -> Briefing {
+  require job < standing.jobs.size
+  claim result.can_isolate_all == not standing.works.network.feeds(
+    standing.works.passing(:all_shut, []),
+    standing.jobs[job].pipe.place,
+  )
 
-  heading = "Back-feed for {describe(now.jobs[job])}:"
-  feed = back_feed.make(map, now, job) else return Briefing {
+  heading = "Back-feed for {describe(standing.jobs[job])}:"
+  feed = back_feed.make(map, standing, job) else return Briefing {
     text: "{safe_text(["{heading} CAN'T BE ISOLATED"])}\n",
     can_isolate_all: false,
   }
@@ -140,11 +143,11 @@ fn describe(job: Job) -> Text {
   "{job.name} on {job.pipe.name}{street}"
 }
 
-fn job_details(now: Situation, sites: Map<Size, ValveSite>, planned: JobPlan) -> List<Text> {
+fn job_details(standing: Situation, sites: Map<Size, ValveSite>, planned: JobPlan) -> List<Text> {
   doubtful = Set.of(planned.doubtful)
   not_relied_on = list_if_any(
     "Not relied on",
-    now.odd_valves
+    standing.odd_valves
       .filter(odd => doubtful.has(odd.site.link))
       .map(odd => "{locate(odd.site)}: {condition(odd.valve)}"),
   )
@@ -163,28 +166,33 @@ fn street_lists(outage: Outage) -> List<Text> {
     + list_if_any("Streets that may lose water, if an unconfirmed valve is shut", outage.in_doubt)
 }
 
-fn odd_valve_section(now: Situation, plans: [JobPlan], at: Moment) -> List<Text> {
+fn odd_valve_section(standing: Situation, plans: [JobPlan], now: Moment) -> List<Text> {
   var holders = Map<Size, List<Text>>()
   for planned in plans {
     for link in planned.held { holders.get_or_insert(link, []).push(planned.job.name) }
   }
 
-  active = Set.of(now.jobs.map(job => job.name))
+  active = Set.of(standing.jobs.map(job => job.name))
   var lines = List<Text>()
-  for odd in now.odd_valves {
+  for odd in standing.odd_valves {
     var jobs = Set.of(odd.active_jobs)
     if holders.get(odd.site.link) is some(names) { jobs.extend(names) }
     held = if jobs.is_empty() { "" } else { ", held for {jobs.keys().sorted().join(", ")}" }
     lines.push("{locate(odd.site)}: {condition(odd.valve)}{held}")
-    for reason in odd.reasons { lines.push("  {explain(reason, active, at)}") }
+    for reason in odd.reasons { lines.push("  {explain(reason, active, now)}") }
   }
 
   list("Valves out of position, stuck or unconfirmed", lines)
 }
 
-fn reopening_lines(now: Situation, sites: Map<Size, ValveSite>, ready: [Size]) -> List<Text> {
+fn reopening_lines(standing: Situation, sites: Map<Size, ValveSite>, ready: [Size]) -> List<Text> {
   lines = ready.map(link => {
-    remark = if now.works.valves[link]?.position == :unconfirmed { " (unconfirmed)" } else { "" }
+    remark = if standing.works.valves[link]?.position == :unconfirmed {
+      " (unconfirmed)"
+    } else {
+      ""
+    }
+
     "{locate(site_on(sites, link))}{remark}"
   })
 
@@ -233,20 +241,20 @@ fn state(position: Position?, is_stuck: Bool) -> Text {
   }
 }
 
-fn explain(reason: ValveReport, active_jobs: Set<Text>, at: Moment) -> Text {
+fn explain(reason: ValveReport, active_jobs: Set<Text>, now: Moment) -> Text {
   purpose = match reason.job {
     none => ""
     some(job) => if active_jobs.has(job) { " for {job}" } else { " for {job} (finished)" }
   }
 
-  "{reason.action.name}{purpose} {when(reason.time, reason.note, at)}"
+  "{reason.action.name}{purpose} {when(reason.time, reason.note, now)}"
 }
 
 // As in "on 2026-06-01 at 08:30 UTC, 222 days ago -- a note".
-fn when(moment: Moment, note: Text?, at: Moment) -> Text {
+fn when(moment: Moment, note: Text?, now: Moment) -> Text {
   clock = time.time_of_day(moment)
   var text = "on {time.date(moment)} at {clock.hour.zero_pad(2)}:{clock.minute.zero_pad(2)} UTC"
-  days = time.days_between(time.date(moment), time.date(at))
+  days = time.days_between(time.date(moment), time.date(now))
   if days > 0 { text.add(", {days.with_noun("day", "days")} ago") }
   if note is some(words) { text.add(" -- {words}") }
   text

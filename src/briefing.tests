@@ -5,12 +5,12 @@ import ./model/stories { Outcome, Story }
 import ./pipe_map
 
 fn ledger_of(outcome: Outcome, map: PipeMap) -> Ledger {
-  at = Moment.epoch() + 12h
+  now = Moment.epoch() + 12h
   interim_map = pipe_map.parse(outcome.town.without(outcome.removed).map())
   Ledger.new()
-    .with_entries(reports.parse("prompt", outcome.prompt), map, at)
-    .with_entries(reports.parse("removals", outcome.removals), interim_map, at)
-    .with_entries(reports.parse("late", outcome.late), map, at)
+    .with_entries(reports.parse("prompt", outcome.prompt), map, now)
+    .with_entries(reports.parse("removals", outcome.removals), interim_map, now)
+    .with_entries(reports.parse("late", outcome.late), map, now)
 }
 
 // Checks a story's briefing against the model, and then a run whose map has dropped some valves.
@@ -19,13 +19,13 @@ fn ledger_of(outcome: Outcome, map: PipeMap) -> Ledger {
 fn checked_briefing(story: Story) -> Text {
   outcome = story.play()
   map = pipe_map.parse(outcome.town.map())
-  at = Moment.epoch() + 12h
+  now = Moment.epoch() + 12h
   book = ledger_of(outcome, map)
-  briefing = write(map, situation.of(map, book, book), at)
+  briefing = write(map, situation.of(map, book, book), now)
   check_briefing(outcome.town, briefing.text, if briefing.can_isolate_all { 0 } else { 1 })
 
   last_map = pipe_map.parse(outcome.town.without(story.dropped).map())
-  last = write(last_map, situation.of(last_map, book, book), at) catch losses {
+  last = write(last_map, situation.of(last_map, book, book), now) catch losses {
     check_without(outcome.town, story.dropped, "", refusal(losses), 2)
     return briefing.text + refusal(losses)
   }
@@ -94,12 +94,12 @@ fn checked_back_feeds(story: Story) -> List<Text> {
   outcome = story.play()
   map = pipe_map.parse(outcome.town.map())
   book = ledger_of(outcome, map)
-  now = situation.of(map, book, book)
-  List.filled_by(now.jobs.size, job => {
-    feed = write_back_feed(map, now, job)
+  standing = situation.of(map, book, book)
+  List.filled_by(standing.jobs.size, job => {
+    feed = write_back_feed(map, standing, job)
     check_back_feed(
       outcome.town,
-      now.jobs[job].name,
+      standing.jobs[job].name,
       feed.text,
       if feed.can_isolate_all { 0 } else { 1 },
     )

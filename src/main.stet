@@ -30,18 +30,18 @@ Options is cli.Cli {
 }
 
 // Plans are only made from the map that was read, and the ledger with this run's reports in it.
-claim before plan.make(map, now) {
+claim before plan.make(map, standing) {
   last read_map returned parsed
     and identical(parsed, map)
     and last Ledger.with_entries returned book
-    and now.describes(map, book)
+    and standing.describes(map, book)
 }
 
-claim before back_feed.make(map, now, _) {
+claim before back_feed.make(map, standing, _) {
   last read_map returned parsed
     and identical(parsed, map)
     and last Ledger.with_entries returned book
-    and now.describes(map, book)
+    and standing.describes(map, book)
 }
 
 // No plan leaves out a report about a valve, unless that valve has since been reported removed.

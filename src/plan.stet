@@ -37,10 +37,11 @@ pub data Plan {
   ready_to_shut: List<Size>,  // The open boundary valves that can go back.
 }
 
-pub fn make(map: PipeMap, now: Situation) -> Plan {
-  claim result.jobs.size == now.jobs.size
-  claim every at, job in now.jobs {
-    result.jobs[at].job == job and is_right(result.jobs[at], now.works, map.streets, result.waiting)
+pub fn make(map: PipeMap, standing: Situation) -> Plan {
+  claim result.jobs.size == standing.jobs.size
+  claim every at, job in standing.jobs {
+    result.jobs[at].job == job
+      and is_right(result.jobs[at], standing.works, map.streets, result.waiting)
   }
 
   claim every link: Size {
@@ -48,51 +49,51 @@ pub fn make(map: PipeMap, now: Situation) -> Plan {
       == any job in result.jobs { job.shutoff is some(it) and it.shut.has(link) }
   }
 
-  claim is_joint_of(result.joint, result.jobs, now.works, map.streets, result.waiting)
+  claim is_joint_of(result.joint, result.jobs, standing.works, map.streets, result.waiting)
   claim every link: Size {
-    if is_worth_a_visit(now, link) {
-      result.ready.has(link) or any job in now.jobs {
-        reopen.may_keep_back(now.works, result.waiting, job.pipe.place, link)
+    if is_worth_a_visit(standing, link) {
+      result.ready.has(link) or any job in standing.jobs {
+        reopen.may_keep_back(standing.works, result.waiting, job.pipe.place, link)
       }
     } else {
-      result.ready.has(link) == is_free(now, result.waiting, link)
+      result.ready.has(link) == is_free(standing, result.waiting, link)
     }
   }
 
-  claim every job in now.jobs { stays_dry(now.works, job.pipe.place, result) }
+  claim every job in standing.jobs { stays_dry(standing.works, job.pipe.place, result) }
 
   // While a job can't be isolated, no valve with a possible path to it is ready to reopen.
   claim every planned in result.jobs {
     every link in result.ready {
       if planned.shutoff is none {
-        not reopen.may_lead_to(now.works, planned.job.pipe.place, link)
+        not reopen.may_lead_to(standing.works, planned.job.pipe.place, link)
       }
     }
   }
 
   claim every link: Size {
     result.ready_to_shut.has(link)
-      == (shut_again.is_spare(now.works, result.waiting, link)
-        and every odd in now.odd_valves { odd.site.link != link or odd.active_jobs.size == 0 })
+      == (shut_again.is_spare(standing.works, result.waiting, link)
+        and every odd in standing.odd_valves { odd.site.link != link or odd.active_jobs.size == 0 })
   }
 
-  claim shut_again.dries_no_pipe(now.works, result.waiting, result.ready_to_shut)
+  claim shut_again.dries_no_pipe(standing.works, result.waiting, result.ready_to_shut)
 
-  pipes = now.jobs.map(job => job.pipe.place)
-  shutoffs = pipes.map(pipe => shutoff_of(now.works, map.streets, pipe))
+  pipes = standing.jobs.map(job => job.pipe.place)
+  shutoffs = pipes.map(pipe => shutoff_of(standing.works, map.streets, pipe))
   waiting = waiting_valves(shutoffs)
-  reserved = now.reserved()
-  advice = reopen.advise(now.works, pipes, waiting, reserved)
-  jobs = List.filled_by(now.jobs.size, at => JobPlan {
-    job: now.jobs[at],
+  reserved = standing.reserved()
+  advice = reopen.advise(standing.works, pipes, waiting, reserved)
+  jobs = List.filled_by(standing.jobs.size, at => JobPlan {
+    job: standing.jobs[at],
     shutoff: shutoffs[at],
-    doubtful: shutoff.doubtful_valves(now.works, pipes[at]),
+    doubtful: shutoff.doubtful_valves(standing.works, pipes[at]),
     held: advice.held[at],
   })
 
   Plan {
-    joint: joint_of(now.works, map.streets, jobs, waiting),
-    ready_to_shut: shut_again.ready_valves(now.works, waiting, reserved),
+    joint: joint_of(standing.works, map.streets, jobs, waiting),
+    ready_to_shut: shut_again.ready_valves(standing.works, waiting, reserved),
     jobs,
     waiting,
     ready: advice.ready,
@@ -100,21 +101,21 @@ pub fn make(map: PipeMap, now: Situation) -> Plan {
 }
 
 // Whether the valve is reliably shut, is normally open, and no active job reserves it or holds it.
-spec fn is_free(now: Situation, waiting: [Size], link: Size) -> Bool {
-  now.works.is_reliably(link, :shut)
-    and now.works.valves[link]?.is_normally_open == true
-    and (every odd in now.odd_valves { odd.site.link != link or odd.active_jobs.size == 0 })
-    and every job in now.jobs {
-      not reopen.is_held_by(now.works, waiting, job.pipe.place, link)
+spec fn is_free(standing: Situation, waiting: [Size], link: Size) -> Bool {
+  standing.works.is_reliably(link, :shut)
+    and standing.works.valves[link]?.is_normally_open == true
+    and (every odd in standing.odd_valves { odd.site.link != link or odd.active_jobs.size == 0 })
+    and every job in standing.jobs {
+      not reopen.is_held_by(standing.works, waiting, job.pipe.place, link)
     }
 }
 
 // Whether the valve is unconfirmed, is normally open, isn't stuck, and no active job reserves it.
-spec fn is_worth_a_visit(now: Situation, link: Size) -> Bool {
-  link < now.works.valves.size
-    and now.works.valves[link]
+spec fn is_worth_a_visit(standing: Situation, link: Size) -> Bool {
+  link < standing.works.valves.size
+    and standing.works.valves[link]
       is some(Valve { is_normally_open: true, position: :unconfirmed, is_stuck: false })
-    and every odd in now.odd_valves { odd.site.link != link or odd.active_jobs.size == 0 }
+    and every odd in standing.odd_valves { odd.site.link != link or odd.active_jobs.size == 0 }
 }
 
 // Whether opening any of the ready valves brings no water to the pipe if it would have been dry,
@@ -247,14 +248,14 @@ fn streets_with(effect: Effect, streets: [Street], effects: [Effect]) -> List<Te
 // The rules below start from the map and the reports in the ledger, and end at the plan.
 
 // Every active job is planned for, and no valve that's ready can let water into it.
-pub proof fn no_job_is_overlooked(map: PipeMap, book: Ledger, now: Situation, name: Text) {
-  require now.describes(map, book), history.is_unfinished(book.of_job(name))
-  claim if make(map, now) returns plan {
+pub proof fn no_job_is_overlooked(map: PipeMap, book: Ledger, standing: Situation, name: Text) {
+  require standing.describes(map, book), history.is_unfinished(book.of_job(name))
+  claim if make(map, standing) returns plan {
     any planned in plan.jobs {
       planned.job.name == name
         and situation.is_active(planned.job, map, book)
-        and is_right(planned, now.works, map.streets, plan.waiting)
-        and stays_dry(now.works, planned.job.pipe.place, plan)
+        and is_right(planned, standing.works, map.streets, plan.waiting)
+        and stays_dry(standing.works, planned.job.pipe.place, plan)
     }
   }
 }
@@ -263,14 +264,14 @@ pub proof fn no_job_is_overlooked(map: PipeMap, book: Ledger, now: Situation, na
 pub proof fn shut_for_a_job_is_not_ready(
   map: PipeMap,
   book: Ledger,
-  now: Situation,
+  standing: Situation,
   name: Text,
   report: ValveReport,
 ) {
-  require now.describes(map, book), book.has(:valve(name, report)), report.action == :shut
+  require standing.describes(map, book), book.has(:valve(name, report)), report.action == :shut
   require report.job is some(job) and history.is_unfinished(book.of_job(job))
   require history.none_since(book.of_valve(name), :opened, report.time)
-  claim if make(map, now) returns plan and map.valves.get(name) is some(site) {
+  claim if make(map, standing) returns plan and map.valves.get(name) is some(site) {
     not plan.ready.has(site.link)
   }
 }
@@ -280,18 +281,18 @@ pub proof fn shut_for_a_job_is_not_ready(
 pub proof fn returned_valves_are_not_relied_on(
   map: PipeMap,
   book: Ledger,
-  now: Situation,
+  standing: Situation,
   name: Text,
   removal: ValveReport,
 ) {
-  require now.describes(map, book), book.has(:valve(name, removal)), removal.action == :removed
+  require standing.describes(map, book), book.has(:valve(name, removal)), removal.action == :removed
   require history.none_since(book.of_valve(name), :opened, removal.time)
   require history.none_since(book.of_valve(name), :shut, removal.time)
   claim if map.valves.get(name) is some(site) {
-    now.works.valves[site.link]?.position == :unconfirmed
+    standing.works.valves[site.link]?.position == :unconfirmed
   }
 
-  claim if make(map, now) returns plan and map.valves.get(name) is some(site) {
+  claim if make(map, standing) returns plan and map.valves.get(name) is some(site) {
     every planned in plan.jobs {
       if planned.shutoff is some(it) { not it.shut.has(site.link) and not it.kept.has(site.link) }
     }
@@ -299,8 +300,13 @@ pub proof fn returned_valves_are_not_relied_on(
 }
 
 // With no job active, every valve that was forgotten shut is ready, so long as it can be relied on.
-pub proof fn forgotten_valves_are_ready(map: PipeMap, book: Ledger, now: Situation, name: Text) {
-  require now.describes(map, book),
+pub proof fn forgotten_valves_are_ready(
+  map: PipeMap,
+  book: Ledger,
+  standing: Situation,
+  name: Text,
+) {
+  require standing.describes(map, book),
     every job, _ in book.jobs { not history.is_unfinished(book.of_job(job)) }
   require history.leave(book.of_valve(name), Valve {
     is_normally_open: true,
@@ -308,47 +314,52 @@ pub proof fn forgotten_valves_are_ready(map: PipeMap, book: Ledger, now: Situati
     is_stuck: false,
   })
 
-  claim if make(map, now) returns plan
+  claim if make(map, standing) returns plan
       and map.valves.get(name) is some(site)
       and site.is_normally_open {
     plan.ready.has(site.link)
   }
 
-  prove if now.jobs.size > 0 { situation.is_active(now.jobs[0], map, book) }
-  prove every odd in now.odd_valves {
+  prove if standing.jobs.size > 0 { situation.is_active(standing.jobs[0], map, book) }
+  prove every odd in standing.odd_valves {
     if odd.active_jobs.size > 0 { situation.is_out_for(odd.site, odd.active_jobs[0], book) }
   }
 
-  prove if make(map, now) returns plan
+  prove if make(map, standing) returns plan
       and map.valves.get(name) is some(site)
       and site.is_normally_open {
-    is_free(now, plan.waiting, site.link)
+    is_free(standing, plan.waiting, site.link)
   }
 }
 
 // No crew is told to reopen a valve that another is told to keep shut.
-pub proof fn kept_valves_are_not_ready(map: PipeMap, now: Situation, link: Size) {
-  claim if make(map, now) returns plan and plan.ready.has(link) {
+pub proof fn kept_valves_are_not_ready(map: PipeMap, standing: Situation, link: Size) {
+  claim if make(map, standing) returns plan and plan.ready.has(link) {
     every planned in plan.jobs {
       if planned.shutoff is some(it) { not it.kept.has(link) }
     }
   }
 
-  if make(map, now) returns plan {
+  if make(map, standing) returns plan {
     prove every planned in plan.jobs {
       if planned.shutoff is some(it) and it.kept.has(link) {
-        reopen.is_held_by(now.works, plan.waiting, planned.job.pipe.place, link)
+        reopen.is_held_by(standing.works, plan.waiting, planned.job.pipe.place, link)
       }
     } by {
-      reopen.kept_valves_are_held(now.works, plan.waiting, planned.job.pipe.place, link)
+      reopen.kept_valves_are_held(standing.works, plan.waiting, planned.job.pipe.place, link)
     }
   }
 }
 
 // A valve that was reported stuck, and hasn't been repaired since, is never ready.
-pub proof fn stuck_valves_are_not_ready(map: PipeMap, book: Ledger, now: Situation, name: Text) {
-  require now.describes(map, book), history.is_jammed(book.of_valve(name))
-  claim if make(map, now) returns plan and map.valves.get(name) is some(site) {
+pub proof fn stuck_valves_are_not_ready(
+  map: PipeMap,
+  book: Ledger,
+  standing: Situation,
+  name: Text,
+) {
+  require standing.describes(map, book), history.is_jammed(book.of_valve(name))
+  claim if make(map, standing) returns plan and map.valves.get(name) is some(site) {
     not plan.ready.has(site.link)
   }
 }
@@ -359,7 +370,7 @@ pub proof fn unconfirmed_valves_stay_so(
   map: PipeMap,
   earlier: Ledger,
   book: Ledger,
-  now: Situation,
+  standing: Situation,
   name: Text,
   valve: Valve,
 ) {
@@ -369,18 +380,18 @@ pub proof fn unconfirmed_valves_stay_so(
     earlier.has(:valve(name, report)) or report.action is not :opened | :shut
   }
 
-  require now.describes(map, book)
+  require standing.describes(map, book)
   claim if map.valves.get(name) is some(site) {
-    now.works.valves[site.link]?.position == :unconfirmed
+    standing.works.valves[site.link]?.position == :unconfirmed
   }
 
   history.stays_unconfirmed(earlier.of_valve(name), book.of_valve(name), valve)
 }
 
 // No shutoff relies on an unconfirmed valve, even if it's ready to reopen.
-pub proof fn unconfirmed_valves_are_in_no_shutoff(map: PipeMap, now: Situation, link: Size) {
-  require link < now.works.valves.size, now.works.valves[link]?.position == :unconfirmed
-  claim if make(map, now) returns plan {
+pub proof fn unconfirmed_valves_are_in_no_shutoff(map: PipeMap, standing: Situation, link: Size) {
+  require link < standing.works.valves.size, standing.works.valves[link]?.position == :unconfirmed
+  claim if make(map, standing) returns plan {
     every planned in plan.jobs {
       if planned.shutoff is some(it) { not it.shut.has(link) and not it.kept.has(link) }
     }

@@ -18,9 +18,9 @@ fn situation_after(lines: [Str], map: Str = town) -> Situation {
 }
 
 test "only the valves that aren't as usual are odd" {
-  now = situation_after(["shut V1", "opened V1", "stuck V2", "opened V3"])
-  expect now.odd_valves.map(odd => odd.site.name) == ["V2", "V3"]
-  expect now.works.valves.map(slot => slot?.position) == [:open, none, :open, :open]
+  standing = situation_after(["shut V1", "opened V1", "stuck V2", "opened V3"])
+  expect standing.odd_valves.map(odd => odd.site.name) == ["V2", "V3"]
+  expect standing.works.valves.map(slot => slot?.position) == [:open, none, :open, :open]
 }
 
 test "a valve that was shut for two jobs is reserved until both have finished" {
@@ -57,7 +57,7 @@ test "a changed map may not lose a valve that has reports, even if it's back to 
 
 test "jobs are in order of their starts, and odd valves in order of their names" {
   map = "source R\njunction A B\npipe P1 R A\npipe P2 A B\nvalve V2 on P1 at R\nvalve V1 on P2 at A"
-  now = situation_after(["started J2 on P1", "started J1 on P2", "shut V2", "shut V1"], map)
-  expect now.jobs.map(job => job.name) == ["J2", "J1"]
-  expect now.odd_valves.map(odd => odd.site.name) == ["V1", "V2"]
+  standing = situation_after(["started J2 on P1", "started J1 on P2", "shut V2", "shut V1"], map)
+  expect standing.jobs.map(job => job.name) == ["J2", "J1"]
+  expect standing.odd_valves.map(odd => odd.site.name) == ["V1", "V2"]
 }
