@@ -6,13 +6,14 @@ import ./ledger { Backdated }
 import ./pipe_map { PipeMap, ValveSite }
 import ./plan { JobPlan, Outage }
 import ./reports { ValveReport }
-import ./situation { Job, Losses, Situation }
+import ./situation { Job, MissingFromMap, Situation }
 import ./waterworks { Position, Valve }
 
-pub data Briefing { text: Text, can_isolate_all: Bool }
+// An ordinary run shows every active job, and a back-feed shows just its own.
+pub data Briefing { text: Text, can_isolate_jobs_shown: Bool }
 
 pub fn write(map: PipeMap, standing: Situation, now: Moment) -> Briefing {
-  claim result.can_isolate_all == every job in standing.jobs {
+  claim result.can_isolate_jobs_shown == every job in standing.jobs {
     not standing.works.network.feeds(standing.works.passing(:all_shut, []), job.pipe.place)
   }
 
@@ -40,14 +41,17 @@ pub fn write(map: PipeMap, standing: Situation, now: Moment) -> Briefing {
   }
 
   text = sections.map(lines => "{safe_text(lines)}\n").join("\n")
-  Briefing { text, can_isolate_all: decided.jobs.all(planned => planned.shutoff is not none) }
+  Briefing {
+    text,
+    can_isolate_jobs_shown: decided.jobs.all(planned => planned.shutoff is not none),
+  }
 }
 
 // Words the back-feed for the job at this position in `standing.jobs`, and says nothing of the
 // others.
 pub fn write_back_feed(map: PipeMap, standing: Situation, job: Size) -> Briefing {
   require job < standing.jobs.size
-  claim result.can_isolate_all == not standing.works.network.feeds(
+  claim result.can_isolate_jobs_shown == not standing.works.network.feeds(
     standing.works.passing(:all_shut, []),
     standing.jobs[job].pipe.place,
   )
@@ -55,7 +59,7 @@ pub fn write_back_feed(map: PipeMap, standing: Situation, job: Size) -> Briefing
   heading = "Back-feed for {describe(standing.jobs[job])}:"
   feed = back_feed.make(map, standing, job) else return Briefing {
     text: "{safe_text(["{heading} CAN'T BE ISOLATED"])}\n",
-    can_isolate_all: false,
+    can_isolate_jobs_shown: false,
   }
 
   sites = sites_by_link(map)
@@ -72,7 +76,7 @@ pub fn write_back_feed(map: PipeMap, standing: Situation, job: Size) -> Briefing
       "May be cut off, if an unconfirmed valve is shut",
       pipes_by_street(map, feed.in_doubt),
     )
-  Briefing { text: "{safe_text([heading] + indent(lists))}\n", can_isolate_all: true }
+  Briefing { text: "{safe_text([heading] + indent(lists))}\n", can_isolate_jobs_shown: true }
 }
 
 // As in "Park Road: P3, P4", for each street that has a pipe at one of these places.
@@ -89,17 +93,17 @@ fn pipes_by_street(map: PipeMap, places: [Size]) -> List<Text> {
 }
 
 // Says why no plan can be made, and what to report about it.
-pub fn refusal(losses: Losses) -> Text {
+pub fn refusal(missing: MissingFromMap) -> Text {
   var lines = List<Text>()
-  if losses.pipe is some(lost) {
-    lines.push("valves: job {lost.job} is active, but the map has no pipe {lost.pipe}")
+  if missing.pipe is some(gone) {
+    lines.push("valves: job {gone.job} is active, but the map has no pipe {gone.pipe}")
   }
 
-  if not losses.valves.is_empty() {
+  if not missing.valves.is_empty() {
     lines += list(
       "valves: these valves have reports, but aren't on the map",
-      losses.valves.map(
-        lost => "{lost.name}: {state(lost.position, lost.is_stuck)}, last reported {lost.last_reported}"
+      missing.valves.map(
+        gone => "{gone.name}: {state(gone.position, gone.is_stuck)}, last reported {gone.last_reported}"
       ),
     )
     lines += list("If one was taken out or renamed, say so with a time after its last report", [

@@ -22,12 +22,12 @@ fn checked_briefing(story: Story) -> Text {
   now = Moment.epoch() + 12h
   book = ledger_of(outcome, map)
   briefing = write(map, situation.of(map, book, book), now)
-  check_briefing(outcome.town, briefing.text, if briefing.can_isolate_all { 0 } else { 1 })
+  check_briefing(outcome.town, briefing.text, if briefing.can_isolate_jobs_shown { 0 } else { 1 })
 
   last_map = pipe_map.parse(outcome.town.without(story.dropped).map())
-  last = write(last_map, situation.of(last_map, book, book), now) catch losses {
-    check_without(outcome.town, story.dropped, "", refusal(losses), 2)
-    return briefing.text + refusal(losses)
+  last = write(last_map, situation.of(last_map, book, book), now) catch missing {
+    check_without(outcome.town, story.dropped, "", refusal(missing), 2)
+    return briefing.text + refusal(missing)
   }
 
   check_without(
@@ -35,7 +35,7 @@ fn checked_briefing(story: Story) -> Text {
     story.dropped,
     last.text,
     "",
-    if last.can_isolate_all { 0 } else { 1 },
+    if last.can_isolate_jobs_shown { 0 } else { 1 },
   )
   briefing.text
     + if story.dropped.any(end => outcome.removed.has(end)) { "gone for good" } else { "" }
@@ -101,7 +101,7 @@ fn checked_back_feeds(story: Story) -> List<Text> {
       outcome.town,
       standing.jobs[job].name,
       feed.text,
-      if feed.can_isolate_all { 0 } else { 1 },
+      if feed.can_isolate_jobs_shown { 0 } else { 1 },
     )
     feed.text
   })

@@ -13,7 +13,7 @@ import ./ledger { Backdated, BadReport, Ledger }
 import ./pipe_map { NoSource, PipeMap }
 import ./plan
 import ./reports { Entry }
-import ./situation { Losses, Situation }
+import ./situation { MissingFromMap, Situation }
 
 // Records crews' reports in the ledger, and prints shutoff lists, the streets that would lose water
 // and the valves that are ready to reopen.
@@ -148,8 +148,8 @@ fn main() -> u8 {
     return report_error(2, match e {
       Stop(stop) => stop.message
       BadReport(bad) => "{bad.file}:{bad.line_number}: {bad.reason}"
-      Losses(losses) => {
-        io.print_error(briefing.refusal(losses))
+      MissingFromMap(missing) => {
+        io.print_error(briefing.refusal(missing))
         return 2
       }
       io.Error(error) => "{error.unquoted()}"
@@ -160,7 +160,7 @@ fn main() -> u8 {
     return report_error(3, "the reports are recorded, but the output is incomplete: {e.text()}")
   }
 
-  if output.can_isolate_all { 0 } else { 1 }
+  if output.can_isolate_jobs_shown { 0 } else { 1 }
 }
 
 fn report_error(exit_code: u8, message: Str) -> u8 {

@@ -23,18 +23,19 @@ pub data Situation {
 } where jobs.all(job => job.pipe.place < works.network.place_count)
 
 // An active job's pipe has left the map, so nothing can be said to be safe for that job.
-pub data LostPipe { job: Text, pipe: Text }
+pub data MissingPipe { job: Text, pipe: Text }
 
 // A valve has left the map without being reported removed, so it may be there under another name.
-pub data LostValve {
+pub data MissingValve {
   name: Text,
   position: Position?,  // None if it's in its normal position, which only the map could give.
   is_stuck: Bool,
   last_reported: Moment,
 }
 
-// What the map has lost, so that it can't be planned from. A pipe's valves often go with it.
-pub data Losses { pipe: LostPipe?, valves: List<LostValve> }
+// What the ledger needs and the map lacks, so that no plan can be made. A pipe's valves often go
+// with it.
+pub data MissingFromMap { pipe: MissingPipe?, valves: List<MissingValve> }
 
 // Whether the map's valves are on their links and there are no others, each as its own reports
 // leave it.
@@ -129,7 +130,7 @@ pub spec fn Situation.describes(self, map: PipeMap, book: Ledger) -> Bool {
 }
 
 // Whether an active job was started on a pipe that has left the map.
-pub spec fn has_lost_pipe(map: PipeMap, book: Ledger) -> Bool {
+pub spec fn has_missing_pipe(map: PipeMap, book: Ledger) -> Bool {
   any name, known in book.jobs {
     history.is_unfinished(book.of_job(name))
       and any report in known { report.action is :started(pipe) and not map.pipes.has(pipe) }
@@ -143,39 +144,39 @@ pub spec fn accounts_for_valves(map: PipeMap, book: Ledger) -> Bool {
   }
 }
 
-// Whether these are all of the valves that aren't accounted for and no others, each as its saved
-// reports leave it.
-spec fn are_lost(valves: [LostValve], map: PipeMap, book: Ledger, saved: Ledger) -> Bool {
+// Whether these are all of the valves that aren't accounted for and no others, each as the earlier
+// ledger leaves it.
+spec fn are_missing(valves: [MissingValve], map: PipeMap, book: Ledger, earlier: Ledger) -> Bool {
   (every name, _ in book.valves {
     map.valves.has(name)
       or history.are_retired(book.of_valve(name))
-      or any lost in valves { lost.name == name }
-  }) and every lost in valves { is_lost(lost, map, book, saved) }
+      or any gone in valves { gone.name == name }
+  }) and every gone in valves { is_missing(gone, map, book, earlier) }
 }
 
-spec fn is_lost(lost: LostValve, map: PipeMap, book: Ledger, saved: Ledger) -> Bool {
-  past = saved.of_valve(lost.name)
-  not map.valves.has(lost.name)
-    and not history.are_retired(book.of_valve(lost.name))
-    and history.is_position(past, lost.position)
-    and lost.is_stuck == history.is_jammed(past)
+spec fn is_missing(gone: MissingValve, map: PipeMap, book: Ledger, earlier: Ledger) -> Bool {
+  past = earlier.of_valve(gone.name)
+  not map.valves.has(gone.name)
+    and not history.are_retired(book.of_valve(gone.name))
+    and history.is_position(past, gone.position)
+    and gone.is_stuck == history.is_jammed(past)
 }
 
-// `book` is the ledger with this run's reports in it, and `saved` is the ledger without them.
-pub fn of(map: PipeMap, book: Ledger, saved: Ledger) -> Situation {
+// `book` is the ledger with this run's reports in it, and `earlier` is the ledger without them.
+pub fn of(map: PipeMap, book: Ledger, earlier: Ledger) -> Situation {
   claim if succeeds {
     result.describes(map, book) and accounts_for_valves(map, book)
   }
 
   claim if fails {
-    fails Losses(losses)
-      and are_lost(losses.valves, map, book, saved)
-      and (losses.valves.size > 0 or has_lost_pipe(map, book))
+    fails MissingFromMap(missing)
+      and are_missing(missing.valves, map, book, earlier)
+      and (missing.valves.size > 0 or has_missing_pipe(map, book))
   }
 
-  lost = lost_valves(map, book, saved)
-  jobs = active_jobs(map, book) catch pipe { fail Losses { pipe, valves: lost } }
-  if not lost.is_empty() { fail Losses { pipe: none, valves: lost } }
+  gone = missing_valves(map, book, earlier)
+  jobs = active_jobs(map, book) catch pipe { fail MissingFromMap { pipe, valves: gone } }
+  if not gone.is_empty() { fail MissingFromMap { pipe: none, valves: gone } }
 
   valves = reported_valves(map, book)
   active = Set.of(jobs.map(job => job.name))
@@ -188,18 +189,18 @@ pub fn of(map: PipeMap, book: Ledger, saved: Ledger) -> Situation {
 }
 
 // In order of their names.
-fn lost_valves(map: PipeMap, book: Ledger, saved: Ledger) -> List<LostValve> {
-  claim are_lost(result, map, book, saved)
+fn missing_valves(map: PipeMap, book: Ledger, earlier: Ledger) -> List<MissingValve> {
+  claim are_missing(result, map, book, earlier)
 
-  var lost = List<LostValve>()
+  var gone = List<MissingValve>()
   for name, known in book.valves {
     if map.valves.has(name) { continue }
 
     last_reported = history.outstanding(known.keys()) else continue
 
     // A removal that doesn't count won't be saved, so it mustn't make the valve look unconfirmed.
-    past = reports_of(name, saved)
-    lost.push(LostValve {
+    past = reports_of(name, earlier)
+    gone.push(MissingValve {
       name,
       position: history.position(past),
       is_stuck: history.is_stuck(past),
@@ -207,7 +208,7 @@ fn lost_valves(map: PipeMap, book: Ledger, saved: Ledger) -> List<LostValve> {
     })
   }
 
-  lost.sorted_by(valve => valve.name[..])
+  gone.sorted_by(valve => valve.name[..])
 }
 
 fn reports_of(name: Text, book: Ledger) -> List<ValveReport> {
@@ -303,7 +304,7 @@ fn would_be_reserved(site: ValveSite, book: Ledger, active: Set<Text>) -> Bool {
 
 fn active_jobs(map: PipeMap, book: Ledger) -> List<Job> {
   claim if succeeds { are_active(result, map, book) }
-  claim if fails { has_lost_pipe(map, book) }
+  claim if fails { has_missing_pipe(map, book) }
 
   var jobs = List<Job>()
   for name, known in book.jobs {
@@ -315,7 +316,7 @@ fn active_jobs(map: PipeMap, book: Ledger) -> List<Job> {
     some(start) = past.filter(report => report.action is :started(_)).max_by(report => report.time)
       else panic("an active job has been started")
     :started(pipe_name) = start.action else panic("only starts were kept")
-    pipe = map.pipes.get(pipe_name) else fail LostPipe { job: name, pipe: pipe_name }
+    pipe = map.pipes.get(pipe_name) else fail MissingPipe { job: name, pipe: pipe_name }
     jobs.push(Job { name, pipe, start })
   }
 

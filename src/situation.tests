@@ -39,8 +39,8 @@ test "a boundary valve is reserved by the reports that would reserve one that's 
 }
 
 test "a changed map may lose a finished job's pipe, but not an active job's" {
-  expect situation_after(["started J1 on P2"], "source R") fails Losses {
-    pipe: LostPipe { job: "J1", pipe: "P2" },
+  expect situation_after(["started J1 on P2"], "source R") fails MissingFromMap {
+    pipe: MissingPipe { job: "J1", pipe: "P2" },
     valves: [],
   }
 
@@ -49,9 +49,9 @@ test "a changed map may lose a finished job's pipe, but not an active job's" {
 
 test "a changed map may not lose a valve that has reports, even if it's back to normal" {
   last_reported = Moment.epoch() + 1m
-  expect situation_after(["shut V2", "opened V2"], "source R") fails Losses {
+  expect situation_after(["shut V2", "opened V2"], "source R") fails MissingFromMap {
     pipe: none,
-    valves: [LostValve { name: "V2", position: :open, is_stuck: false, last_reported }],
+    valves: [MissingValve { name: "V2", position: :open, is_stuck: false, last_reported }],
   }
 }
 

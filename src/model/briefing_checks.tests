@@ -26,16 +26,16 @@ pub fn check_briefing(town: Town, output: Str, exit_code: Int) {
 // Checks a run whose map lacks these valves. It's refused unless the last word on each is a
 // removal.
 pub fn check_without(town: Town, ends: [End], output: Str, error: Str, exit_code: Int) {
-  lost = town.valves_where(
+  missing = town.valves_where(
     (end, valve) => ends.any(gone => gone == end) and valve.verbs.any(verb => verb != "removed")
   )
-  if lost.is_empty() {
+  if missing.is_empty() {
     expect error == "" and ends.all(end => not output.contains("V{end} "))
     check_briefing(town.without(ends), output, exit_code)
     return
   }
 
-  expected = lost.map(end => {
+  expected = missing.map(end => {
     valve = town.valves[end]
     words = if valve.is_placed { state(valve) } else { "stuck" }
     "V{end}: {words}, last reported {Moment.epoch() + 1m * valve.minute}"

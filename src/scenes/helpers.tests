@@ -42,7 +42,7 @@ pub fn all_normal() -> CommandResult {
 }
 
 // Expects a refusal that names a valve which isn't on the map, as in "V2: stuck".
-pub fn expect_lost(result: CommandResult, valve: Str) {
+pub fn expect_missing(result: CommandResult, valve: Str) {
   expect result.exit_code == 2 and result.stdout == "" and result.stderr.contains("\n  {valve}, ")
 }
 

@@ -1,7 +1,7 @@
 // Valves and pipes that are renamed, taken off the map or put back on it.
 import server/scenarios { read_file, run_command, write_file }
 import ./helpers {
-  all_normal, expect_lost, january, printed, refused, run_with, with_map, with_town,
+  all_normal, expect_missing, january, printed, refused, run_with, with_map, with_town,
 }
 import ./maps
 
@@ -76,20 +76,20 @@ test "no crew is sent to shut a stuck valve under its new name" with scenarios {
     expect run_with(january).exit_code == 0
 
     write_file("map", maps.town_with("V2", "V2A"))
-    expect_lost(run_command("map ledger"), "V2: stuck")
+    expect_missing(run_command("map ledger"), "V2: stuck")
   })
 }
 
 test "no job is called isolated behind an open valve under its new name" with scenarios {
   with_renamed_boundary(
-    () => expect_lost(run_with("2027-03-01T08:00:00Z started J1 on P2"), "B1: open")
+    () => expect_missing(run_with("2027-03-01T08:00:00Z started J1 on P2"), "B1: open")
   )
 }
 
 test "a removal only counts if it's later than every other report about its valve" with scenarios {
   with_renamed_boundary(() => {
     too_early = each("2026-06-01T09:00:00+01:00", "2026-05-01T08:00:00Z")
-    expect_lost(run_with("{too_early} removed B1"), "B1: open")
+    expect_missing(run_with("{too_early} removed B1"), "B1: open")
 
     write_file(
       "rename",
@@ -104,7 +104,7 @@ test "a removal only counts if it's later than every other report about its valv
     write_file("back_map", "{maps.with_boundary("B1A")}\nvalve B1 on P2 at B normally shut")
     write_file("back", "2026-08-01T09:00:00Z shut B1")
     expect run_command("back_map ledger rename back") == all_normal()
-    expect_lost(run_command("map ledger"), "B1: shut")
+    expect_missing(run_command("map ledger"), "B1: shut")
   })
 }
 
@@ -124,7 +124,7 @@ test "a ledger from before there were removals is held to the same rules" with s
         + `"jobs":{"J2":[{"time":"2027-01-08T06:40:00.000Z","action":{"started":"P3"},"note":"burst main"}]}}`,
     )
     write_file("map", maps.town_with("V2", "V2A"))
-    expect_lost(run_command("map ledger"), "V2: stuck")
+    expect_missing(run_command("map ledger"), "V2: stuck")
 
     reports = """
       2027-03-01T08:00:00Z removed V2 -- now V2A

@@ -68,9 +68,9 @@ test "a job that can't be isolated is recorded, and the exit code is 1" with sce
       """)
 
     write_file("map", "source R")
-    lost_pipe = "job J2 is active, but the map has no pipe P2"
+    missing_pipe = "job J2 is active, but the map has no pipe P2"
     both = run_command("map ledger")
-    expect both.exit_code == 2 and both.stderr.starts_with("valves: {lost_pipe}\n")
+    expect both.exit_code == 2 and both.stderr.starts_with("valves: {missing_pipe}\n")
     expect both.stderr.contains("\n  V1: unconfirmed, ")
 
     removals = """
@@ -78,7 +78,7 @@ test "a job that can't be isolated is recorded, and the exit code is 1" with sce
       2027-03-01T08:30:00Z removed V5
       2027-03-01T08:30:00Z removed V6
       """
-    expect run_with(removals) == refused(lost_pipe)
+    expect run_with(removals) == refused(missing_pipe)
   })
 }
 
