@@ -23,10 +23,7 @@ pub data BackFeed {
 // Plans for the job at this position in `standing.jobs`. Returns none if it can't be isolated.
 pub fn make(map: PipeMap, standing: Situation, job: Size) -> BackFeed? {
   require job < standing.jobs.size
-  claim (result is none) == standing.works.network.feeds(
-    standing.works.passing(:all_shut, []),
-    standing.jobs[job].pipe.place,
-  )
+  claim (result is not none) == standing.works.can_isolate(standing.jobs[job].pipe.place)
   claim if result is some(feed) and plan.make(map, standing) returns ordinary {
     ordinary.jobs[job].shutoff is some(it)
       and are_cut_off(feed, standing.works, map.streets, standing.jobs[job].pipe.place, it.shut)

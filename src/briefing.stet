@@ -13,9 +13,8 @@ import ./waterworks { Position, Valve }
 pub data Briefing { text: Text, can_isolate_jobs_shown: Bool }
 
 pub fn write(map: PipeMap, standing: Situation, now: Moment) -> Briefing {
-  claim result.can_isolate_jobs_shown == every job in standing.jobs {
-    not standing.works.network.feeds(standing.works.passing(:all_shut, []), job.pipe.place)
-  }
+  claim result.can_isolate_jobs_shown
+    == every job in standing.jobs { standing.works.can_isolate(job.pipe.place) }
 
   sites = sites_by_link(map)
   decided = plan.make(map, standing)
@@ -51,10 +50,7 @@ pub fn write(map: PipeMap, standing: Situation, now: Moment) -> Briefing {
 // others.
 pub fn write_back_feed(map: PipeMap, standing: Situation, job: Size) -> Briefing {
   require job < standing.jobs.size
-  claim result.can_isolate_jobs_shown == not standing.works.network.feeds(
-    standing.works.passing(:all_shut, []),
-    standing.jobs[job].pipe.place,
-  )
+  claim result.can_isolate_jobs_shown == standing.works.can_isolate(standing.jobs[job].pipe.place)
 
   heading = "Back-feed for {describe(standing.jobs[job])}:"
   feed = back_feed.make(map, standing, job) else return Briefing {

@@ -145,7 +145,7 @@ spec fn is_right(plan: JobPlan, works: Waterworks, streets: [Street], waiting: [
 
 spec fn is_shutoff_of(found: Shutoff?, works: Waterworks, streets: [Street], pipe: Size) -> Bool {
   pipe < works.network.place_count and match found {
-    none => works.network.feeds(works.passing(:all_shut, []), pipe)
+    none => not works.can_isolate(pipe)
     some(it) => shutoff.valves_to_shut(works, pipe) == it.shut
       and (every link: Size {
         it.kept.has(link) == shutoff.is_on_boundary(works, pipe, it.shut, link)

@@ -54,7 +54,7 @@ spec fn could_drain(works: Waterworks, waiting: [Size], at: Size) -> Bool {
 // job and it can be isolated, the area stops at the places that stay fed.
 spec fn area_links(works: Waterworks, waiting: [Size], pipe: Size) -> [Bool] {
   is_running = works.network.feeds(works.passing(:surely, []), pipe)
-  if is_running and not works.network.feeds(works.passing(:all_shut, []), pipe) {
+  if is_running and works.can_isolate(pipe) {
     range_list(0, works.valves.size).map(at => could_drain(works, waiting, at))
   } else {
     works.passing(:at_worst, [])
@@ -99,7 +99,7 @@ pub fn advise(works: Waterworks, jobs: [Size], waiting: [Size], reserved: Set<Si
   // Whichever of them are opened, no job that would have been dry gets water.
   claim every pipe in jobs { keeps_dry(works, waiting, result.ready, pipe) }
   claim every pipe in jobs {
-    every link in result.ready { not leads_to_unstoppable(works, pipe, link) }
+    every link in result.ready { not leads_to_unisolatable(works, pipe, link) }
   }
 
   fed = works.network.fed(works.passes(:reliably, waiting))
@@ -137,17 +137,17 @@ fn is_unconfirmed(works: Waterworks, link: Size) -> Bool {
 }
 
 // Whether the pipe can't be isolated, and the link may lead to it.
-spec fn leads_to_unstoppable(works: Waterworks, pipe: Size, link: Size) -> Bool {
-  works.network.feeds(works.passing(:all_shut, []), pipe) and may_lead_to(works, pipe, link)
+spec fn leads_to_unisolatable(works: Waterworks, pipe: Size, link: Size) -> Bool {
+  not works.can_isolate(pipe) and may_lead_to(works, pipe, link)
 }
 
 // Whether a job on the pipe could be a reason to leave this unconfirmed valve alone. One that can
 // be isolated only is if it may be dry at some moment, and yet has a possible way to get water.
 pub spec fn may_keep_back(works: Waterworks, waiting: [Size], pipe: Size, link: Size) -> Bool {
-  if works.network.feeds(works.passing(:all_shut, []), pipe) {
-    may_lead_to(works, pipe, link)
-  } else {
+  if works.can_isolate(pipe) {
     not stays_fed(works, waiting, pipe) and works.network.feeds(works.passing(:at_worst, []), pipe)
+  } else {
+    may_lead_to(works, pipe, link)
   }
 }
 
@@ -169,7 +169,7 @@ fn ready_unconfirmed(
 
   claim every pipe in jobs { keeps_dry(works, waiting, result, pipe) }
   claim every pipe in jobs {
-    every link in result { not leads_to_unstoppable(works, pipe, link) }
+    every link in result { not leads_to_unisolatable(works, pipe, link) }
   }
 
   found = works.links_where(link => is_unconfirmed(works, link) and not reserved.has(link))
@@ -179,10 +179,10 @@ fn ready_unconfirmed(
   worst = works.passes(:at_worst, [])
   fed = works.network.fed(least)
   wet = works.network.fed(worst)
-  unstoppable = works.network.fed(works.passes(:all_shut, []))
-  around = works.network.flood(worst, jobs.filter(pipe => unstoppable[pipe]))
+  isolatable = works.isolatable_places()
+  around = works.network.flood(worst, jobs.filter(pipe => not isolatable[pipe]))
   apart = found.filter(link => not around[works.network.links[link].pipe])
-  exposed = jobs.filter(pipe => wet[pipe] and not fed[pipe] and not unstoppable[pipe])
+  exposed = jobs.filter(pipe => wet[pipe] and not fed[pipe] and isolatable[pipe])
   ready = if exposed.is_empty() {
     apart
   } else {
@@ -202,7 +202,7 @@ fn ready_unconfirmed(
     prove network.is_within(least, before) and network.is_within(after, worst)
     network.feeds_with_more(works.network, least, before, pipe)
     network.feeds_with_more(works.network, after, worst, pipe)
-    if unstoppable[pipe] {
+    if not isolatable[pipe] {
       network.feeds_by_area(works.network, around, before, after, pipe)
     }
   }
@@ -253,7 +253,7 @@ fn valves_held_by(works: Waterworks, waiting: [Size], fed: [Bool], pipe: Size) -
   // A break that's running can go dry by any of the waiting shutoffs, or partway through one, but
   // only along with places that don't stay fed. Any other job holds all that has a path to it.
   is_running = works.network.fed(works.passes(:surely, []))[pipe]
-  is_bounded = is_running and not works.network.fed(works.passes(:all_shut, []))[pipe]
+  is_bounded = is_running and works.isolatable_places()[pipe]
   links = works.network.links
   worst = works.passes(:at_worst, [])
   through = List.filled_by(

@@ -20,7 +20,7 @@ pub fn valves_to_shut(works: Waterworks, pipe: Size) -> List<Size>? {
   require pipe < works.network.place_count
 
   // It only gives up if shutting every valve that can be relied on wouldn't do.
-  claim (result is none) == works.network.feeds(works.passing(:all_shut, []), pipe)
+  claim (result is not none) == works.can_isolate(pipe)
   claim if result is some(shut) { isolates(works, shut, pipe) }
   claim if result is some(shut) {
     every link in shut { is_nearest(works, pipe, link) }

@@ -91,6 +91,19 @@ pub fn Waterworks.passes(self, view: View, shut: [Size]) -> List<Bool> {
   passes
 }
 
+// Whether shutting every valve that can be relied on would leave the place no way to get water.
+pub spec fn Waterworks.can_isolate(self, place: Int) -> Bool {
+  not @network.feeds(@passing(:all_shut, []), place)
+}
+
+// Marks the places that can be isolated.
+pub fn Waterworks.isolatable_places(self) -> List<Bool> {
+  claim result.size == @network.place_count
+  claim every place in 0..result.size { result[place] == @can_isolate(place) }
+
+  @network.fed(@passes(:all_shut, [])).map(is_fed => not is_fed)
+}
+
 // Whether `flow` could be what the links really do, after a crew has shut the valves in `shut`. A
 // valve that's stuck or unconfirmed may do anything. This doesn't use the views, so that
 // claims about harm don't share a mistake in their table.
