@@ -32,7 +32,8 @@ pub fn make(map: PipeMap, standing: Situation, job: Size) -> BackFeed? {
   }
 
   claim if result is some(feed) {
-    has_water(feed, standing.works) and every link in feed.opened { is_unreserved(standing, link) }
+    has_water(feed, standing.works)
+      and every link in feed.opened { is_shut_and_unreserved(standing, link) }
   }
 
   claim if result is some(feed) and standing.works.with_open(feed.opened) returns changed {
@@ -184,18 +185,14 @@ fn except(places: [Size], others: [Size]) -> List<Size> {
   places.filter(place => not unwanted.has(place))
 }
 
-// Whether the valve is reliably shut, and its reasons would name no active job if it were normally
-// open.
-spec fn is_unreserved(standing: Situation, link: Size) -> Bool {
-  standing.works.is_reliably(link, :shut)
-    and (every odd in standing.odd_valves { odd.site.link != link or odd.active_jobs.size == 0 })
-    and not standing.reserved_boundaries.has(link)
+spec fn is_shut_and_unreserved(standing: Situation, link: Size) -> Bool {
+  standing.works.is_reliably(link, :shut) and not standing.reserved.has(link)
 }
 
 // Whether the valve is reliably shut, would be ready to reopen if it were normally open and this
 // job didn't hold it, and isn't one of this job's nearest.
 spec fn may_open(standing: Situation, waiting: [Size], job: Size, link: Size) -> Bool {
-  is_unreserved(standing, link) and every at, other in standing.jobs {
+  is_shut_and_unreserved(standing, link) and every at, other in standing.jobs {
     if at == job {
       not shutoff.is_nearest(standing.works, other.pipe.place, link)
     } else {
@@ -231,12 +228,10 @@ fn openable(standing: Situation, ordinary: Plan, job: Size, nearest: [Size]) -> 
     if other != job { held.extend(planned.held) }
   }
 
-  reserved = standing.reserved()
   rim = Set.of(nearest)
   Set.of(standing.works.links_where(link => {
     standing.works.is_reliably(link, :shut)
-      and not reserved.has(link)
-      and not standing.reserved_boundaries.has(link)
+      and not standing.reserved.has(link)
       and not held.has(link)
       and not rim.has(link)
   }))
@@ -603,13 +598,10 @@ pub proof fn shut_for_a_job_is_not_opened(
     not feed.opened.has(site.link)
   }
 
-  prove if map.valves.get(name) is some(site) and not site.is_normally_open {
-    standing.reserved_boundaries.has(site.link)
-  }
-
   prove if map.valves.get(name) is some(site)
-      and site.is_normally_open
-      and standing.works.is_reliably(site.link, :shut) {
-    any odd in standing.odd_valves { odd.site.link == site.link and odd.active_jobs.size > 0 }
+      and standing.works.valves[site.link] is some(valve)
+      and standing.works.is_reliably(site.link, :shut)
+      and report.job is some(purpose) {
+    situation.is_reserved_for(site, valve, book, purpose)
   }
 }

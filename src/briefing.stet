@@ -175,7 +175,7 @@ fn odd_valve_section(standing: Situation, plans: [JobPlan], now: Moment) -> List
   active = Set.of(standing.jobs.map(job => job.name))
   var lines = List<Text>()
   for odd in standing.odd_valves {
-    var jobs = Set.of(odd.active_jobs)
+    var jobs = Set.of(odd.reserved_for)
     if holders.get(odd.site.link) is some(names) { jobs.extend(names) }
     held = if jobs.is_empty() { "" } else { ", held for {jobs.keys().sorted().join(", ")}" }
     lines.push("{locate(odd.site)}: {condition(odd.valve)}{held}")

@@ -74,7 +74,7 @@ pub fn make(map: PipeMap, standing: Situation) -> Plan {
   claim every link: Size {
     result.ready_to_shut.has(link)
       == (shut_again.is_spare(standing.works, result.waiting, link)
-        and every odd in standing.odd_valves { odd.site.link != link or odd.active_jobs.size == 0 })
+        and not standing.reserved.has(link))
   }
 
   claim shut_again.dries_no_pipe(standing.works, result.waiting, result.ready_to_shut)
@@ -82,8 +82,7 @@ pub fn make(map: PipeMap, standing: Situation) -> Plan {
   pipes = standing.jobs.map(job => job.pipe.place)
   shutoffs = pipes.map(pipe => shutoff_of(standing.works, map.streets, pipe))
   waiting = waiting_valves(shutoffs)
-  reserved = standing.reserved()
-  advice = reopen.advise(standing.works, pipes, waiting, reserved)
+  advice = reopen.advise(standing.works, pipes, waiting, standing.reserved)
   jobs = List.filled_by(standing.jobs.size, at => JobPlan {
     job: standing.jobs[at],
     shutoff: shutoffs[at],
@@ -93,7 +92,7 @@ pub fn make(map: PipeMap, standing: Situation) -> Plan {
 
   Plan {
     joint: joint_of(standing.works, map.streets, jobs, waiting),
-    ready_to_shut: shut_again.ready_valves(standing.works, waiting, reserved),
+    ready_to_shut: shut_again.ready_valves(standing.works, waiting, standing.reserved),
     jobs,
     waiting,
     ready: advice.ready,
@@ -104,7 +103,7 @@ pub fn make(map: PipeMap, standing: Situation) -> Plan {
 spec fn is_free(standing: Situation, waiting: [Size], link: Size) -> Bool {
   standing.works.is_reliably(link, :shut)
     and standing.works.valves[link]?.is_normally_open == true
-    and (every odd in standing.odd_valves { odd.site.link != link or odd.active_jobs.size == 0 })
+    and not standing.reserved.has(link)
     and every job in standing.jobs {
       not reopen.is_held_by(standing.works, waiting, job.pipe.place, link)
     }
@@ -115,7 +114,7 @@ spec fn is_worth_a_visit(standing: Situation, link: Size) -> Bool {
   link < standing.works.valves.size
     and standing.works.valves[link]
       is some(Valve { is_normally_open: true, position: :unconfirmed, is_stuck: false })
-    and every odd in standing.odd_valves { odd.site.link != link or odd.active_jobs.size == 0 }
+    and not standing.reserved.has(link)
 }
 
 // Whether opening any of the ready valves brings no water to the pipe if it would have been dry,
@@ -321,10 +320,6 @@ pub proof fn forgotten_valves_are_ready(
   }
 
   prove if standing.jobs.size > 0 { situation.is_active(standing.jobs[0], map, book) }
-  prove every odd in standing.odd_valves {
-    if odd.active_jobs.size > 0 { situation.is_out_for(odd.site, odd.active_jobs[0], book) }
-  }
-
   prove if make(map, standing) returns plan
       and map.valves.get(name) is some(site)
       and site.is_normally_open {

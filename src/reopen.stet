@@ -73,7 +73,7 @@ pub spec fn may_lead_to(works: Waterworks, pipe: Size, link: Size) -> Bool {
 }
 
 // `jobs` has each active job's pipe, `waiting` the valves on all of their shutoff lists, and
-// `reserved` the valves that were shut for them.
+// `reserved` the valves that they've reserved.
 pub fn advise(works: Waterworks, jobs: [Size], waiting: [Size], reserved: Set<Size>) -> Advice {
   require jobs.all(pipe => pipe < works.network.place_count)
   require waiting.all(link => link < works.valves.size)

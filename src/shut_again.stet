@@ -73,8 +73,8 @@ spec fn could_shut_some(
     and every link, passes in before { after[link] == passes or (passes and valves.has(link)) }
 }
 
-// `waiting` has the valves on all of the jobs' shutoff lists, and `reserved` those that are out of
-// position for an active job.
+// `waiting` has the valves on all of the jobs' shutoff lists, and `reserved` those that an active
+// job has reserved.
 pub fn ready_valves(works: Waterworks, waiting: [Size], reserved: Set<Size>) -> List<Size> {
   require waiting.all(link => link < works.valves.size)
   claim every link: Size {

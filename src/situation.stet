@@ -1,4 +1,14 @@
 // Puts the map and the ledger together, into the network as it really stands.
+//
+// There are four words for a valve that has to stay as it is for a job's sake:
+// - Reserved: one of the reasons for how it stands names an active job. This comes from the reports
+//   alone, and the other three from the network. It's on neither ready list, and in no "Then open".
+// - Held: it's reliably shut, and touches the area around a job (reopen.stet).
+// - Kept: it's on a job's "Keep shut" list, since the shutoff rests on it (shutoff.stet). Each one
+//   that an ordinary run keeps is held too.
+// - Kept back: it's unconfirmed, and opening it could let water into a job (reopen.stet).
+//
+// The output says "held for" of a valve that's reserved or held, but not of one that's kept back.
 import ./history
 import ./ledger { Ledger }
 import ./pipe_map { Pipe, PipeMap, ValveSite }
@@ -12,14 +22,14 @@ pub data OddValve {
   site: ValveSite,
   valve: Valve,
   reasons: List<ValveReport>,
-  active_jobs: List<Text>,  // The jobs among its reasons that are still active.
+  reserved_for: List<Text>,  // The jobs among its reasons that are still active.
 }
 
 pub data Situation {
   works: Waterworks,
-  jobs: List<Job>,                 // The active ones, oldest first.
-  odd_valves: List<OddValve>,      // In order of their names.
-  reserved_boundaries: Set<Size>,  // Those that a job would reserve if they were normally open.
+  jobs: List<Job>,             // The active ones, oldest first.
+  odd_valves: List<OddValve>,  // In order of their names.
+  reserved: Set<Size>,         // The links of the valves that any job has reserved.
 } where jobs.all(job => job.pipe.place < works.network.place_count)
 
 // An active job's pipe has left the map, so nothing can be said to be safe for that job.
@@ -87,36 +97,47 @@ pub spec fn are_odd(odd_valves: [OddValve], valves: [Valve?], map: PipeMap, book
 }
 
 spec fn is_explained(odd: OddValve, book: Ledger) -> Bool {
-  past = book.of_valve(odd.site.name)
   (every report: ValveReport {
-    odd.reasons.has(report) == history.is_reason(past, odd.site.is_normally_open, report)
-  }) and every job: Text { odd.active_jobs.has(job) == is_out_for(odd.site, job, book) }
+    odd.reasons.has(report) == is_reason(odd.site, odd.valve, book, report)
+  })
+    and every job: Text {
+      odd.reserved_for.has(job) == is_reserved_for(odd.site, odd.valve, book, job)
+    }
 }
 
-// Whether the job is active, and is named by one of the reasons for how the valve stands.
-pub spec fn is_out_for(site: ValveSite, job: Text, book: Ledger) -> Bool {
+// Whether the report is one of the reasons for how the valve stands. One that's open as usual needs
+// none. A boundary valve that's shut as usual may still have been shut for a job, so it has the
+// reasons that it would if it were normally open.
+spec fn is_reason(site: ValveSite, valve: Valve, book: Ledger, report: ValveReport) -> Bool {
   past = book.of_valve(site.name)
-  history.is_unfinished(book.of_job(job)) and any report in past {
-    report.job == job and history.is_reason(past, site.is_normally_open, report)
+  if valve.is_normal() {
+    not site.is_normally_open and history.is_reason(past, true, report)
+  } else {
+    history.is_reason(past, site.is_normally_open, report)
   }
 }
 
-// Whether it's a boundary valve, and its reasons would name an active job if it were normally open.
-spec fn is_reserved_boundary(site: ValveSite, book: Ledger) -> Bool {
-  past = book.of_valve(site.name)
-  not site.is_normally_open and any report in past {
-    report.job is some(job)
-      and history.is_unfinished(book.of_job(job))
-      and history.is_reason(past, true, report)
+// Whether the job is active, and is named by one of those reasons.
+pub spec fn is_reserved_for(site: ValveSite, valve: Valve, book: Ledger, job: Text) -> Bool {
+  history.is_unfinished(book.of_job(job)) and any report in book.of_valve(site.name) {
+    report.job == job and is_reason(site, valve, book, report)
   }
 }
 
-spec fn are_reserved_boundaries(links: Set<Size>, map: PipeMap, book: Ledger) -> Bool {
+// Whether any job has reserved the valve at this site.
+spec fn is_reserved(site: ValveSite, valves: [Valve?], book: Ledger) -> Bool {
+  site.link < valves.size
+    and valves[site.link] is some(valve)
+    and any job: Text { is_reserved_for(site, valve, book, job) }
+}
+
+// Whether these are the links of all of the reserved valves, and no others.
+spec fn are_reserved(links: Set<Size>, valves: [Valve?], map: PipeMap, book: Ledger) -> Bool {
   (every _, site in map.valves {
-    if is_reserved_boundary(site, book) { links.has(site.link) }
+    if is_reserved(site, valves, book) { links.has(site.link) }
   })
     and every link in links {
-      any _, site in map.valves { site.link == link and is_reserved_boundary(site, book) }
+      any _, site in map.valves { site.link == link and is_reserved(site, valves, book) }
     }
 }
 
@@ -126,7 +147,7 @@ pub spec fn Situation.describes(self, map: PipeMap, book: Ledger) -> Bool {
     and are_as_reported(@works.valves, map, book)
     and are_active(@jobs, map, book)
     and are_odd(@odd_valves, @works.valves, map, book)
-    and are_reserved_boundaries(@reserved_boundaries, map, book)
+    and are_reserved(@reserved, @works.valves, map, book)
 }
 
 // Whether an active job was started on a pipe that has left the map.
@@ -179,13 +200,8 @@ pub fn of(map: PipeMap, book: Ledger, earlier: Ledger) -> Situation {
   if not gone.is_empty() { fail MissingFromMap { pipe: none, valves: gone } }
 
   valves = reported_valves(map, book)
-  active = Set.of(jobs.map(job => job.name))
-  Situation {
-    works: Waterworks { network: map.network, valves },
-    jobs,
-    odd_valves: odd_valves(map, book, valves, active),
-    reserved_boundaries: reserved_boundaries(map, book, active),
-  }
+  (odd_valves, reserved) = explain_valves(map, book, valves, Set.of(jobs.map(job => job.name)))
+  Situation { works: Waterworks { network: map.network, valves }, jobs, odd_valves, reserved }
 }
 
 // In order of their names.
@@ -241,65 +257,66 @@ fn reported_valves(map: PipeMap, book: Ledger) -> List<Valve?> {
   valves
 }
 
-fn odd_valves(map: PipeMap, book: Ledger, valves: [Valve?], active: Set<Text>) -> List<OddValve> {
+// Returns the odd valves, and the links of the reserved ones. Both come from each valve's reasons.
+fn explain_valves(
+  map: PipeMap,
+  book: Ledger,
+  valves: [Valve?],
+  active: Set<Text>,
+) -> (List<OddValve>, Set<Size>) {
   require valves.size == map.network.links.size
   proved require every job: Text { active.has(job) == history.is_unfinished(book.of_job(job)) }
-  claim are_odd(result, valves, map, book)
+  claim are_odd(result.0, valves, map, book) and are_reserved(result.1, valves, map, book)
 
-  var found = List<OddValve>()
+  var odd_valves = List<OddValve>(), reserved = Set<Size>()
   for _, site in map.valves {
     invariant every name, done in map.valves {
       if not _rest.has(name) and valves[done.link] is some(valve) and not valve.is_normal() {
-        any odd in found { odd.site == done }
+        any odd in odd_valves { odd.site == done }
       }
     }
 
-    valve = valves[site.link] else panic("each of the map's valves has a position")
-    if not valve.is_normal() { found.push(explained(site, valve, book, active)) }
-  }
-
-  found.sort_by(odd => odd.site.name[..])
-  found
-}
-
-fn explained(site: ValveSite, valve: Valve, book: Ledger, active: Set<Text>) -> OddValve {
-  proved require every job: Text { active.has(job) == history.is_unfinished(book.of_job(job)) }
-  claim result.site == site and result.valve == valve and is_explained(result, book)
-
-  reasons = history.reasons(reports_of(site.name, book), site.is_normally_open)
-  named = reasons.filter_map(reason => reason.job).filter(job => active.has(job))
-  OddValve { site, valve, reasons, active_jobs: named }
-}
-
-// A boundary valve that's shut for a job is in its normal position, so it has no reasons of its
-// own.
-fn reserved_boundaries(map: PipeMap, book: Ledger, active: Set<Text>) -> Set<Size> {
-  proved require every job: Text { active.has(job) == history.is_unfinished(book.of_job(job)) }
-  claim are_reserved_boundaries(result, map, book)
-
-  var links = Set<Size>()
-  for _, site in map.valves {
     invariant every name, done in map.valves {
-      if not _rest.has(name) and is_reserved_boundary(done, book) { links.has(done.link) }
+      if not _rest.has(name) and is_reserved(done, valves, book) { reserved.has(done.link) }
     }
 
-    invariant every link in links {
-      any _, done in map.valves { done.link == link and is_reserved_boundary(done, book) }
+    invariant every link in reserved {
+      any _, done in map.valves { done.link == link and is_reserved(done, valves, book) }
     }
 
-    if would_be_reserved(site, book, active) { links.add(site.link) }
+    valve = valves[site.link] else panic("each of the map's valves has a position")
+    if valve.is_normal() and site.is_normally_open { continue }
+
+    (reasons, reserved_for) = explain(site, valve, book, active)
+    if not reserved_for.is_empty() {
+      prove is_reserved_for(site, valve, book, reserved_for[0])
+      reserved.add(site.link)
+    }
+
+    if not valve.is_normal() {
+      odd_valves.push(OddValve { site, valve, reasons, reserved_for })
+    }
   }
 
-  links
+  odd_valves.sort_by(odd => odd.site.name[..])
+  (odd_valves, reserved)
 }
 
-fn would_be_reserved(site: ValveSite, book: Ledger, active: Set<Text>) -> Bool {
+// Returns the reasons of a valve that isn't open as usual, and the jobs that it's reserved for.
+fn explain(
+  site: ValveSite,
+  valve: Valve,
+  book: Ledger,
+  active: Set<Text>,
+) -> (List<ValveReport>, List<Text>) {
+  proved require not (valve.is_normal() and site.is_normally_open)
   proved require every job: Text { active.has(job) == history.is_unfinished(book.of_job(job)) }
-  claim result == is_reserved_boundary(site, book)
+  claim every report: ValveReport { result.0.has(report) == is_reason(site, valve, book, report) }
+  claim every job: Text { result.1.has(job) == is_reserved_for(site, valve, book, job) }
 
-  not site.is_normally_open
-    and history.reasons(reports_of(site.name, book), true)
-      .any(reason => reason.job is some(job) and active.has(job))
+  reasons = history.reasons(reports_of(site.name, book), site.is_normally_open or valve.is_normal())
+  reserved_for = reasons.filter_map(reason => reason.job).filter(job => active.has(job))
+  (reasons, reserved_for)
 }
 
 fn active_jobs(map: PipeMap, book: Ledger) -> List<Job> {
@@ -331,14 +348,4 @@ pub fn Situation.find_job(self, name: Str) -> Size? {
   }
 
   @jobs.find_where(job => job.name == name)
-}
-
-// The valves that are out of position for a job that's still active.
-pub fn Situation.reserved(self) -> Set<Size> {
-  claim every link: Size {
-    result.has(link)
-      == any odd in @odd_valves { odd.site.link == link and odd.active_jobs.size > 0 }
-  }
-
-  Set.of(@odd_valves.filter(odd => not odd.active_jobs.is_empty()).map(odd => odd.site.link))
 }

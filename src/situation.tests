@@ -25,17 +25,24 @@ test "only the valves that aren't as usual are odd" {
 
 test "a valve that was shut for two jobs is reserved until both have finished" {
   both = ["started J1 on P1", "started J2 on P2", "shut V1 for J2", "shut V1 for J1", "finished J1"]
-  expect situation_after(both).reserved().keys() == [0]
+  expect situation_after(both).reserved.keys() == [0]
   expect situation_after(both).jobs.map(job => job.name) == ["J2"]
-  expect situation_after(both + ["finished J2"]).reserved().is_empty()
+  expect situation_after(both + ["finished J2"]).reserved.is_empty()
 }
 
 test "a boundary valve is reserved by the reports that would reserve one that's normally open" {
   held = ["started J1 on P2", "{each("shut", "unconfirmed", "repaired")} V3 for J1", "shut V3"]
-  expect situation_after(held).reserved_boundaries.keys() == [3]
+  expect situation_after(held).reserved.keys() == [3]
   expect situation_after(held).odd_valves.is_empty()
-  expect situation_after(held + ["finished J1"]).reserved_boundaries.is_empty()
-  expect situation_after(held + ["opened V3 for J1", "shut V3"]).reserved_boundaries.is_empty()
+  expect situation_after(held + ["finished J1"]).reserved.is_empty()
+  expect situation_after(held + ["opened V3 for J1", "shut V3"]).reserved.is_empty()
+}
+
+test "a boundary valve that was opened for a job is reserved until it's shut again" {
+  opened = ["started J1 on P2", "opened V3 for J1"]
+  expect situation_after(opened).reserved.keys() == [3]
+  expect situation_after(opened).odd_valves.map(odd => odd.reserved_for) == [["J1"]]
+  expect situation_after(opened + ["shut V3"]).reserved.is_empty()
 }
 
 test "a changed map may lose a finished job's pipe, but not an active job's" {
