@@ -85,7 +85,7 @@ pub fn advise(works: Waterworks, jobs: [Size], waiting: [Size], reserved: Set<Si
   }
 
   claim every link: Size {
-    if is_unconfirmed(works, link) and not reserved.has(link) {
+    if can_be_left_open(works, link) and not reserved.has(link) {
       result.ready.has(link) or any pipe in jobs { may_keep_back(works, waiting, pipe, link) }
     } else {
       result.ready.has(link)
@@ -129,8 +129,9 @@ pub fn advise(works: Waterworks, jobs: [Size], waiting: [Size], reserved: Set<Si
   Advice { held, ready: shut + unconfirmed }
 }
 
-// Whether the link has a valve that's normally open, and is unconfirmed but not stuck.
-fn is_unconfirmed(works: Waterworks, link: Size) -> Bool {
+// Whether a crew could settle the link's valve by leaving it open: it's unconfirmed, it's normally
+// open and it isn't stuck.
+fn can_be_left_open(works: Waterworks, link: Size) -> Bool {
   link < works.valves.size
     and works.valves[link]
       == Valve { is_normally_open: true, position: :unconfirmed, is_stuck: false }
@@ -141,28 +142,31 @@ spec fn leads_to_unisolatable(works: Waterworks, pipe: Size, link: Size) -> Bool
   not works.can_isolate(pipe) and may_lead_to(works, pipe, link)
 }
 
-// Whether a job on the pipe could be a reason to leave this unconfirmed valve alone. One that can
-// be isolated only is if it may be dry at some moment, and yet has a possible way to get water.
+// Whether the pipe may be dry at some moment, and yet has a possible way to get water.
+spec fn may_be_wet_or_dry(works: Waterworks, waiting: [Size], pipe: Size) -> Bool {
+  not stays_fed(works, waiting, pipe) and works.network.feeds(works.passing(:at_worst, []), pipe)
+}
+
+// Whether a job on the pipe could be a reason to keep this unconfirmed valve back.
 pub spec fn may_keep_back(works: Waterworks, waiting: [Size], pipe: Size, link: Size) -> Bool {
   if works.can_isolate(pipe) {
-    not stays_fed(works, waiting, pipe) and works.network.feeds(works.passing(:at_worst, []), pipe)
+    may_be_wet_or_dry(works, waiting, pipe)
   } else {
     may_lead_to(works, pipe, link)
   }
 }
 
-// An unconfirmed valve may really be shut, so it isn't ready if it could be what keeps a job dry.
-// Touching a job's area isn't enough, since that already takes the valve to be open. But it is for
-// a job that can't be isolated, where any more water would do harm.
+// An unconfirmed valve may really be shut, so a job can keep it back. There's one rule for the jobs
+// that can be isolated, and another for those that can't.
 fn ready_unconfirmed(
   works: Waterworks,
   jobs: [Size],
   waiting: [Size],
   reserved: Set<Size>,
 ) -> List<Size> {
-  claim every link in result { is_unconfirmed(works, link) and not reserved.has(link) }
+  claim every link in result { can_be_left_open(works, link) and not reserved.has(link) }
   claim every link: Size {
-    if is_unconfirmed(works, link) and not reserved.has(link) {
+    if can_be_left_open(works, link) and not reserved.has(link) {
       result.has(link) or any pipe in jobs { may_keep_back(works, waiting, pipe, link) }
     }
   }
@@ -172,42 +176,123 @@ fn ready_unconfirmed(
     every link in result { not leads_to_unisolatable(works, pipe, link) }
   }
 
-  found = works.links_where(link => is_unconfirmed(works, link) and not reserved.has(link))
+  found = works.links_where(link => can_be_left_open(works, link) and not reserved.has(link))
   if found.is_empty() { return found }
 
-  least = works.passes(:reliably, waiting)
-  worst = works.passes(:at_worst, [])
-  fed = works.network.fed(least)
-  wet = works.network.fed(worst)
   isolatable = works.isolatable_places()
-  around = works.network.flood(worst, jobs.filter(pipe => not isolatable[pipe]))
-  apart = found.filter(link => not around[works.network.links[link].pipe])
-  exposed = jobs.filter(pipe => wet[pipe] and not fed[pipe] and isolatable[pipe])
-  ready = if exposed.is_empty() {
-    apart
+  apart = without_paths_to(works, jobs.filter(pipe => not isolatable[pipe]), found)
+  ready = without_deciders_of(works, jobs.filter(pipe => isolatable[pipe]), waiting, apart)
+  prove every pipe in jobs {
+    if not isolatable[pipe] { keeps_dry(works, waiting, ready, pipe) }
+  } by {
+    pathless_valves_bring_no_water(works, waiting, ready, pipe)
+  }
+
+  ready
+}
+
+// Leaves out each valve that has a possible path to one of these jobs, which can't be isolated.
+// Any more water would do harm there, even if the job is sure to be wet anyway.
+fn without_paths_to(works: Waterworks, jobs: [Size], valves: [Size]) -> List<Size> {
+  proved require every pipe in jobs { pipe < works.network.place_count }
+  proved require every link in valves { can_be_left_open(works, link) }
+  claim every link: Size {
+    result.has(link)
+      == (valves.has(link) and every pipe in jobs { not may_lead_to(works, pipe, link) })
+  }
+
+  leads_to_job = works.network.flood(works.passes(:at_worst, []), jobs)
+  prove every link in valves {
+    every pipe in jobs {
+      may_lead_to(works, pipe, link) == works.network.connects(
+        works.passing(:at_worst, []),
+        pipe,
+        works.network.links[link].pipe,
+      )
+    }
+  } by {
+    network.connects_across(works.network, works.passing(:at_worst, []), pipe, link)
+  }
+
+  valves.filter(link => not leads_to_job[works.network.links[link].pipe])
+}
+
+// Leaves out each valve that could decide whether one of these jobs is dry. Touching a job's area
+// isn't enough, since that already takes the valve to be open.
+fn without_deciders_of(
+  works: Waterworks,
+  jobs: [Size],
+  waiting: [Size],
+  valves: [Size],
+) -> List<Size> {
+  proved require every pipe in jobs { pipe < works.network.place_count }
+  proved require every link in valves { can_be_left_open(works, link) }
+  claim every link in result { valves.has(link) }
+  claim every link in valves {
+    result.has(link) or any pipe in jobs { may_be_wet_or_dry(works, waiting, pipe) }
+  }
+
+  claim every pipe in jobs { keeps_dry(works, waiting, result, pipe) }
+
+  least = works.passes(:reliably, waiting)
+  most = works.passes(:at_worst, [])
+  always_wet = works.network.fed(least)
+  ever_wet = works.network.fed(most)
+  undecided = jobs.filter(pipe => ever_wet[pipe] and not always_wet[pipe])
+  harmless = if undecided.is_empty() {
+    copy valves
   } else {
-    deciding = works.network.deciding_links(least, worst, exposed)
-    apart.filter(link => not deciding[link])
+    deciding = works.network.deciding_links(least, most, undecided)
+    valves.filter(link => not deciding[link])
   }
 
   prove every pipe in jobs {
     every before: List<Bool> {
       every after: List<Bool> {
-        if could_become(works, waiting, before) and opens_some(ready, before, after) {
+        if could_become(works, waiting, before) and opens_some(harmless, before, after) {
           works.network.feeds(before, pipe) or not works.network.feeds(after, pipe)
         }
       }
     }
   } by {
-    prove network.is_within(least, before) and network.is_within(after, worst)
+    prove network.is_within(least, before) and network.is_within(after, most)
     network.feeds_with_more(works.network, least, before, pipe)
-    network.feeds_with_more(works.network, after, worst, pipe)
-    if not isolatable[pipe] {
-      network.feeds_by_area(works.network, around, before, after, pipe)
-    }
+    network.feeds_with_more(works.network, after, most, pipe)
   }
 
-  ready
+  harmless
+}
+
+// Opening valves that have no possible path to a pipe brings it no water.
+proof fn pathless_valves_bring_no_water(
+  works: Waterworks,
+  waiting: [Size],
+  valves: [Size],
+  pipe: Size,
+) {
+  require pipe < works.network.place_count
+  require every link in valves { not may_lead_to(works, pipe, link) }
+  claim keeps_dry(works, waiting, valves, pipe)
+
+  worst = works.passing(:at_worst, [])
+  area = range_list(0, works.network.place_count)
+    .map(place => works.network.connects(worst, pipe, place))
+  prove every at, link in works.network.links {
+    if worst[at] { area[link.pipe] == area[link.junction] }
+  } by {
+    network.connects_across(works.network, worst, pipe, at)
+  }
+
+  prove every before: List<Bool> {
+    every after: List<Bool> {
+      if could_become(works, waiting, before) and opens_some(valves, before, after) {
+        works.network.feeds(before, pipe) or not works.network.feeds(after, pipe)
+      }
+    }
+  } by {
+    prove network.is_within(before, worst)
+    network.feeds_by_area(works.network, area, before, after, pipe)
+  }
 }
 
 // Opening the unconfirmed valves first leaves the links as they could have been anyway.
@@ -218,7 +303,7 @@ proof fn both_keep_dry(
   unconfirmed: [Size],
   pipe: Size,
 ) {
-  require every link in unconfirmed { is_unconfirmed(works, link) }
+  require every link in unconfirmed { can_be_left_open(works, link) }
   require keeps_dry(works, waiting, shut, pipe), keeps_dry(works, waiting, unconfirmed, pipe)
   claim keeps_dry(works, waiting, shut + unconfirmed, pipe)
 
