@@ -121,7 +121,10 @@ pub fn advise(works: Waterworks, jobs: [Size], waiting: [Size], reserved: Set<Si
   })
 
   unconfirmed = ready_unconfirmed(works, jobs, waiting, reserved)
-  prove every pipe in jobs { keeps_dry(works, waiting, shut, pipe) }
+  prove every pipe in jobs { keeps_dry(works, waiting, shut, pipe) } by {
+    unheld_valves_keep_dry(works, waiting, shut, pipe)
+  }
+
   prove every pipe in jobs { keeps_dry(works, waiting, shut + unconfirmed, pipe) } by {
     both_keep_dry(works, waiting, shut, unconfirmed, pipe)
   }
@@ -327,13 +330,6 @@ fn valves_held_by(works: Waterworks, waiting: [Size], fed: [Bool], pipe: Size) -
   require pipe < works.network.place_count, fed.size == works.network.place_count
   proved require every place in 0..fed.size { fed[place] == stays_fed(works, waiting, place) }
   claim every link: Size { result.has(link) == is_held_by(works, waiting, pipe, link) }
-  claim every before: List<Bool> {
-    every after: List<Bool> {
-      if could_become(works, waiting, before) and spares(works, result, before, after) {
-        works.network.feeds(before, pipe) or not works.network.feeds(after, pipe)
-      }
-    }
-  }
 
   // A break that's running can go dry by any of the waiting shutoffs, or partway through one, but
   // only along with places that don't stay fed. Any other job holds all that has a path to it.
@@ -346,36 +342,9 @@ fn valves_held_by(works: Waterworks, waiting: [Size], fed: [Bool], pipe: Size) -
     at => worst[at] and not (is_bounded and (fed[links[at].pipe] or fed[links[at].junction])),
   )
   area = works.network.area_around(through, pipe)
-  held = works.links_where(
+  works.links_where(
     at => works.is_reliably(at, :shut) and (area[links[at].pipe] or area[links[at].junction])
   )
-
-  prove every before: List<Bool> {
-    every after: List<Bool> {
-      if could_become(works, waiting, before) and spares(works, held, before, after) {
-        works.network.feeds(before, pipe) or not works.network.feeds(after, pipe)
-      }
-    }
-  } by {
-    // Water can only leave the area at a place that stays fed.
-    spec least = works.passing(:reliably, waiting)
-    prove every place in 0..fed.size {
-      if fed[place] { works.network.feeds(before, place) }
-    } by {
-      network.feeds_with_more(works.network, least, before, place)
-    }
-
-    network.feeds_by_area(works.network, area, before, after, pipe)
-  }
-
-  held
-}
-
-// Whether `after` differs from `before` only at reliably shut valves that aren't among `held`.
-spec fn spares(works: Waterworks, held: [Size], before: [Bool], after: [Bool]) -> Bool {
-  after.size == before.size and every link, passes in before {
-    after[link] == passes or (works.is_reliably(link, :shut) and not held.has(link))
-  }
 }
 
 // Nobody goes without water for the sake of a valve that an isolated job holds, unless opening it
@@ -467,4 +436,30 @@ pub proof fn unheld_valves_bring_no_water(
   }
 
   network.feeds_by_area(works.network, area, before, after, pipe)
+}
+
+// The places that should stay fed do, however far the crews have got with the waiting valves.
+proof fn unheld_valves_keep_dry(works: Waterworks, waiting: [Size], valves: [Size], pipe: Size) {
+  require pipe < works.network.place_count
+  require every link in valves {
+    works.is_reliably(link, :shut) and not is_held_by(works, waiting, pipe, link)
+  }
+
+  claim keeps_dry(works, waiting, valves, pipe)
+
+  prove every before: List<Bool> {
+    every after: List<Bool> {
+      if could_become(works, waiting, before) and opens_some(valves, before, after) {
+        works.network.feeds(before, pipe) or not works.network.feeds(after, pipe)
+      }
+    }
+  } by {
+    prove every place in 0..works.network.place_count {
+      if stays_fed(works, waiting, place) { works.network.feeds(before, place) }
+    } by {
+      network.feeds_with_more(works.network, works.passing(:reliably, waiting), before, place)
+    }
+
+    unheld_valves_bring_no_water(works, waiting, pipe, valves, before, after)
+  }
 }
