@@ -1,4 +1,7 @@
 // Decides which shut or unconfirmed valves can be opened again without letting water into a job.
+// situation.stet says how reserved, held, kept and kept back differ.
+part proofs/reopen
+
 import ./network
 import ./shutoff
 import ./waterworks { Valve, Waterworks }
@@ -130,6 +133,29 @@ pub fn advise(works: Waterworks, jobs: [Size], waiting: [Size], reserved: Set<Si
   }
 
   Advice { held, ready: shut + unconfirmed }
+}
+
+// Returns the shut valves that touch any place from which water could get to the pipe while it's
+// dry. The rest can be opened in any order. `fed` marks the places that stay fed.
+fn valves_held_by(works: Waterworks, waiting: [Size], fed: [Bool], pipe: Size) -> List<Size> {
+  require pipe < works.network.place_count, fed.size == works.network.place_count
+  proved require every place in 0..fed.size { fed[place] == stays_fed(works, waiting, place) }
+  claim every link: Size { result.has(link) == is_held_by(works, waiting, pipe, link) }
+
+  // A break that's running can go dry by any of the waiting shutoffs, or partway through one, but
+  // only along with places that don't stay fed. Any other job holds all that has a path to it.
+  is_running = works.network.fed(works.passes(:surely, []))[pipe]
+  is_bounded = is_running and works.isolatable_places()[pipe]
+  links = works.network.links
+  worst = works.passes(:at_worst, [])
+  through = List.filled_by(
+    links.size,
+    at => worst[at] and not (is_bounded and (fed[links[at].pipe] or fed[links[at].junction])),
+  )
+  area = works.network.area_around(through, pipe)
+  works.links_where(
+    at => works.is_reliably(at, :shut) and (area[links[at].pipe] or area[links[at].junction])
+  )
 }
 
 // Whether a crew could settle the link's valve by leaving it open: it's unconfirmed, it's normally
@@ -266,87 +292,6 @@ fn without_deciders_of(
   harmless
 }
 
-// Opening valves that have no possible path to a pipe brings it no water.
-proof fn pathless_valves_bring_no_water(
-  works: Waterworks,
-  waiting: [Size],
-  valves: [Size],
-  pipe: Size,
-) {
-  require pipe < works.network.place_count
-  require every link in valves { not may_lead_to(works, pipe, link) }
-  claim keeps_dry(works, waiting, valves, pipe)
-
-  worst = works.passing(:at_worst, [])
-  area = range_list(0, works.network.place_count)
-    .map(place => works.network.connects(worst, pipe, place))
-  prove every at, link in works.network.links {
-    if worst[at] { area[link.pipe] == area[link.junction] }
-  } by {
-    network.connects_across(works.network, worst, pipe, at)
-  }
-
-  prove every before: List<Bool> {
-    every after: List<Bool> {
-      if could_become(works, waiting, before) and opens_some(valves, before, after) {
-        works.network.feeds(before, pipe) or not works.network.feeds(after, pipe)
-      }
-    }
-  } by {
-    prove network.is_within(before, worst)
-    network.feeds_by_area(works.network, area, before, after, pipe)
-  }
-}
-
-// Opening the unconfirmed valves first leaves the links as they could have been anyway.
-proof fn both_keep_dry(
-  works: Waterworks,
-  waiting: [Size],
-  shut: [Size],
-  unconfirmed: [Size],
-  pipe: Size,
-) {
-  require every link in unconfirmed { can_be_left_open(works, link) }
-  require keeps_dry(works, waiting, shut, pipe), keeps_dry(works, waiting, unconfirmed, pipe)
-  claim keeps_dry(works, waiting, shut + unconfirmed, pipe)
-
-  prove every before: List<Bool> {
-    every after: List<Bool> {
-      if could_become(works, waiting, before) and opens_some(shut + unconfirmed, before, after) {
-        works.network.feeds(before, pipe) or not works.network.feeds(after, pipe)
-      }
-    }
-  } by {
-    between = range_list(0, before.size)
-      .map(link => before[link] or (after[link] and unconfirmed.has(link)))
-    prove opens_some(unconfirmed, before, between)
-    prove could_become(works, waiting, between) and opens_some(shut, between, after)
-  }
-}
-
-// Returns the shut valves that touch any place from which water could get to the pipe while it's
-// dry. The rest can be opened in any order. `fed` marks the places that stay fed.
-fn valves_held_by(works: Waterworks, waiting: [Size], fed: [Bool], pipe: Size) -> List<Size> {
-  require pipe < works.network.place_count, fed.size == works.network.place_count
-  proved require every place in 0..fed.size { fed[place] == stays_fed(works, waiting, place) }
-  claim every link: Size { result.has(link) == is_held_by(works, waiting, pipe, link) }
-
-  // A break that's running can go dry by any of the waiting shutoffs, or partway through one, but
-  // only along with places that don't stay fed. Any other job holds all that has a path to it.
-  is_running = works.network.fed(works.passes(:surely, []))[pipe]
-  is_bounded = is_running and works.isolatable_places()[pipe]
-  links = works.network.links
-  worst = works.passes(:at_worst, [])
-  through = List.filled_by(
-    links.size,
-    at => worst[at] and not (is_bounded and (fed[links[at].pipe] or fed[links[at].junction])),
-  )
-  area = works.network.area_around(through, pipe)
-  works.links_where(
-    at => works.is_reliably(at, :shut) and (area[links[at].pipe] or area[links[at].junction])
-  )
-}
-
 // Nobody goes without water for the sake of a valve that an isolated job holds, unless opening it
 // would give water a possible way into that job.
 pub proof fn nothing_is_held_needlessly(
@@ -399,67 +344,5 @@ pub proof fn kept_valves_are_held(works: Waterworks, waiting: [Size], pipe: Size
     }
 
     network.connects_by_same_links(works.network, sealed, area_links(works, waiting, pipe), pipe)
-  }
-}
-
-// Opening valves that a job doesn't hold brings it no water, so long as the places that should stay
-// fed still are.
-pub proof fn unheld_valves_bring_no_water(
-  works: Waterworks,
-  waiting: [Size],
-  pipe: Size,
-  opened: [Size],
-  before: [Bool],
-  after: [Bool],
-) {
-  require pipe < works.network.place_count
-  require network.is_within(before, works.passing(:at_worst, [])), opens_some(opened, before, after)
-  require every link in opened {
-    works.is_reliably(link, :shut) and not is_held_by(works, waiting, pipe, link)
-  }
-
-  require every place in 0..works.network.place_count {
-    if works.network.feeds(works.passing(:reliably, waiting), place) {
-      works.network.feeds(before, place)
-    }
-  }
-
-  claim works.network.feeds(before, pipe) or not works.network.feeds(after, pipe)
-
-  through = area_links(works, waiting, pipe)
-  area = range_list(0, works.network.place_count)
-    .map(place => works.network.connects(through, pipe, place))
-  prove every at, link in works.network.links {
-    if through[at] { area[link.pipe] == area[link.junction] }
-  } by {
-    network.connects_across(works.network, through, pipe, at)
-  }
-
-  network.feeds_by_area(works.network, area, before, after, pipe)
-}
-
-// The places that should stay fed do, however far the crews have got with the waiting valves.
-proof fn unheld_valves_keep_dry(works: Waterworks, waiting: [Size], valves: [Size], pipe: Size) {
-  require pipe < works.network.place_count
-  require every link in valves {
-    works.is_reliably(link, :shut) and not is_held_by(works, waiting, pipe, link)
-  }
-
-  claim keeps_dry(works, waiting, valves, pipe)
-
-  prove every before: List<Bool> {
-    every after: List<Bool> {
-      if could_become(works, waiting, before) and opens_some(valves, before, after) {
-        works.network.feeds(before, pipe) or not works.network.feeds(after, pipe)
-      }
-    }
-  } by {
-    prove every place in 0..works.network.place_count {
-      if stays_fed(works, waiting, place) { works.network.feeds(before, place) }
-    } by {
-      network.feeds_with_more(works.network, works.passing(:reliably, waiting), before, place)
-    }
-
-    unheld_valves_bring_no_water(works, waiting, pipe, valves, before, after)
   }
 }
