@@ -39,7 +39,7 @@ pub fn make(map: PipeMap, standing: Situation, job: Size) -> BackFeed? {
   }
 
   claim if result is some(feed) and standing.works.with_open(feed.opened) returns changed {
-    is_shutoff_of(feed, changed, standing.jobs[job].pipe.place)
+    has_ordinary_shutoff(feed, changed, standing.jobs[job].pipe.place)
   }
 
   claim if result is some(feed) {
@@ -56,25 +56,25 @@ pub fn make(map: PipeMap, standing: Situation, job: Size) -> BackFeed? {
   pipe = standing.jobs[job].pipe.place
   ordinary = plan.make(map, standing)
   usual = try ordinary.jobs[job].shutoff
-  cut_off = cut_off_pipes(works, :possibly, map.streets, pipe, usual.shut)
-  unsure = except(cut_off_pipes(works, :surely, map.streets, pipe, usual.shut), cut_off)
+  cut_off = cut_off_pipes(works, map.streets, pipe, usual.shut)
+  maybe_cut_off = maybe_cut_off_pipes(works, map.streets, pipe, usual.shut, cut_off)
   nearest = shutoff.nearest_valves(works, pipe)
   candidates = ranked(map, openable(standing, ordinary, job, nearest))
   opened = works.network.links_to_open(works.passes(:surely, nearest), candidates, cut_off)
-  feed = with_opened(works, pipe, opened, nearest, cut_off, unsure)
+  feed = build_back_feed(works, pipe, opened, nearest, cut_off, maybe_cut_off)
   proof other_jobs_stay_dry(standing, ordinary.waiting, job, usual.shut, feed)
   proof losses_are_listed(feed, works, map.streets, pipe, usual.shut)
   feed
 }
 
-// Works out the other five lists, once the valves to open have been chosen.
-fn with_opened(
+// Builds the whole answer, once the valves to open have been chosen.
+fn build_back_feed(
   works: Waterworks,
   pipe: Size,
   opened: [Size],
   nearest: [Size],
   cut_off: [Size],
-  unsure: [Size],
+  maybe_cut_off: [Size],
 ) -> BackFeed {
   proved require pipe < works.network.place_count
   proved require every link: Size {
@@ -89,11 +89,11 @@ fn with_opened(
       and result.still_cut_off.has(place)
         == (cut_off.has(place) and not is_supplied(works, pipe, opened, place))
       and result.in_doubt.has(place)
-        == (unsure.has(place) and not is_supplied(works, pipe, opened, place))
+        == (maybe_cut_off.has(place) and not is_supplied(works, pipe, opened, place))
   }
 
-  claim if works.with_open(opened) returns changed { is_shutoff_of(result, changed, pipe) }
-  claim isolates(result, works, pipe) and has_water(result, works)
+  claim if works.with_open(opened) returns changed { has_ordinary_shutoff(result, changed, pipe) }
+  claim keeps_own_job_dry(result, works, pipe) and has_water(result, works)
 
   changed = works.with_open(opened)
   shut =
@@ -106,7 +106,7 @@ fn with_opened(
     opened,
     supplied: cut_off.filter(place => wet[place]),
     still_cut_off: cut_off.filter(place => not wet[place]),
-    in_doubt: unsure.filter(place => not wet[place]),
+    in_doubt: maybe_cut_off.filter(place => not wet[place]),
   }
 
   // Opening reliable valves doesn't change which ones are nearest.
@@ -131,7 +131,38 @@ fn with_opened(
   feed
 }
 
-fn cut_off_pipes(
+// An unconfirmed valve counts as a path here, so these are dry however it stands.
+fn cut_off_pipes(works: Waterworks, streets: [Street], pipe: Size, shut: [Size]) -> List<Size> {
+  claim every place: Size {
+    result.has(place) == is_cut_off(works, streets, pipe, shut, place)
+  }
+
+  dry_pipes_around(works, :possibly, streets, pipe, shut)
+}
+
+// If no unconfirmed valve counts as a path, more pipes are dry. Those are the ones that may be cut
+// off.
+fn maybe_cut_off_pipes(
+  works: Waterworks,
+  streets: [Street],
+  pipe: Size,
+  shut: [Size],
+  cut_off: [Size],
+) -> List<Size> {
+  proved require every place: Size {
+    cut_off.has(place) == is_cut_off(works, streets, pipe, shut, place)
+  }
+
+  claim every place: Size {
+    result.has(place) == may_be_cut_off(works, streets, pipe, shut, place)
+  }
+
+  certain = Set.of(cut_off)
+  dry_pipes_around(works, :surely, streets, pipe, shut).filter(place => not certain.has(place))
+}
+
+// The streets' pipes that the job's pipe leads to through dry places, once `shut` is shut.
+fn dry_pipes_around(
   works: Waterworks,
   view: View,
   streets: [Street],
@@ -140,7 +171,7 @@ fn cut_off_pipes(
 ) -> List<Size> {
   require streets.all(street => street.pipes.all(place => place < works.network.place_count))
   claim every place: Size {
-    result.has(place) == is_cut_off(works, view, streets, pipe, shut, place)
+    result.has(place) == is_dry_around(works, view, streets, pipe, shut, place)
   }
 
   wet = works.network.fed(works.passes(view, shut))
@@ -154,16 +185,7 @@ fn cut_off_pipes(
   streets.flat_map(street => street.pipes).filter(place => area[place])
 }
 
-// The places that aren't among the others.
-fn except(places: [Size], others: [Size]) -> List<Size> {
-  claim every place: Size {
-    result.has(place) == (places.has(place) and not others.has(place))
-  }
-
-  unwanted = Set.of(others)
-  places.filter(place => not unwanted.has(place))
-}
-
+// The valves that this job's back-feed may choose from.
 fn openable(standing: Situation, ordinary: Plan, job: Size, nearest: [Size]) -> Set<Size> {
   proved require job < standing.jobs.size and ordinary.jobs.size == standing.jobs.size
   proved require every link: Size {

@@ -12,7 +12,7 @@ spec fn dry_links(works: Waterworks, view: View, shut: [Size]) -> [Bool] {
 }
 
 // Whether the place is a street's pipe, and the job's pipe leads to it through those links.
-spec fn is_cut_off(
+spec fn is_dry_around(
   works: Waterworks,
   view: View,
   streets: [Street],
@@ -22,6 +22,29 @@ spec fn is_cut_off(
 ) -> Bool {
   (any street in streets { street.pipes.has(place) })
     and works.network.connects(dry_links(works, view, shut), pipe, place)
+}
+
+// Whether it's dry even if every unconfirmed valve is open.
+spec fn is_cut_off(
+  works: Waterworks,
+  streets: [Street],
+  pipe: Size,
+  shut: [Size],
+  place: Size,
+) -> Bool {
+  is_dry_around(works, :possibly, streets, pipe, shut, place)
+}
+
+// Whether it isn't cut off, but would be if every unconfirmed valve were shut.
+spec fn may_be_cut_off(
+  works: Waterworks,
+  streets: [Street],
+  pipe: Size,
+  shut: [Size],
+  place: Size,
+) -> Bool {
+  is_dry_around(works, :surely, streets, pipe, shut, place)
+    and not is_cut_off(works, streets, pipe, shut, place)
 }
 
 spec fn is_shut_and_unreserved(standing: Situation, link: Size) -> Bool {
@@ -62,20 +85,19 @@ spec fn are_cut_off(
 ) -> Bool {
   every place: Size {
     feed.supplied.has(place)
-        == (is_cut_off(works, :possibly, streets, pipe, shut, place)
+        == (is_cut_off(works, streets, pipe, shut, place)
           and is_supplied(works, pipe, feed.opened, place))
       and feed.still_cut_off.has(place)
-        == (is_cut_off(works, :possibly, streets, pipe, shut, place)
+        == (is_cut_off(works, streets, pipe, shut, place)
           and not is_supplied(works, pipe, feed.opened, place))
       and feed.in_doubt.has(place)
-        == (is_cut_off(works, :surely, streets, pipe, shut, place)
-          and not is_cut_off(works, :possibly, streets, pipe, shut, place)
+        == (may_be_cut_off(works, streets, pipe, shut, place)
           and not is_supplied(works, pipe, feed.opened, place))
   }
 }
 
 // Whether the valves to shut and to keep shut are the pipe's ordinary ones in `changed`.
-spec fn is_shutoff_of(feed: BackFeed, changed: Waterworks, pipe: Size) -> Bool {
+spec fn has_ordinary_shutoff(feed: BackFeed, changed: Waterworks, pipe: Size) -> Bool {
   pipe < changed.network.place_count
     and shutoff.valves_to_shut(changed, pipe) == feed.shut
     and every link: Size {
@@ -95,7 +117,7 @@ spec fn could_follow(feed: BackFeed, works: Waterworks, flow: [Bool]) -> Bool {
 }
 
 // Whether the valves to shut are reliable and nearest, and keep the pipe dry whatever comes next.
-spec fn isolates(feed: BackFeed, works: Waterworks, pipe: Size) -> Bool {
+spec fn keeps_own_job_dry(feed: BackFeed, works: Waterworks, pipe: Size) -> Bool {
   (every link in feed.shut {
     works.is_reliably(link, :open) and shutoff.is_nearest(works, pipe, link)
   })

@@ -10,7 +10,8 @@ proof fn other_jobs_stay_dry(
   usual: [Size],
   feed: BackFeed,
 ) {
-  require job < standing.jobs.size, isolates(feed, standing.works, standing.jobs[job].pipe.place)
+  require job < standing.jobs.size,
+    keeps_own_job_dry(feed, standing.works, standing.jobs[job].pipe.place)
   require shutoff.isolates(standing.works, usual, standing.jobs[job].pipe.place)
   require every link in usual { waiting.has(link) }
   require every link in feed.opened { may_open(standing, waiting, job, link) }
@@ -84,7 +85,7 @@ proof fn losses_are_listed(
     every place in street.pipes { place < works.network.place_count }
   }
 
-  require isolates(feed, works, pipe), shutoff.isolates(works, usual, pipe)
+  require keeps_own_job_dry(feed, works, pipe), shutoff.isolates(works, usual, pipe)
   require are_cut_off(feed, works, streets, pipe, usual)
   claim lists_every_loss(feed, works, streets) and warns_of_every_loss(feed, works, streets)
 
@@ -125,7 +126,7 @@ proof fn losses_are_cut_off(
   before: [Bool],
 ) {
   require pipe < works.network.place_count
-  require isolates(feed, works, pipe), shutoff.isolates(works, usual, pipe)
+  require keeps_own_job_dry(feed, works, pipe), shutoff.isolates(works, usual, pipe)
   require view is :surely | :possibly, could_stand(works, view, before)
   claim only_dries_cut_off(feed, works, view, pipe, usual, before)
 
