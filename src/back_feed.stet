@@ -113,21 +113,8 @@ fn build_back_feed(
   prove changed.passing(:all_shut, []) == works.passing(:all_shut, [])
   prove every link in feed.shut { nearest.has(link) and works.is_reliably(link, :open) }
   prove supply == supply_links(works, pipe, opened)
-  prove every flow: List<Bool> {
-    if could_follow(feed, works, flow) { not works.network.feeds(flow, pipe) }
-  } by {
-    // The shutoff was planned with all of the valves open, and opening fewer adds no path.
-    network.feeds_with_more(works.network, flow, changed.passing(:at_worst, feed.shut), pipe)
-  }
-
-  prove every flow: List<Bool> {
-    every place in feed.supplied {
-      if is_made(feed, works, flow) { works.network.feeds(flow, place) }
-    }
-  } by {
-    network.feeds_with_more(works.network, supply, flow, place)
-  }
-
+  proof own_job_stays_dry(feed, works, pipe, changed.passing(:at_worst, feed.shut))
+  proof supplied_pipes_have_water(feed, works, pipe)
   feed
 }
 

@@ -1,5 +1,37 @@
-// Why a back-feed wets no job, and lists every pipe that it dries.
+// Why a back-feed wets no job, supplies what it says, and lists every pipe that it dries.
 part of back_feed
+
+// The shutoff was planned with all of the valves open, as in `sealed`. Opening fewer adds no path.
+proof fn own_job_stays_dry(feed: BackFeed, works: Waterworks, pipe: Size, sealed: [Bool]) {
+  require not works.network.feeds(sealed, pipe), sealed.size == works.valves.size
+  require every link, passes in sealed {
+    passes or feed.shut.has(link) or (works.is_reliably(link, :shut) and not feed.opened.has(link))
+  }
+
+  claim every flow: List<Bool> {
+    if could_follow(feed, works, flow) { not works.network.feeds(flow, pipe) }
+  } by {
+    network.feeds_with_more(works.network, flow, sealed, pipe)
+  }
+}
+
+// Supply was worked out with all of the nearest valves shut, and shutting fewer takes no path away.
+proof fn supplied_pipes_have_water(feed: BackFeed, works: Waterworks, pipe: Size) {
+  require every link in feed.shut {
+    shutoff.is_nearest_reliable(works, pipe, link) and not feed.opened.has(link)
+  }
+
+  require every place in feed.supplied { is_supplied(works, pipe, feed.opened, place) }
+  claim has_water(feed, works)
+
+  prove every flow: List<Bool> {
+    every place in feed.supplied {
+      if is_made(feed, works, flow) { works.network.feeds(flow, place) }
+    }
+  } by {
+    network.feeds_with_more(works.network, supply_links(works, pipe, feed.opened), flow, place)
+  }
+}
 
 // The other jobs' areas were drawn for the ordinary shutoffs. They still hold, since the further
 // valves that a back-feed shuts would have no water behind them.
