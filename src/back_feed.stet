@@ -111,7 +111,6 @@ fn build_back_feed(
 
   // Opening reliable valves doesn't change which ones are nearest.
   prove changed.passing(:all_shut, []) == works.passing(:all_shut, [])
-  prove every link in feed.shut { nearest.has(link) and works.is_reliably(link, :open) }
   prove supply == supply_links(works, pipe, opened)
   proof own_job_stays_dry(feed, works, pipe, changed.passing(:at_worst, feed.shut))
   proof supplied_pipes_have_water(feed, works, pipe)

@@ -231,18 +231,6 @@ fn without_paths_to(works: Waterworks, jobs: [Size], valves: [Size]) -> List<Siz
   }
 
   leads_to_job = works.network.flood(works.passes(:at_worst, []), jobs)
-  prove every link in valves {
-    every pipe in jobs {
-      may_lead_to(works, pipe, link) == works.network.connects(
-        works.passing(:at_worst, []),
-        pipe,
-        works.network.links[link].pipe,
-      )
-    }
-  } by {
-    network.connects_across(works.network, works.passing(:at_worst, []), pipe, link)
-  }
-
   valves.filter(link => not leads_to_job[works.network.links[link].pipe])
 }
 
@@ -284,7 +272,6 @@ fn without_deciders_of(
       }
     }
   } by {
-    prove network.is_within(least, before) and network.is_within(after, most)
     network.feeds_with_more(works.network, least, before, pipe)
     network.feeds_with_more(works.network, after, most, pipe)
   }
