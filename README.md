@@ -255,115 +255,64 @@ A back-feed is only planned when you ask for it, and the plan isn't remembered.
   but B1 and B2 come first by name.
 
 ## What's proved
+A crew can rely on these promises.
+
+1. **A shutoff isolates its job.** Once the valves under "Shut" and "Keep shut" are shut, no water
+   reaches it, even if every other valve is open. None of them is stuck or unconfirmed. A job is
+   said to be impossible to isolate just if shutting every reliable valve wouldn't do.
+2. **Reopening wets no job that would have been dry,** whichever ready valves are opened, and
+   however far the crews have got with that run's "Shut" lists. This doesn't cover turning any other
+   valve first, or more water getting into a job that's wet already. But no ready valve has a
+   possible path to a job that can't be isolated. For the unconfirmed valves that are ready, the
+   promise rests on a search whose answer is checked on every call, with a panic if it's wrong.
+3. **The outage list is exact.** It has just the streets that have a path to a source and would have
+   none, where an unconfirmed valve counts as a path. However those valves really stand, every
+   street that would lose water in any pipe is on one of the three lists.
+4. **A back-feed wets no job, and hides no loss.** Once the "First shut" valves are shut, opening
+   any under "Then open" lets no water into its job, or into another that would have been dry,
+   however far the other crews have got. Once it's made, every pipe under "Supplied" has water, and
+   every street's pipe that has lost water is under "Still cut off" or "May be cut off". That part
+   doesn't cover the time between shutting and opening, or shutting any other valve.
+5. **Shutting the valves that are ready to shut again dries no pipe that normally has water,**
+   however far the crews have got with the "Shut" lists.
+6. **No report is dropped or made up** in adding it to a ledger, and a run only plans from the
+   ledger that it has saved. Nothing is planned or saved while a valve that has reports is missing
+   from the map without a later `removed`.
+
 The proofs run from the map and the reports, once they're parsed, to the lists that a run decides
-on, before they're worded. They cover any network, and any run that ends without a panic. They take
-the map and the reports to be true and complete. The rules about keeping a job dry hold however a
-stuck valve really stands. Those about supplying streets and pipes take it to be as it's recorded.
+on, before they're worded. They cover any network and any run that ends without a panic, but they
+take the map and the reports to be true and whole. Keeping a job dry is proved however the stuck and
+the unconfirmed valves really stand. So is supply, except that a stuck valve is taken to be as it's
+recorded.
 
-From the reports to the plan:
-- Adding reports to a ledger loses none and makes none up. No new one is dated in the future. A new
-  `removed` names a valve that has reports and isn't on the map, and no other new report names a
-  valve or a pipe that isn't on it.
-- The reports that are picked for a warning are just the new ones that are earlier than one in the
-  ledger about the same valve or job, each with the latest such time. Warnings are only worded once
-  the ledger has been saved.
-- A run only plans once it has saved the ledger, and it plans from that ledger and the map it read.
-- No plan is made, and no ledger is handed over to be saved, while a valve that has reports is
-  missing from the map without a later `removed`. That refusal has just those valves. A run whose
-  save has succeeded isn't refused.
-- A removed valve that's on the map again is on no "Shut" or "Keep shut" list, and counts as
-  unconfirmed, until it's opened or shut at a later time.
-- An unconfirmed valve stays so until there's a new report that it's opened or shut, even if it's
-  ready to reopen. It's on no "Shut", "First shut", "Keep shut" or "Then open" list.
-- A valve counts as open or shut only if its latest reports agree on that. With no report about its
-  position, it stands as today's map says it normally does. It's stuck until a later repair.
-- The valves listed as out of position, stuck or unconfirmed are exactly those that are, each with
-  just the reports that explain it.
-- Every active job is planned for, on the pipe of its latest start, and no other job is. A job is
-  active until a later finish.
-
-Of a shutoff:
-- Its "Shut" and "Keep shut" lists have no stuck or unconfirmed valve, and they isolate the job even
-  if every other valve is open. A job is said to be impossible to isolate just if shutting every
-  reliable valve wouldn't do.
-- The valves under "Shut" are the nearest reliable ones, and leaving out any one would give water a
-  possible way in. No other set of reliable valves to shut would isolate the job and keep water
-  anywhere that this dries, though also reopening a valve might.
-- "Keep shut" has just the reliably shut valves with the job's area on one side only, and "Not
-  relied on" has just the stuck and the unconfirmed ones that the shutoff has to go past.
-
-Of the streets, for each shutoff and for all of the waiting ones together:
-- The outage list has exactly the streets that have a path to a source and would have none, where
-  an unconfirmed valve counts as a path. "In part" has exactly the others that would lose a pipe.
-- However the unconfirmed valves really stand, every street that would lose water in any pipe is on
-  one of the three lists. A street is only under "may lose water" if one of its pipes would depend
-  on an unconfirmed valve, and leads to the shutoff without meeting a place that's sure of water.
-
-Of reopening:
-- Opening any of the valves that are ready brings no water to an active job that would have been
-  dry. This holds whichever of the valves on that run's "Shut" lists have been shut so far, and
-  whatever the stuck and the unconfirmed valves really do. For the unconfirmed valves that are
-  ready, it rests on a search whose answer is checked on every call, with a panic if it's wrong.
-  It doesn't cover more water getting into a job that's wet already, or turning any other valve
-  first, even one that's ready to shut again.
-- While a job can't be isolated, no valve is ready that has a path to it past no reliably shut
-  valve.
-- A stuck valve is never ready, and nor is one that's normally shut.
-- A valve that was shut for an active job and not opened since is never ready, and nor is one under
-  "Keep shut".
-- Any other reliably shut valve that's normally open is ready, unless its reasons name an active job
-  or it touches the area around one, as NOTES.md describes. If opening a valve that touches an
-  isolated job's area would bring anyone water, it would give water a possible way into that job.
-- An unconfirmed valve isn't ready if its reasons name an active job. Any other that's normally open
-  and isn't stuck is ready, so long as no shutoff is waiting and the valve has no such path to a job
-  that can't be isolated. While one is waiting, that none is kept back needlessly is only tested.
-
-Of a back-feed:
-- Once the "First shut" valves are shut, opening any under "Then open" lets no water into the job,
-  or into another that would have been dry. This holds whatever the stuck and the unconfirmed valves
-  really do, and however far the other crews have got with their shutoffs.
-- Once it's made, every pipe under "Supplied" has water, however the unconfirmed valves stand, so
-  long as no other valve has been shut.
-- "Supplied" and "Still cut off" have just the pipes that are cut off, as defined above, and the
-  first has just those that the chosen valves supply. "May be cut off" has just the pipes that may
-  be, and that those valves don't supply.
-- However the unconfirmed valves stand, every street's pipe that has water now, and would have none
-  once it's made, is under "Still cut off" or "May be cut off". If that's so with all of them open,
-  it's under "Still cut off". This doesn't cover the time between shutting and opening, or what
-  other jobs' shutoffs add.
-- "First shut" and "Keep shut" are the ordinary lists, as they'd be with the chosen valves open.
-- Each valve under "Then open" is one that may be opened. None was shut for an active job and not
-  opened since, even if it's a boundary valve. Which of them are chosen is only tested.
-- There's no back-feed just if shutting every reliable valve wouldn't isolate the job. If the job
-  isn't active, no ledger is handed over to be saved.
-
-Of shutting again:
-- The list has just the valves that the rule above gives.
-- Shutting any of them takes water from no pipe that normally has it, however the unconfirmed valves
-  stand and whichever valves on the "Shut" lists have been shut.
+These details are proved too. `stet prove --list-claims` prints every claim in full.
+- Each valve stands as its latest reports say, and is listed with just its reasons if it isn't as
+  usual. Just the active jobs are planned for. No new report is dated in the future, or names a
+  valve or a pipe that it can't.
+- Each valve under "Shut" is needed, and no other reliable valves to shut would dry less, though
+  also reopening one might. "Keep shut", "Not relied on" and "Ready to shut again" have just the
+  valves that their rules give.
+- A valve isn't ready to reopen if it's stuck, normally shut or under "Keep shut", or if its reasons
+  name an active job. Any other is ready if it's reliably shut and touches no job's area, or if it's
+  unconfirmed, no shutoff is waiting, and it has no possible path to a job that can't be isolated.
+- A back-feed's lists of pipes and of valves to shut follow the rules above, and each valve that it
+  opens is one that may be opened.
 
 ## What's only tested
-- That a job whose shutoff is waiting only keeps an unconfirmed valve back if opening it could wet
-  that job. The model tries each way that the stuck, the unconfirmed and the waiting valves could
-  stand.
+- Parsing the files, wording and ordering the output, and the exit codes. That includes naming the
+  valves on each list, and the jobs that they're held for.
+- That a run starts from the saved ledger and adds every file's reports to it, that a refused run
+  leaves it as it was, and that it reads back the same. Saving is tested with crashes, power cuts
+  and two runs at once.
+- Accepting the reports that are right, and refusing one that names an unknown job or moves a job to
+  another pipe.
+- That a run checks each report's date under the right valve or job, and prints each warning. The
+  comparison itself is proved. Likewise, which valves are missing from the map is proved, but not
+  that a refusal describes them by the saved ledger.
+- That a waiting shutoff only keeps an unconfirmed valve back if opening it could wet that job.
 - That a back-feed supplies every pipe that it could, opens no valve that isn't needed, and chooses
   by rank.
-- Parsing the files, which includes refusing a comment after a statement.
-- That a run starts from the ledger that was saved before, and adds every file's reports to it.
-- That a run checks each report's date against that ledger, under the right valve or job, and prints
-  each warning.
-- Refusing a report that names an unknown job or moves a job to another pipe, and accepting the
-  reports that are right.
-- That a refused run leaves the ledger's file as it was, and says how each missing valve stands by
-  that file.
-- Wording and ordering the output, which includes naming the valves on each list, marking the
-  unconfirmed ones, and the jobs that a valve is held for. The exit codes.
-- That a saved ledger reads back the same. Saving is tested with crashes, power cuts and two runs at
-  once.
 
-The command's lists of valves and streets are compared with a plain model, on generated layouts of
-eight pipes with late reports, reports that have the same time, and valves that leave the map or
-come back. A city of 180,000 pipes with 40 breaks takes about a second and 200 MB, with or
-without `--back-feed`.
-
-That the map's and the jobs' places are numbered within the network is checked at run time.
+The output is also compared with a plain model, on generated towns of eight pipes. A city of 180,000
+pipes with 40 breaks takes a second or two and about 200 MB. That the map's and the jobs' places are
+numbered within the network is checked at run time.
