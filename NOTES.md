@@ -6,17 +6,17 @@ None.
 ## Rules that must always hold
 1. No valve that's ready to reopen lets water into an active job, whichever of them I open and in
    whatever order, and however far the crews have got with the shutoffs that were printed with it,
-   so long as I turn no other valve first. A stuck valve is never ready, and nor is one with a
-   possible path to a job that can't be isolated.
+   so long as I don't first shut any that are ready to shut again. A stuck valve is never ready, and
+   nor is one with a possible path to a job that can't be isolated.
 2. Once I've shut the valves on a job's list, no water reaches it, whatever the stuck and the
    unconfirmed valves really do. I'm never sent to shut a valve that the job doesn't need, or told
    that a job can't be isolated when it can.
 3. The outage list has exactly the streets that have a path to a source now and would have none.
 4. Once I've shut a back-feed's "First shut" valves, opening any under "Then open" lets no water
    into its job, or into another that would have been dry, whatever the stuck and the unconfirmed
-   valves really do. Once it's made, with no other valve shut meanwhile, and however the unconfirmed
-   valves stand, every pipe under "Supplied" has water, and every street's pipe that has lost water
-   by it is under "Still cut off" or "May be cut off".
+   valves really do. Once it's made, with no other job's shutoff made meanwhile, and however the
+   unconfirmed valves stand, every pipe under "Supplied" has water, and every street's pipe that has
+   lost water by it is under "Still cut off" or "May be cut off".
 5. Shutting any valves that are ready to shut again takes water from no pipe that normally has it.
 6. A valve stands as its latest report says, however late or often the reports are read. A run that
    records a new report warns me if the ledger already had a later one about the same valve or job.

@@ -93,8 +93,8 @@ A valve is *reliable* if it's neither stuck nor unconfirmed. Each active job get
 
 Then come the valves that aren't as usual, each with its *reasons*, which are the reports that
 explain it. One is "held for" an active job if those reasons name the job, or if it's reliably shut
-and touches the area around the job. Any other that's reliably shut and normally open is "Ready to
-reopen". Times are printed in UTC.
+and touches the area around the job, which NOTES.md defines. Any other that's reliably shut and
+normally open is "Ready to reopen". Times are printed in UTC.
 
 ## Special cases
 ### Reopening an unconfirmed valve
@@ -287,8 +287,9 @@ recorded.
 
 These details are proved too. `stet prove --list-claims` prints every claim in full.
 - Each valve stands as its latest reports say, and is listed with just its reasons if it isn't as
-  usual. Just the active jobs are planned for. No new report is dated in the future, or names a
-  valve or a pipe that it can't.
+  usual. An unconfirmed one stays so until it's reported opened or shut. Every active job is planned
+  for, and no other is. No new report is dated in the future, and only a `removed` can name a valve
+  or a pipe that isn't on the map.
 - Each valve under "Shut" is needed, and no other reliable valves to shut would dry less, though
   also reopening one might. "Keep shut", "Not relied on" and "Ready to shut again" have just the
   valves that their rules give.
